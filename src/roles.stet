@@ -1,0 +1,13 @@
+// What someone is to the magazine. Each role may do all that those with a lower rank may.
+import json { Json }
+
+// The rank is what server/members stores, so a role has to keep its number.
+pub table Role | rank: Int {
+  visitor      | 0
+  subscriber   | 1
+  setter       | 2
+  editor       | 3
+  publisher    | 4
+}
+
+pub Role is Json

@@ -1,0 +1,28 @@
+// These tests break each rule in `State.rules` on purpose. The routes never do, so nothing else
+// would notice if a rule were weakened.
+
+// Returns the name of the rule that refuses this edit, or its message if it has one.
+fn broken_rule(before: State, user_id: Str, role: Role, make_edit: fn(edit State)) -> Text? {
+  var after = copy before, tx = saved_state.fake_tx(user_id, Moment.epoch(), role.rank)
+  make_edit(edit after)
+  saved_state.run_rules(before, after, edit tx)
+  tx.broken_rule.map(failure => "{failure.text()}")
+}
+
+fn add_issue(edit state: State, id: Str) {
+  state.issues.put(id, Issue { title: "Kryss", planned_at: Moment.epoch() })
+}
+
+test "only an editor changes an issue" {
+  expect broken_rule(State {}, "eva", :editor, state => add_issue(edit state, "1")) is none
+  expect broken_rule(State {}, "sam", :setter, state => add_issue(edit state, "1"))
+    == "only an editor changes an issue"
+}
+
+test "there are at most 10,000 issues" {
+  var full = State {}
+  for number in 0..10_000 { add_issue(edit full, "{number}") }
+  expect broken_rule(full, "eva", :editor, state => add_issue(edit state, "0")) is none
+  expect broken_rule(full, "eva", :editor, state => add_issue(edit state, "one more"))
+    == "There are too many issues."
+}
