@@ -1,11 +1,17 @@
-// Signing up, and logging in and out.
-import server/http { Anyone, NoLimit, Request, Response, SignedIn }
+// Signing up, logging in and out, and giving people their roles.
+import error
+import json { Json }
+import server/http { Anyone, NoLimit, Request, Response, SignedIn, Staff }
 import server/members
 import server/verbs { Verbs }
+import ./paging { Page }
+import ./roles { Role }
 import ./state { database }
 
 pub fn add_routes(edit router: http.Router<Text>) {
   router.write("POST /logout", log_out)
+  router.read("GET /members", list)
+  router.write("PUT /members/:id/role", set_role)
 
   // These hash a password, so they get a longer time limit.
   router.with(members.slow, group => {
@@ -25,4 +31,29 @@ fn log_in(_: Anyone<NoLimit>, request: Request) -> Response {
 
 fn log_out(caller: SignedIn<Text>, request: Request) -> Response {
   members.log_out(request, caller, database)
+}
+
+data Person is Json { id: Text, name: Text, role: Role }
+data People is Json { members: List<Person>, next: Text? }
+
+fn person(member: members.Member) -> Person {
+  Person { id: member.id, name: member.name, role: Role.of_rank(member.role) }
+}
+
+fn list(_: Staff<Text>, page: Page) -> People {
+  found = database.members().list(page.from, page.limit)
+  People { members: found.items.map(member => person(member)), next: found.next }
+}
+
+data NewRole is Json { role: Role }
+
+// The library lets staff change only those below them, and give no role above their own.
+fn set_role(staff: Staff<Text>, request: Request, id: Str, new: NewRole) -> Response {
+  database.write(request, staff, (_, tx) => {
+    members.set_role(edit tx, id, new.role.rank, members.as_staff(staff), database)
+
+    // Otherwise they could repeat an old request to see answers that they've lost the right to.
+    tx.withhold_stored_responses(id)
+    http.json_of(200, person(error.found(tx.members.get(id))))
+  })
 }
