@@ -59,6 +59,26 @@ pub data Grid {
 
 pub fn Grid.has(self, square: Square) -> Bool { square.row <= @rows and square.column <= @columns }
 
+pub fn Grid.squares(self) -> List<Square> {
+  claim every square: Square { result.has(square) == @has(square) }
+
+  var squares = List<Square>()
+  for row in 1..@rows + 1 {
+    invariant every square: Square { squares.has(square) == (@has(square) and square.row < row) }
+
+    for column in 1..@columns + 1 {
+      invariant every square: Square {
+        squares.has(square)
+          == (@has(square) and (square.row < row or (square.row == row and square.column < column)))
+      }
+
+      squares.push(Square { row, column })
+    }
+  }
+
+  squares
+}
+
 pub fn Grid.is_in_picture(self, square: Square) -> Bool {
   @pictures.any(picture => picture.covers(square))
 }

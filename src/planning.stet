@@ -3,8 +3,9 @@ import json { Json }
 import server/http { Created, Reply, Request, Response }
 import server/verbs { Verbs }
 import ./access { Editor }
-import ./issue { Issue, Title }
+import ./issue { Issue }
 import ./state { database }
+import ./wording { Title }
 
 pub fn add_routes(edit router: http.Router<Text>) { router.write("POST /issues", create) }
 

@@ -1,0 +1,125 @@
+// Fills a draft's grid with its answers, and finds what's wrong with it.
+import ./alphabet { Letter }
+import ./draft { Clue, Draft }
+import ./grid { Grid, Square, Step }
+import ./problem { Problem }
+
+// A clue's answer, and the squares that its arrow leads through.
+pub data Entry { clue: Clue, path: List<Step>, letters: List<Letter> }
+
+fn Entry.fits(self) -> Bool { @path.size == @letters.size }
+
+spec fn Entry.covers(self, square: Square) -> Bool {
+  any step in @path { step.square == square }
+}
+
+fn entry_of(grid: Grid, clue: Clue) -> Entry {
+  claim result.clue == clue and result.letters == clue.letters()
+  claim grid.leads_along(clue.at, clue.arrow, result.path)
+
+  Entry { clue, path: grid.trace(clue.at, clue.arrow), letters: clue.letters() }
+}
+
+// For each square that an arrow leads through, the different letters that answers put there.
+type Marks = Map<Square, List<Letter>>
+
+spec fn has_mark(marks: Marks, square: Square, letter: Letter) -> Bool {
+  marks.get(square) is some(letters) and letters.has(letter)
+}
+
+// An answer of the wrong length leaves no letters, or one slip would spoil all of its crossings.
+fn mark(entries: [Entry]) -> Marks {
+  claim every square, _ in result {
+    any entry in entries { entry.covers(square) }
+  }
+
+  claim every entry in entries {
+    if entry.fits() {
+      every i in 0..entry.path.size { has_mark(result, entry.path[i].square, entry.letters[i]) }
+    }
+  }
+
+  var marks = Marks()
+  for entry in entries {
+    for i, step in entry.path {
+      edit letters = marks.get_or_insert(step.square, [])
+      if entry.fits() { letters.push_unique(entry.letters[i]) }
+    }
+  }
+
+  marks
+}
+
+// A draft with its answers filled in. Only `check` makes one.
+pub type Crossword {
+  pub readonly grid: Grid,
+  pub readonly entries: List<Entry>,
+  pub readonly problems: List<Problem>,
+  marks: Marks,
+}
+
+pub fn Crossword.is_sound(self) -> Bool { @problems.is_empty() }
+
+// Returns none unless the answers agree on one letter for the square.
+pub fn Crossword.letter_at(self, square: Square) -> Letter? {
+  if @marks.get(square) is some([letter]) { letter } else { none }
+}
+
+// Whether the filled grid reads as the entry's answer, from its first square to its last.
+spec fn Crossword.spells(self, entry: Entry) -> Bool {
+  entry.path.size == entry.letters.size
+    and every i in 0..entry.path.size { @letter_at(entry.path[i].square) == entry.letters[i] }
+}
+
+pub fn check(draft: Draft) -> Crossword {
+  // Each clue has an entry, with its answer, along its arrow.
+  claim result.entries.size == draft.clues.size
+  claim every i in 0..draft.clues.size { result.entries[i].clue == draft.clues[i] }
+  claim every entry in result.entries {
+    entry.letters == entry.clue.letters()
+      and result.grid.leads_along(entry.clue.at, entry.clue.arrow, entry.path)
+  }
+
+  // Every letter square belongs to a clued answer.
+  claim every square: Square {
+    if result.is_sound() and result.grid.is_letter(square) {
+      any entry in result.entries { entry.covers(square) }
+    }
+  }
+
+  // Every answer can be read in the one grid, so crossings agree.
+  claim if result.is_sound() {
+    every entry in result.entries { result.spells(entry) }
+  }
+
+  grid = draft.grid()
+  entries = draft.clues.map(clue => entry_of(grid, clue))
+  marks = mark(entries)
+  problems = wrong_lengths(entries) + unclued_squares(grid, marks) + bad_crossings(marks)
+  Crossword { grid, entries, problems, marks }
+}
+
+fn wrong_lengths(entries: [Entry]) -> List<Problem> {
+  entries.filter(entry => not entry.fits()).map(entry => Problem {
+    at: entry.clue.at,
+    fault: :wrong_length(entry.clue.arrow, entry.path.size, entry.letters.size),
+  })
+}
+
+fn unclued_squares(grid: Grid, marks: Marks) -> List<Problem> {
+  unclued = grid.squares().filter(square => grid.is_letter(square) and not marks.has(square))
+  unclued.map(at => Problem { at, fault: :unclued })
+}
+
+fn bad_crossings(marks: Marks) -> List<Problem> {
+  claim if result.is_empty() {
+    every _, letters in marks { letters.size <= 1 }
+  }
+
+  var problems = List<Problem>()
+  for at, letters in marks {
+    if letters.size > 1 { problems.push(Problem { at, fault: :crossing(letters) }) }
+  }
+
+  problems
+}

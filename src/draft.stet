@@ -1,0 +1,56 @@
+// A puzzle as its setter writes it. A draft can be saved however unfinished it is, so these types
+// only limit its size. crossword.stet says what's wrong with one.
+import json { Json }
+import ./alphabet { Letter }
+import ./grid { Arrow, Block, Direction, Grid, Ordinal, Square }
+import ./wording { Line, Title }
+
+pub type Answer = Text
+  where it.size <= 300 and is_spelled(it),
+    "must have letters from A to Ö, and otherwise only spaces and hyphens"
+
+fn is_spelled(answer: Str) -> Bool {
+  alphabet.spell(answer) is some(letters) and not letters.is_empty()
+}
+
+// Several clues can share a square. One that's in a picture needs no text.
+pub data Clue { at: Square, arrow: Arrow, text: Line = "", answer: Answer }
+
+pub fn Clue.letters(self) -> List<Letter> {
+  alphabet.spell(@answer) else panic("an Answer can be spelled")
+}
+
+pub data Picture { at: Square, rows: Ordinal, columns: Ordinal, caption: Line = "" }
+
+pub fn Picture.block(self) -> Block { Block { at: @at, rows: @rows, columns: @columns } }
+
+pub data Turn { at: Square, direction: Direction }
+
+pub type Clues = List<Clue> where it.size <= 2_000, "must have at most 2,000 clues"
+pub type Pictures = List<Picture> where it.size <= 50, "must have at most 50 pictures"
+pub type Squares = List<Square> where it.size <= 2_500, "must have at most 2,500 squares"
+pub type Turns = List<Turn> where it.size <= 2_500, "must have at most 2,500 turns"
+
+// `fillers` are squares that are left empty.
+pub data Draft {
+  title: Title,
+  rows: Ordinal,
+  columns: Ordinal,
+  clues: Clues = [],
+  pictures: Pictures = [],
+  fillers: Squares = [],
+  turns: Turns = [],
+}
+
+pub Draft is Json
+
+pub fn Draft.grid(self) -> Grid {
+  Grid {
+    rows: @rows,
+    columns: @columns,
+    pictures: @pictures.map(picture => picture.block()),
+    clue_squares: Set.of(@clues.map(clue => clue.at)),
+    fillers: Set.of(@fillers),
+    turns: Map.of(@turns, turn => (turn.at, turn.direction)),
+  }
+}

@@ -1,0 +1,34 @@
+// Puzzles for the tests.
+import ./draft { Answer, Clue, Draft, Picture }
+import ./grid { Arrow, Ordinal, Square }
+import ./wording { Line }
+
+pub fn at(row: Ordinal, column: Ordinal) -> Square { Square { row, column } }
+
+pub fn clue(at: Square, arrow: Arrow, text: Line, answer: Answer) -> Clue {
+  Clue { at, arrow, text, answer }
+}
+
+// The stars are a picture, each # has clues, and the dash is a filler.
+//
+//     * * # B #
+//     * * R Å G
+//     # S Ä T E
+//     # Ö V - R
+pub fn boat() -> Draft {
+  Draft {
+    title: "Båtkrysset",
+    rows: 4,
+    columns: 5,
+    pictures: [Picture { at: at(1, 1), rows: 2, columns: 2, caption: "Sädesslag" }],
+    clues: [
+      clue(at(2, 2), :right, "", "råg"),
+      clue(at(1, 3), :down, "Mickel", "räv"),
+      clue(at(1, 3), :right_down, "Har köl", "båt"),
+      clue(at(1, 5), :down, "Skänker", "ger"),
+      clue(at(3, 1), :right, "Sittplats", "säte"),
+      clue(at(4, 1), :right, "Utrop av besvikelse", "öv"),
+    ],
+    fillers: [at(4, 4)],
+  }
+}
