@@ -2,6 +2,7 @@
 import ./alphabet { Letter }
 import ./draft { Clue, Draft }
 import ./grid { Grid, Square, Step }
+import ./layout
 import ./problem { Problem }
 
 // A clue's answer, and the squares that its arrow leads through.
@@ -95,7 +96,10 @@ pub fn check(draft: Draft) -> Crossword {
   grid = draft.grid()
   entries = draft.clues.map(clue => entry_of(grid, clue))
   marks = mark(entries)
-  problems = wrong_lengths(entries) + unclued_squares(grid, marks) + bad_crossings(marks)
+  problems = layout.problems(draft, grid)
+    + wrong_lengths(entries)
+    + unclued_squares(grid, marks)
+    + bad_crossings(marks)
   Crossword { grid, entries, problems, marks }
 }
 

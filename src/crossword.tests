@@ -49,3 +49,9 @@ test "an answer that turns onto its crossing has to agree with it" {
   draft.clues[0].answer = "rågen"
   expect check(draft).problems == [Problem { at: at(4, 5), fault: :crossing(['N', 'R']) }]
 }
+
+test "a draft with a faulty layout isn't sound, though its answers fit" {
+  var draft = boat()
+  draft.clues[3].text = ""
+  expect not check(draft).is_sound()
+}

@@ -46,6 +46,12 @@ pub fn Block.covers(self, square: Square) -> Bool {
   @at.row <= square.row < @at.row + @rows and @at.column <= square.column < @at.column + @columns
 }
 
+pub fn Block.overlaps(self, other: Block) -> Bool {
+  // If they share any square, they share this one.
+  corner = Square { row: max(@at.row, other.at.row), column: max(@at.column, other.at.column) }
+  @covers(corner) and other.covers(corner)
+}
+
 // A square holds a letter unless something else is on it. `turns` are the letter squares that have
 // a small arrow of their own, which every answer that gets there follows.
 pub data Grid {
@@ -58,6 +64,10 @@ pub data Grid {
 }
 
 pub fn Grid.has(self, square: Square) -> Bool { square.row <= @rows and square.column <= @columns }
+
+pub fn Grid.has_block(self, block: Block) -> Bool {
+  block.at.moved(block.rows - 1, block.columns - 1) is some(last) and @has(last)
+}
 
 pub fn Grid.squares(self) -> List<Square> {
   claim every square: Square { result.has(square) == @has(square) }

@@ -5,6 +5,12 @@ import ./grid { Arrow, Square }
 pub data Problem { at: Square, fault: Fault }
 
 pub type Fault =
+  | off_grid
+  | overlap
+  | no_clues
+  | no_text(arrow: Arrow)
+  | repeated_arrow(arrow: Arrow)
+  | stray_turn
   | wrong_length(arrow: Arrow, squares: Int, letters: Int)
   | unclued
   | crossing(letters: List<Letter>)

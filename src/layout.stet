@@ -1,0 +1,63 @@
+// Finds what would make a draft impossible to print or to read, whatever its answers are.
+import ./draft { Draft, Picture }
+import ./grid { Arrow, Grid, Square }
+import ./problem { Problem }
+import ./wording
+
+pub fn problems(draft: Draft, grid: Grid) -> List<Problem> {
+  of_pictures(draft.pictures, grid)
+    + of_fillers(draft, grid)
+    + of_clues(draft, grid)
+    + of_turns(draft, grid)
+}
+
+fn of_pictures(pictures: [Picture], grid: Grid) -> List<Problem> {
+  var found = List<Problem>()
+  for i, picture in pictures {
+    block = picture.block()
+    if not grid.has_block(block) { found.push(Problem { at: picture.at, fault: :off_grid }) }
+    if pictures[..i].any(earlier => earlier.block().overlaps(block)) {
+      found.push(Problem { at: picture.at, fault: :overlap })
+    }
+  }
+
+  found
+}
+
+fn of_fillers(draft: Draft, grid: Grid) -> List<Problem> {
+  var found = List<Problem>()
+  for at in draft.fillers {
+    if not grid.has(at) { found.push(Problem { at, fault: :off_grid }) }
+    if grid.is_in_picture(at) or grid.clue_squares.has(at) {
+      found.push(Problem { at, fault: :overlap })
+    }
+  }
+
+  found
+}
+
+fn of_clues(draft: Draft, grid: Grid) -> List<Problem> {
+  if draft.clues.is_empty() {
+    return [Problem { at: Square { row: 1, column: 1 }, fault: :no_clues }]
+  }
+
+  var found = List<Problem>(), arrows = Set<(Square, Arrow)>()
+  for clue in draft.clues {
+    (at, arrow) = (clue.at, clue.arrow)
+    if not grid.has(at) { found.push(Problem { at, fault: :off_grid }) }
+    if arrows.has((at, arrow)) { found.push(Problem { at, fault: :repeated_arrow(arrow) }) }
+    arrows.add((at, arrow))
+    if wording.is_blank(clue.text) and not grid.is_in_picture(at) {
+      found.push(Problem { at, fault: :no_text(arrow) })
+    }
+  }
+
+  found
+}
+
+fn of_turns(draft: Draft, grid: Grid) -> List<Problem> {
+  stray = draft.turns.filter(
+    turn => not grid.is_letter(turn.at) or grid.turns.get(turn.at) != turn.direction
+  )
+  stray.map(turn => Problem { at: turn.at, fault: :stray_turn })
+}

@@ -1,0 +1,52 @@
+import ./draft { Turn }
+import ./samples { at, boat, clue }
+
+fn problems_after(change: fn(edit Draft)) -> List<Problem> {
+  var draft = boat()
+  change(edit draft)
+  problems(draft, draft.grid())
+}
+
+expect problems_after(_ => {}) == []
+
+test "pictures may touch each other and the edge, but not cross them" {
+  expect problems_after(draft => draft.pictures.push(Picture { at: at(1, 3), rows: 3, columns: 3 }))
+    == []
+  expect problems_after(draft => draft.pictures.push(Picture { at: at(3, 1), rows: 2, columns: 3 }))
+    == []
+  expect problems_after(draft => draft.pictures.push(Picture { at: at(1, 3), rows: 1, columns: 4 }))
+    == [Problem { at: at(1, 3), fault: :off_grid }]
+  expect problems_after(draft => draft.pictures.push(Picture { at: at(3, 1), rows: 3, columns: 1 }))
+    == [Problem { at: at(3, 1), fault: :off_grid }]
+  expect problems_after(draft => draft.pictures.push(Picture { at: at(2, 2), rows: 1, columns: 1 }))
+    == [Problem { at: at(2, 2), fault: :overlap }]
+}
+
+test "a filler has a square of the grid to itself" {
+  expect problems_after(draft => draft.fillers.push(at(5, 1)))
+    == [Problem { at: at(5, 1), fault: :off_grid }]
+
+  taken = each(at(1, 1), at(3, 1))
+  expect problems_after(draft => draft.fillers.push(taken))
+    == [Problem { at: taken, fault: :overlap }]
+}
+
+test "a clue is in the grid, has an arrow of its own, and has a text unless it's in a picture" {
+  expect problems_after(draft => draft.clues.push(clue(at(2, 6), :left_down, "Skänker", "ger")))
+    == [Problem { at: at(2, 6), fault: :off_grid }]
+  expect problems_after(draft => draft.clues.push(clue(at(1, 5), :down, "Räcker", "ger")))
+    == [Problem { at: at(1, 5), fault: :repeated_arrow(:down) }]
+  expect problems_after(draft => draft.clues[3].text = " \u{A0}")
+    == [Problem { at: at(1, 5), fault: :no_text(:down) }]
+  expect problems_after(draft => draft.clues.clear())
+    == [Problem { at: at(1, 1), fault: :no_clues }]
+}
+
+test "a turn is in a letter square, and points one way" {
+  expect problems_after(draft => draft.turns.push(Turn { at: at(1, 5), direction: :down }))
+    == [Problem { at: at(1, 5), fault: :stray_turn }]
+
+  both_ways = [Turn { at: at(2, 5), direction: :down }, Turn { at: at(2, 5), direction: :right }]
+  expect problems_after(draft => draft.turns.extend(both_ways))
+    == [Problem { at: at(2, 5), fault: :stray_turn }]
+}
