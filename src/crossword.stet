@@ -1,6 +1,6 @@
 // Fills a draft's grid with its answers, and finds what's wrong with it.
 import ./alphabet { Letter }
-import ./draft { Clue, Draft }
+import ./draft { Clue, Draft, Prize }
 import ./grid { Grid, Square, Step }
 import ./layout
 import ./problem { Problem }
@@ -57,6 +57,7 @@ pub type Crossword {
   pub readonly entries: List<Entry>,
   pub readonly problems: List<Problem>,
   marks: Marks,
+  prize: Prize,
 }
 
 pub fn Crossword.is_sound(self) -> Bool { @problems.is_empty() }
@@ -64,6 +65,26 @@ pub fn Crossword.is_sound(self) -> Bool { @problems.is_empty() }
 // Returns none unless the answers agree on one letter for the square.
 pub fn Crossword.letter_at(self, square: Square) -> Letter? {
   if @marks.get(square) is some([letter]) { letter } else { none }
+}
+
+// Returns none unless each of the squares has a letter.
+fn Crossword.word_at(self, squares: [Square]) -> List<Letter>? {
+  claim (result is none) == squares.any(square => @letter_at(square) is none)
+  claim if result is some(word) {
+    word.size == squares.size and every i in 0..word.size { @letter_at(squares[i]) == word[i] }
+  }
+
+  var word = List<Letter>()
+  for square in squares { word.push(try @letter_at(square)) }
+  word
+}
+
+// Returns none if there's no prize, or one of its squares has no letter yet.
+pub fn Crossword.prize_phrase(self) -> Text? {
+  if @prize.is_empty() { return none }
+  var words = List<Text>()
+  for squares in @prize { words.push(alphabet.text_of(try @word_at(squares))) }
+  words.join(" ")
 }
 
 // Whether the filled grid reads as the entry's answer, from its first square to its last.
@@ -100,7 +121,7 @@ pub fn check(draft: Draft) -> Crossword {
     + wrong_lengths(entries)
     + unclued_squares(grid, marks)
     + bad_crossings(marks)
-  Crossword { grid, entries, problems, marks }
+  Crossword { grid, entries, problems, marks, prize: draft.prize }
 }
 
 fn wrong_lengths(entries: [Entry]) -> List<Problem> {

@@ -1,5 +1,5 @@
 import ./draft { Answer, Turn }
-import ./samples { at, boat, clue }
+import ./samples { at, boat, clue, prize_boat }
 
 fn problems_with_answer(index: Int, answer: Answer) -> List<Problem> {
   var draft = boat()
@@ -54,4 +54,76 @@ test "a draft with a faulty layout isn't sound, though its answers fit" {
   var draft = boat()
   draft.clues[3].text = ""
   expect not check(draft).is_sound()
+}
+
+test "the prize phrase is read from the numbered squares, once they all have letters" {
+  expect check(boat()).prize_phrase() is none
+
+  var draft = prize_boat()
+  expect check(draft).is_sound() and check(draft).prize_phrase() == "GRÖT ÄR"
+  draft.clues[0].answer = "rår"
+  expect check(draft).prize_phrase() is none
+}
+
+// A filled grid of 6 by 6, with none for a square that holds no letter. Its top row and its left
+// column are cleared for clues.
+type Filled = [[Letter?; 6]; 6]
+
+fn letter_in(filled: Filled, row: Int, column: Int) -> Letter? {
+  if 2 <= row <= 6 and 2 <= column <= 6 { filled[row - 1][column - 1] } else { none }
+}
+
+fn word_in(filled: Filled, row: Int, column: Int, down: Int, right: Int) -> Text {
+  letter = letter_in(filled, row + down, column + right) else return ""
+  "{letter}{word_in(filled, row + down, column + right, down, right)}"
+}
+
+// Clues every word of the grid, across and down, as a setter would.
+fn draft_of(filled: Filled) -> Draft {
+  var draft = Draft { title: "Kryss", rows: 6, columns: 6 }
+  for row in 1..=6 {
+    for column in 1..=6 {
+      if letter_in(filled, row, column) is not none { continue }
+      (across, down) = (word_in(filled, row, column, 0, 1), word_in(filled, row, column, 1, 0))
+      if across != "" {
+        draft.clues.push(clue(at(row, column), :right, "Vågrätt", across))
+      }
+
+      if down != "" {
+        draft.clues.push(clue(at(row, column), :down, "Lodrätt", down))
+      }
+
+      if across == "" and down == "" { draft.fillers.push(at(row, column)) }
+    }
+  }
+
+  draft
+}
+
+// The claims on `check` would all hold if it refused every draft.
+test "any grid whose words are all clued is sound, and is filled as it was" (filled: Filled) {
+  crossword = check(draft_of(filled))
+  expect crossword.is_sound() or crossword.entries.is_empty()
+  for square in crossword.grid.squares() {
+    expect crossword.letter_at(square) == letter_in(filled, square.row, square.column)
+  }
+}
+
+test "one wrong letter in such a grid is found at its square" (
+  filled: Filled,
+  pick: u16,
+  wrong: Letter,
+) {
+  var draft = draft_of(filled)
+  if draft.clues.is_empty() { return }
+  edit changed = draft.clues[pick % draft.clues.size]
+  var letters = changed.letters()
+  i = pick % letters.size
+  if letters[i] == wrong { return }
+  letters[i] = wrong
+  changed.answer = alphabet.text_of(letters)
+
+  Square { row, column } = copy changed.at
+  square = if changed.arrow is :right { at(row, column + i + 1) } else { at(row + i + 1, column) }
+  expect check(draft).problems.map(problem => problem.at) == [square]
 }

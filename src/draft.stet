@@ -31,7 +31,11 @@ pub type Pictures = List<Picture> where it.size <= 50, "must have at most 50 pic
 pub type Squares = List<Square> where it.size <= 2_500, "must have at most 2,500 squares"
 pub type Turns = List<Turn> where it.size <= 2_500, "must have at most 2,500 turns"
 
-// `fillers` are squares that are left empty.
+pub type PrizeWord = List<Square> where 1 <= it.size <= 100, "must have 1 to 100 squares"
+pub type Prize = List<PrizeWord> where it.size <= 50, "must have at most 50 words"
+
+// `fillers` are squares that are left empty. `prize` has the squares of each word of the prize
+// phrase, and is empty if the puzzle has no contest.
 pub data Draft {
   title: Title,
   rows: Ordinal,
@@ -40,6 +44,7 @@ pub data Draft {
   pictures: Pictures = [],
   fillers: Squares = [],
   turns: Turns = [],
+  prize: Prize = [],
 }
 
 pub Draft is Json
@@ -53,4 +58,11 @@ pub fn Draft.grid(self) -> Grid {
     fillers: Set.of(@fillers),
     turns: Map.of(@turns, turn => (turn.at, turn.direction)),
   }
+}
+
+// The squares are numbered from 1, straight through the words of the phrase.
+pub fn Draft.numbered_squares(self) -> List<Square> {
+  var squares = List<Square>()
+  for word in @prize { squares.extend(word) }
+  squares
 }

@@ -9,6 +9,7 @@ pub fn problems(draft: Draft, grid: Grid) -> List<Problem> {
     + of_fillers(draft, grid)
     + of_clues(draft, grid)
     + of_turns(draft, grid)
+    + of_numbers(draft, grid)
 }
 
 fn of_pictures(pictures: [Picture], grid: Grid) -> List<Problem> {
@@ -60,4 +61,15 @@ fn of_turns(draft: Draft, grid: Grid) -> List<Problem> {
     turn => not grid.is_letter(turn.at) or grid.turns.get(turn.at) != turn.direction
   )
   stray.map(turn => Problem { at: turn.at, fault: :stray_turn })
+}
+
+fn of_numbers(draft: Draft, grid: Grid) -> List<Problem> {
+  var found = List<Problem>(), numbered = Set<Square>()
+  for i, at in draft.numbered_squares() {
+    if not grid.is_letter(at) { found.push(Problem { at, fault: :stray_number(i + 1) }) }
+    if numbered.has(at) { found.push(Problem { at, fault: :second_number(i + 1) }) }
+    numbered.add(at)
+  }
+
+  found
 }

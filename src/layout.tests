@@ -50,3 +50,10 @@ test "a turn is in a letter square, and points one way" {
   expect problems_after(draft => draft.turns.extend(both_ways))
     == [Problem { at: at(2, 5), fault: :stray_turn }]
 }
+
+test "a prize number is in a letter square, which has no other" {
+  expect problems_after(draft => draft.prize = [[at(1, 4)], [at(2, 3), at(4, 4)]])
+    == [Problem { at: at(4, 4), fault: :stray_number(3) }]
+  expect problems_after(draft => draft.prize = [[at(1, 4)], [at(1, 4)]])
+    == [Problem { at: at(1, 4), fault: :second_number(2) }]
+}

@@ -11,6 +11,8 @@ pub type Fault =
   | no_text(arrow: Arrow)
   | repeated_arrow(arrow: Arrow)
   | stray_turn
+  | stray_number(number: Int)
+  | second_number(number: Int)
   | wrong_length(arrow: Arrow, squares: Int, letters: Int)
   | unclued
   | crossing(letters: List<Letter>)

@@ -32,3 +32,8 @@ pub fn boat() -> Draft {
     fillers: [at(4, 4)],
   }
 }
+
+// The same grid, with the prize phrase GRÖT ÄR.
+pub fn prize_boat() -> Draft {
+  Draft { ..boat(), prize: [[at(2, 5), at(2, 3), at(4, 2), at(3, 4)], [at(3, 3), at(4, 5)]] }
+}
