@@ -1,5 +1,52 @@
-// Who may do what.
+// Who may do what. Handlers look inside a puzzle only through these functions.
+import error
+import server/http
+import server/private_rows { Private }
+import server/saved_state { Tx }
 import server/verbs
+import ./draft { Draft }
+import ./roles { Role }
+import ./state { State }
 
-// The numbers are the ranks in roles.stet.
+// A handler's first parameter. The numbers are the ranks in roles.stet.
+pub type Setter = verbs.HasRole<Text, 2>
 pub type Editor = verbs.HasRole<Text, 3>
+
+// Who is asking. Handlers can't make one up, or test its role themselves.
+pub check Viewer { pub readonly id: Text, rank: Int }
+
+pub fn viewer_for(caller: http.SignedIn<Text>) -> Viewer {
+  claim result.id == caller.id and result.rank == caller.role
+
+  Viewer { id: caller.id, rank: caller.role }
+}
+
+// Who a change is for.
+pub fn writer_for(tx: Tx) -> Viewer {
+  claim result.id == tx.user_id and result.rank == tx.role
+
+  Viewer { id: tx.user_id, rank: tx.role }
+}
+
+pub fn Viewer.sees_every_puzzle(self) -> Bool { @rank >= Role.editor.rank }
+
+// A draft has its answers, so this returns none for anyone but its setter and the editors.
+pub fn read_draft(viewer: Viewer, stored: Private<Draft>) -> Draft? {
+  claim if result is not none {
+    viewer.rank >= Role.editor.rank
+      or (viewer.rank == Role.setter.rank and viewer.id == stored.owner)
+  }
+
+  if viewer.rank < Role.setter.rank { return none }
+  stored.read(
+    private_rows.read_as(if viewer.sees_every_puzzle() { stored.owner } else { viewer.id })
+  )
+}
+
+pub data Puzzle { setter: Text, draft: Draft }
+
+// Another setter's puzzle gets 404, as if it didn't exist.
+pub fn puzzle(state: State, viewer: Viewer, id: Str) -> Puzzle {
+  stored = error.found(state.puzzles.get(id))
+  Puzzle { setter: stored.owner, draft: error.found(read_draft(viewer, stored)) }
+}

@@ -67,6 +67,8 @@ pub fn Crossword.letter_at(self, square: Square) -> Letter? {
   if @marks.get(square) is some([letter]) { letter } else { none }
 }
 
+pub fn Crossword.filled_rows(self) -> List<Text> { @grid.draw(square => @letter_at(square)) }
+
 // Returns none unless each of the squares has a letter.
 fn Crossword.word_at(self, squares: [Square]) -> List<Letter>? {
   claim (result is none) == squares.any(square => @letter_at(square) is none)

@@ -97,6 +97,26 @@ pub fn Grid.is_letter(self, square: Square) -> Bool {
   @has(square) and not (@clue_squares.has(square) or @fillers.has(square) or @is_in_picture(square))
 }
 
+// Draws each row as a text with one character for each square.
+pub fn Grid.draw(self, letter_at: fn(Square) -> Char?) -> List<Text> {
+  var rows = List.filled(@rows, Text())
+  for square in @squares() {
+    symbol = if @is_in_picture(square) {
+      '*'
+    } else if @clue_squares.has(square) {
+      '#'
+    } else if @fillers.has(square) {
+      '-'
+    } else {
+      letter_at(square) else '.'
+    }
+
+    rows[square.row - 1].push_char(symbol)
+  }
+
+  rows
+}
+
 // One square of an answer, and the way that the answer goes on from there.
 pub data Step { square: Square, onward: Direction }
 

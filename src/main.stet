@@ -8,14 +8,21 @@ import server/auth
 import server/config
 import server/http
 import server/members
+import server/private_rows
 import server/saved_state
+import ./access
 import ./accounts
 import ./planning
+import ./puzzles
 import ./roles { Role }
 import ./state { database }
 
+// A stored puzzle can only be opened by these functions, each of which claims whom it's opened for.
+claim never uses private_rows.read_as except [access.read_draft]
+
 fn add_routes(edit router: http.Router<Text>) {
   accounts.add_routes(edit router)
+  puzzles.add_routes(edit router)
   planning.add_routes(edit router)
   router.health("/healthz", () => true)
 }

@@ -1,6 +1,8 @@
 // What the scenes share. A scene runs the real server on a simulated network, disk and clock, which
 // starts just after 09:00 UTC on 2027-03-01.
+import json
 import server/scenarios { Reply, TestClient, anonymous, as_user }
+import ./draft { Draft }
 import ./main
 
 pub fn with_server(scene: fn()) {
@@ -27,4 +29,9 @@ pub fn give_role(staff: TestClient, id: Str, role: Str) -> Reply {
 pub fn member(name: Str, role: Str) -> TestClient {
   expect give_role(publisher(), sign_up(name), role).status() == 200
   signed_in(name)
+}
+
+// Returns the puzzle's id.
+pub fn add_puzzle(setter: TestClient, draft: Draft) -> Text {
+  setter.post("/puzzles", json.encode(draft)).text_at("id")
 }

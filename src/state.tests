@@ -1,5 +1,6 @@
 // These tests break each rule in `State.rules` on purpose. The routes never do, so nothing else
 // would notice if a rule were weakened.
+import ./samples { boat }
 
 // Returns the name of the rule that refuses this edit, or its message if it has one.
 fn broken_rule(before: State, user_id: Str, role: Role, make_edit: fn(edit State)) -> Text? {
@@ -25,4 +26,32 @@ test "there are at most 10,000 issues" {
   expect broken_rule(full, "eva", :editor, state => add_issue(edit state, "0")) is none
   expect broken_rule(full, "eva", :editor, state => add_issue(edit state, "one more"))
     == "There are too many issues."
+}
+
+fn add_puzzle(edit state: State, id: Str, setter: Str) {
+  state.puzzles.put(id, Private(setter, boat()))
+}
+
+test "only its setter or an editor changes a puzzle, and it stays the setter's" {
+  var before = State {}
+  add_puzzle(edit before, "p", "sam")
+  expect broken_rule(before, "sam", :setter, state => state.puzzles.remove("p")) is none
+  expect broken_rule(before, "eva", :editor, state => state.puzzles.remove("p")) is none
+
+  rule = "only its setter or an editor changes a puzzle, and it stays the setter's"
+  expect broken_rule(before, "siv", :setter, state => state.puzzles.remove("p")) == rule
+  expect broken_rule(before, "sam", :subscriber, state => state.puzzles.remove("p")) == rule
+  expect broken_rule(before, "siv", :setter, state => add_puzzle(edit state, "q", "sam")) == rule
+  expect broken_rule(before, "eva", :editor, state => add_puzzle(edit state, "p", "eva")) == rule
+}
+
+test "a setter has at most 10,000 puzzles" {
+  var before = State {}
+  empty = Private("sam", Draft { title: "Kryss", rows: 1, columns: 1 })
+  for number in 1..10_000 { before.puzzles.put("{number}", empty) }
+  expect broken_rule(before, "sam", :setter, state => add_puzzle(edit state, "p", "sam")) is none
+
+  add_puzzle(edit before, "p", "sam")
+  expect broken_rule(before, "sam", :setter, state => add_puzzle(edit state, "q", "sam"))
+    == "You have too many puzzles."
 }
