@@ -60,6 +60,8 @@ pub fn Draft.grid(self) -> Grid {
   }
 }
 
+pub fn Draft.has_prize(self) -> Bool { not @prize.is_empty() }
+
 // The squares are numbered from 1, straight through the words of the phrase.
 pub fn Draft.numbered_squares(self) -> List<Square> {
   var squares = List<Square>()

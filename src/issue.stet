@@ -1,4 +1,27 @@
-// An issue of the magazine.
+// An issue of the magazine, and its dates.
 import ./wording { Title }
 
-pub data Issue { title: Title, planned_at: Moment }
+// How long readers have to enter a contest, from the moment that its issue is released.
+pub type EntryDays = Int where 1 <= it <= 365
+
+// A puzzle in an issue. It has a contest if it has `entry_days`.
+pub data Placement { puzzle: Text, entry_days: EntryDays? }
+
+pub data Issue { title: Title, planned_at: Moment, puzzles: List<Placement> = [] }
+
+pub fn Issue.placement(self, puzzle: Str) -> Placement? {
+  @puzzles.first_where(placement => placement.puzzle == puzzle)
+}
+
+// Puts a puzzle at `position`, counting from 1. Without one, it stays where it is, or goes last if
+// it's new. Returns false if there's no such position.
+pub fn Issue.place(edit self, placement: Placement, position: Int?) -> Bool {
+  current = @puzzles.find_where(other => other.puzzle == placement.puzzle)
+  last = if current is none { @puzzles.size + 1 } else { @puzzles.size }
+  wanted = position else current.map(index => index + 1) else last
+  if not (1 <= wanted <= last) { return false }
+
+  if current is some(index) { _ = @puzzles.remove(index) }
+  @puzzles.insert(wanted - 1, placement)
+  true
+}

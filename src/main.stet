@@ -17,8 +17,9 @@ import ./puzzles
 import ./roles { Role }
 import ./state { database }
 
-// A stored puzzle can only be opened by these functions, each of which claims whom it's opened for.
-claim never uses private_rows.read_as except [access.read_draft]
+// A stored puzzle can only be opened by these functions, each of which claims whom it's opened for,
+// and by the store's rules, which show it to nobody.
+claim never uses private_rows.read_as except [access.read_draft, state.State.rules]
 
 fn add_routes(edit router: http.Router<Text>) {
   accounts.add_routes(edit router)
@@ -38,7 +39,7 @@ fn main() {
   http_config = http.Config {
     max_body: 65_536,
     staff_role: Role.editor.rank,
-    logged_params: ["id"],
+    logged_params: ["id", "puzzle"],
   }
 
   // Check the settings first, since opening the data may upgrade it, and that can't be undone.

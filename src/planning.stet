@@ -1,21 +1,116 @@
 // The routes by which editors plan issues.
+import error
 import json { Json }
+import time
 import server/http { Created, Reply, Request, Response }
+import server/saved_state { Tx }
 import server/verbs { Verbs }
 import ./access { Editor }
-import ./issue { Issue }
-import ./state { database }
+import ./crossword
+import ./issue { EntryDays, Issue, Placement }
+import ./paging { Page }
+import ./plan { Plan }
+import ./state { database, State }
 import ./wording { Title }
 
-pub fn add_routes(edit router: http.Router<Text>) { router.write("POST /issues", create) }
+pub fn add_routes(edit router: http.Router<Text>) {
+  router.write("POST /issues", create)
+  router.read("GET /issues", list)
+  router.read("GET /issues/:id", show)
+  router.write("PATCH /issues/:id", rename)
+  router.write("DELETE /issues/:id", delete)
+  router.write("PUT /issues/:id/puzzles/:puzzle", place)
+  router.write("DELETE /issues/:id/puzzles/:puzzle", take_out)
+}
 
-data NewIssue is Json { title: Title, planned_at: Moment }
-data Plan is Json { id: Text, title: Text, planned_at: Moment }
+type PlannedAt = Moment
+  where 2000 <= time.date(it).year <= 2999, "must be in the years 2000 to 2999"
+
+data NewIssue is Json { title: Title, planned_at: PlannedAt }
 
 fn create(editor: Editor, request: Request, new: NewIssue) -> Response {
   database.write(request, editor.caller, (state, tx) => {
     id = tx.new_id()
     state.issues.insert(id, Issue { title: new.title, planned_at: new.planned_at })
-    Created(Plan { id, title: new.title, planned_at: new.planned_at }).respond()
+    Created(plan.of(state, access.writer_for(tx), id)).respond()
+  })
+}
+
+data Summary { id: Text, title: Text, planned_at: Moment }
+data Summaries is Json { issues: List<Summary>, next: Text? }
+
+fn list(_: Editor, request: Request, page: Page) -> Summaries {
+  database.read(request, state => {
+    latest_first = state.issues.all_by(it => it.date).reversed()
+    found = latest_first.page(page.from, page.limit, (id, issue) => {
+      Summary { id, title: issue.title, planned_at: issue.planned_at }
+    })
+
+    Summaries { issues: found.items, next: found.next }
+  })
+}
+
+fn show(editor: Editor, request: Request, id: Str) -> Plan {
+  database.read(request, state => plan.of(state, access.viewer_for(editor.caller), id))
+}
+
+fn issue_to_change(state: State, id: Str) -> Issue { error.found(state.issues.get(id)) }
+
+fn save(edit state: State, tx: Tx, id: Str, take issue: Issue) -> Response {
+  state.issues.put(id, issue)
+  http.json_of(200, plan.of(state, access.writer_for(tx), id))
+}
+
+data NewTitle is Json { title: Title }
+
+fn rename(editor: Editor, request: Request, id: Str, new: NewTitle) -> Response {
+  database.write(request, editor.caller, (state, tx) => {
+    save(edit state, tx, id, Issue { ..issue_to_change(state, id), title: new.title })
+  })
+}
+
+fn delete(editor: Editor, request: Request, id: Str) -> Response {
+  database.write(request, editor.caller, (state, _) => {
+    _ = issue_to_change(state, id)
+    state.issues.remove(id)
+    http.empty(204)
+  })
+}
+
+data Placing is Json { entry_days: EntryDays?, position: Int? }
+
+fn place(editor: Editor, request: Request, id: Str, puzzle: Str, placing: Placing) -> Response {
+  database.write(request, editor.caller, (state, tx) => {
+    var issue = issue_to_change(state, id)
+    draft = access.puzzle(state, access.writer_for(tx), puzzle).draft
+    if (state.issue_with(puzzle) else id) != id {
+      fail error.conflict("The puzzle is in another issue.", code: "already_placed")
+    }
+
+    if not crossword.check(draft).is_sound() {
+      fail error.conflict("The puzzle still has problems.", code: "unsound")
+    }
+
+    if draft.has_prize() != (placing.entry_days is not none) {
+      fail error.bad_request(
+        "Send entry_days if the puzzle has a prize, and only then.",
+        code: "entry_days",
+      )
+    }
+
+    if not issue.place(Placement { puzzle, entry_days: placing.entry_days }, placing.position) {
+      fail error.bad_request("The issue has no such position.", code: "position")
+    }
+
+    save(edit state, tx, id, issue)
+  })
+}
+
+fn take_out(editor: Editor, request: Request, id: Str, puzzle: Str) -> Response {
+  database.write(request, editor.caller, (state, tx) => {
+    var issue = issue_to_change(state, id)
+    _ = error.found(issue.placement(puzzle))
+    issue.puzzles.retain(placement => placement.puzzle != puzzle)
+    save(edit state, tx, id, issue)
   })
 }

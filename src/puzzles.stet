@@ -1,4 +1,5 @@
 // The routes by which setters draft puzzles.
+import error
 import json { Json }
 import server/http { Created, Reply, Request, Response }
 import server/private_rows { Private }
@@ -9,7 +10,7 @@ import ./crossword
 import ./draft { Draft }
 import ./grid { Arrow, Square }
 import ./paging { Page }
-import ./state { database }
+import ./state { database, State }
 
 pub fn add_routes(edit router: http.Router<Text>) {
   router.read("GET /puzzles", list)
@@ -80,9 +81,19 @@ fn show(setter: Setter, request: Request, id: Str) -> Report {
   )
 }
 
+// What an editor has put in an issue is what gets printed, so it can't change behind their back.
+fn puzzle_to_change(state: State, viewer: Viewer, id: Str) -> Puzzle {
+  puzzle = access.puzzle(state, viewer, id)
+  if state.issue_with(id) is not none {
+    fail error.conflict("The puzzle is in an issue, so it can't change.", code: "placed")
+  }
+
+  puzzle
+}
+
 fn revise(setter: Setter, request: Request, id: Str, draft: Draft) -> Response {
   database.write(request, setter.caller, (state, tx) => {
-    owner = access.puzzle(state, access.writer_for(tx), id).setter
+    owner = puzzle_to_change(state, access.writer_for(tx), id).setter
     state.puzzles.put(id, Private(owner, draft))
     http.json_of(200, report(id, Puzzle { setter: owner, draft }))
   })
@@ -90,28 +101,35 @@ fn revise(setter: Setter, request: Request, id: Str, draft: Draft) -> Response {
 
 fn delete(setter: Setter, request: Request, id: Str) -> Response {
   database.write(request, setter.caller, (state, tx) => {
-    _ = access.puzzle(state, access.writer_for(tx), id)
+    _ = puzzle_to_change(state, access.writer_for(tx), id)
     state.puzzles.remove(id)
     http.empty(204)
   })
 }
 
-data Summary { id: Text, setter: Text, title: Text, has_prize: Bool }
+data Summary { id: Text, setter: Text, title: Text, has_prize: Bool, issue: Text? }
 data Summaries is Json { puzzles: List<Summary>, next: Text? }
 
-fn summary(viewer: Viewer, id: Str, stored: Private<Draft>) -> Summary? {
+fn summary(state: State, viewer: Viewer, id: Str, stored: Private<Draft>) -> Summary? {
   draft = try access.read_draft(viewer, stored)
-  Summary { id, setter: stored.owner, title: draft.title, has_prize: not draft.prize.is_empty() }
+  Summary {
+    id,
+    setter: stored.owner,
+    title: draft.title,
+    has_prize: draft.has_prize(),
+    issue: state.issue_with(id),
+  }
 }
 
 fn list(setter: Setter, request: Request, page: Page) -> Summaries {
   database.read(request, state => {
     viewer = access.viewer_for(setter.caller)
     found = if viewer.sees_every_puzzle() {
-      state.puzzles.all().page(page.from, page.limit, (id, stored) => summary(viewer, id, stored))
+      state.puzzles.all()
+        .page(page.from, page.limit, (id, stored) => summary(state, viewer, id, stored))
     } else {
       own = state.puzzles.all_with_key(it => it.setter, viewer.id)
-      own.page(page.from, page.limit, (id, stored) => summary(viewer, id, stored))
+      own.page(page.from, page.limit, (id, stored) => summary(state, viewer, id, stored))
     }
 
     Summaries { puzzles: found.items, next: found.next }

@@ -35,3 +35,18 @@ pub fn member(name: Str, role: Str) -> TestClient {
 pub fn add_puzzle(setter: TestClient, draft: Draft) -> Text {
   setter.post("/puzzles", json.encode(draft)).text_at("id")
 }
+
+// Plans an issue for 09:00 UTC on a date, and returns its path.
+pub fn add_issue(editor: TestClient, date: Str) -> Text {
+  body = json.object().put("title", "Kryss {date}").put("planned_at", "{date}T09:00:00Z").finish()
+  "/issues/{editor.post("/issues", body).text_at("id")}"
+}
+
+// Saves a puzzle and puts it in an issue, with a contest of 14 days if it has a prize. Returns its
+// id.
+pub fn add_to_issue(editor: TestClient, issue: Str, draft: Draft) -> Text {
+  id = add_puzzle(editor, draft)
+  body = if draft.has_prize() { `{"entry_days":14}` } else { `{}` }
+  expect editor.put("{issue}/puzzles/{id}", body).status() == 200
+  id
+}

@@ -2,11 +2,13 @@
 import server/private_rows { Private }
 import server/saved_state { Tx }
 import server/store
+import ./crossword
 import ./draft { Draft }
-import ./issue { Issue }
+import ./issue { Issue, Placement }
 import ./roles { Role }
 
 const max_issues = 10_000
+const max_puzzles_per_issue = 50
 const max_puzzles_per_setter = 10_000
 
 pub data PuzzleIndexes { setter: store.Index<Text> }
@@ -15,15 +17,36 @@ pub PuzzleIndexes is store.Indexes<Text, Private<Draft>> {
   fn add_keys(edit self, _id: Text, puzzle: Private<Draft>) { @setter.add(puzzle.owner) }
 }
 
+pub data IssueIndexes { date: store.Index<Moment>, puzzle: store.Index<Text> }
+
+pub IssueIndexes is store.Indexes<Text, Issue> {
+  fn add_keys(edit self, _id: Text, issue: Issue) {
+    @date.add(issue.planned_at)
+
+    // A puzzle is in one issue at most, so it has one contest at most.
+    for placement in issue.puzzles { @puzzle.add_unique(placement.puzzle) }
+  }
+}
+
 pub type State {
   // A puzzle's owner is its setter. Only access.stet and the rules below can look inside one.
   pub puzzles: store.Table<Text, Private<Draft>, store.InMemory, PuzzleIndexes> = store.Table(),
-  pub issues: store.Table<Text, Issue> = store.Table(),
+  pub issues: store.Table<Text, Issue, store.InMemory, IssueIndexes> = store.Table(),
 }
 
 pub State is store.Tables
 
 pub const database = saved_state.Database<State>.new()
+
+// Returns the id of the issue that a puzzle is in.
+pub fn State.issue_with(self, puzzle: Str) -> Text? {
+  (id, _) = try @issues.find(it => it.puzzle, puzzle)
+  id
+}
+
+fn is_fit_to_print(draft: Draft, placement: Placement) -> Bool {
+  crossword.check(draft).is_sound() and draft.has_prize() == (placement.entry_days is not none)
+}
 
 pub State is saved_state.Stored {
   keeps_members = true
@@ -51,6 +74,35 @@ pub State is saved_state.Stored {
 
     by_editor = issues.all_changes(before.issues, (_, _, _) => is_editor)
     tx.guard_rule("only an editor changes an issue", by_editor)
+
+    // These two keep every puzzle that's in an issue sound.
+    placed_sound = issues.all_changes(before.issues, (_, was, now) => {
+      issue = now else return true
+      issue.puzzles.all(placement => {
+        if was is some(earlier) and earlier.puzzles.has(placement) { return true }
+        stored = puzzles.get(placement.puzzle) else return false
+        stored.read(private_rows.read_as(stored.owner)) is some(draft)
+          and is_fit_to_print(draft, placement)
+      })
+    })
+
+    tx.guard_rule(
+      "a puzzle is sound when it's placed, and has a contest if it has a prize",
+      placed_sound,
+    )
+
+    placed_fixed = puzzles.all_changes(before.puzzles, (id, _, _) => after.issue_with(id) is none)
+    tx.guard_rule("a puzzle doesn't change while it's in an issue", placed_fixed)
+
+    tx.guard_rule(
+      "an issue has at most 50 puzzles",
+      issues.all_new_values(
+        before.issues,
+        issue => issue.puzzles.size,
+        size => size <= max_puzzles_per_issue,
+      ),
+      message: "The issue has too many puzzles.",
+    )
 
     tx.guard_rule(
       "there are at most 10,000 issues",

@@ -1,6 +1,7 @@
 // These tests break each rule in `State.rules` on purpose. The routes never do, so nothing else
 // would notice if a rule were weakened.
-import ./samples { boat }
+import ./issue { EntryDays }
+import ./samples { boat, prize_boat }
 
 // Returns the name of the rule that refuses this edit, or its message if it has one.
 fn broken_rule(before: State, user_id: Str, role: Role, make_edit: fn(edit State)) -> Text? {
@@ -54,4 +55,54 @@ test "a setter has at most 10,000 puzzles" {
   add_puzzle(edit before, "p", "sam")
   expect broken_rule(before, "sam", :setter, state => add_puzzle(edit state, "q", "sam"))
     == "You have too many puzzles."
+}
+
+fn place(edit state: State, issue: Str, puzzle: Str, entry_days: EntryDays? = none) {
+  expect state.issues.update(issue, it => it.puzzles.push(Placement { puzzle, entry_days }))
+}
+
+test "a puzzle is sound when it's placed, and has a contest if it has a prize" {
+  var before = State {}
+  add_issue(edit before, "1")
+  before.puzzles.put("prize", Private("sam", prize_boat()))
+  before.puzzles.put("faulty", Private("sam", Draft { ..boat(), rows: 5 }))
+  expect broken_rule(before, "eva", :editor, state => place(edit state, "1", "prize", 14)) is none
+
+  puzzle = each("prize", "faulty", "missing")
+  expect broken_rule(before, "eva", :editor, state => place(edit state, "1", puzzle))
+    == "a puzzle is sound when it's placed, and has a contest if it has a prize"
+}
+
+test "a puzzle doesn't change while it's in an issue" {
+  var before = State {}
+  add_issue(edit before, "1")
+  add_puzzle(edit before, "p", "sam")
+  place(edit before, "1", "p")
+
+  rule = "a puzzle doesn't change while it's in an issue"
+  expect broken_rule(before, "eva", :editor, state => state.puzzles.remove("p")) == rule
+  expect broken_rule(
+    before,
+    "sam",
+    :setter,
+    state => state.puzzles.put("p", Private("sam", prize_boat())),
+  ) == rule
+}
+
+test "an issue has at most 50 puzzles" {
+  var before = State {}
+  add_issue(edit before, "1")
+  for number in 1..=51 { add_puzzle(edit before, "{number}", "sam") }
+  expect broken_rule(
+    before,
+    "eva",
+    :editor,
+    state => for n in 1..=50 { place(edit state, "1", "{n}") },
+  ) is none
+  expect broken_rule(
+    before,
+    "eva",
+    :editor,
+    state => for n in 1..=51 { place(edit state, "1", "{n}") },
+  ) == "The issue has too many puzzles."
 }
