@@ -7,7 +7,23 @@ pub type EntryDays = Int where 1 <= it <= 365
 // A puzzle in an issue. It has a contest if it has `entry_days`.
 pub data Placement { puzzle: Text, entry_days: EntryDays? }
 
-pub data Issue { title: Title, planned_at: Moment, puzzles: List<Placement> = [] }
+pub data Issue {
+  title: Title,
+  planned_at: Moment,
+  released_at: Moment? = none,
+  puzzles: List<Placement> = [],
+}
+
+pub fn Issue.is_released(self) -> Bool { @released_at is not none }
+
+// When the issue came out, or else the earliest that it now can. So one that's overdue counts as
+// being postponed from moment to moment.
+pub fn Issue.date(self, now: Moment) -> Moment { @released_at else max(@planned_at, now) }
+
+// When entries close, or none if the puzzle has no contest. It's final once the issue is released.
+pub fn Issue.closing_time(self, placement: Placement, now: Moment) -> Moment? {
+  @date(now) + 24h * try placement.entry_days
+}
 
 pub fn Issue.placement(self, puzzle: Str) -> Placement? {
   @puzzles.first_where(placement => placement.puzzle == puzzle)

@@ -21,6 +21,7 @@ pub fn add_routes(edit router: http.Router<Text>) {
   router.write("DELETE /issues/:id", delete)
   router.write("PUT /issues/:id/puzzles/:puzzle", place)
   router.write("DELETE /issues/:id/puzzles/:puzzle", take_out)
+  router.write("POST /issues/:id/release", release)
 }
 
 type PlannedAt = Moment
@@ -32,18 +33,23 @@ fn create(editor: Editor, request: Request, new: NewIssue) -> Response {
   database.write(request, editor.caller, (state, tx) => {
     id = tx.new_id()
     state.issues.insert(id, Issue { title: new.title, planned_at: new.planned_at })
-    Created(plan.of(state, access.writer_for(tx), id)).respond()
+    Created(plan.of(state, access.writer_for(tx), id, tx.now)).respond()
   })
 }
 
-data Summary { id: Text, title: Text, planned_at: Moment }
+data Summary { id: Text, title: Text, planned_at: Moment, released_at: Moment? }
 data Summaries is Json { issues: List<Summary>, next: Text? }
 
 fn list(_: Editor, request: Request, page: Page) -> Summaries {
   database.read(request, state => {
     latest_first = state.issues.all_by(it => it.date).reversed()
     found = latest_first.page(page.from, page.limit, (id, issue) => {
-      Summary { id, title: issue.title, planned_at: issue.planned_at }
+      Summary {
+        id,
+        title: issue.title,
+        planned_at: issue.planned_at,
+        released_at: issue.released_at,
+      }
     })
 
     Summaries { issues: found.items, next: found.next }
@@ -51,14 +57,22 @@ fn list(_: Editor, request: Request, page: Page) -> Summaries {
 }
 
 fn show(editor: Editor, request: Request, id: Str) -> Plan {
-  database.read(request, state => plan.of(state, access.viewer_for(editor.caller), id))
+  now = Clock.now()
+  database.read(request, state => plan.of(state, access.viewer_for(editor.caller), id, now))
 }
 
-fn issue_to_change(state: State, id: Str) -> Issue { error.found(state.issues.get(id)) }
+fn issue_to_change(state: State, id: Str) -> Issue {
+  issue = error.found(state.issues.get(id))
+  if issue.is_released() {
+    fail error.conflict("The issue has been released.", code: "released")
+  }
+
+  issue
+}
 
 fn save(edit state: State, tx: Tx, id: Str, take issue: Issue) -> Response {
   state.issues.put(id, issue)
-  http.json_of(200, plan.of(state, access.writer_for(tx), id))
+  http.json_of(200, plan.of(state, access.writer_for(tx), id, tx.now))
 }
 
 data NewTitle is Json { title: Title }
@@ -112,5 +126,20 @@ fn take_out(editor: Editor, request: Request, id: Str, puzzle: Str) -> Response 
     _ = error.found(issue.placement(puzzle))
     issue.puzzles.retain(placement => placement.puzzle != puzzle)
     save(edit state, tx, id, issue)
+  })
+}
+
+fn release(editor: Editor, request: Request, id: Str) -> Response {
+  database.write(request, editor.caller, (state, tx) => {
+    issue = issue_to_change(state, id)
+    if tx.now < issue.planned_at {
+      fail error.conflict("The issue isn't due until {issue.planned_at}.", code: "not_due")
+    }
+
+    if issue.puzzles.is_empty() {
+      fail error.conflict("The issue has nothing in it.", code: "empty")
+    }
+
+    save(edit state, tx, id, Issue { ..issue, released_at: tx.now })
   })
 }

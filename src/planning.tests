@@ -2,7 +2,9 @@ import tasks
 import server/scenarios
 import ./draft { Draft }
 import ./samples { boat, prize_boat }
-import ./scenes { add_issue, add_puzzle, add_to_issue, member, publisher, with_server }
+import ./scenes {
+  add_issue, add_puzzle, add_to_issue, go_to, try_release, member, publisher, with_server,
+}
 
 with scenarios
 
@@ -80,5 +82,42 @@ test "when two editors place a puzzle while its setter spoils it, just one of th
     }))
 
     expect statuses.sorted() == [200, 409, 409]
+  })
+}
+
+test "an issue is released when it's due and has something in it, and then never changes" {
+  with_server(() => {
+    eva = publisher()
+    (issue, empty) = (add_issue(eva, "2027-03-08"), add_issue(eva, "2027-03-08"))
+    id = add_to_issue(eva, issue, prize_boat())
+    expect try_release(eva, issue).text_at("error") == "not_due"
+
+    go_to("2027-03-08")
+    expect try_release(eva, empty).text_at("error") == "empty"
+    expect try_release(eva, issue).text_at("released_at").starts_with("2027-03-08T09:00")
+    for refused in [
+      try_release(eva, issue),
+      eva.patch(issue, `{"title":"Nytt namn"}`),
+      eva.put("{issue}/puzzles/{id}", `{"entry_days":1}`),
+      eva.delete("{issue}/puzzles/{id}"),
+      eva.delete(issue),
+    ] {
+      expect refused.text_at("error") == "released"
+    }
+  })
+}
+
+test "a late release takes no days from a contest" {
+  with_server(() => {
+    eva = publisher()
+    issue = add_issue(eva, "2027-03-08")
+    _ = add_to_issue(eva, issue, prize_boat())
+    expect eva.get(issue).text_at("puzzles.0.closes_at") == "2027-03-22T09:00:00.000Z"
+
+    go_to("2027-03-11")
+    closes_at = try_release(eva, issue).text_at("puzzles.0.closes_at")
+    expect closes_at.starts_with("2027-03-25T09:00")
+    go_to("2027-03-20")
+    expect eva.get(issue).text_at("puzzles.0.closes_at") == closes_at
   })
 }

@@ -1,7 +1,8 @@
 // What the scenes share. A scene runs the real server on a simulated network, disk and clock, which
 // starts just after 09:00 UTC on 2027-03-01.
 import json
-import server/scenarios { Reply, TestClient, anonymous, as_user }
+import time
+import server/scenarios { checkpoint, move_clock, Reply, TestClient, anonymous, as_user }
 import ./draft { Draft }
 import ./main
 
@@ -50,3 +51,11 @@ pub fn add_to_issue(editor: TestClient, issue: Str, draft: Draft) -> Text {
   expect editor.put("{issue}/puzzles/{id}", body).status() == 200
   id
 }
+
+// Sets the clock to 09:00 UTC on a date. Sessions last 30 days, so sign in again after a long jump.
+pub fn go_to(date: Str) {
+  wanted = time.parse("{date}T09:00:00Z") else panic("that's a date")
+  move_clock(wanted - Moment.from_ms(checkpoint().at))
+}
+
+pub fn try_release(editor: TestClient, issue: Str) -> Reply { editor.post("{issue}/release", "") }

@@ -17,11 +17,16 @@ pub PuzzleIndexes is store.Indexes<Text, Private<Draft>> {
   fn add_keys(edit self, _id: Text, puzzle: Private<Draft>) { @setter.add(puzzle.owner) }
 }
 
-pub data IssueIndexes { date: store.Index<Moment>, puzzle: store.Index<Text> }
+pub data IssueIndexes {
+  date: store.Index<Moment>,
+  released: store.Index<Moment>,
+  puzzle: store.Index<Text>,
+}
 
 pub IssueIndexes is store.Indexes<Text, Issue> {
   fn add_keys(edit self, _id: Text, issue: Issue) {
-    @date.add(issue.planned_at)
+    @date.add(issue.released_at else issue.planned_at)
+    if issue.released_at is some(moment) { @released.add(moment) }
 
     // A puzzle is in one issue at most, so it has one contest at most.
     for placement in issue.puzzles { @puzzle.add_unique(placement.puzzle) }
@@ -74,6 +79,17 @@ pub State is saved_state.Stored {
 
     by_editor = issues.all_changes(before.issues, (_, _, _) => is_editor)
     tx.guard_rule("only an editor changes an issue", by_editor)
+
+    released_fixed = issues.all_old_rows(before.issues, issue => not issue.is_released())
+    tx.guard_rule("a released issue never changes", released_fixed)
+
+    // Contests are timed from this, so it can't be backdated.
+    released_now = issues.all_new_values(
+      before.issues,
+      issue => issue.released_at,
+      moment => (moment else tx.now) == tx.now,
+    )
+    tx.guard_rule("an issue is dated by its release", released_now)
 
     // These two keep every puzzle that's in an issue sound.
     placed_sound = issues.all_changes(before.issues, (_, was, now) => {

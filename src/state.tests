@@ -3,9 +3,11 @@
 import ./issue { EntryDays }
 import ./samples { boat, prize_boat }
 
+const today = Moment.epoch() + 24h * 100
+
 // Returns the name of the rule that refuses this edit, or its message if it has one.
 fn broken_rule(before: State, user_id: Str, role: Role, make_edit: fn(edit State)) -> Text? {
-  var after = copy before, tx = saved_state.fake_tx(user_id, Moment.epoch(), role.rank)
+  var after = copy before, tx = saved_state.fake_tx(user_id, today, role.rank)
   make_edit(edit after)
   saved_state.run_rules(before, after, edit tx)
   tx.broken_rule.map(failure => "{failure.text()}")
@@ -105,4 +107,28 @@ test "an issue has at most 50 puzzles" {
     :editor,
     state => for n in 1..=51 { place(edit state, "1", "{n}") },
   ) == "The issue has too many puzzles."
+}
+
+fn release(edit state: State, issue: Str, moment: Moment?) {
+  expect state.issues.update(issue, it => it.released_at = moment)
+}
+
+test "an issue is dated by its release" {
+  var before = State {}
+  add_issue(edit before, "1")
+  expect broken_rule(before, "eva", :editor, state => release(edit state, "1", today)) is none
+  expect broken_rule(before, "eva", :editor, state => release(edit state, "1", today - 1ms))
+    == "an issue is dated by its release"
+}
+
+test "a released issue never changes" {
+  var before = State {}
+  add_issue(edit before, "1")
+  add_puzzle(edit before, "p", "sam")
+  release(edit before, "1", today)
+
+  rule = "a released issue never changes"
+  expect broken_rule(before, "eva", :editor, state => state.issues.remove("1")) == rule
+  expect broken_rule(before, "eva", :editor, state => release(edit state, "1", none)) == rule
+  expect broken_rule(before, "eva", :editor, state => place(edit state, "1", "p")) == rule
 }
