@@ -7,11 +7,15 @@ pub type EntryDays = Int where 1 <= it <= 365
 // A puzzle in an issue. It has a contest if it has `entry_days`.
 pub data Placement { puzzle: Text, entry_days: EntryDays? }
 
+// A solution refers to a puzzle, and to the issue that the puzzle is in.
+pub data Solution { issue: Text, puzzle: Text }
+
 pub data Issue {
   title: Title,
   planned_at: Moment,
   released_at: Moment? = none,
   puzzles: List<Placement> = [],
+  solutions: List<Solution> = [],
 }
 
 pub fn Issue.is_released(self) -> Bool { @released_at is not none }
@@ -27,6 +31,31 @@ pub fn Issue.closing_time(self, placement: Placement, now: Moment) -> Moment? {
 
 pub fn Issue.placement(self, puzzle: Str) -> Placement? {
   @puzzles.first_where(placement => placement.puzzle == puzzle)
+}
+
+// Why a solution can't be printed in an issue, as the dates stand.
+pub type Hold = not_later | contest_open(until: Moment)
+
+// Says what stops this issue from printing the solution of a puzzle that's placed in `source`. It's
+// worked out whenever it's needed and never stored, so no change of date can leave it stale.
+pub fn Issue.hold(self, source: Issue, placement: Placement, now: Moment) -> Hold? {
+  // A solution that's free to go out now is to a puzzle that readers have had for all of its days.
+  claim if result is none and @date(now) <= now {
+    source.released_at is some(released)
+      and released < now
+      and released + 24h * (placement.entry_days else 0) <= now
+  }
+
+  // And no solution is held for longer than that.
+  claim if source.released_at is some(released)
+      and released < @date(now)
+      and released + 24h * (placement.entry_days else 0) <= @date(now) {
+    result is none
+  }
+
+  if @date(now) <= source.date(now) { return :not_later }
+  closes_at = try source.closing_time(placement, now)
+  if @date(now) < closes_at { :contest_open(closes_at) } else { none }
 }
 
 // Puts a puzzle at `position`, counting from 1. Without one, it stays where it is, or goes last if

@@ -2,9 +2,15 @@
 import error
 import json { Json }
 import ./access { Viewer }
+import ./issue { Hold, Issue, Solution }
 import ./state { State }
 
 pub data PlannedPuzzle { id: Text, title: Text, entry_days: Int?, closes_at: Moment? }
+
+pub data HoldView { code: Text, until: Moment? }
+
+// A solution that's planned for `issue`, of a puzzle that's in `puzzle_issue`.
+pub data PlannedSolution { issue: Text, puzzle: Text, puzzle_issue: Text, held: HoldView? }
 
 pub data Plan {
   id: Text,
@@ -12,9 +18,28 @@ pub data Plan {
   planned_at: Moment,
   released_at: Moment?,
   puzzles: List<PlannedPuzzle>,
+  solutions: List<PlannedSolution>,
 }
 
 pub Plan is Json
+
+fn hold_view(hold: Hold) -> HoldView {
+  match hold {
+    :not_later => HoldView { code: "not_later", until: none }
+    :contest_open(until) => HoldView { code: "contest_open", until }
+  }
+}
+
+fn planned_solution(
+  state: State,
+  id: Str,
+  issue: Issue,
+  solution: Solution,
+  now: Moment,
+) -> PlannedSolution {
+  held = state.hold(issue, solution, now).map(hold => hold_view(hold))
+  PlannedSolution { issue: id, puzzle: solution.puzzle, puzzle_issue: solution.issue, held }
+}
 
 pub fn of(state: State, viewer: Viewer, id: Str, now: Moment) -> Plan {
   issue = error.found(state.issues.get(id))
@@ -31,5 +56,6 @@ pub fn of(state: State, viewer: Viewer, id: Str, now: Moment) -> Plan {
     planned_at: issue.planned_at,
     released_at: issue.released_at,
     puzzles,
+    solutions: issue.solutions.map(solution => planned_solution(state, id, issue, solution, now)),
   }
 }

@@ -7,7 +7,7 @@ import server/saved_state { Tx }
 import server/verbs { Verbs }
 import ./access { Editor }
 import ./crossword
-import ./issue { EntryDays, Issue, Placement }
+import ./issue { EntryDays, Issue, Placement, Solution }
 import ./paging { Page }
 import ./plan { Plan }
 import ./state { database, State }
@@ -21,6 +21,8 @@ pub fn add_routes(edit router: http.Router<Text>) {
   router.write("DELETE /issues/:id", delete)
   router.write("PUT /issues/:id/puzzles/:puzzle", place)
   router.write("DELETE /issues/:id/puzzles/:puzzle", take_out)
+  router.write("PUT /issues/:id/solutions/:puzzle", add_solution)
+  router.write("DELETE /issues/:id/solutions/:puzzle", take_out_solution)
   router.write("POST /issues/:id/release", release)
 }
 
@@ -83,9 +85,22 @@ fn rename(editor: Editor, request: Request, id: Str, new: NewTitle) -> Response 
   })
 }
 
+// A solution refers to its puzzle's issue, so it has to be taken out before its puzzle is.
+fn check_has_no_solution(state: State, puzzle: Str) {
+  if state.issue_with_solution(puzzle) is not none {
+    fail error.conflict(
+      "Take the puzzle's solution out of its issue first.",
+      code: "solution_planned",
+    )
+  }
+}
+
 fn delete(editor: Editor, request: Request, id: Str) -> Response {
   database.write(request, editor.caller, (state, _) => {
-    _ = issue_to_change(state, id)
+    for placement in issue_to_change(state, id).puzzles {
+      check_has_no_solution(state, placement.puzzle)
+    }
+
     state.issues.remove(id)
     http.empty(204)
   })
@@ -124,7 +139,45 @@ fn take_out(editor: Editor, request: Request, id: Str, puzzle: Str) -> Response 
   database.write(request, editor.caller, (state, tx) => {
     var issue = issue_to_change(state, id)
     _ = error.found(issue.placement(puzzle))
+    check_has_no_solution(state, puzzle)
     issue.puzzles.retain(placement => placement.puzzle != puzzle)
+    save(edit state, tx, id, issue)
+  })
+}
+
+fn check_not_held(state: State, issue: Issue, solution: Solution, now: Moment) {
+  match state.hold(issue, solution, now) else return {
+    :not_later => fail error.conflict(
+      "A solution has to come in a later issue than its puzzle.",
+      code: "not_later",
+    )
+    :contest_open(until) =>
+      fail error.conflict("A solution's contest is open until {until}.", code: "contest_open")
+  }
+}
+
+fn add_solution(editor: Editor, request: Request, id: Str, puzzle: Str) -> Response {
+  database.write(request, editor.caller, (state, tx) => {
+    var issue = issue_to_change(state, id)
+    if not state.puzzles.has(puzzle) { fail error.not_found() }
+    source = state.issue_with(puzzle)
+      else fail error.conflict("The puzzle isn't in any issue.", code: "not_placed")
+    if (state.issue_with_solution(puzzle) else id) != id {
+      fail error.conflict("The solution is in another issue.", code: "already_placed")
+    }
+
+    solution = Solution { issue: source, puzzle }
+    check_not_held(state, issue, solution, tx.now)
+    issue.solutions.push_unique(solution)
+    save(edit state, tx, id, issue)
+  })
+}
+
+fn take_out_solution(editor: Editor, request: Request, id: Str, puzzle: Str) -> Response {
+  database.write(request, editor.caller, (state, tx) => {
+    var issue = issue_to_change(state, id)
+    index = error.found(issue.solutions.find_where(solution => solution.puzzle == puzzle))
+    _ = issue.solutions.remove(index)
     save(edit state, tx, id, issue)
   })
 }
@@ -136,10 +189,11 @@ fn release(editor: Editor, request: Request, id: Str) -> Response {
       fail error.conflict("The issue isn't due until {issue.planned_at}.", code: "not_due")
     }
 
-    if issue.puzzles.is_empty() {
+    if issue.puzzles.is_empty() and issue.solutions.is_empty() {
       fail error.conflict("The issue has nothing in it.", code: "empty")
     }
 
+    for solution in issue.solutions { check_not_held(state, issue, solution, tx.now) }
     save(edit state, tx, id, Issue { ..issue, released_at: tx.now })
   })
 }

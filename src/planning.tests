@@ -3,7 +3,8 @@ import server/scenarios
 import ./draft { Draft }
 import ./samples { boat, prize_boat }
 import ./scenes {
-  add_issue, add_puzzle, add_to_issue, go_to, try_release, member, publisher, with_server,
+  add_issue, add_puzzle, add_to_issue, go_to, try_release, try_solution, member, publisher,
+  with_server,
 }
 
 with scenarios
@@ -119,5 +120,50 @@ test "a late release takes no days from a contest" {
     expect closes_at.starts_with("2027-03-25T09:00")
     go_to("2027-03-20")
     expect eva.get(issue).text_at("puzzles.0.closes_at") == closes_at
+  })
+}
+
+test "a solution goes in one later issue, on or after the close of its contest" {
+  with_server(() => {
+    eva = publisher()
+    (earlier, first) = (add_issue(eva, "2027-03-02"), add_issue(eva, "2027-03-08"))
+    (second, third) = (add_issue(eva, "2027-03-21"), add_issue(eva, "2027-03-22"))
+    (plain, prize) = (add_to_issue(eva, first, boat()), add_to_issue(eva, first, prize_boat()))
+    expect try_solution(eva, second, "nothing").status() == 404
+    expect try_solution(eva, second, add_puzzle(eva, boat())).text_at("error") == "not_placed"
+    expect try_solution(eva, earlier, plain).text_at("error") == "not_later"
+    expect try_solution(eva, first, plain).text_at("error") == "not_later"
+    expect try_solution(eva, second, prize).text_at("error") == "contest_open"
+
+    for _ in 0..2 {
+      expect try_solution(eva, second, plain).int_at("solutions.size") == 1
+    }
+
+    expect try_solution(eva, third, plain).text_at("error") == "already_placed"
+    expect try_solution(eva, third, prize).status() == 200
+
+    expect eva.delete(first).text_at("error") == "solution_planned"
+    expect eva.delete("{first}/puzzles/{plain}").text_at("error") == "solution_planned"
+    expect eva.delete("{second}/solutions/{plain}").int_at("solutions.size") == 0
+    expect eva.delete("{first}/puzzles/{plain}").status() == 200
+  })
+}
+
+test "a solution waits for its puzzle to come out, and for a contest that began late" {
+  with_server(() => {
+    eva = publisher()
+    (first, second) = (add_issue(eva, "2027-03-02"), add_issue(eva, "2027-03-16"))
+    expect try_solution(eva, second, add_to_issue(eva, first, prize_boat())).status() == 200
+
+    go_to("2027-03-16")
+    expect try_release(eva, second).text_at("error") == "not_later"
+    expect try_release(eva, first).status() == 200
+
+    go_to("2027-03-29")
+    expect try_release(eva, second).text_at("error") == "contest_open"
+    expect eva.get(second).text_at("solutions.0.held.until").starts_with("2027-03-30T09:00")
+    go_to("2027-03-30")
+    scenarios.move_clock(1m)
+    expect try_release(eva, second).status() == 200
   })
 }

@@ -59,3 +59,7 @@ pub fn go_to(date: Str) {
 }
 
 pub fn try_release(editor: TestClient, issue: Str) -> Reply { editor.post("{issue}/release", "") }
+
+pub fn try_solution(editor: TestClient, issue: Str, puzzle: Str) -> Reply {
+  editor.put("{issue}/solutions/{puzzle}", "")
+}

@@ -4,11 +4,12 @@ import server/saved_state { Tx }
 import server/store
 import ./crossword
 import ./draft { Draft }
-import ./issue { Issue, Placement }
+import ./issue { Hold, Issue, Placement, Solution }
 import ./roles { Role }
 
 const max_issues = 10_000
 const max_puzzles_per_issue = 50
+const max_solutions_per_issue = 100
 const max_puzzles_per_setter = 10_000
 
 pub data PuzzleIndexes { setter: store.Index<Text> }
@@ -21,6 +22,8 @@ pub data IssueIndexes {
   date: store.Index<Moment>,
   released: store.Index<Moment>,
   puzzle: store.Index<Text>,
+  solution: store.Index<Text>,
+  refers_to: store.Index<Text>,
 }
 
 pub IssueIndexes is store.Indexes<Text, Issue> {
@@ -30,6 +33,10 @@ pub IssueIndexes is store.Indexes<Text, Issue> {
 
     // A puzzle is in one issue at most, so it has one contest at most.
     for placement in issue.puzzles { @puzzle.add_unique(placement.puzzle) }
+    for solution in issue.solutions {
+      @solution.add_unique(solution.puzzle)
+      @refers_to.add(solution.issue)
+    }
   }
 }
 
@@ -47,6 +54,32 @@ pub const database = saved_state.Database<State>.new()
 pub fn State.issue_with(self, puzzle: Str) -> Text? {
   (id, _) = try @issues.find(it => it.puzzle, puzzle)
   id
+}
+
+// Returns the id of the issue that a puzzle's solution is in.
+pub fn State.issue_with_solution(self, puzzle: Str) -> Text? {
+  (id, _) = try @issues.find(it => it.solution, puzzle)
+  id
+}
+
+// Says what stops `issue` from printing a solution.
+pub fn State.hold(self, issue: Issue, solution: Solution, now: Moment) -> Hold? {
+  source = @issues.get(solution.issue) else panic("a solution's issue exists")
+  placement = source.placement(solution.puzzle) else panic("a solution's puzzle is in its issue")
+  issue.hold(source, placement, now)
+}
+
+// This doesn't use `hold`, so that a slip in one of them is caught by the other.
+fn State.is_contest_over(self, solution: Solution, now: Moment) -> Bool {
+  source = @issues.get(solution.issue) else return false
+  released = source.released_at else return false
+  source.puzzles.any(placement => {
+    placement.puzzle == solution.puzzle and released + 24h * (placement.entry_days else 0) <= now
+  })
+}
+
+fn State.has_sources_of(self, issue: Issue) -> Bool {
+  issue.solutions.all(solution => @issue_with(solution.puzzle) == solution.issue)
 }
 
 fn is_fit_to_print(draft: Draft, placement: Placement) -> Bool {
@@ -81,7 +114,8 @@ pub State is saved_state.Stored {
     tx.guard_rule("only an editor changes an issue", by_editor)
 
     released_fixed = issues.all_old_rows(before.issues, issue => not issue.is_released())
-    tx.guard_rule("a released issue never changes", released_fixed)
+    kept_released_fixed = tx.keeps_rule("a released issue never changes", released_fixed)
+    proved require kept_released_fixed
 
     // Contests are timed from this, so it can't be backdated.
     released_now = issues.all_new_values(
@@ -90,6 +124,25 @@ pub State is saved_state.Stored {
       moment => (moment else tx.now) == tx.now,
     )
     tx.guard_rule("an issue is dated by its release", released_now)
+
+    // The puzzle's issue is looked up as it was before, so it came out in an earlier change.
+    contests_over = issues.all_changes(before.issues, (_, _, now) => {
+      issue = now else return true
+      not issue.is_released()
+        or issue.solutions.all(solution => before.is_contest_over(solution, tx.now))
+    })
+
+    kept_contests_over =
+      tx.keeps_rule("no solution is released before its contest closes", contests_over)
+    proved require kept_contests_over
+
+    sources_exist = issues.all_changes(before.issues, (id, _, now) => {
+      if now is some(issue) and not after.has_sources_of(issue) { return false }
+      referring = issues.all_with_key(it => it.refers_to, id).values()
+      referring.all(other => after.has_sources_of(other))
+    })
+
+    tx.guard_rule("a solution refers to the issue that has its puzzle", sources_exist)
 
     // These two keep every puzzle that's in an issue sound.
     placed_sound = issues.all_changes(before.issues, (_, was, now) => {
@@ -118,6 +171,16 @@ pub State is saved_state.Stored {
         size => size <= max_puzzles_per_issue,
       ),
       message: "The issue has too many puzzles.",
+    )
+
+    tx.guard_rule(
+      "an issue has at most 100 solutions",
+      issues.all_new_values(
+        before.issues,
+        issue => issue.solutions.size,
+        size => size <= max_solutions_per_issue,
+      ),
+      message: "The issue has too many solutions.",
     )
 
     tx.guard_rule(

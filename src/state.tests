@@ -132,3 +132,60 @@ test "a released issue never changes" {
   expect broken_rule(before, "eva", :editor, state => release(edit state, "1", none)) == rule
   expect broken_rule(before, "eva", :editor, state => place(edit state, "1", "p")) == rule
 }
+
+fn add_solution(edit state: State, issue: Str, source: Str, puzzle: Str) {
+  expect state.issues.update(issue, it => it.solutions.push(Solution { issue: source, puzzle }))
+}
+
+// Issue 1 has a contest of 14 days, and issue 2 has its solution.
+fn with_contest(released_at: Moment?) -> State {
+  var state = State {}
+  for id in ["1", "2"] { add_issue(edit state, id) }
+  state.puzzles.put("p", Private("sam", prize_boat()))
+  place(edit state, "1", "p", 14)
+  release(edit state, "1", released_at)
+  add_solution(edit state, "2", "1", "p")
+  state
+}
+
+test "no solution is released before its contest closes" {
+  closed = with_contest(today - 24h * 14)
+  expect broken_rule(closed, "eva", :editor, state => release(edit state, "2", today)) is none
+
+  open = with_contest(each(none, some(today - 24h * 14 + 1ms)))
+  expect broken_rule(open, "eva", :editor, state => release(edit state, "2", today))
+    == "no solution is released before its contest closes"
+}
+
+test "a solution refers to the issue that has its puzzle" {
+  before = with_contest(none)
+  rule = "a solution refers to the issue that has its puzzle"
+  expect broken_rule(before, "eva", :editor, state => state.issues.remove("2")) is none
+  expect broken_rule(before, "eva", :editor, state => state.issues.remove("1")) == rule
+  expect broken_rule(before, "eva", :editor, state => add_solution(edit state, "2", "1", "q"))
+    == rule
+}
+
+test "an issue has at most 100 solutions" {
+  var before = State {}
+  add_issue(edit before, "last")
+  for n in 1..=101 {
+    add_issue(edit before, "{n}")
+    place(edit before, "{n}", "{n}")
+    if n < 100 { add_solution(edit before, "last", "{n}", "{n}") }
+  }
+
+  expect broken_rule(
+    before,
+    "eva",
+    :editor,
+    state => add_solution(edit state, "last", "100", "100"),
+  ) is none
+  add_solution(edit before, "last", "100", "100")
+  expect broken_rule(
+    before,
+    "eva",
+    :editor,
+    state => add_solution(edit state, "last", "101", "101"),
+  ) == "The issue has too many solutions."
+}
