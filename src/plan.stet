@@ -19,6 +19,7 @@ pub data Plan {
   released_at: Moment?,
   puzzles: List<PlannedPuzzle>,
   solutions: List<PlannedSolution>,
+  solutions_elsewhere: List<PlannedSolution>,
 }
 
 pub Plan is Json
@@ -41,6 +42,21 @@ fn planned_solution(
   PlannedSolution { issue: id, puzzle: solution.puzzle, puzzle_issue: solution.issue, held }
 }
 
+// Checks every solution that refers to an issue against the dates as they now stand.
+fn recheck(state: State, id: Str, now: Moment) -> List<PlannedSolution> {
+  var checked = List<PlannedSolution>()
+  for row in state.issues.all_with_key(it => it.refers_to, id) {
+    other = row.value()
+    for solution in other.solutions {
+      if solution.issue == id {
+        checked.push(planned_solution(state, row.key(), other, solution, now))
+      }
+    }
+  }
+
+  checked
+}
+
 pub fn of(state: State, viewer: Viewer, id: Str, now: Moment) -> Plan {
   issue = error.found(state.issues.get(id))
   puzzles = issue.puzzles.map(placement => PlannedPuzzle {
@@ -57,5 +73,31 @@ pub fn of(state: State, viewer: Viewer, id: Str, now: Moment) -> Plan {
     released_at: issue.released_at,
     puzzles,
     solutions: issue.solutions.map(solution => planned_solution(state, id, issue, solution, now)),
+    solutions_elsewhere: recheck(state, id, now),
+  }
+}
+
+// `unplanned_solutions` counts this issue's puzzles whose solutions aren't in any issue yet.
+pub data Summary {
+  id: Text,
+  title: Text,
+  planned_at: Moment,
+  released_at: Moment?,
+  held_solutions: Int,
+  unplanned_solutions: Int,
+}
+
+pub Summary is Json
+
+pub fn summary(state: State, id: Str, issue: Issue, now: Moment) -> Summary {
+  Summary {
+    id,
+    title: issue.title,
+    planned_at: issue.planned_at,
+    released_at: issue.released_at,
+    held_solutions: issue.solutions.count(solution => state.hold(issue, solution, now) is not none),
+    unplanned_solutions: issue.puzzles.count(
+      placement => state.issue_with_solution(placement.puzzle) is none
+    ),
   }
 }

@@ -23,6 +23,7 @@ pub fn add_routes(edit router: http.Router<Text>) {
   router.write("DELETE /issues/:id/puzzles/:puzzle", take_out)
   router.write("PUT /issues/:id/solutions/:puzzle", add_solution)
   router.write("DELETE /issues/:id/solutions/:puzzle", take_out_solution)
+  router.write("POST /issues/:id/postpone", postpone)
   router.write("POST /issues/:id/release", release)
 }
 
@@ -39,21 +40,14 @@ fn create(editor: Editor, request: Request, new: NewIssue) -> Response {
   })
 }
 
-data Summary { id: Text, title: Text, planned_at: Moment, released_at: Moment? }
-data Summaries is Json { issues: List<Summary>, next: Text? }
+data Summaries is Json { issues: List<plan.Summary>, next: Text? }
 
 fn list(_: Editor, request: Request, page: Page) -> Summaries {
+  now = Clock.now()
   database.read(request, state => {
     latest_first = state.issues.all_by(it => it.date).reversed()
-    found = latest_first.page(page.from, page.limit, (id, issue) => {
-      Summary {
-        id,
-        title: issue.title,
-        planned_at: issue.planned_at,
-        released_at: issue.released_at,
-      }
-    })
-
+    found =
+      latest_first.page(page.from, page.limit, (id, issue) => plan.summary(state, id, issue, now))
     Summaries { issues: found.items, next: found.next }
   })
 }
@@ -179,6 +173,24 @@ fn take_out_solution(editor: Editor, request: Request, id: Str, puzzle: Str) -> 
     index = error.found(issue.solutions.find_where(solution => solution.puzzle == puzzle))
     _ = issue.solutions.remove(index)
     save(edit state, tx, id, issue)
+  })
+}
+
+data NewDate is Json { planned_at: PlannedAt }
+
+// The issue's contests move with it, so the reply rechecks each solution that refers to it. One
+// that's now too early is held, and stops its own issue from being released.
+fn postpone(editor: Editor, request: Request, id: Str, new: NewDate) -> Response {
+  database.write(request, editor.caller, (state, tx) => {
+    issue = issue_to_change(state, id)
+    if new.planned_at < issue.planned_at {
+      fail error.conflict(
+        "The issue is already planned for {issue.planned_at}.",
+        code: "not_postponed",
+      )
+    }
+
+    save(edit state, tx, id, Issue { ..issue, planned_at: new.planned_at })
   })
 }
 

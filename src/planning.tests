@@ -3,8 +3,8 @@ import server/scenarios
 import ./draft { Draft }
 import ./samples { boat, prize_boat }
 import ./scenes {
-  add_issue, add_puzzle, add_to_issue, go_to, try_release, try_solution, member, publisher,
-  with_server,
+  add_issue, add_puzzle, add_to_issue, go_to, try_postpone, try_release, try_solution, member,
+  publisher, with_server,
 }
 
 with scenarios
@@ -165,5 +165,81 @@ test "a solution waits for its puzzle to come out, and for a contest that began 
     go_to("2027-03-30")
     scenarios.move_clock(1m)
     expect try_release(eva, second).status() == 200
+  })
+}
+
+// Says how a reply found each solution that refers to its issue, by the puzzle's id.
+fn verdicts(reply: scenarios.Reply) -> Map<Text, Text> {
+  checked = json.decode<Plan>(reply.body).solutions_elsewhere
+  by_puzzle: Map<Text, Text> =
+    Map.of(checked, solution => (solution.puzzle, solution.held?.code else "free"))
+  expect by_puzzle.size == checked.size
+  by_puzzle
+}
+
+test "postponing an issue rechecks every solution that refers to it" {
+  with_server(() => {
+    eva = publisher()
+    (first, other) = (add_issue(eva, "2027-03-02"), add_issue(eva, "2027-03-02"))
+    (second, third) = (add_issue(eva, "2027-03-16"), add_issue(eva, "2027-03-23"))
+    (plain, early) = (add_to_issue(eva, first, boat()), add_to_issue(eva, first, prize_boat()))
+    (late, unrelated) = (add_to_issue(eva, first, prize_boat()), add_to_issue(eva, other, boat()))
+    expect eva.get("/issues").contains(`"unplanned_solutions":3`)
+    for puzzle in [plain, early, unrelated] {
+      expect try_solution(eva, second, puzzle).status() == 200
+    }
+
+    expect try_solution(eva, third, late).status() == 200
+
+    expect try_postpone(eva, first, "2027-03-01").text_at("error") == "not_postponed"
+    expect verdicts(try_postpone(eva, first, "2027-03-09"))
+      == Map.of_pairs([(plain, "free"), (early, "contest_open"), (late, "free")])
+    expect eva.get("/issues").int_at("issues.1.held_solutions") == 1
+    expect verdicts(try_postpone(eva, first, "2027-03-16"))
+      == Map.of_pairs([(plain, "not_later"), (early, "not_later"), (late, "contest_open")])
+
+    // Postponing the solutions' own issue frees them again.
+    expect try_postpone(eva, second, "2027-03-30").status() == 200
+    expect verdicts(eva.get(first))
+      == Map.of_pairs([(plain, "free"), (early, "free"), (late, "contest_open")])
+  })
+}
+
+test "a solution that a postponement holds stops its issue until it's taken out" {
+  with_server(() => {
+    eva = publisher()
+    (first, second) = (add_issue(eva, "2027-03-02"), add_issue(eva, "2027-03-16"))
+    (prize, _) = (add_to_issue(eva, first, prize_boat()), add_to_issue(eva, second, boat()))
+    expect try_solution(eva, second, prize).status() == 200
+    expect try_postpone(eva, first, "2027-03-09").status() == 200
+    go_to("2027-03-09")
+    expect try_release(eva, first).status() == 200
+    expect try_postpone(eva, first, "2027-03-10").text_at("error") == "released"
+
+    go_to("2027-03-17")
+    expect try_release(eva, second).text_at("error") == "contest_open"
+    expect eva.delete("{second}/solutions/{prize}").status() == 200
+    expect try_release(eva, second).status() == 200
+  })
+}
+
+test "a solution that's planned while its puzzle is postponed is refused, or else rechecked" {
+  with_server(() => {
+    eva = publisher()
+    (first, second) = (add_issue(eva, "2027-03-02"), add_issue(eva, "2027-03-16"))
+    prize = add_to_issue(eva, first, prize_boat())
+    (planned, postponed) = simulate(
+      only: [],
+      () => tasks.all(
+        () => try_solution(eva, second, prize),
+        () => try_postpone(eva, first, "2027-03-09"),
+      ),
+    )
+
+    if planned.status() == 200 {
+      expect verdicts(postponed) == Map.of_pairs([(prize, "contest_open")])
+    } else {
+      expect planned.text_at("error") == "contest_open" and verdicts(postponed).is_empty()
+    }
   })
 }

@@ -63,3 +63,7 @@ pub fn try_release(editor: TestClient, issue: Str) -> Reply { editor.post("{issu
 pub fn try_solution(editor: TestClient, issue: Str, puzzle: Str) -> Reply {
   editor.put("{issue}/solutions/{puzzle}", "")
 }
+
+pub fn try_postpone(editor: TestClient, issue: Str, date: Str) -> Reply {
+  editor.post("{issue}/postpone", json.object().put("planned_at", "{date}T09:00:00Z").finish())
+}
