@@ -5,10 +5,13 @@ import server/private_rows { Private }
 import server/saved_state { Tx }
 import server/verbs
 import ./draft { Draft }
+import ./issue { Issue }
+import ./print { Blank, Solved }
 import ./roles { Role }
 import ./state { State }
 
 // A handler's first parameter. The numbers are the ranks in roles.stet.
+pub type Subscriber = verbs.HasRole<Text, 1>
 pub type Setter = verbs.HasRole<Text, 2>
 pub type Editor = verbs.HasRole<Text, 3>
 
@@ -49,4 +52,40 @@ pub data Puzzle { setter: Text, draft: Draft }
 pub fn puzzle(state: State, viewer: Viewer, id: Str) -> Puzzle {
   stored = error.found(state.puzzles.get(id))
   Puzzle { setter: stored.owner, draft: error.found(read_draft(viewer, stored)) }
+}
+
+// A subscriber's right to read one issue.
+pub type Released { pub readonly issue: Issue }
+  claim @issue.is_released()
+
+// An issue that's still being planned gets 404, even for an editor.
+pub fn released_issue(state: State, viewer: Viewer, id: Str) -> Released {
+  claim if succeeds {
+    viewer.rank >= Role.subscriber.rank and state.issues.row(id) == result.issue
+  }
+
+  if viewer.rank < Role.subscriber.rank { fail error.forbidden() }
+  issue = error.found(state.issues.get(id))
+  if not issue.is_released() { fail error.not_found() }
+  Released { issue }
+}
+
+// Only the two functions below call this, and each gives out just the part that's printed.
+fn open_for_print(state: State, puzzle: Str) -> Draft {
+  stored = state.puzzles.get(puzzle) else panic("a puzzle that's in an issue exists")
+  stored.read(private_rows.read_as(stored.owner)) else panic("a row can be read as its owner")
+}
+
+pub fn Released.blank(self, state: State, puzzle: Str) -> Blank {
+  claim if succeeds { @issue.puzzles.any(placement => placement.puzzle == puzzle) }
+
+  _ = error.found(@issue.placement(puzzle))
+  print.blank(open_for_print(state, puzzle))
+}
+
+pub fn Released.solved(self, state: State, puzzle: Str) -> Solved {
+  claim if succeeds { @issue.solutions.any(solution => solution.puzzle == puzzle) }
+
+  _ = error.found(@issue.solutions.find_where(solution => solution.puzzle == puzzle))
+  print.solved(open_for_print(state, puzzle))
 }

@@ -12,6 +12,7 @@ import server/private_rows
 import server/saved_state
 import ./access
 import ./accounts
+import ./magazine
 import ./planning
 import ./puzzles
 import ./roles { Role }
@@ -19,12 +20,18 @@ import ./state { database }
 
 // A stored puzzle can only be opened by these functions, each of which claims whom it's opened for,
 // and by the store's rules, which show it to nobody.
-claim never uses private_rows.read_as except [access.read_draft, state.State.rules]
+claim never uses private_rows.read_as except [
+  access.read_draft,
+  access.Released.blank,
+  access.Released.solved,
+  state.State.rules,
+]
 
 fn add_routes(edit router: http.Router<Text>) {
   accounts.add_routes(edit router)
   puzzles.add_routes(edit router)
   planning.add_routes(edit router)
+  magazine.add_routes(edit router)
   router.health("/healthz", () => true)
 }
 

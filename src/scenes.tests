@@ -67,3 +67,6 @@ pub fn try_solution(editor: TestClient, issue: Str, puzzle: Str) -> Reply {
 pub fn try_postpone(editor: TestClient, issue: Str, date: Str) -> Reply {
   editor.post("{issue}/postpone", json.object().put("planned_at", "{date}T09:00:00Z").finish())
 }
+
+// Where subscribers read the issue that editors have at this path.
+pub fn in_magazine(issue: Str) -> Text { issue.replace("/issues/", "/magazine/") }

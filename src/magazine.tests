@@ -1,0 +1,58 @@
+import server/scenarios { anonymous }
+import ./samples { prize_boat }
+import ./scenes {
+  add_issue, add_to_issue, give_role, go_to, in_magazine, member, publisher, sign_up, signed_in,
+  try_release, try_solution, with_server,
+}
+
+with scenarios
+
+test "a subscriber gets a blank grid, and its solution in a later issue" {
+  with_server(() => {
+    (eva, bo) = (publisher(), member("bo", "subscriber"))
+    (first, second) = (add_issue(eva, "2027-03-02"), add_issue(eva, "2027-03-17"))
+    id = add_to_issue(eva, first, prize_boat())
+    expect try_solution(eva, second, id).status() == 200
+    expect bo.get(in_magazine(first)).status() == 404
+    expect bo.get("/magazine").int_at("issues.size") == 0
+
+    go_to("2027-03-02")
+    expect try_release(eva, first).status() == 200
+    blank = bo.get(in_magazine(first))
+    expect blank.json_at("puzzles.0.grid") == `["**#.#","**...","#....","#..-."]`
+    expect blank.json_at("puzzles.0.clues.2")
+      == `{"at":{"row":1,"column":3},"arrow":"right_down","text":"Har köl"}`
+    expect blank.json_at("puzzles.0.numbered_squares.4") == `{"number":5,"at":{"row":3,"column":3}}`
+    expect blank.json_at("puzzles.0.prize_word_lengths") == "[4,2]"
+    expect blank.text_at("puzzles.0.closes_at").starts_with("2027-03-16T09:00")
+    expect blank.int_at("solutions.size") == 0
+
+    // The contest's closing doesn't release anything by itself.
+    go_to("2027-03-17")
+    expect bo.get(in_magazine(second)).status() == 404
+    expect try_release(eva, second).status() == 200
+    solved = bo.get(in_magazine(second))
+    expect solved.json_at("solutions.0.grid") == `["**#B#","**RÅG","#SÄTE","#ÖV-R"]`
+    expect solved.text_at("solutions.0.prize_phrase") == "GRÖT ÄR"
+    expect solved.text_at("solutions.0.issue_title") == "Kryss 2027-03-02"
+    expect bo.get(in_magazine(first)).body == blank.body
+    expect bo.get("/magazine").text_at("issues.0.title") == "Kryss 2027-03-17"
+  })
+}
+
+test "the magazine is for those who subscribe now" {
+  with_server(() => {
+    eva = publisher()
+    issue = add_issue(eva, "2027-03-01")
+    _ = add_to_issue(eva, issue, prize_boat())
+    expect try_release(eva, issue).status() == 200
+    expect anonymous().get(in_magazine(issue)).status() == 401
+
+    (id, bo) = (sign_up("bo"), signed_in("bo"))
+    for (role, status) in [("subscriber", 200), ("visitor", 403)] {
+      expect give_role(eva, id, role).status() == 200
+      expect bo.get("/magazine").status() == status
+        and bo.get(in_magazine(issue)).status() == status
+    }
+  })
+}
