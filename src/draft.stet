@@ -20,7 +20,19 @@ pub fn Clue.letters(self) -> List<Letter> {
   alphabet.spell(@answer) else panic("an Answer can be spelled")
 }
 
-pub data Picture { at: Square, rows: Ordinal, columns: Ordinal, caption: Line = "" }
+const name_characters = ascii_set_where(c => c is 'a'..='z' | '0'..='9' | '-' | '_')
+
+pub type ImageName = Text
+  where 1 <= it.size <= 64 and it.skip(0, name_characters) == it.size,
+    "must have 1 to 64 of a to z, digits, hyphens and underscores"
+
+pub data Picture {
+  at: Square,
+  rows: Ordinal,
+  columns: Ordinal,
+  caption: Line = "",
+  image: ImageName? = none,
+}
 
 pub fn Picture.block(self) -> Block { Block { at: @at, rows: @rows, columns: @columns } }
 

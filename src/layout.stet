@@ -20,6 +20,10 @@ fn of_pictures(pictures: [Picture], grid: Grid) -> List<Problem> {
     if pictures[..i].any(earlier => earlier.block().overlaps(block)) {
       found.push(Problem { at: picture.at, fault: :overlap })
     }
+
+    if picture.image is none and wording.is_blank(picture.caption) {
+      found.push(Problem { at: picture.at, fault: :empty_picture })
+    }
   }
 
   found

@@ -1,4 +1,5 @@
 import ./draft { Turn }
+import ./grid { Ordinal }
 import ./samples { at, boat, clue }
 
 fn problems_after(change: fn(edit Draft)) -> List<Problem> {
@@ -7,19 +8,26 @@ fn problems_after(change: fn(edit Draft)) -> List<Problem> {
   problems(draft, draft.grid())
 }
 
+fn picture(at: Square, rows: Ordinal, columns: Ordinal) -> Picture {
+  Picture { at, rows, columns, image: "photo" }
+}
+
 expect problems_after(_ => {}) == []
 
 test "pictures may touch each other and the edge, but not cross them" {
-  expect problems_after(draft => draft.pictures.push(Picture { at: at(1, 3), rows: 3, columns: 3 }))
-    == []
-  expect problems_after(draft => draft.pictures.push(Picture { at: at(3, 1), rows: 2, columns: 3 }))
-    == []
-  expect problems_after(draft => draft.pictures.push(Picture { at: at(1, 3), rows: 1, columns: 4 }))
+  expect problems_after(draft => draft.pictures.push(picture(at(1, 3), 3, 3))) == []
+  expect problems_after(draft => draft.pictures.push(picture(at(3, 1), 2, 3))) == []
+  expect problems_after(draft => draft.pictures.push(picture(at(1, 3), 1, 4)))
     == [Problem { at: at(1, 3), fault: :off_grid }]
-  expect problems_after(draft => draft.pictures.push(Picture { at: at(3, 1), rows: 3, columns: 1 }))
+  expect problems_after(draft => draft.pictures.push(picture(at(3, 1), 3, 1)))
     == [Problem { at: at(3, 1), fault: :off_grid }]
-  expect problems_after(draft => draft.pictures.push(Picture { at: at(2, 2), rows: 1, columns: 1 }))
+  expect problems_after(draft => draft.pictures.push(picture(at(2, 2), 1, 1)))
     == [Problem { at: at(2, 2), fault: :overlap }]
+}
+
+test "a picture has an image or a caption" {
+  expect problems_after(draft => draft.pictures[0].caption = "")
+    == [Problem { at: at(1, 1), fault: :empty_picture }]
 }
 
 test "a filler has a square of the grid to itself" {

@@ -12,6 +12,7 @@ import server/private_rows
 import server/saved_state
 import ./access
 import ./accounts
+import ./images
 import ./magazine
 import ./planning
 import ./puzzles
@@ -30,6 +31,7 @@ claim never uses private_rows.read_as except [
 fn add_routes(edit router: http.Router<Text>) {
   accounts.add_routes(edit router)
   puzzles.add_routes(edit router)
+  images.add_routes(edit router)
   planning.add_routes(edit router)
   magazine.add_routes(edit router)
   router.health("/healthz", () => true)

@@ -114,6 +114,13 @@ fn place(editor: Editor, request: Request, id: Str, puzzle: Str, placing: Placin
       fail error.conflict("The puzzle still has problems.", code: "unsound")
     }
 
+    if not state.missing_images(puzzle, draft).is_empty() {
+      fail error.conflict(
+        "The puzzle names an image that hasn't been uploaded.",
+        code: "missing_image",
+      )
+    }
+
     if draft.has_prize() != (placing.entry_days is not none) {
       fail error.bad_request(
         "Send entry_days if the puzzle has a prize, and only then.",

@@ -7,6 +7,7 @@ pub data Problem { at: Square, fault: Fault }
 pub type Fault =
   | off_grid
   | overlap
+  | empty_picture
   | no_clues
   | no_text(arrow: Arrow)
   | repeated_arrow(arrow: Arrow)
@@ -22,6 +23,7 @@ pub fn Fault.describe(self) -> (Text, Text) {
   match self {
     :off_grid => ("off_grid", "This doesn't fit inside the grid.")
     :overlap => ("overlap", "Something else already covers this.")
+    :empty_picture => ("empty_picture", "A picture needs an image or a caption.")
     :no_clues => ("no_clues", "The puzzle has no clues.")
     :no_text(arrow) =>
       ("no_text", "The {arrow.name} clue needs a text, since it isn't in a picture.")

@@ -34,13 +34,15 @@ data Report is Json {
   setter: Text,
   is_sound: Bool,
   problems: List<ProblemView>,
+  images: List<Text>,
+  missing_images: List<Text>,
   grid: List<Text>,
   prize_phrase: Text?,
   answers: List<Traced>,
   draft: Draft,
 }
 
-fn report(id: Str, puzzle: Puzzle) -> Report {
+fn report(state: State, id: Str, puzzle: Puzzle) -> Report {
   checked = crossword.check(puzzle.draft)
   problems = checked.problems.map(problem => {
     (code, message) = problem.fault.describe()
@@ -59,6 +61,8 @@ fn report(id: Str, puzzle: Puzzle) -> Report {
     setter: puzzle.setter,
     is_sound: checked.is_sound(),
     problems,
+    images: state.images.all().under(id).keys().map(((_, name)) => copy name),
+    missing_images: state.missing_images(id, puzzle.draft),
     grid: checked.filled_rows(),
     prize_phrase: checked.prize_phrase(),
     answers,
@@ -70,19 +74,19 @@ fn create(setter: Setter, request: Request, draft: Draft) -> Response {
   database.write(request, setter.caller, (state, tx) => {
     id = tx.new_id()
     state.puzzles.insert(id, Private(tx.user_id, draft))
-    Created(report(id, Puzzle { setter: tx.user_id, draft })).respond()
+    Created(report(state, id, Puzzle { setter: tx.user_id, draft })).respond()
   })
 }
 
 fn show(setter: Setter, request: Request, id: Str) -> Report {
   database.read(
     request,
-    state => report(id, access.puzzle(state, access.viewer_for(setter.caller), id)),
+    state => report(state, id, access.puzzle(state, access.viewer_for(setter.caller), id)),
   )
 }
 
 // What an editor has put in an issue is what gets printed, so it can't change behind their back.
-fn puzzle_to_change(state: State, viewer: Viewer, id: Str) -> Puzzle {
+pub fn puzzle_to_change(state: State, viewer: Viewer, id: Str) -> Puzzle {
   puzzle = access.puzzle(state, viewer, id)
   if state.issue_with(id) is not none {
     fail error.conflict("The puzzle is in an issue, so it can't change.", code: "placed")
@@ -95,7 +99,7 @@ fn revise(setter: Setter, request: Request, id: Str, draft: Draft) -> Response {
   database.write(request, setter.caller, (state, tx) => {
     owner = puzzle_to_change(state, access.writer_for(tx), id).setter
     state.puzzles.put(id, Private(owner, draft))
-    http.json_of(200, report(id, Puzzle { setter: owner, draft }))
+    http.json_of(200, report(state, id, Puzzle { setter: owner, draft }))
   })
 }
 
@@ -103,6 +107,7 @@ fn delete(setter: Setter, request: Request, id: Str) -> Response {
   database.write(request, setter.caller, (state, tx) => {
     _ = puzzle_to_change(state, access.writer_for(tx), id)
     state.puzzles.remove(id)
+    _ = state.images.remove_range(:under(id))
     http.empty(204)
   })
 }

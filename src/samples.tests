@@ -1,4 +1,5 @@
 // Puzzles for the tests.
+import codec
 import ./draft { Answer, Clue, Draft, Picture }
 import ./grid { Arrow, Ordinal, Square }
 import ./wording { Line }
@@ -36,4 +37,17 @@ pub fn boat() -> Draft {
 // The same grid, with the prize phrase GRÖT ÄR.
 pub fn prize_boat() -> Draft {
   Draft { ..boat(), prize: [[at(2, 5), at(2, 3), at(4, 2), at(3, 4)], [at(3, 3), at(4, 5)]] }
+}
+
+// The same grid, whose picture is the image "field".
+pub fn illustrated_boat() -> Draft {
+  var draft = boat()
+  draft.pictures[0].image = "field"
+  draft
+}
+
+// One pixel.
+pub fn png() -> List<u8> {
+  encoded = "iVBORw0KGgoAAAANSUhEUgAAAAEAAAABCAYAAAAfFcSJAAAADUlEQVR42mNk+M9QDwADhgGAWjR9awAAAABJRU5ErkJggg=="
+  codec.from_base64(encoded) else panic("that's base64")
 }

@@ -1,4 +1,5 @@
 // The stored data, and the rules that every change has to pass.
+import server/attachments
 import server/private_rows { Private }
 import server/saved_state { Tx }
 import server/store
@@ -11,6 +12,7 @@ const max_issues = 10_000
 const max_puzzles_per_issue = 50
 const max_solutions_per_issue = 100
 const max_puzzles_per_setter = 10_000
+const max_images_per_puzzle = 100
 
 pub data PuzzleIndexes { setter: store.Index<Text> }
 
@@ -40,9 +42,12 @@ pub IssueIndexes is store.Indexes<Text, Issue> {
   }
 }
 
+pub data Image { file: attachments.File, media_type: Text }
+
 pub type State {
   // A puzzle's owner is its setter. Only access.stet and the rules below can look inside one.
   pub puzzles: store.Table<Text, Private<Draft>, store.InMemory, PuzzleIndexes> = store.Table(),
+  pub images: store.Table<(Text, Text), Image> = store.Table(),  // by puzzle and name
   pub issues: store.Table<Text, Issue, store.InMemory, IssueIndexes> = store.Table(),
 }
 
@@ -60,6 +65,16 @@ pub fn State.issue_with(self, puzzle: Str) -> Text? {
 pub fn State.issue_with_solution(self, puzzle: Str) -> Text? {
   (id, _) = try @issues.find(it => it.solution, puzzle)
   id
+}
+
+// Returns the names that a puzzle's draft uses, and that have no image yet.
+pub fn State.missing_images(self, puzzle: Str, draft: Draft) -> List<Text> {
+  var missing = List<Text>()
+  for picture in draft.pictures {
+    if picture.image is some(name) and not @images.has((puzzle, name)) { missing.push_unique(name) }
+  }
+
+  missing
 }
 
 // Says what stops `issue` from printing a solution.
@@ -82,15 +97,18 @@ fn State.has_sources_of(self, issue: Issue) -> Bool {
   issue.solutions.all(solution => @issue_with(solution.puzzle) == solution.issue)
 }
 
-fn is_fit_to_print(draft: Draft, placement: Placement) -> Bool {
-  crossword.check(draft).is_sound() and draft.has_prize() == (placement.entry_days is not none)
+fn State.is_fit_to_print(self, draft: Draft, placement: Placement) -> Bool {
+  crossword.check(draft).is_sound()
+    and @missing_images(placement.puzzle, draft).is_empty()
+    and draft.has_prize() == (placement.entry_days is not none)
 }
 
 pub State is saved_state.Stored {
   keeps_members = true
+  keeps_files = true
 
   fn rules(before: State, after: State, edit tx: Tx) {
-    State { puzzles, issues } = after  // A new table won't compile until it's listed here.
+    State { puzzles, images, issues } = after  // A new table won't compile until it's listed here.
     is_editor = tx.role >= Role.editor.rank
 
     by_its_setter = puzzles.all_changes(before.puzzles, (_, was, now) => {
@@ -108,6 +126,15 @@ pub State is saved_state.Stored {
       "a setter has at most 10,000 puzzles",
       puzzles.count_by(it => it.setter, tx.user_id) <= max_puzzles_per_setter,
       message: "You have too many puzzles.",
+    )
+
+    tx.guard_rule(
+      "a puzzle has at most 100 images",
+      images.all_changes(
+        before.images,
+        ((id, _), _, _) => images.count_under(id) <= max_images_per_puzzle,
+      ),
+      message: "The puzzle has too many images.",
     )
 
     by_editor = issues.all_changes(before.issues, (_, _, _) => is_editor)
@@ -151,7 +178,7 @@ pub State is saved_state.Stored {
         if was is some(earlier) and earlier.puzzles.has(placement) { return true }
         stored = puzzles.get(placement.puzzle) else return false
         stored.read(private_rows.read_as(stored.owner)) is some(draft)
-          and is_fit_to_print(draft, placement)
+          and after.is_fit_to_print(draft, placement)
       })
     })
 
@@ -161,6 +188,7 @@ pub State is saved_state.Stored {
     )
 
     placed_fixed = puzzles.all_changes(before.puzzles, (id, _, _) => after.issue_with(id) is none)
+      and images.all_changes(before.images, ((id, _), _, _) => after.issue_with(id) is none)
     tx.guard_rule("a puzzle doesn't change while it's in an issue", placed_fixed)
 
     tx.guard_rule(

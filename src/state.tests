@@ -1,7 +1,7 @@
 // These tests break each rule in `State.rules` on purpose. The routes never do, so nothing else
 // would notice if a rule were weakened.
 import ./issue { EntryDays }
-import ./samples { boat, prize_boat }
+import ./samples { boat, illustrated_boat, prize_boat }
 
 const today = Moment.epoch() + 24h * 100
 
@@ -67,10 +67,11 @@ test "a puzzle is sound when it's placed, and has a contest if it has a prize" {
   var before = State {}
   add_issue(edit before, "1")
   before.puzzles.put("prize", Private("sam", prize_boat()))
+  before.puzzles.put("no image", Private("sam", illustrated_boat()))
   before.puzzles.put("faulty", Private("sam", Draft { ..boat(), rows: 5 }))
   expect broken_rule(before, "eva", :editor, state => place(edit state, "1", "prize", 14)) is none
 
-  puzzle = each("prize", "faulty", "missing")
+  puzzle = each("prize", "faulty", "no image", "missing")
   expect broken_rule(before, "eva", :editor, state => place(edit state, "1", puzzle))
     == "a puzzle is sound when it's placed, and has a contest if it has a prize"
 }

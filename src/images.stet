@@ -1,0 +1,85 @@
+// The routes for the images that fill a puzzle's pictures. A draft refers to each by its name.
+import error
+import server/attachments
+import server/http { Request, Response }
+import server/rules
+import server/verbs { Verbs }
+import ./access { Setter, Subscriber }
+import ./draft { ImageName }
+import ./puzzles
+import ./state { database, Image }
+
+const max_image_bytes = 20 << 20
+
+pub fn add_routes(edit router: http.Router<Text>) {
+  router.with(http.Options { max_body: max_image_bytes, stream_body: true }, group => {
+    group.write_stream("PUT /puzzles/:id/images/:name", upload)
+  })
+
+  router.write("DELETE /puzzles/:id/images/:name", delete)
+  router.stream("GET /puzzles/:id/images/:name", show_to_setter)
+  router.stream("GET /magazine/:id/puzzles/:puzzle/images/:name", show_to_subscriber)
+}
+
+fn upload(setter: Setter, edit out: http.Stream, request: Request, id: Str, name: ImageName) {
+  attachments.receive_only(
+    [:png, :jpeg, :webp],
+    request,
+    rules.caller(setter.caller),
+    database.upload_folder(),
+    max_image_bytes,
+    edit out,
+    database,
+    (state, tx) => puzzles.puzzle_to_change(state, access.writer_for(tx), id).setter,
+    (state, tx, file, file_type) => {
+      // The puzzle may have been placed or deleted while the image arrived.
+      _ = puzzles.puzzle_to_change(state, access.writer_for(tx), id)
+      state.images.put((id, name), Image { file, media_type: file_type.media_type })
+      http.empty(204)
+    },
+  )
+}
+
+fn delete(setter: Setter, request: Request, id: Str, name: ImageName) -> Response {
+  database.write(request, setter.caller, (state, tx) => {
+    _ = puzzles.puzzle_to_change(state, access.writer_for(tx), id)
+    if not state.images.has((id, name)) { fail error.not_found() }
+    state.images.remove((id, name))
+    http.empty(204)
+  })
+}
+
+fn show_to_setter(
+  setter: Setter,
+  edit out: http.Stream,
+  request: Request,
+  id: Str,
+  name: ImageName,
+) {
+  image = database.read(request, state => {
+    _ = access.puzzle(state, access.viewer_for(setter.caller), id)
+    error.found(state.images.get((id, name)))
+  })
+
+  attachments.show(request, database.upload_folder(), image.file, image.media_type, edit out)
+}
+
+fn show_to_subscriber(
+  subscriber: Subscriber,
+  edit out: http.Stream,
+  request: Request,
+  id: Str,
+  puzzle: Str,
+  name: ImageName,
+) {
+  image = database.read(request, state => {
+    blank =
+      access.released_issue(state, access.viewer_for(subscriber.caller), id).blank(state, puzzle)
+
+    // One that the setter uploaded and didn't use isn't part of the issue.
+    if not blank.pictures.any(picture => picture.image == name) { fail error.not_found() }
+    state.images.get((puzzle, name)) else panic("a placed puzzle has its images")
+  })
+
+  attachments.show(request, database.upload_folder(), image.file, image.media_type, edit out)
+}
