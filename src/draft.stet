@@ -72,6 +72,14 @@ pub fn Draft.grid(self) -> Grid {
   }
 }
 
+// The answers of at least `min_letters`, as they're spelled in the grid.
+pub fn Draft.answers(self, min_letters: Int) -> List<Text> {
+  @clues.filter_map(clue => {
+    letters = clue.letters()
+    if letters.size >= min_letters { alphabet.text_of(letters) } else { none }
+  })
+}
+
 pub fn Draft.has_prize(self) -> Bool { not @prize.is_empty() }
 
 // The squares are numbered from 1, straight through the words of the phrase.

@@ -18,6 +18,7 @@ import ./planning
 import ./puzzles
 import ./roles { Role }
 import ./state { database }
+import ./warnings
 
 // A stored puzzle can only be opened by these functions, each of which claims whom it's opened for,
 // and by the store's rules, which show it to nobody.
@@ -33,6 +34,7 @@ fn add_routes(edit router: http.Router<Text>) {
   puzzles.add_routes(edit router)
   images.add_routes(edit router)
   planning.add_routes(edit router)
+  warnings.add_routes(edit router)
   magazine.add_routes(edit router)
   router.health("/healthz", () => true)
 }

@@ -46,6 +46,12 @@ pub fn illustrated_boat() -> Draft {
   draft
 }
 
+// A draft that has these texts and answers, one on each row, and isn't meant to be sound.
+pub fn with_clues(pairs: [(Line, Answer)]) -> Draft {
+  clues = List.filled_by(pairs.size, i => clue(at(i + 1, 1), :right, pairs[i].0, pairs[i].1))
+  Draft { title: "Kryss", rows: 10, columns: 10, clues }
+}
+
 // One pixel.
 pub fn png() -> List<u8> {
   encoded = "iVBORw0KGgoAAAANSUhEUgAAAAEAAAABCAYAAAAfFcSJAAAADUlEQVR42mNk+M9QDwADhgGAWjR9awAAAABJRU5ErkJggg=="
