@@ -33,6 +33,11 @@ pub fn Issue.placement(self, puzzle: Str) -> Placement? {
   @puzzles.first_where(placement => placement.puzzle == puzzle)
 }
 
+// Whether a puzzle is out, or will be, and is still taking entries at `moment`.
+pub fn Issue.is_contest_open_at(self, placement: Placement, moment: Moment, now: Moment) -> Bool {
+  @closing_time(placement, now) is some(closes_at) and @date(now) <= moment < closes_at
+}
+
 // Why a solution can't be printed in an issue, as the dates stand.
 pub type Hold = not_later | contest_open(until: Moment)
 

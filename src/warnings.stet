@@ -4,19 +4,29 @@ import json { Json }
 import server/http { Request }
 import server/verbs { Verbs }
 import ./access { Editor, Viewer }
+import ./giveaways { Giveaway, Place }
 import ./issue { Issue }
 import ./repeats { Repeat }
 import ./state { database, State }
 
 pub fn add_routes(edit router: http.Router<Text>) { router.read("GET /issues/:id/warnings", show) }
 
-data Warnings is Json { repeats: List<Repeat> }
+data Warnings is Json {
+  prize_giveaways: List<Giveaway>,
+  answer_giveaways: List<Giveaway>,
+  repeats: List<Repeat>,
+}
 
 fn show(editor: Editor, request: Request, id: Str) -> Warnings {
   now = Clock.now()
   database.read(request, state => {
     (issue, viewer) = (error.found(state.issues.get(id)), access.viewer_for(editor.caller))
-    Warnings { repeats: find_repeats(state, viewer, id, issue, now) }
+    searched = search_for_giveaways(state, viewer, id, issue, now)
+    Warnings {
+      prize_giveaways: searched.prize_phrases(),
+      answer_giveaways: searched.answers(),
+      repeats: find_repeats(state, viewer, id, issue, now),
+    }
   })
 }
 
@@ -36,4 +46,30 @@ fn find_repeats(state: State, viewer: Viewer, id: Str, issue: Issue, now: Moment
   }
 
   finder.found()
+}
+
+// Protects the issue's own puzzles, and any other whose contest is open when this issue comes out.
+fn search_for_giveaways(
+  state: State,
+  viewer: Viewer,
+  id: Str,
+  issue: Issue,
+  now: Moment,
+) -> giveaways.Finder {
+  var finder = giveaways.Finder()
+  for row in state.issues.all() {
+    other = row.value()
+    for placement in other.puzzles {
+      if row.key() == id or other.is_contest_open_at(placement, issue.date(now), now) {
+        finder.protect(placement.puzzle, access.puzzle(state, viewer, placement.puzzle).draft)
+      }
+    }
+  }
+
+  finder.search_text(issue.title, Place { puzzle: none, at: none })
+  for placement in issue.puzzles {
+    finder.search_puzzle(placement.puzzle, access.puzzle(state, viewer, placement.puzzle).draft)
+  }
+
+  finder
 }

@@ -1,5 +1,6 @@
 import server/scenarios
-import ./samples { boat }
+import ./draft { Draft }
+import ./samples { boat, prize_boat }
 import ./scenes {
   add_issue, add_to_issue, member, publisher, try_postpone, try_release, with_server,
 }
@@ -23,5 +24,42 @@ test "editors are warned of answers that a recent issue has, until the two are f
 
     expect try_postpone(eva, second, "2027-05-31").status() == 200
     expect eva.get("{second}/warnings").int_at("repeats.size") == 0
+  })
+}
+
+fn boat_that_says(text: Str) -> Draft {
+  var draft = boat()
+  draft.clues[1].text = text
+  draft
+}
+
+test "editors are warned of a clue that gives away another puzzle of its issue, and may release it" {
+  with_server(() => {
+    eva = publisher()
+    issue = add_issue(eva, "2027-03-01")
+    (spoiled, spoiler) =
+      (add_to_issue(eva, issue, boat()), add_to_issue(eva, issue, boat_that_says("Lurar i en båt")))
+    warnings = eva.get("{issue}/warnings")
+    expect warnings.int_at("answer_giveaways.size") == 1
+    expect warnings.text_at("answer_giveaways.0.words") == "BÅT"
+    expect warnings.json_at("answer_giveaways.0.gives_away") == json.encode([spoiled])
+    expect warnings.text_at("answer_giveaways.0.printed_in.0.puzzle") == spoiler
+    expect try_release(eva, issue).status() == 200
+  })
+}
+
+test "a clue gives away another issue's prize phrase just while its contest is open" {
+  with_server(() => {
+    eva = publisher()
+    (first, second) = (add_issue(eva, "2027-03-02"), add_issue(eva, "2027-03-16"))
+    prize = add_to_issue(eva, first, prize_boat())
+    _ = add_to_issue(eva, second, boat_that_says("Gröt är inte hans mat"))
+    expect eva.get("{second}/warnings").int_at("prize_giveaways.size") == 0
+
+    expect try_postpone(eva, first, "2027-03-03").status() == 200
+    expect eva.get("{second}/warnings").text_at("prize_giveaways.0.gives_away.0") == prize
+
+    expect try_postpone(eva, first, "2027-03-17").status() == 200
+    expect eva.get("{second}/warnings").int_at("prize_giveaways.size") == 0
   })
 }

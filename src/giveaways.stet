@@ -1,0 +1,89 @@
+// Finds where an issue's texts spell out something that readers are still trying to work out.
+import json { Json }
+import unicode
+import ./alphabet
+import ./crossword
+import ./draft { Draft }
+import ./grid { Square }
+
+// Shorter answers, such as EN and PÅ, are words in too many clues to tell a reader anything.
+const min_answer_letters = 3
+
+// Where a text is printed. A title has no square, and the issue's own title has no puzzle either.
+pub data Place { puzzle: Text?, at: Square? }
+
+// `words` are spelled as in the grid, and `gives_away` lists the puzzles that they're a part of.
+pub data Giveaway { words: Text, gives_away: List<Text>, printed_in: List<Place> }
+pub Giveaway is Json
+
+// The puzzles that have some words as an answer or as their prize phrase, and where they're
+// printed.
+data Secret { answer_in: List<Text> = [], prize_of: List<Text> = [], places: List<Place> = [] }
+
+// Give it all of the puzzles to protect first, and then the texts to search.
+pub type Finder { secrets: Map<Text, Secret> = Map(), longest_bytes: Int = 0 }
+
+pub fn Finder.new() -> Finder { Finder {} }
+
+fn Finder.secret(edit self, words: Str) -> edit Secret {
+  @longest_bytes = max(@longest_bytes, words.size)
+  @secrets.get_or_insert(words, Secret {})
+}
+
+pub fn Finder.protect(edit self, puzzle: Str, draft: Draft) {
+  for answer in draft.answers(min_answer_letters) { @secret(answer).answer_in.push_unique(puzzle) }
+  if draft.has_prize() and crossword.check(draft).prize_phrase() is some(phrase) {
+    @secret(phrase.replace(" ", "")).prize_of.push(puzzle)
+  }
+}
+
+// A text's words as a grid would spell them, with none for a word that has a foreign letter.
+fn words_of(text: Str) -> List<Text?> {
+  composed = unicode.nfc(text)
+  words = unicode.split_where(composed, character => not unicode.is_letter(character))
+  words
+    .filter(word => not word.is_empty())
+    .map(word => alphabet.spell(word).map(letters => alphabet.text_of(letters)))
+}
+
+// A grid has no spaces, so this tries every run of whole words.
+pub fn Finder.search_text(edit self, text: Str, place: Place) {
+  words = words_of(text)
+  for first in 0..words.size {
+    var run = ""
+    for word in words[first..] {
+      run.add(word else break)
+      if run.size > @longest_bytes { break }
+      if edit @secrets.get(run) is some(secret) and secret.places.last() != place {
+        secret.places.push(place)
+      }
+    }
+  }
+}
+
+pub fn Finder.search_puzzle(edit self, puzzle: Str, draft: Draft) {
+  @search_text(draft.title, Place { puzzle, at: none })
+  for clue in draft.clues { @search_text(clue.text, Place { puzzle, at: clue.at }) }
+  for picture in draft.pictures {
+    @search_text(picture.caption, Place { puzzle, at: picture.at })
+  }
+}
+
+// A prize phrase mustn't be printed anywhere, even in its own puzzle.
+pub fn Finder.prize_phrases(self) -> List<Giveaway> {
+  @secrets.filter_map((words, secret) => giveaway(words, secret.prize_of, secret.places))
+}
+
+// What a puzzle says about its own answers is its setter's business.
+pub fn Finder.answers(self) -> List<Giveaway> {
+  @secrets.filter_map((words, secret) => {
+    puzzles = secret.answer_in.filter(puzzle => secret.places.any(place => place.puzzle != puzzle))
+    places = secret.places.filter(place => puzzles.any(puzzle => place.puzzle != puzzle))
+    giveaway(words, puzzles, places)
+  })
+}
+
+fn giveaway(words: Str, puzzles: [Text], places: [Place]) -> Giveaway? {
+  if puzzles.is_empty() or places.is_empty() { return none }
+  Giveaway { words, gives_away: puzzles, printed_in: places }
+}

@@ -1,0 +1,38 @@
+import ./samples { at, prize_boat, with_clues }
+
+// The words of a text that give away an answer of another puzzle.
+fn given_away_by(text: Str) -> List<Text> {
+  var finder = Finder()
+  finder.protect("p", with_clues([("", "får"), ("", "god jul"), ("", "en"), ("", "idé")]))
+  finder.search_text(text, Place { puzzle: "q", at: none })
+  finder.answers().map(found => copy found.words)
+}
+
+expect given_away_by("Ett FÅR, en ko") == ["FÅR"]
+expect given_away_by("”Fa\u{30A}r!”") == ["FÅR"]
+expect given_away_by("Önskar god  jul") == ["GODJUL"]
+expect given_away_by("En ljus idé") == ["IDE"]
+expect given_away_by("Far på fårskinn") == []
+expect given_away_by("God grüß jul") == []
+expect given_away_by("") == []
+
+test "a clue gives away another puzzle's answer, and not its own" {
+  (p, q) =
+    (with_clues([("Slug räv", "räv"), ("Bräker", "get")]), with_clues([("Get på get", "ko")]))
+  var finder = Finder()
+  for (id, draft) in [("p", p), ("q", q)] { finder.protect(id, draft) }
+  for (id, draft) in [("p", p), ("q", q)] { finder.search_puzzle(id, draft) }
+  expect finder.answers() == [
+    Giveaway { words: "GET", gives_away: ["p"], printed_in: [Place { puzzle: "q", at: at(1, 1) }] },
+  ]
+}
+
+test "a prize phrase is given away even by its own puzzle's title or caption" {
+  var draft = Draft { ..prize_boat(), title: "Gröt är gott" }, finder = Finder()
+  draft.pictures[0].caption = "Gröt är ..."
+  finder.protect("p", draft)
+  finder.search_puzzle("p", draft)
+
+  printed_in: List<Place> = [Place { puzzle: "p", at: none }, Place { puzzle: "p", at: at(1, 1) }]
+  expect finder.prize_phrases() == [Giveaway { words: "GRÖTÄR", gives_away: ["p"], printed_in }]
+}
