@@ -18,7 +18,7 @@ pub fn add_routes(edit router: http.Router<Text>) {
 
   router.write("DELETE /puzzles/:id/images/:name", delete)
   router.stream("GET /puzzles/:id/images/:name", show_to_setter)
-  router.stream("GET /magazine/:id/puzzles/:puzzle/images/:name", show_to_subscriber)
+  router.stream("GET /magazine/puzzles/:puzzle/images/:name", show_to_subscriber)
 }
 
 fn upload(setter: Setter, edit out: http.Stream, request: Request, id: Str, name: ImageName) {
@@ -68,13 +68,13 @@ fn show_to_subscriber(
   subscriber: Subscriber,
   edit out: http.Stream,
   request: Request,
-  id: Str,
   puzzle: Str,
   name: ImageName,
 ) {
   image = database.read(request, state => {
-    blank =
-      access.released_issue(state, access.viewer_for(subscriber.caller), id).blank(state, puzzle)
+    issue = error.found(state.issue_with(puzzle))
+    released = access.released_issue(state, access.viewer_for(subscriber.caller), issue)
+    blank = released.blank(state, puzzle)
 
     // One that the setter uploaded and didn't use isn't part of the issue.
     if not blank.pictures.any(picture => picture.image == name) { fail error.not_found() }

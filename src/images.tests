@@ -1,7 +1,7 @@
 import tasks
 import server/scenarios { wait }
 import ./samples { illustrated_boat, png }
-import ./scenes { add_issue, add_puzzle, in_magazine, member, publisher, try_release, with_server }
+import ./scenes { add_issue, add_puzzle, member, publisher, try_release, with_server }
 
 with scenarios
 
@@ -22,7 +22,7 @@ test "a puzzle needs its images to be placed, and subscribers get just those tha
       == "placed"
     expect sam.delete("/puzzles/{id}/images/field").text_at("error") == "placed"
 
-    printed = "{in_magazine(issue)}/puzzles/{id}/images"
+    printed = "/magazine/puzzles/{id}/images"
     expect bo.get("{printed}/field").status() == 404
     expect try_release(eva, issue).status() == 200
     expect bo.get("{printed}/field").bytes() == png()
