@@ -9,8 +9,10 @@ import ./grid { Square }
 // Shorter answers, such as EN and PÅ, are words in too many clues to tell a reader anything.
 const min_answer_letters = 3
 
-// Where a text is printed. A title has no square, and the issue's own title has no puzzle either.
-pub data Place { puzzle: Text?, at: Square? }
+// Where some words are first printed in one puzzle, and how many times in all. Listing every time
+// could take more room than the issue does. A title has no square, and the issue's own title has no
+// puzzle either.
+pub data Place { puzzle: Text?, at: Square?, times: Int = 1 }
 
 // `words` are spelled as in the grid, and `gives_away` lists the puzzles that they're a part of.
 pub data Giveaway { words: Text, gives_away: List<Text>, printed_in: List<Place> }
@@ -19,6 +21,15 @@ pub Giveaway is Json
 // The puzzles that have some words as an answer or as their prize phrase, and where they're
 // printed.
 data Secret { answer_in: List<Text> = [], prize_of: List<Text> = [], places: List<Place> = [] }
+
+// Each puzzle's texts are searched together, so if it has a place already, that's the last one.
+fn Secret.note(edit self, place: Place) {
+  if edit @places.last() is some(last) and last.puzzle == place.puzzle {
+    last.times += 1
+  } else {
+    @places.push(place)
+  }
+}
 
 // Give it all of the puzzles to protect first, and then the texts to search.
 pub type Finder { secrets: Map<Text, Secret> = Map(), longest_bytes: Int = 0 }
@@ -54,9 +65,7 @@ pub fn Finder.search_text(edit self, text: Str, place: Place) {
     for word in words[first..] {
       run.add(word else break)
       if run.size > @longest_bytes { break }
-      if edit @secrets.get(run) is some(secret) and secret.places.last() != place {
-        secret.places.push(place)
-      }
+      if edit @secrets.get(run) is some(secret) { secret.note(place) }
     }
   }
 }

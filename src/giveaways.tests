@@ -23,7 +23,11 @@ test "a clue gives away another puzzle's answer, and not its own" {
   for (id, draft) in [("p", p), ("q", q)] { finder.protect(id, draft) }
   for (id, draft) in [("p", p), ("q", q)] { finder.search_puzzle(id, draft) }
   expect finder.answers() == [
-    Giveaway { words: "GET", gives_away: ["p"], printed_in: [Place { puzzle: "q", at: at(1, 1) }] },
+    Giveaway {
+      words: "GET",
+      gives_away: ["p"],
+      printed_in: [Place { puzzle: "q", at: at(1, 1), times: 2 }],
+    },
   ]
 }
 
@@ -33,6 +37,6 @@ test "a prize phrase is given away even by its own puzzle's title or caption" {
   finder.protect("p", draft)
   finder.search_puzzle("p", draft)
 
-  printed_in: List<Place> = [Place { puzzle: "p", at: none }, Place { puzzle: "p", at: at(1, 1) }]
+  printed_in: List<Place> = [Place { puzzle: "p", at: none, times: 2 }]
   expect finder.prize_phrases() == [Giveaway { words: "GRÖTÄR", gives_away: ["p"], printed_in }]
 }

@@ -9,7 +9,12 @@ import ./issue { Issue }
 import ./repeats { Repeat }
 import ./state { database, State }
 
-pub fn add_routes(edit router: http.Router<Text>) { router.read("GET /issues/:id/warnings", show) }
+pub fn add_routes(edit router: http.Router<Text>) {
+  // This reads every puzzle of half a year, and keeps the answers of each open contest.
+  router.with(http.Options { time_limit: 120s, memory: 1 << 30 }, group => {
+    group.read("GET /issues/:id/warnings", show)
+  })
+}
 
 data Warnings is Json {
   prize_giveaways: List<Giveaway>,
