@@ -96,6 +96,8 @@ spec fn Crossword.spells(self, entry: Entry) -> Bool {
 }
 
 pub fn check(draft: Draft) -> Crossword {
+  claim identical(result.grid, draft.grid())
+
   // Each clue has an entry, with its answer, along its arrow.
   claim result.entries.size == draft.clues.size
   claim every i in 0..draft.clues.size { result.entries[i].clue == draft.clues[i] }
