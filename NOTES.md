@@ -20,3 +20,28 @@
 5. Until a solution is released, only the puzzle's setter and the editors can see its answers or its
    prize phrase.
 6. What has been released never changes.
+
+## Other rules
+- An answer may have spaces and hyphens, which take no square. É counts as E. Any other character
+  outside A to Ö is refused.
+- A letter needn't be crossed, and neighboring letters needn't form a word in the other direction.
+- A square has one prize number at most.
+- A puzzle can't change while it's in an issue. It can't leave its issue while its solution is
+  planned.
+- An issue is released by an editor, at or after its planned time, and never by itself. An overdue
+  issue counts as postponed to the present.
+- An issue can't be brought forward. Delete it and plan it again.
+- A contest's days are 24 hours each, so a deadline's local time shifts with summer time. A solution
+  may be released at the very moment that entries close.
+- A repeat is an answer of two letters or more that's twice in an issue, or also in one that's
+  within 90 days before or after it.
+- A giveaway is a run of whole words in a clue, a caption or a title. It spells a prize phrase, or
+  another puzzle's answer of three letters or more. The puzzles that count are those in the same
+  issue, and those whose contests are open when it comes out. Inflections and images aren't searched.
+- Two puzzles with the same grid are separate puzzles, so one's contest doesn't hold the other's
+  solution. Their answers show up as repeats.
+- A subscriber can read every released issue, for as long as they have the role. Accounts aren't
+  deleted, and a former setter's puzzles stay with the magazine.
+- An issue has at most 50 puzzles and 100 solutions, and there are at most 10,000 issues. A setter
+  has at most 10,000 puzzles and 1 GiB of images, and a puzzle at most 100 images. A title, a clue or
+  a caption has at most 200 bytes.
