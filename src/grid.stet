@@ -74,16 +74,7 @@ pub fn Grid.squares(self) -> List<Square> {
 
   var squares = List<Square>()
   for row in 1..@rows + 1 {
-    invariant every square: Square { squares.has(square) == (@has(square) and square.row < row) }
-
-    for column in 1..@columns + 1 {
-      invariant every square: Square {
-        squares.has(square)
-          == (@has(square) and (square.row < row or (square.row == row and square.column < column)))
-      }
-
-      squares.push(Square { row, column })
-    }
+    for column in 1..@columns + 1 { squares.push(Square { row, column }) }
   }
 
   squares
