@@ -1,5 +1,6 @@
 import ./draft { Answer, Turn }
 import ./samples { at, boat, clue, prize_boat }
+import ./sketches { Sketch }
 
 fn problems_with_answer(index: Int, answer: Answer) -> List<Problem> {
   var draft = boat()
@@ -126,4 +127,56 @@ test "one wrong letter in such a grid is found at its square" (
   Square { row, column } = copy changed.at
   square = if changed.arrow is :right { at(row, column + i + 1) } else { at(row + i + 1, column) }
   expect check(draft).problems.map(problem => problem.at) == [square]
+}
+
+test "bent arrows, turns and pictures are traced as a reader would, and no unclued square is missed" (
+  sketch: Sketch,
+) {
+  draft = sketch.draft()
+  if draft.clues.is_empty() { return }
+  crossword = check(draft)
+  expect crossword.entries.map(entry => entry.path.map(step => step.square))
+    == draft.clues.map(clue => sketch.path(clue.at, clue.arrow))
+  expect crossword.problems == sketch.unclued().map(at => Problem { at, fault: :unclued })
+}
+
+test "once such a grid is all clued, it's sound, and has its letters and its prize phrase" (
+  drawn: Sketch,
+) {
+  sketch = drawn.finished()
+  draft = sketch.draft()
+  if draft.clues.is_empty() { return }
+  crossword = check(draft)
+  expect crossword.problems == []
+  for square in sketch.squares() {
+    expect crossword.letter_at(square) == sketch.letter(square.row, square.column)
+  }
+
+  words = draft.prize.map(squares => sketch.word(squares))
+  expect crossword.prize_phrase() == if words.is_empty() { none } else { words.join(" ") }
+}
+
+test "a changed letter in such a grid is a problem just where another answer crosses it" (
+  drawn: Sketch,
+  which_clue: u16,
+  which_letter: u16,
+  wrong: Letter,
+) {
+  sketch = drawn.finished()
+  var draft = sketch.draft()
+  if draft.clues.is_empty() { return }
+  paths = draft.clues.map(clue => sketch.path(clue.at, clue.arrow))
+  changed = which_clue % paths.size
+  i = which_letter % paths[changed].size
+  square = paths[changed][i]
+  if sketch.letter(square.row, square.column) == wrong { return }
+  draft.clues[changed].answer =
+    "{sketch.word(paths[changed][..i])}{wrong}{sketch.word(paths[changed][i + 1..])}"
+
+  problems = check(draft).problems
+  if paths.count(path => path.has(square)) > 1 {
+    expect problems is [Problem { at: found, fault: :crossing(_) }] and found == square
+  } else {
+    expect problems == []
+  }
 }
