@@ -4,6 +4,7 @@ import ./draft { Clue, Draft, Prize }
 import ./grid { Grid, Square, Step }
 import ./layout
 import ./problem { Problem }
+import ./reading
 
 // A clue's answer, and the squares that its arrow leads through.
 pub data Entry { clue: Clue, path: List<Step>, letters: List<Letter> }
@@ -106,6 +107,20 @@ pub fn check(draft: Draft) -> Crossword {
       and result.grid.leads_along(entry.clue.at, entry.clue.arrow, entry.path)
   }
 
+  // The letter squares and the paths are those that a reader finds in the draft.
+  claim every square: Square {
+    result.grid.is_letter(square) == reading.holds_letter(draft, square.row, square.column)
+  }
+
+  claim every entry in result.entries { reading.is_path(draft, entry.clue, entry.path) }
+
+  // No square of a sound draft has turns that point different ways.
+  claim if result.is_sound() {
+    every a in draft.turns {
+      every b in draft.turns { a.at != b.at or a.direction == b.direction }
+    }
+  }
+
   // Every letter square belongs to a clued answer.
   claim every square: Square {
     if result.is_sound() and result.grid.is_letter(square) {
@@ -120,6 +135,10 @@ pub fn check(draft: Draft) -> Crossword {
 
   grid = draft.grid()
   entries = draft.clues.map(clue => entry_of(grid, clue))
+  prove every entry in entries { reading.is_path(draft, entry.clue, entry.path) } by {
+    reading.traced_is_path(draft, grid, entry.clue, entry.path)
+  }
+
   marks = mark(entries)
   problems = layout.problems(draft, grid)
     + wrong_lengths(entries)

@@ -3,6 +3,7 @@
 import json { Json }
 import ./alphabet { Letter }
 import ./grid { Arrow, Block, Direction, Grid, Ordinal, Square }
+import ./reading
 import ./wording { Line, Title }
 
 pub type Answer = Text
@@ -62,6 +63,8 @@ pub data Draft {
 pub Draft is Json
 
 pub fn Draft.grid(self) -> Grid {
+  claim reading.is_grid(self, result)
+
   Grid {
     rows: @rows,
     columns: @columns,
