@@ -17,3 +17,29 @@ test "other characters are refused, and never changed into a letter" {
 test "letters read back as they were written" (letters: List<Letter>) {
   expect spell(text_of(letters)) == letters
 }
+
+type Typing = capital | small | capital_and_mark | small_and_mark | before_space | before_hyphen
+
+fn with_separate_mark(letter: Letter) -> Text {
+  match letter {
+    'Å' => "A\u{30A}"
+    'Ä' => "A\u{308}"
+    'Ö' => "O\u{308}"
+    'E' => "E\u{301}"
+    else => "{letter}"
+  }
+}
+
+// The claims leave it to `unicode.nfc` to join each ring or pair of dots to the right letter.
+test "a whole answer has the same letters however each is typed" (keys: List<(Letter, Typing)>) {
+  typed = keys.map(((letter, typing)) => match typing {
+    :capital => "{letter}"
+    :small => unicode.lower("{letter}")
+    :capital_and_mark => with_separate_mark(letter)
+    :small_and_mark => with_separate_mark(letter).lower_ascii()
+    :before_space => "{letter} "
+    :before_hyphen => "{letter}-"
+  })
+
+  expect spell(typed.join("")) == keys.map(key => key.0)
+}

@@ -18,6 +18,8 @@ fn is_spelled(answer: Str) -> Bool {
 pub data Clue { at: Square, arrow: Arrow, text: Line = "", answer: Answer }
 
 pub fn Clue.letters(self) -> List<Letter> {
+  claim alphabet.is_spelling(@answer, result)
+
   alphabet.spell(@answer) else panic("an Answer can be spelled")
 }
 
