@@ -53,6 +53,10 @@ pub fn spell(typed: Str) -> List<Letter>? {
   composed = unicode.nfc(typed)
   var letters = List<Letter>()
   for character in composed.chars {
+    invariant letters.size <= written(typed).size
+    invariant written(typed)[letters.size..] == _rest.char_list().filter(c => c != ' ' and c != '-')
+    invariant every i in 0..letters.size { stands_for(written(typed)[i], letters[i]) }
+
     if character is not ' ' | '-' { letters.push(try letter_of(character)) }
   }
 
