@@ -1,6 +1,6 @@
 // Fills a draft's grid with its answers, and finds what's wrong with it.
 import ./alphabet { Letter }
-import ./draft { Clue, Draft, Prize }
+import ./draft { Clue, Draft, Prize, PrizeWord }
 import ./grid { Grid, Square, Step }
 import ./layout
 import ./problem { Problem }
@@ -58,7 +58,7 @@ pub type Crossword {
   pub readonly entries: List<Entry>,
   pub readonly problems: List<Problem>,
   marks: Marks,
-  prize: Prize,
+  pub readonly prize: Prize,
 }
 
 pub fn Crossword.is_sound(self) -> Bool { @problems.is_empty() }
@@ -82,12 +82,41 @@ fn Crossword.word_at(self, squares: [Square]) -> List<Letter>? {
   word
 }
 
+spec fn Crossword.letters_in(self, squares: [Square]) -> [Char] {
+  squares.map(square => if @letter_at(square) is some(letter) { Char(letter) } else { '?' })
+}
+
+// What each word's squares hold, in order, with a space between one word and the next.
+spec fn Crossword.phrase_in(self, words: [PrizeWord]) -> [Char] {
+  last = words.last() else return []
+  if words.size == 1 { return @letters_in(last) }
+  @phrase_in(words[..words.size - 1]) + [' '] + @letters_in(last)
+}
+
 // Returns none if there's no prize, or one of its squares has no letter yet.
 pub fn Crossword.prize_phrase(self) -> Text? {
+  claim (result is not none)
+    == (@prize.size > 0 and every word in @prize {
+      every square in word { @letter_at(square) is not none }
+    })
+
+  claim if result is some(phrase) { phrase.char_list() == @phrase_in(@prize) }
+
   if @prize.is_empty() { return none }
-  var words = List<Text>()
-  for squares in @prize { words.push(alphabet.text_of(try @word_at(squares))) }
-  words.join(" ")
+  var phrase = ""
+  for i, squares in @prize {
+    invariant phrase.char_list() == @phrase_in(@prize[..i])
+
+    if i > 0 { phrase.push_char(' ') }
+    word = alphabet.text_of(try @word_at(squares))
+    prove word.char_list() == @letters_in(squares)
+    proof utf8_chars_join(phrase.bytes, word.bytes)
+    spec earlier = phrase
+    phrase.add(word)
+    prove phrase.char_list() == earlier.char_list() + word.char_list()
+  }
+
+  phrase
 }
 
 // Whether the filled grid reads as the entry's answer, from its first square to its last.
@@ -97,7 +126,7 @@ spec fn Crossword.spells(self, entry: Entry) -> Bool {
 }
 
 pub fn check(draft: Draft) -> Crossword {
-  claim identical(result.grid, draft.grid())
+  claim identical(result.grid, draft.grid()) and result.prize == draft.prize
 
   // Each clue has an entry, with its answer, along its arrow.
   claim result.entries.size == draft.clues.size
@@ -133,6 +162,19 @@ pub fn check(draft: Draft) -> Crossword {
     every entry in result.entries { result.spells(entry) }
   }
 
+  // A sound draft has a letter in every letter square, and so in each of its prize phrase's.
+  claim every square: Square {
+    if result.is_sound() {
+      (result.letter_at(square) is not none) == result.grid.is_letter(square)
+    }
+  }
+
+  claim if result.is_sound() {
+    every word in draft.prize {
+      every square in word { result.letter_at(square) is not none }
+    }
+  }
+
   grid = draft.grid()
   entries = draft.clues.map(clue => entry_of(grid, clue))
   prove every entry in entries { reading.is_path(draft, entry.clue, entry.path) } by {
@@ -144,10 +186,19 @@ pub fn check(draft: Draft) -> Crossword {
     + wrong_lengths(entries)
     + unclued_squares(grid, marks)
     + bad_crossings(marks)
-  Crossword { grid, entries, problems, marks, prize: draft.prize }
+  crossword = Crossword { grid, entries, problems, marks, prize: draft.prize }
+  prove every square: Square {
+    if crossword.is_sound() and crossword.grid.is_letter(square) {
+      crossword.letter_at(square) is not none
+    }
+  }
+
+  crossword
 }
 
 fn wrong_lengths(entries: [Entry]) -> List<Problem> {
+  claim result.is_empty() == every entry in entries { entry.fits() }
+
   entries.filter(entry => not entry.fits()).map(entry => Problem {
     at: entry.clue.at,
     fault: :wrong_length(entry.clue.arrow, entry.path.size, entry.letters.size),
@@ -155,6 +206,10 @@ fn wrong_lengths(entries: [Entry]) -> List<Problem> {
 }
 
 fn unclued_squares(grid: Grid, marks: Marks) -> List<Problem> {
+  claim every square: Square {
+    if result.is_empty() and grid.is_letter(square) { marks.has(square) }
+  }
+
   unclued = grid.squares().filter(square => grid.is_letter(square) and not marks.has(square))
   unclued.map(at => Problem { at, fault: :unclued })
 }
@@ -170,4 +225,30 @@ fn bad_crossings(marks: Marks) -> List<Problem> {
   }
 
   problems
+}
+
+// The prize phrase's first letter is the one in square number 1, and so on to the last.
+pub proof fn phrase_is_numbered_squares(draft: Draft) {
+  claim if check(draft).prize_phrase() is some(phrase) {
+    phrase.char_list().filter(character => character != ' ')
+      == check(draft).letters_in(draft.numbered_squares())
+  }
+
+  phrase_without_spaces(check(draft), draft.prize)
+}
+
+proof fn phrase_without_spaces(crossword: Crossword, words: [PrizeWord]) {
+  claim crossword.phrase_in(words).filter(character => character != ' ')
+    == crossword.letters_in(words.flat_map(word => word))
+
+  if words.last() is some(last) {
+    earlier = words[..words.size - 1]
+    phrase_without_spaces(crossword, earlier)
+    prove words.flat_map(word => word) == earlier.flat_map(word => word) + last
+    prove every character in crossword.letters_in(last) { character != ' ' }
+    prove crossword.letters_in(last).filter(character => character != ' ')
+      == crossword.letters_in(last)
+    prove crossword.letters_in(words.flat_map(word => word))
+      == crossword.letters_in(earlier.flat_map(word => word)) + crossword.letters_in(last)
+  }
 }

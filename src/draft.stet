@@ -89,6 +89,11 @@ pub fn Draft.has_prize(self) -> Bool { not @prize.is_empty() }
 
 // The squares are numbered from 1, straight through the words of the phrase.
 pub fn Draft.numbered_squares(self) -> List<Square> {
+  claim result == @prize.flat_map(word => word)
+  claim every word in @prize {
+    every square in word { result.has(square) }
+  }
+
   var squares = List<Square>()
   for word in @prize { squares.extend(word) }
   squares

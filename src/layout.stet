@@ -5,6 +5,16 @@ import ./problem { Problem }
 import ./wording
 
 pub fn problems(draft: Draft, grid: Grid) -> List<Problem> {
+  claim if result.is_empty() {
+    every turn in draft.turns { grid.turns.get(turn.at) == turn.direction }
+  }
+
+  claim if result.is_empty() {
+    every word in draft.prize {
+      every at in word { grid.is_letter(at) }
+    }
+  }
+
   of_pictures(draft.pictures, grid)
     + of_fillers(draft, grid)
     + of_clues(draft, grid)
@@ -68,6 +78,10 @@ fn of_turns(draft: Draft, grid: Grid) -> List<Problem> {
 }
 
 fn of_numbers(draft: Draft, grid: Grid) -> List<Problem> {
+  claim if result.is_empty() {
+    every at in draft.numbered_squares() { grid.is_letter(at) }
+  }
+
   var found = List<Problem>(), numbered = Set<Square>()
   for i, at in draft.numbered_squares() {
     if not grid.is_letter(at) { found.push(Problem { at, fault: :stray_number(i + 1) }) }
