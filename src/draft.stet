@@ -66,6 +66,9 @@ pub Draft is Json
 
 pub fn Draft.grid(self) -> Grid {
   claim reading.is_grid(self, result)
+  claim every square: Square {
+    (result.symbol(square) else '.') == reading.symbol(self, square.row, square.column)
+  }
 
   Grid {
     rows: @rows,

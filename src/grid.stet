@@ -88,24 +88,45 @@ pub fn Grid.is_letter(self, square: Square) -> Bool {
   @has(square) and not (@clue_squares.has(square) or @fillers.has(square) or @is_in_picture(square))
 }
 
-// Draws each row as a text with one character for each square.
-pub fn Grid.draw(self, letter_at: fn(Square) -> Char?) -> List<Text> {
-  var rows = List.filled(@rows, Text())
-  for square in @squares() {
-    symbol = if @is_in_picture(square) {
-      '*'
-    } else if @clue_squares.has(square) {
-      '#'
-    } else if @fillers.has(square) {
-      '-'
-    } else {
-      letter_at(square) else '.'
-    }
+// What's drawn in a square that holds no letter.
+pub fn Grid.symbol(self, square: Square) -> Char? {
+  if @is_in_picture(square) { return '*' }
+  if @clue_squares.has(square) { return '#' }
+  if @fillers.has(square) { '-' } else { none }
+}
 
-    rows[square.row - 1].push_char(symbol)
+// The character that a drawing has for a square.
+pub spec fn drawn_at(drawing: [Text], square: Square) -> Char? {
+  (try drawing.get(square.row - 1)).char_list().get(square.column - 1)
+}
+
+// Draws each row as a text with one character for each square.
+pub fn Grid.draw(self, letter_at: pure fn(Square) -> Char?) -> List<Text> {
+  claim result.size == @rows and every line in result { line.char_list().size == @columns }
+  claim every square: Square {
+    if @has(square) {
+      drawn_at(result, square) == (@symbol(square) else letter_at(square) else '.')
+    }
   }
 
-  rows
+  List.filled_by(@rows, i => @draw_row(i + 1, letter_at))
+}
+
+fn Grid.draw_row(self, row: Ordinal, letter_at: pure fn(Square) -> Char?) -> Text {
+  claim result.char_list().size == @columns
+  claim every square: Square {
+    if square.row == row and square.column <= @columns {
+      result.char_list()[square.column - 1] == (@symbol(square) else letter_at(square) else '.')
+    }
+  }
+
+  var line = ""
+  for column in 1..@columns + 1 {
+    square = Square { row, column }
+    line.push_char(@symbol(square) else letter_at(square) else '.')
+  }
+
+  line
 }
 
 // One square of an answer, and the way that the answer goes on from there.

@@ -1,8 +1,9 @@
 // A puzzle as subscribers get it: first blank, and later solved.
 import json { Json }
 import ./crossword
-import ./draft { Draft, Picture, Turn }
-import ./grid { Arrow, Square }
+import ./draft { Clue, Draft, Picture, Turn }
+import ./grid { Arrow, drawn_at, Square }
+import ./reading
 
 pub data PrintedClue { at: Square, arrow: Arrow, text: Text }
 pub data NumberedSquare { number: Int, at: Square }
@@ -19,7 +20,30 @@ pub data Blank {
 
 pub Blank is Json
 
+spec fn has_size_of(draft: Draft, drawing: [Text]) -> Bool {
+  drawing.size == draft.rows and every line in drawing { line.char_list().size == draft.columns }
+}
+
 pub fn blank(draft: Draft) -> Blank {
+  // The grid has the draft's layout, and not one letter.
+  claim has_size_of(draft, result.grid)
+  claim every square: Square {
+    if reading.has_square(draft, square.row, square.column) {
+      drawn_at(result.grid, square) == reading.symbol(draft, square.row, square.column)
+    }
+  }
+
+  // Readers get all that they need to solve it.
+  claim result.title == draft.title
+  claim result.pictures == draft.pictures and result.turns == draft.turns
+  claim result.clues.size == draft.clues.size and every i, clue in draft.clues {
+    result.clues[i] == PrintedClue { at: clue.at, arrow: clue.arrow, text: clue.text }
+  }
+
+  claim result.numbered_squares.map(square => square.at) == draft.prize.flat_map(word => word)
+  claim every i, square in result.numbered_squares { square.number == i + 1 }
+  claim result.prize_word_lengths == draft.prize.map(word => word.size)
+
   squares = draft.numbered_squares()
   Blank {
     title: draft.title,
@@ -33,6 +57,20 @@ pub fn blank(draft: Draft) -> Blank {
     }),
     prize_word_lengths: draft.prize.map(word => word.size),
   }
+}
+
+pub spec fn differ_only_in_answers(a: Draft, b: Draft) -> Bool {
+  Draft { ..a, clues: b.clues } == b
+    and a.clues.size == b.clues.size
+    and every i, clue in a.clues { Clue { ..clue, answer: b.clues[i].answer } == b.clues[i] }
+}
+
+pub proof fn blank_is_free_of_answers(a: Draft, b: Draft) {
+  require differ_only_in_answers(a, b)
+  claim blank(a) == blank(b)
+
+  prove a.clues.map(clue => clue.at) == b.clues.map(clue => clue.at)
+  prove identical(a.grid(), b.grid())
 }
 
 pub data Solved { title: Text, grid: List<Text>, prize_phrase: Text? }

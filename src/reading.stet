@@ -30,6 +30,13 @@ pub spec fn holds_letter(draft: Draft, row: Int, column: Int) -> Bool {
     and not has_filler(draft, row, column)
 }
 
+// How a square is drawn until it has a letter.
+pub spec fn symbol(draft: Draft, row: Int, column: Int) -> Char {
+  if has_picture(draft, row, column) { return '*' }
+  if has_clue(draft, row, column) { return '#' }
+  if has_filler(draft, row, column) { '-' } else { '.' }
+}
+
 // Where a reader is about to write, which may be outside the grid, and which way they're going.
 pub spec data Pen { row: Int, column: Int, heading: Direction }
 
