@@ -8,7 +8,7 @@ spec fn is_in_alphabet(typed: Char) -> Bool {
 }
 
 // Each small letter of the alphabet is 32 code points after its capital.
-spec fn stands_for(typed: Char, letter: Letter) -> Bool {
+pub spec fn stands_for(typed: Char, letter: Letter) -> Bool {
   typed == letter or Int(typed) == Int(letter) + 32 or (typed is 'É' | 'é' and letter == 'E')
 }
 
@@ -33,7 +33,7 @@ pub fn letter_of(typed: Char) -> Letter? {
 }
 
 // The characters of an answer that need a square, once each ring or accent is joined to its letter.
-spec fn written(typed: Str) -> [Char] {
+pub spec fn written(typed: Str) -> [Char] {
   unicode.nfc(typed).char_list().filter(character => character != ' ' and character != '-')
 }
 

@@ -82,8 +82,12 @@ fn Crossword.word_at(self, squares: [Square]) -> List<Letter>? {
   word
 }
 
+pub spec fn Crossword.shown_at(self, square: Square) -> Char {
+  if @letter_at(square) is some(letter) { Char(letter) } else { '.' }
+}
+
 spec fn Crossword.letters_in(self, squares: [Square]) -> [Char] {
-  squares.map(square => if @letter_at(square) is some(letter) { Char(letter) } else { '?' })
+  squares.map(square => @shown_at(square))
 }
 
 // What each word's squares hold, in order, with a space between one word and the next.

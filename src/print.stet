@@ -1,8 +1,9 @@
 // A puzzle as subscribers get it: first blank, and later solved.
 import json { Json }
+import ./alphabet { Letter }
 import ./crossword
 import ./draft { Clue, Draft, Picture, Turn }
-import ./grid { Arrow, drawn_at, Square }
+import ./grid { Arrow, drawn_at, Square, Step }
 import ./reading
 
 pub data PrintedClue { at: Square, arrow: Arrow, text: Text }
@@ -77,6 +78,51 @@ pub data Solved { title: Text, grid: List<Text>, prize_phrase: Text? }
 pub Solved is Json
 
 pub fn solved(draft: Draft) -> Solved {
+  claim result.title == draft.title and has_size_of(draft, result.grid)
+  claim result.prize_phrase == crossword.check(draft).prize_phrase()
+
+  // It's the blank, with the checked letters in its letter squares.
+  claim every square: Square {
+    if reading.holds_letter(draft, square.row, square.column) {
+      drawn_at(result.grid, square) == crossword.check(draft).shown_at(square)
+    } else if reading.has_square(draft, square.row, square.column) {
+      drawn_at(result.grid, square) == reading.symbol(draft, square.row, square.column)
+    }
+  }
+
   filled = crossword.check(draft)
   Solved { title: draft.title, grid: filled.filled_rows(), prize_phrase: filled.prize_phrase() }
+}
+
+// A reader who follows any clue's arrow in the printed solution finds the setter's answer.
+pub proof fn answers_read_back(draft: Draft) {
+  require crossword.check(draft).is_sound()
+  claim every i, clue in draft.clues {
+    reads_answer(draft, solved(draft).grid, clue, crossword.check(draft).entries[i].path)
+  }
+}
+
+spec fn reads_answer(draft: Draft, drawing: [Text], clue: Clue, path: [Step]) -> Bool {
+  typed = alphabet.written(clue.answer)
+  reading.is_path(draft, clue, path) and path.size == typed.size and every i, step in path {
+    drawn_at(drawing, step.square) is some(drawn)
+      and Letter.of(drawn) is some(letter)
+      and alphabet.stands_for(typed[i], letter)
+  }
+}
+
+// A reader who copies the blank's numbered squares out of the solution gets the printed phrase.
+pub proof fn phrase_reads_back(draft: Draft) {
+  require crossword.check(draft).is_sound()
+  claim (solved(draft).prize_phrase is not none) == (draft.prize.size > 0)
+  claim if solved(draft).prize_phrase is some(phrase) {
+    phrase.char_list().filter(character => character != ' ')
+      == copied_out(solved(draft).grid, blank(draft).numbered_squares)
+  }
+
+  crossword.phrase_is_numbered_squares(draft)
+}
+
+spec fn copied_out(drawing: [Text], squares: [NumberedSquare]) -> [Char] {
+  squares.map(square => drawn_at(drawing, square.at) else '.')
 }
