@@ -70,6 +70,11 @@ pub fn released_issue(state: State, viewer: Viewer, id: Str) -> Released {
   Released { issue }
 }
 
+pub spec fn stored_draft(state: State, puzzle: Text) -> Draft? {
+  stored = try state.puzzles.row(puzzle)
+  stored.read(private_rows.read_as(stored.owner))
+}
+
 // Only the two functions below call this, and each gives out just the part that's printed.
 fn open_for_print(state: State, puzzle: Str) -> Draft {
   stored = state.puzzles.get(puzzle) else panic("a puzzle that's in an issue exists")
@@ -78,6 +83,9 @@ fn open_for_print(state: State, puzzle: Str) -> Draft {
 
 pub fn Released.blank(self, state: State, puzzle: Str) -> Blank {
   claim if succeeds { @issue.puzzles.any(placement => placement.puzzle == puzzle) }
+  claim if succeeds {
+    stored_draft(state, puzzle) is some(draft) and result == print.blank(draft)
+  }
 
   _ = error.found(@issue.placement(puzzle))
   print.blank(open_for_print(state, puzzle))
@@ -85,6 +93,9 @@ pub fn Released.blank(self, state: State, puzzle: Str) -> Blank {
 
 pub fn Released.solved(self, state: State, puzzle: Str) -> Solved {
   claim if succeeds { @issue.solutions.any(solution => solution.puzzle == puzzle) }
+  claim if succeeds {
+    stored_draft(state, puzzle) is some(draft) and result == print.solved(draft)
+  }
 
   _ = error.found(@issue.solutions.find_where(solution => solution.puzzle == puzzle))
   print.solved(open_for_print(state, puzzle))

@@ -3,10 +3,11 @@ import format { Flat }
 import json { Json }
 import server/http { Request }
 import server/verbs { Verbs }
-import ./access { Subscriber }
+import ./access { Subscriber, Viewer }
+import ./issue { Solution }
 import ./paging { Page }
 import ./print { Blank, Solved }
-import ./state { database }
+import ./state { database, State }
 
 pub fn add_routes(edit router: http.Router<Text>) {
   router.read("GET /magazine", list)
@@ -41,23 +42,58 @@ data Edition is Json {
 }
 
 fn show(subscriber: Subscriber, request: Request, id: Str) -> Edition {
-  database.read(request, state => {
-    released = access.released_issue(state, access.viewer_for(subscriber.caller), id)
-    issue = released.issue
-    released_at = issue.released_at else panic("a Released issue has been released")
-    puzzles = issue.puzzles.map(placement => PrintedPuzzle {
-      id: placement.puzzle,
-      closes_at: issue.closing_time(placement, released_at),
-      blank: Flat(released.blank(state, placement.puzzle)),
-    })
+  database.read(request, state => edition(state, access.viewer_for(subscriber.caller), id))
+}
 
-    solutions = issue.solutions.map(solution => PrintedSolution {
-      puzzle: solution.puzzle,
-      issue: solution.issue,
-      issue_title: (state.issues.get(solution.issue) else panic("a solution's issue exists")).title,
-      solved: Flat(released.solved(state, solution.puzzle)),
-    })
+fn edition(state: State, viewer: Viewer, id: Str) -> Edition {
+  // It has the issue's puzzles, each with its own blank and the deadline that its solution waits
+  // for.
+  claim if succeeds {
+    state.issues.row(id) is some(issue)
+      and issue.released_at == result.released_at
+      and result.puzzles.size == issue.puzzles.size
+      and every i, printed in result.puzzles {
+        printed.id == issue.puzzles[i].puzzle
+          and printed.closes_at
+            == issue.puzzles[i].entry_days.map(days => result.released_at + 24h * days)
+      }
+  }
 
-    Edition { id, title: issue.title, released_at, puzzles, solutions }
+  claim if succeeds {
+    every printed in result.puzzles {
+      access.stored_draft(state, printed.id) is some(draft)
+        and printed.blank.value == print.blank(draft)
+    }
+  }
+
+  // It has the issue's solutions and no others, and each is that of the puzzle that it names.
+  claim if succeeds {
+    state.issues.row(id)?.solutions
+      == result.solutions.map(printed => Solution { issue: printed.issue, puzzle: printed.puzzle })
+  }
+
+  claim if succeeds {
+    every printed in result.solutions {
+      access.stored_draft(state, printed.puzzle) is some(draft)
+        and printed.solved.value == print.solved(draft)
+    }
+  }
+
+  released = access.released_issue(state, viewer, id)
+  issue = released.issue
+  released_at = issue.released_at else panic("a Released issue has been released")
+  puzzles = issue.puzzles.map(placement => PrintedPuzzle {
+    id: placement.puzzle,
+    closes_at: issue.closing_time(placement, released_at),
+    blank: Flat(released.blank(state, placement.puzzle)),
   })
+
+  solutions = issue.solutions.map(solution => PrintedSolution {
+    puzzle: solution.puzzle,
+    issue: solution.issue,
+    issue_title: (state.issues.get(solution.issue) else panic("a solution's issue exists")).title,
+    solved: Flat(released.solved(state, solution.puzzle)),
+  })
+
+  Edition { id, title: issue.title, released_at, puzzles, solutions }
 }

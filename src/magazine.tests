@@ -1,5 +1,6 @@
 import server/scenarios { anonymous }
-import ./samples { prize_boat }
+import ./draft { Draft }
+import ./samples { one_word, prize_boat }
 import ./scenes {
   add_issue, add_to_issue, give_role, go_to, in_magazine, member, publisher, sign_up, signed_in,
   try_release, try_solution, with_server,
@@ -53,6 +54,37 @@ test "the magazine is for those who subscribe now" {
       expect give_role(eva, id, role).status() == 200
       expect bo.get("/magazine").status() == status
         and bo.get(in_magazine(issue)).status() == status
+    }
+  })
+}
+
+// The claims stop before the reply is written as JSON.
+test "solutions from several issues each have their own puzzle's grid, phrase and issue" {
+  with_server(() => {
+    (eva, bo) = (publisher(), member("bo", "subscriber"))
+    last = add_issue(eva, "2027-03-20")
+    cases = [("2027-03-01", "ÅS"), ("2027-03-02", "ÖS"), ("2027-03-03", "AS")]
+    placed = cases.map(((date, answer)) => {
+      issue = add_issue(eva, date)
+      id = add_to_issue(eva, issue, Draft { ..one_word(answer), title: "Den {date}" })
+      expect try_solution(eva, last, id).status() == 200
+      go_to(date)
+      expect try_release(eva, issue).status() == 200
+      (issue, id)
+    })
+
+    go_to("2027-03-20")
+    expect try_release(eva, last).status() == 200
+    printed = bo.get(in_magazine(last))
+    expect printed.int_at("solutions.size") == cases.size
+    for i, (date, answer) in cases {
+      (issue, id) = placed[i]
+      expect printed.text_at("solutions.{i}.puzzle") == id
+      expect printed.text_at("solutions.{i}.title") == "Den {date}"
+      expect "/issues/{printed.text_at("solutions.{i}.issue")}" == issue
+      expect printed.text_at("solutions.{i}.issue_title") == "Kryss {date}"
+      expect printed.json_at("solutions.{i}.grid") == "[\"#{answer}\"]"
+      expect printed.text_at("solutions.{i}.prize_phrase") == answer
     }
   })
 }

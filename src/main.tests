@@ -6,8 +6,8 @@ import server/access_test { Customer }
 import server/request_search
 import server/scenarios { Reply, TestClient, anonymous, move_clock, power_loss, start }
 import server/two_worlds
-import ./draft { Answer, Draft }
-import ./samples { at, boat, clue, illustrated_boat, png, prize_boat }
+import ./draft { Draft }
+import ./samples { boat, illustrated_boat, one_word, png, prize_boat }
 import ./scenes {
   add_issue, add_puzzle, add_to_issue, go_to, in_magazine, member, publisher, signed_in,
   try_postpone, try_release, try_solution, with_server,
@@ -48,12 +48,6 @@ test "each route keeps setters apart" {
 test "no sequence of requests breaks a rule" (seed: request_search.Seed) {
   set_time_limit(5m)
   request_search.run(with_server, seed, set_up_setter)
-}
-
-// This is as small as can be, since `two_worlds` tries each word of its scene in every request.
-fn one_word(answer: Answer) -> Draft {
-  clues = [clue(at(1, 1), :right, "Kryss", answer)]
-  Draft { title: "Kryss", rows: 1, columns: 3, clues, prize: [[at(1, 2), at(1, 3)]] }
 }
 
 test "while a contest is open, nothing that others can ask for depends on its answers" {

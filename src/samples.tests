@@ -46,6 +46,12 @@ pub fn illustrated_boat() -> Draft {
   draft
 }
 
+// This is as small as can be, since `two_worlds` tries each word of its scene in every request.
+pub fn one_word(answer: Answer) -> Draft {
+  clues = [clue(at(1, 1), :right, "Kryss", answer)]
+  Draft { title: "Kryss", rows: 1, columns: 3, clues, prize: [[at(1, 2), at(1, 3)]] }
+}
+
 // A draft that has these texts and answers, one on each row, and isn't meant to be sound.
 pub fn with_clues(pairs: [(Line, Answer)]) -> Draft {
   clues = List.filled_by(pairs.size, i => clue(at(i + 1, 1), :right, pairs[i].0, pairs[i].1))
