@@ -10,6 +10,7 @@ import ./crossword
 import ./issue { EntryDays, Issue, Placement, Solution }
 import ./paging { Page }
 import ./plan { Plan }
+import ./roles { Role }
 import ./state { database, State }
 import ./wording { Title }
 
@@ -185,20 +186,46 @@ fn take_out_solution(editor: Editor, request: Request, id: Str, puzzle: Str) -> 
 
 data NewDate is Json { planned_at: PlannedAt }
 
-// The issue's contests move with it, so the reply rechecks each solution that refers to it. One
-// that's now too early is held, and stops its own issue from being released.
 fn postpone(editor: Editor, request: Request, id: Str, new: NewDate) -> Response {
   database.write(request, editor.caller, (state, tx) => {
-    issue = issue_to_change(state, id)
-    if new.planned_at < issue.planned_at {
-      fail error.conflict(
-        "The issue is already planned for {issue.planned_at}.",
-        code: "not_postponed",
-      )
-    }
-
-    save(edit state, tx, id, Issue { ..issue, planned_at: new.planned_at })
+    http.json_of(200, postpone_issue(edit state, tx, id, new.planned_at))
   })
+}
+
+// The issue's contests move with it, so the result rechecks each solution that refers to it. One
+// that's now too early is held, and stops its own issue from being released.
+fn postpone_issue(edit state: State, tx: Tx, id: Str, planned_at: Moment) -> Plan {
+  // The verdicts go by the new date, and nothing but that date changes.
+  claim if succeeds {
+    plan.is_recheck(state, id, result.solutions_elsewhere, tx.now)
+  }
+
+  claim state.issues.differs_only_at(old state.issues, id)
+  claim if succeeds {
+    (old state.issues).row(id) is some(was)
+      and was.planned_at <= planned_at
+      and state.issues.row(id) == Issue { ..was, planned_at }
+  }
+
+  // No held solution stops an editor from postponing.
+  claim if (old state.issues).row(id) is some(was)
+      and was.released_at is none
+      and was.planned_at <= planned_at
+      and tx.role >= Role.editor.rank
+      and every placement in was.puzzles { state.puzzles.row(placement.puzzle) is not none } {
+    succeeds
+  }
+
+  issue = issue_to_change(state, id)
+  if planned_at < issue.planned_at {
+    fail error.conflict(
+      "The issue is already planned for {issue.planned_at}.",
+      code: "not_postponed",
+    )
+  }
+
+  state.issues.put(id, Issue { ..issue, planned_at })
+  plan.of(state, access.writer_for(tx), id, tx.now)
 }
 
 fn release(editor: Editor, request: Request, id: Str) -> Response {

@@ -30,6 +30,11 @@ pub data IssueIndexes {
 
 pub IssueIndexes is store.Indexes<Text, Issue> {
   fn add_keys(edit self, _id: Text, issue: Issue) {
+    claim every id: Text {
+      @refers_to.has(id)
+        == ((old @refers_to).has(id) or any solution in issue.solutions { solution.issue == id })
+    }
+
     @date.add(issue.released_at else issue.planned_at)
     if issue.released_at is some(moment) { @released.add(moment) }
 
