@@ -31,6 +31,11 @@ pub data IssueIndexes {
 pub IssueIndexes is store.Indexes<Text, Issue> {
   fn add_keys(edit self, _id: Text, issue: Issue) {
     claim every id: Text {
+      @puzzle.has(id)
+        == ((old @puzzle).has(id) or any placement in issue.puzzles { placement.puzzle == id })
+    }
+
+    claim every id: Text {
       @refers_to.has(id)
         == ((old @refers_to).has(id) or any solution in issue.solutions { solution.issue == id })
     }
@@ -62,6 +67,12 @@ pub const database = saved_state.Database<State>.new()
 
 // Returns the id of the issue that a puzzle is in.
 pub fn State.issue_with(self, puzzle: Str) -> Text? {
+  claim every id: Text {
+    (result == id)
+      == (@issues.row(id) is some(issue)
+        and any placement in issue.puzzles { placement.puzzle == puzzle })
+  }
+
   (id, _) = try @issues.find(it => it.puzzle, puzzle)
   id
 }
@@ -155,7 +166,8 @@ pub State is saved_state.Stored {
       issue => issue.released_at,
       moment => (moment else tx.now) == tx.now,
     )
-    tx.guard_rule("an issue is dated by its release", released_now)
+    kept_released_now = tx.keeps_rule("an issue is dated by its release", released_now)
+    proved require kept_released_now
 
     // The puzzle's issue is looked up as it was before, so it came out in an earlier change.
     contests_over = issues.all_changes(before.issues, (_, _, now) => {
@@ -187,14 +199,26 @@ pub State is saved_state.Stored {
       })
     })
 
-    tx.guard_rule(
+    kept_placed_sound = tx.keeps_rule(
       "a puzzle is sound when it's placed, and has a contest if it has a prize",
       placed_sound,
     )
+    proved require kept_placed_sound
 
-    placed_fixed = puzzles.all_changes(before.puzzles, (id, _, _) => after.issue_with(id) is none)
-      and images.all_changes(before.images, ((id, _), _, _) => after.issue_with(id) is none)
-    tx.guard_rule("a puzzle doesn't change while it's in an issue", placed_fixed)
+    placed_fixed = puzzles.all_changes(
+      before.puzzles,
+      (id, was, _) => was is none or after.issue_with(id) is none,
+    ) and images.all_changes(before.images, ((id, _), _, _) => after.issue_with(id) is none)
+    kept_placed_fixed =
+      tx.keeps_rule("a puzzle doesn't change while it's in an issue", placed_fixed)
+    proved require kept_placed_fixed
+
+    // A proof doesn't know that no issue has a new puzzle's id.
+    new_unplaced = puzzles.all_changes(
+      before.puzzles,
+      (id, was, _) => was is not none or after.issue_with(id) is none,
+    )
+    tx.guard_rule("a new puzzle is in no issue", new_unplaced)
 
     tx.guard_rule(
       "an issue has at most 50 puzzles",

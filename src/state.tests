@@ -76,6 +76,25 @@ test "a puzzle is sound when it's placed, and has a contest if it has a prize" {
     == "a puzzle is sound when it's placed, and has a contest if it has a prize"
 }
 
+test "a puzzle with no prize has no contest, and one that's placed keeps its contest" {
+  var before = with_contest(none)
+  add_puzzle(edit before, "plain", "sam")
+
+  rule = "a puzzle is sound when it's placed, and has a contest if it has a prize"
+  expect broken_rule(before, "eva", :editor, state => place(edit state, "1", "plain", 14)) == rule
+  expect broken_rule(before, "eva", :editor, state => {
+    expect state.issues.update("1", it => it.puzzles[0].entry_days = none)
+  }) == rule
+}
+
+test "a new puzzle is in no issue" {
+  var before = State {}
+  add_issue(edit before, "1")
+  place(edit before, "1", "p")
+  expect broken_rule(before, "sam", :setter, state => add_puzzle(edit state, "p", "sam"))
+    == "a new puzzle is in no issue"
+}
+
 test "a puzzle doesn't change while it's in an issue" {
   var before = State {}
   add_issue(edit before, "1")
@@ -156,6 +175,28 @@ test "no solution is released before its contest closes" {
   open = with_contest(each(none, some(today - 24h * 14 + 1ms)))
   expect broken_rule(open, "eva", :editor, state => release(edit state, "2", today))
     == "no solution is released before its contest closes"
+}
+
+test "each solution waits for its own contest, though another of the same issue has closed" {
+  var before = with_contest(today - 24h * 14)
+  before.puzzles.put("longer", Private("sam", prize_boat()))
+  place(edit before, "1", "longer", 15)
+  expect broken_rule(before, "eva", :editor, state => release(edit state, "2", today)) is none
+
+  add_solution(edit before, "2", "1", "longer")
+  expect broken_rule(before, "eva", :editor, state => release(edit state, "2", today))
+    == "no solution is released before its contest closes"
+}
+
+test "a solution doesn't come out along with its puzzle, even with no contest" {
+  var before = State {}
+  for id in ["1", "2"] { add_issue(edit before, id) }
+  add_puzzle(edit before, "p", "sam")
+  place(edit before, "1", "p")
+  add_solution(edit before, each("1", "2"), "1", "p")
+  expect broken_rule(before, "eva", :editor, state => {
+    for id in ["1", "2"] { release(edit state, id, today) }
+  }) == "no solution is released before its contest closes"
 }
 
 test "a solution refers to the issue that has its puzzle" {
