@@ -82,7 +82,7 @@ fn open_for_print(state: State, puzzle: Str) -> Draft {
 }
 
 pub fn Released.blank(self, state: State, puzzle: Str) -> Blank {
-  claim if succeeds { @issue.puzzles.any(placement => placement.puzzle == puzzle) }
+  claim succeeds == @issue.puzzles.any(placement => placement.puzzle == puzzle)
   claim if succeeds {
     stored_draft(state, puzzle) is some(draft) and result == print.blank(draft)
   }
@@ -92,7 +92,7 @@ pub fn Released.blank(self, state: State, puzzle: Str) -> Blank {
 }
 
 pub fn Released.solved(self, state: State, puzzle: Str) -> Solved {
-  claim if succeeds { @issue.solutions.any(solution => solution.puzzle == puzzle) }
+  claim succeeds == @issue.solutions.any(solution => solution.puzzle == puzzle)
   claim if succeeds {
     stored_draft(state, puzzle) is some(draft) and result == print.solved(draft)
   }

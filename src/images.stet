@@ -4,10 +4,10 @@ import server/attachments
 import server/http { Request, Response }
 import server/rules
 import server/verbs { Verbs }
-import ./access { Setter, Subscriber }
+import ./access { Setter, Subscriber, Viewer }
 import ./draft { ImageName }
 import ./puzzles
-import ./state { database, Image }
+import ./state { database, Image, State }
 
 const max_image_bytes = 20 << 20
 
@@ -72,14 +72,17 @@ fn show_to_subscriber(
   name: ImageName,
 ) {
   image = database.read(request, state => {
-    issue = error.found(state.issue_with(puzzle))
-    released = access.released_issue(state, access.viewer_for(subscriber.caller), issue)
-    blank = released.blank(state, puzzle)
-
-    // One that the setter uploaded and didn't use isn't part of the issue.
-    if not blank.pictures.any(picture => picture.image == name) { fail error.not_found() }
-    state.images.get((puzzle, name)) else panic("a placed puzzle has its images")
+    printed_image(state, access.viewer_for(subscriber.caller), puzzle, name)
   })
 
   attachments.show(request, database.upload_folder(), image.file, image.media_type, edit out)
+}
+
+pub fn printed_image(state: State, viewer: Viewer, puzzle: Str, name: ImageName) -> Image {
+  issue = error.found(state.issue_with(puzzle))
+  blank = access.released_issue(state, viewer, issue).blank(state, puzzle)
+
+  // One that the setter uploaded and didn't use isn't part of the issue.
+  if not blank.pictures.any(picture => picture.image == name) { fail error.not_found() }
+  state.images.get((puzzle, name)) else panic("a placed puzzle has its images")
 }

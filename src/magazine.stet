@@ -28,12 +28,12 @@ fn list(_: Subscriber, request: Request, page: Page) -> Summaries {
   })
 }
 
-data PrintedPuzzle { id: Text, closes_at: Moment?, blank: Flat<Blank> }
+pub data PrintedPuzzle { id: Text, closes_at: Moment?, blank: Flat<Blank> }
 
 // `issue` is the one that the puzzle was in.
-data PrintedSolution { puzzle: Text, issue: Text, issue_title: Text, solved: Flat<Solved> }
+pub data PrintedSolution { puzzle: Text, issue: Text, issue_title: Text, solved: Flat<Solved> }
 
-data Edition is Json {
+pub data Edition is Json {
   id: Text,
   title: Text,
   released_at: Moment,
@@ -45,11 +45,16 @@ fn show(subscriber: Subscriber, request: Request, id: Str) -> Edition {
   database.read(request, state => edition(state, access.viewer_for(subscriber.caller), id))
 }
 
-fn edition(state: State, viewer: Viewer, id: Str) -> Edition {
+pub fn edition(state: State, viewer: Viewer, id: Str) -> Edition {
+  // Only the issue and the viewer decide whether it's refused.
+  claim if access.released_issue(state, viewer, id) returns _ { succeeds }
+
   // It has the issue's puzzles, each with its own blank and the deadline that its solution waits
   // for.
   claim if succeeds {
     state.issues.row(id) is some(issue)
+      and result.id == id
+      and result.title == issue.title
       and issue.released_at == result.released_at
       and result.puzzles.size == issue.puzzles.size
       and every i, printed in result.puzzles {
@@ -76,6 +81,7 @@ fn edition(state: State, viewer: Viewer, id: Str) -> Edition {
     every printed in result.solutions {
       access.stored_draft(state, printed.puzzle) is some(draft)
         and printed.solved.value == print.solved(draft)
+        and state.issues.row(printed.issue)?.title == printed.issue_title
     }
   }
 

@@ -15,6 +15,7 @@ import ./accounts
 import ./images
 import ./magazine
 import ./planning
+import ./privacy
 import ./puzzles
 import ./roles { Role }
 import ./state { database }

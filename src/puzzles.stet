@@ -25,11 +25,11 @@ pub fn add_routes(edit router: http.Router<Text>) {
   })
 }
 
-data ProblemView { at: Square, code: Text, message: Text }
-data Traced { at: Square, arrow: Arrow, answer: Text, squares: List<Square> }
+pub data ProblemView { at: Square, code: Text, message: Text }
+pub data Traced { at: Square, arrow: Arrow, answer: Text, squares: List<Square> }
 
 // A draft, and what the checker makes of it.
-data Report is Json {
+pub data Report is Json {
   id: Text,
   setter: Text,
   is_sound: Bool,
@@ -79,10 +79,11 @@ fn create(setter: Setter, request: Request, draft: Draft) -> Response {
 }
 
 fn show(setter: Setter, request: Request, id: Str) -> Report {
-  database.read(
-    request,
-    state => report(state, id, access.puzzle(state, access.viewer_for(setter.caller), id)),
-  )
+  database.read(request, state => report_for(state, access.viewer_for(setter.caller), id))
+}
+
+pub fn report_for(state: State, viewer: Viewer, id: Str) -> Report {
+  report(state, id, access.puzzle(state, viewer, id))
 }
 
 // What an editor has put in an issue is what gets printed, so it can't change behind their back.

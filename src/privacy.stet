@@ -1,0 +1,117 @@
+// Proves that a puzzle's answers make no difference to what an outsider is sent, or to how they're
+// refused. Nothing calls this code. Its tests of who's an outsider mustn't use access.stet's, or
+// one slip would change both.
+import error
+import server/http { SignedIn }
+import server/private_rows { Private }
+import ./access
+import ./draft { Draft, ImageName }
+import ./images
+import ./magazine
+import ./print
+import ./puzzles
+import ./roles { Role }
+import ./state { State }
+
+// Two drafts that a setter might have saved as one puzzle.
+pub data Versions { puzzle: Text, setter: Text, one: Draft, other: Draft }
+
+type Outcome<T> = replied(T) | refused(error.Error)
+
+fn outcome<T>(reply: fn() -> T fails error.Error) -> Outcome<T> {
+  :replied(reply() catch refusal { return :refused(refusal) })
+}
+
+// The stored data as it would be with each of the two drafts.
+fn Versions.saved_in(self, state: State) -> (State, State) {
+  var with_one = copy state, with_other = copy state
+  with_one.puzzles.put(@puzzle, Private(@setter, @one))
+  with_other.puzzles.put(@puzzle, Private(@setter, @other))
+  (with_one, with_other)
+}
+
+// GET /magazine/:id, for any issue but a released one that has the puzzle's solution.
+pub fn edition_hides_answers(
+  state: State,
+  versions: Versions,
+  caller: SignedIn<Text>,
+  id: Str,
+) -> ProofOnly<Bool> fails nothing {
+  proved require print.differ_only_in_answers(versions.one, versions.other)
+  claim result
+
+  if state.issues.get(id) is some(issue)
+      and issue.released_at is not none
+      and issue.solutions.any(solution => solution.puzzle == versions.puzzle) {
+    return proof_only(true)
+  }
+
+  proof print.blank_is_free_of_answers(versions.one, versions.other)
+  (with_one, with_other) = versions.saved_in(state)
+  prove access.stored_draft(with_one, versions.puzzle) == versions.one
+  prove access.stored_draft(with_other, versions.puzzle) == versions.other
+  prove every puzzle: Text {
+    if puzzle != versions.puzzle {
+      access.stored_draft(with_one, puzzle) == access.stored_draft(with_other, puzzle)
+    }
+  }
+
+  viewer = access.viewer_for(caller)
+  first = outcome(() => magazine.edition(with_one, viewer, id))
+  second = outcome(() => magazine.edition(with_other, viewer, id))
+  if first is :replied(a) and second is :replied(b) {
+    prove a.puzzles.size == b.puzzles.size and a.solutions.size == b.solutions.size
+    prove every i in 0..a.puzzles.size { a.puzzles[i].id == b.puzzles[i].id }
+    prove every i in 0..a.puzzles.size { a.puzzles[i].blank.value == b.puzzles[i].blank.value } by {
+      cases a.puzzles[i].id == versions.puzzle
+    }
+
+    prove every i in 0..a.puzzles.size { identical(a.puzzles[i], b.puzzles[i]) }
+    prove every i in 0..a.solutions.size {
+      a.solutions[i].puzzle == b.solutions[i].puzzle
+        and a.solutions[i].issue == b.solutions[i].issue
+    }
+
+    prove every i in 0..a.solutions.size { a.solutions[i].puzzle != versions.puzzle }
+    prove every i in 0..a.solutions.size { identical(a.solutions[i], b.solutions[i]) }
+    prove identical(a, b)
+  }
+
+  proof_only(identical(first, second))
+}
+
+// GET /magazine/puzzles/:puzzle/images/:name.
+pub fn printed_image_hides_answers(
+  state: State,
+  versions: Versions,
+  caller: SignedIn<Text>,
+  puzzle: Str,
+  name: ImageName,
+) -> ProofOnly<Bool> fails nothing {
+  proved require print.differ_only_in_answers(versions.one, versions.other)
+  claim result
+
+  (with_one, with_other) = versions.saved_in(state)
+  viewer = access.viewer_for(caller)
+  first = outcome(() => images.printed_image(with_one, viewer, puzzle, name))
+  second = outcome(() => images.printed_image(with_other, viewer, puzzle, name))
+  proof_only(identical(first, second))
+}
+
+// GET /puzzles/:id, for anyone but the puzzle's setter and the editors, however the drafts differ.
+pub fn report_hides_draft(
+  state: State,
+  versions: Versions,
+  caller: SignedIn<Text>,
+  id: Str,
+) -> ProofOnly<Bool> fails nothing {
+  claim result
+
+  is_its_setter = caller.id == versions.setter and caller.role == Role.setter.rank
+  if is_its_setter or caller.role >= Role.editor.rank { return proof_only(true) }
+  (with_one, with_other) = versions.saved_in(state)
+  viewer = access.viewer_for(caller)
+  first = outcome(() => puzzles.report_for(with_one, viewer, id))
+  second = outcome(() => puzzles.report_for(with_other, viewer, id))
+  proof_only(identical(first, second))
+}
