@@ -1,5 +1,6 @@
 import server/scenarios { anonymous }
-import ./scenes { sign_up, signed_in, member, publisher, give_role, with_server }
+import ./samples { prize_boat }
+import ./scenes { add_puzzle, sign_up, signed_in, member, publisher, give_role, with_server }
 
 with scenarios
 
@@ -39,5 +40,19 @@ test "editors list the members a page at a time" {
     expect first.text_at("members.0.role") == "publisher"
     second = publisher().get("/members?from={first.text_at("next")}")
     expect second.int_at("members.size") == 1 and second.text_at("members.0.name") == "sam"
+  })
+}
+
+test "a former editor can't repeat an old request to see another setter's answers" {
+  with_server(() => {
+    puzzle = "/puzzles/{add_puzzle(member("sam", "setter"), prize_boat())}"
+    (id, body) = (sign_up("eva"), json.encode(prize_boat()))
+    expect give_role(publisher(), id, "editor").status() == 200
+    eva = signed_in("eva").with_header("idempotency-key", "revise")
+    expect eva.put(puzzle, body).text_at("prize_phrase") == "GRÖT ÄR"
+
+    expect give_role(publisher(), id, "setter").status() == 200
+    repeated = eva.put(puzzle, body)
+    expect repeated.status() == 409 and not repeated.contains("GRÖT")
   })
 }

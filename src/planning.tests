@@ -3,8 +3,8 @@ import server/scenarios
 import ./draft { Draft }
 import ./samples { boat, prize_boat }
 import ./scenes {
-  add_issue, add_puzzle, add_to_issue, go_to, try_postpone, try_release, try_solution, member,
-  publisher, with_server,
+  add_issue, add_puzzle, add_to_issue, go_to, in_magazine, try_postpone, try_release, try_solution,
+  member, publisher, with_server,
 }
 
 with scenarios
@@ -241,5 +241,29 @@ test "a solution that's planned while its puzzle is postponed is refused, or els
     } else {
       expect planned.text_at("error") == "contest_open" and verdicts(postponed).is_empty()
     }
+  })
+}
+
+test "an issue that's released and postponed at once gets just one of those, and its solution waits" {
+  with_server(() => {
+    eva = publisher()
+    (first, second) = (add_issue(eva, "2027-03-02"), add_issue(eva, "2027-03-16"))
+    prize = add_to_issue(eva, first, prize_boat())
+    expect try_solution(eva, second, prize).status() == 200
+    go_to("2027-03-17")
+    replies = simulate(only: [], () => tasks.map_index(3, i => match i {
+      0 => try_release(eva, first)
+      1 => try_postpone(eva, first, "2027-03-20")
+      else => try_release(eva, second)
+    }))
+
+    if replies[0].status() == 200 {
+      expect replies[1].text_at("error") == "released"
+    } else {
+      expect replies[0].text_at("error") == "not_due"
+      expect verdicts(replies[1]) == Map.of_pairs([(prize, "not_later")])
+    }
+
+    expect replies[2].status() == 409 and eva.get(in_magazine(second)).status() == 404
   })
 }

@@ -63,3 +63,13 @@ test "a clue gives away another issue's prize phrase just while its contest is o
     expect eva.get("{second}/warnings").int_at("prize_giveaways.size") == 0
   })
 }
+
+test "an issue's own title can give away the prize phrase of one that comes out with it" {
+  with_server(() => {
+    eva = publisher()
+    (first, second) = (add_issue(eva, "2027-03-02"), add_issue(eva, "2027-03-02"))
+    prize = add_to_issue(eva, first, prize_boat())
+    expect eva.patch(second, `{"title":"Gröt är gott"}`).status() == 200
+    expect eva.get("{second}/warnings").text_at("prize_giveaways.0.gives_away.0") == prize
+  })
+}
