@@ -53,7 +53,6 @@ pub fn spell(typed: Str) -> List<Letter>? {
   composed = unicode.nfc(typed)
   var letters = List<Letter>()
   for character in composed.chars {
-    invariant letters.size <= written(typed).size
     invariant written(typed)[letters.size..] == _rest.char_list().filter(c => c != ' ' and c != '-')
     invariant every i in 0..letters.size { stands_for(written(typed)[i], letters[i]) }
 
@@ -79,8 +78,6 @@ pub proof fn whole_letters_are_kept(typed: Str) {
 
   claim unicode.nfc(typed) == typed
 
-  characters = typed.char_list()
-  prove every i in 0..characters.size { utf8_chars(typed)[i] == Int(characters[i]) }
   bytes_of_latin_1(typed.bytes)
 }
 

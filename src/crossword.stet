@@ -109,15 +109,13 @@ pub fn Crossword.prize_phrase(self) -> Text? {
   if @prize.is_empty() { return none }
   var phrase = ""
   for i, squares in @prize {
+    // The words so far have been read out.
     invariant phrase.char_list() == @phrase_in(@prize[..i])
 
     if i > 0 { phrase.push_char(' ') }
     word = alphabet.text_of(try @word_at(squares))
     prove word.char_list() == @letters_in(squares)
-    proof utf8_chars_join(phrase.bytes, word.bytes)
-    spec earlier = phrase
     phrase.add(word)
-    prove phrase.char_list() == earlier.char_list() + word.char_list()
   }
 
   phrase
@@ -248,7 +246,6 @@ proof fn phrase_without_spaces(crossword: Crossword, words: [PrizeWord]) {
   if words.last() is some(last) {
     earlier = words[..words.size - 1]
     phrase_without_spaces(crossword, earlier)
-    prove words.flat_map(word => word) == earlier.flat_map(word => word) + last
     prove every character in crossword.letters_in(last) { character != ' ' }
     prove crossword.letters_in(last).filter(character => character != ' ')
       == crossword.letters_in(last)

@@ -91,6 +91,8 @@ fn recheck(state: State, id: Str, now: Moment) -> List<PlannedSolution> {
   claim is_recheck(state, id, result, now)
 
   referring = state.issues.all_with_key(it => it.refers_to, id).to_list()
+
+  // The index misses no issue that has such a solution.
   prove every other_id: Text {
     if state.issues.row(other_id) is some(other)
         and any solution in other.solutions { solution.issue == id } {
@@ -98,9 +100,9 @@ fn recheck(state: State, id: Str, now: Moment) -> List<PlannedSolution> {
     }
   }
 
-  prove every row in referring { state.issues.row(row.0) == row.1 }
   var checked = List<PlannedSolution>()
   for done, (other_id, other) in referring {
+    // Nothing has been missed so far, and all that's listed is right.
     invariant every i in 0..done { lists_all_in(checked, id, referring[i].0, referring[i].1) }
     invariant every one in checked { is_planned(state, id, one) and is_verdict(state, one, now) }
 

@@ -71,7 +71,6 @@ pub proof fn blank_is_free_of_answers(a: Draft, b: Draft) {
   claim blank(a) == blank(b)
 
   prove a.clues.map(clue => clue.at) == b.clues.map(clue => clue.at)
-  prove identical(a.grid(), b.grid())
 }
 
 pub data Solved { title: Text, grid: List<Text>, prize_phrase: Text? }

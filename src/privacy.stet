@@ -50,31 +50,12 @@ pub fn edition_hides_answers(
   (with_one, with_other) = versions.saved_in(state)
   prove access.stored_draft(with_one, versions.puzzle) == versions.one
   prove access.stored_draft(with_other, versions.puzzle) == versions.other
-  prove every puzzle: Text {
-    if puzzle != versions.puzzle {
-      access.stored_draft(with_one, puzzle) == access.stored_draft(with_other, puzzle)
-    }
-  }
 
   viewer = access.viewer_for(caller)
   first = outcome(() => magazine.edition(with_one, viewer, id))
   second = outcome(() => magazine.edition(with_other, viewer, id))
   if first is :replied(a) and second is :replied(b) {
     prove a.puzzles.size == b.puzzles.size and a.solutions.size == b.solutions.size
-    prove every i in 0..a.puzzles.size { a.puzzles[i].id == b.puzzles[i].id }
-    prove every i in 0..a.puzzles.size { a.puzzles[i].blank.value == b.puzzles[i].blank.value } by {
-      cases a.puzzles[i].id == versions.puzzle
-    }
-
-    prove every i in 0..a.puzzles.size { identical(a.puzzles[i], b.puzzles[i]) }
-    prove every i in 0..a.solutions.size {
-      a.solutions[i].puzzle == b.solutions[i].puzzle
-        and a.solutions[i].issue == b.solutions[i].issue
-    }
-
-    prove every i in 0..a.solutions.size { a.solutions[i].puzzle != versions.puzzle }
-    prove every i in 0..a.solutions.size { identical(a.solutions[i], b.solutions[i]) }
-    prove identical(a, b)
   }
 
   proof_only(identical(first, second))
