@@ -79,22 +79,58 @@ is the `next` of the page before. An error is `{"error": code, "message": …}`.
 | publisher | | The same, and can also demote an editor |
 
 ## What's proved
+The proofs trust the store's library, and say nothing of a call that panics. Those about a reply are
+about the function that builds it: that its route passes the right caller, id and time, and sends the
+result as JSON, is only tested.
+
+**Grids**
+- The letter squares are those with no clue, picture or filler. Each answer's path starts where its
+  straight or bent arrow points, follows every turn, and ends where the letter squares do.
 - In a draft that's called sound, every letter square is on the path of a clued answer, and every
-  answer can be read from the one filled grid, so crossings agree. A path is followed from its arrow
-  to its end without a gap. Which squares hold letters, and where each arrow and turn points, is
-  only tested.
-- The characters Å, Ä, Ö, A and O, in upper or lower case, are five different letters. Splitting an
-  answer into characters, which joins a separately typed ring or dots to its letter, is only tested.
+  answer can be read from the one filled grid, so crossings agree. That a good draft is called sound
+  is only tested, on generated grids with every kind of arrow, turns and pictures.
+- An answer has one letter for each of its characters, in order, apart from spaces and hyphens. Two
+  answers that fill their squares alike have Å, Ä and Ö in the same places. Joining a separately
+  typed ring or dots to its letter comes before that, and is only tested.
+- The prize phrase is the letters in its numbered squares, in order, with a space between words. A
+  sound draft that has numbered squares has a phrase.
+
+**What's printed**
+- A blank has its draft's layout, clues and numbers, and is the same whatever the answers are. A
+  clue, a title or an image can still give an answer away.
+- In a sound draft's solution, each answer can be read along its arrow, and the blank's numbered
+  squares spell the printed prize phrase.
+- A subscriber can read an issue just if it's released. It has the puzzles and solutions that it
+  lists, and each is made from the stored draft of the puzzle that it names. A printed deadline is
+  the issue's release plus the contest's days.
+
+**Issues**
 - No route can release a solution unless its puzzle's issue came out earlier, and has been out for
-  all of its contest's days by the server's clock.
+  all of its contest's days by the server's clock. None can backdate a release. That a release which
+  breaks no rule is accepted is only tested, against a model on generated schedules.
+- An editor can postpone any unreleased issue whose puzzles exist, and no other issue changes. The
+  reply lists every solution that refers to the issue, and no others. By the new date, each is held
+  just if it wouldn't come after its puzzle, or its contest would still be open. That none is listed
+  twice is only tested.
+- No route can put a puzzle in an issue unless it's sound, and has a contest just if it has a prize.
+  None can change or delete it, or its images, while it's there.
 - No route can change or remove a released issue's title, date, contests or list of contents.
-- A stored draft is opened only for its setter or an editor, or to print the blank or the solution
-  that a released issue lists. That a blank shows nothing of the answers is only tested.
 
-**Checked on every change,** which is refused otherwise: a puzzle is sound when it goes into an
-issue, and neither it nor its images change while it's there. A puzzle and its solution are each in
-one issue at most. Only editors change issues, and only they or its setter change a draft.
+**Secrecy**
+- A stored draft is opened only for its setter or an editor, to print the blank or the solution that
+  a released issue lists, or by the store's rules, which show it to nobody.
+- A puzzle's answers make no difference to the reply or refusal for `GET /magazine/:id`, unless that
+  issue is released and has its solution. Nor do they change which printed image is sent or refused.
+- Nothing in a draft makes a difference to the reply or refusal for `GET /puzzles/:id`, except for
+  its setter and the editors.
+- For the other routes, including lists and writes, that's only tested, by comparing two runs with
+  different answers. Nothing checks how long a reply takes.
 
-**Only tested:** that a postponement's reply lists every solution that refers to the issue, that
-good drafts are accepted, the checks on layout, prize phrases, warnings, who may fetch an image, and
-that what was acknowledged survives a crash.
+**Checked on every change,** which is refused otherwise: a puzzle and its solution are each in one
+issue at most, and a solution names the issue that has its puzzle. Only editors change issues, and
+only they or its setter change a draft. The numbers of issues, puzzles, solutions and images stay
+within their limits.
+
+**Only tested,** besides what's named above: the other checks on layout, which problems a faulty
+draft is told of, the counts in the list of issues, warnings, roles, who may fetch an image, requests
+that race, and that what was acknowledged survives a crash.

@@ -60,9 +60,9 @@ pub type Released { pub readonly issue: Issue }
 
 // An issue that's still being planned gets 404, even for an editor.
 pub fn released_issue(state: State, viewer: Viewer, id: Str) -> Released {
-  claim if succeeds {
-    viewer.rank >= Role.subscriber.rank and state.issues.row(id) == result.issue
-  }
+  claim succeeds
+    == (viewer.rank >= Role.subscriber.rank and state.issues.row(id)?.released_at is not none)
+  claim if succeeds { state.issues.row(id) == result.issue }
 
   if viewer.rank < Role.subscriber.rank { fail error.forbidden() }
   issue = error.found(state.issues.get(id))

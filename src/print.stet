@@ -114,6 +114,10 @@ spec fn reads_answer(draft: Draft, drawing: [Text], clue: Clue, path: [Step]) ->
 pub proof fn phrase_reads_back(draft: Draft) {
   require crossword.check(draft).is_sound()
   claim (solved(draft).prize_phrase is not none) == (draft.prize.size > 0)
+
+  // `has_prize` decides whether a puzzle needs a contest.
+  claim (solved(draft).prize_phrase is not none) == draft.has_prize()
+
   claim if solved(draft).prize_phrase is some(phrase) {
     phrase.char_list().filter(character => character != ' ')
       == copied_out(solved(draft).grid, blank(draft).numbered_squares)
