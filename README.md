@@ -103,6 +103,7 @@ result as JSON, is only tested.
 - A subscriber can read an issue just if it's released. It has the puzzles and solutions that it
   lists, and each is made from the stored draft of the puzzle that it names. A printed deadline is
   the issue's release plus the contest's days.
+- A subscriber gets an image only if a puzzle of a released issue uses it.
 
 **Issues**
 - No route can release a solution unless its puzzle's issue came out earlier, and has been out for
@@ -132,5 +133,5 @@ only they or its setter change a draft. The numbers of issues, puzzles, solution
 within their limits.
 
 **Only tested,** besides what's named above: the other checks on layout, which problems a faulty
-draft is told of, the counts in the list of issues, warnings, roles, who may fetch an image, requests
-that race, and that what was acknowledged survives a crash.
+draft is told of, the counts in the list of issues, warnings, roles, who may fetch a draft's image,
+requests that race, and that what was acknowledged survives a crash.

@@ -79,6 +79,13 @@ fn show_to_subscriber(
 }
 
 pub fn printed_image(state: State, viewer: Viewer, puzzle: Str, name: ImageName) -> Image {
+  claim if succeeds {
+    state.issue_with(puzzle) is some(id)
+      and state.issues.row(id)?.released_at is not none
+      and access.stored_draft(state, puzzle) is some(draft)
+      and any picture in draft.pictures { picture.image == name }
+  }
+
   issue = error.found(state.issue_with(puzzle))
   blank = access.released_issue(state, viewer, issue).blank(state, puzzle)
 

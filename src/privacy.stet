@@ -24,6 +24,9 @@ fn outcome<T>(reply: fn() -> T fails error.Error) -> Outcome<T> {
 
 // The stored data as it would be with each of the two drafts.
 fn Versions.saved_in(self, state: State) -> (State, State) {
+  claim access.stored_draft(result.0, @puzzle) == @one
+  claim access.stored_draft(result.1, @puzzle) == @other
+
   var with_one = copy state, with_other = copy state
   with_one.puzzles.put(@puzzle, Private(@setter, @one))
   with_other.puzzles.put(@puzzle, Private(@setter, @other))
@@ -48,9 +51,6 @@ pub fn edition_hides_answers(
 
   proof print.blank_is_free_of_answers(versions.one, versions.other)
   (with_one, with_other) = versions.saved_in(state)
-  prove access.stored_draft(with_one, versions.puzzle) == versions.one
-  prove access.stored_draft(with_other, versions.puzzle) == versions.other
-
   viewer = access.viewer_for(caller)
   first = outcome(() => magazine.edition(with_one, viewer, id))
   second = outcome(() => magazine.edition(with_other, viewer, id))
@@ -72,6 +72,7 @@ pub fn printed_image_hides_answers(
   proved require print.differ_only_in_answers(versions.one, versions.other)
   claim result
 
+  proof print.blank_is_free_of_answers(versions.one, versions.other)
   (with_one, with_other) = versions.saved_in(state)
   viewer = access.viewer_for(caller)
   first = outcome(() => images.printed_image(with_one, viewer, puzzle, name))
