@@ -102,8 +102,10 @@ fn recheck(state: State, id: Str, now: Moment) -> List<PlannedSolution> {
 
   var checked = List<PlannedSolution>()
   for done, (other_id, other) in referring {
-    // Nothing has been missed so far, and all that's listed is right.
+    // Nothing has been missed so far.
     invariant every i in 0..done { lists_all_in(checked, id, referring[i].0, referring[i].1) }
+
+    // And all that's listed is right.
     invariant every one in checked { is_planned(state, id, one) and is_verdict(state, one, now) }
 
     checked += recheck_in(state, id, other_id, other, now)

@@ -72,6 +72,7 @@ pub fn printed_image_hides_answers(
   proved require print.differ_only_in_answers(versions.one, versions.other)
   claim result
 
+  // The route sees the draft only through its blank.
   proof print.blank_is_free_of_answers(versions.one, versions.other)
   (with_one, with_other) = versions.saved_in(state)
   viewer = access.viewer_for(caller)
