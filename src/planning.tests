@@ -267,3 +267,15 @@ test "an issue that's released and postponed at once gets just one of those, and
     expect replies[2].status() == 409 and eva.get(in_magazine(second)).status() == 404
   })
 }
+
+test "a puzzle whose clue is only a zero-width space can't go in an issue" {
+  with_server(() => {
+    eva = publisher()
+    var draft = boat()
+    draft.clues[3].text = "\u{200B}"
+    id = add_puzzle(eva, draft)
+    expect eva.get("/puzzles/{id}").json_at("is_sound") == "false"
+    expect eva.put("{add_issue(eva, "2027-03-08")}/puzzles/{id}", `{}`).text_at("error")
+      == "unsound"
+  })
+}
