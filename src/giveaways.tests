@@ -1,4 +1,4 @@
-import ./samples { at, prize_boat, with_clues }
+import ./samples { at, characters_with, prize_boat, with_clues }
 
 // The words of a text that give away an answer of another puzzle.
 fn given_away_by(text: Str) -> List<Text> {
@@ -39,4 +39,14 @@ test "a prize phrase is given away even by its own puzzle's title or caption" {
 
   printed_in: List<Place> = [Place { puzzle: "p", at: none, times: 2 }]
   expect finder.prize_phrases() == [Giveaway { words: "GRÖTÄR", gives_away: ["p"], printed_in }]
+}
+
+// Soft hyphens are common in clues, whose squares are narrow.
+test "a character that isn't printed neither hides a giveaway nor makes one" (pick: u16) {
+  unprinted = characters_with("Default_Ignorable_Code_Point")
+  extra = each('\u{AD}', unprinted[pick % unprinted.size])
+  text = each("Ett FÅR, en ko", "Fa\u{30A}r", "Önskar god jul", "Far på fårskinn", "Bergsfår")
+  for (i, _) in unicode.char_indices(text) {
+    expect given_away_by("{text[..i]}{extra}{text[i..]}") == given_away_by(text)
+  }
 }

@@ -1,6 +1,6 @@
 import ./draft { Turn }
 import ./grid { Ordinal }
-import ./samples { at, boat, clue }
+import ./samples { at, boat, clue, invisible_characters }
 
 fn problems_after(change: fn(edit Draft)) -> List<Problem> {
   var draft = boat()
@@ -64,4 +64,27 @@ test "a prize number is in a letter square, which has no other" {
     == [Problem { at: at(4, 4), fault: :stray_number(3) }]
   expect problems_after(draft => draft.prize = [[at(1, 4)], [at(1, 4)]])
     == [Problem { at: at(1, 4), fault: :second_number(2) }]
+}
+
+// The codes of the problems of a draft that has `text` as a caption, a clue and its title.
+fn codes_with_text(text: Str) -> List<Text> {
+  found = problems_after(draft => {
+    draft.pictures[0].caption = text
+    draft.clues[3].text = text
+    draft.title = "{text}\u{AD}"  // One of spaces alone is refused as it's read.
+  })
+
+  found.map(problem => problem.fault.describe().0)
+}
+
+test "no character that leaves no ink makes a caption, a clue or a title" {
+  for character in invisible_characters() {
+    expect codes_with_text("{character} {character}") == ["no_title", "empty_picture", "no_text"]
+  }
+}
+
+test "one character that can be seen is enough, whatever is around it" (before: u16, after: u16) {
+  (invisible, seen) = (invisible_characters(), each('a', 'Ö', '5', '?', '→', '♪', '🐑'))
+  text = "{invisible[before % invisible.size]}{seen}{invisible[after % invisible.size]}"
+  expect codes_with_text(text) == []
 }

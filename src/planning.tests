@@ -279,3 +279,17 @@ test "a puzzle whose clue is only a zero-width space can't go in an issue" {
       == "unsound"
   })
 }
+
+test "an issue's title has something to read" {
+  with_server(() => {
+    eva = publisher()
+    issue = add_issue(eva, "2027-03-08")
+    for title in ["", " ", "\u{200B}", "\u{AD} \u{FEFF}", "\u{1}"] {
+      new = json.object().put("title", title).put("planned_at", "2027-03-08T09:00:00Z").finish()
+      renamed = json.object().put("title", title).finish()
+      for refused in [eva.post("/issues", new), eva.patch(issue, renamed)] {
+        expect refused.status() == 400 and refused.text_at("field") == "title"
+      }
+    }
+  })
+}

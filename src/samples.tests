@@ -1,5 +1,6 @@
 // Puzzles for the tests.
 import codec
+import unicode
 import ./draft { Answer, Clue, Draft, Picture }
 import ./grid { Arrow, Ordinal, Square }
 import ./wording { Line }
@@ -62,4 +63,23 @@ pub fn with_clues(pairs: [(Line, Answer)]) -> Draft {
 pub fn png() -> List<u8> {
   encoded = "iVBORw0KGgoAAAANSUhEUgAAAAEAAAABCAYAAAAfFcSJAAAADUlEQVR42mNk+M9QDwADhgGAWjR9awAAAABJRU5ErkJggg=="
   codec.from_base64(encoded) else panic("that's base64")
+}
+
+// Every character that has a Unicode property, such as White_Space.
+pub fn characters_with(property: Str) -> List<Char> {
+  ranges = unicode.property_ranges(property) else panic("that's a property")
+  var characters = List<Char>()
+  for i in 0..ranges.size by 2 {
+    for point in ranges[i]..=ranges[i + 1] {
+      characters.push(Char.of(u32(point)) else panic("that's a character"))
+    }
+  }
+
+  characters
+}
+
+// Whatever leaves no ink on a page. The last is the Braille pattern that has no dots.
+pub fn invisible_characters() -> List<Char> {
+  ["White_Space", "Default_Ignorable_Code_Point", "Cc"].flat_map(name => characters_with(name))
+    + ['\u{2800}']
 }
