@@ -24,6 +24,7 @@
 ## Other rules
 - An answer may have spaces and hyphens, which take no square. É counts as E. Any other character
   outside A to Ö is refused.
+- A clue, a caption or a title counts as blank if none of its characters can be seen.
 - A letter needn't be crossed, and neighboring letters needn't form a word in the other direction.
 - A square has one prize number at most.
 - A puzzle can't change while it's in an issue. It can't leave its issue while its solution is
@@ -37,7 +38,8 @@
   within 90 days before or after it.
 - A giveaway is a run of whole words in a clue, a caption or a title. It spells a prize phrase, or
   another puzzle's answer of three letters or more. The puzzles that count are those in the same
-  issue, and those whose contests are open when it comes out. Inflections and images aren't searched.
+  issue, and those whose contests are open when it comes out. A soft hyphen doesn't end a word.
+  Inflections and images aren't searched.
 - Two puzzles with the same grid are separate puzzles, so one's contest doesn't hold the other's
   solution. Their answers show up as repeats.
 - A subscriber can read every released issue, for as long as they have the role. Accounts aren't

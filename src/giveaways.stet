@@ -5,6 +5,7 @@ import ./alphabet
 import ./crossword
 import ./draft { Draft }
 import ./grid { Square }
+import ./wording
 
 // Shorter answers, such as EN and PÅ, are words in too many clues to tell a reader anything.
 const min_answer_letters = 3
@@ -50,7 +51,7 @@ pub fn Finder.protect(edit self, puzzle: Str, draft: Draft) {
 
 // A text's words as a grid would spell them, with none for a word that has a foreign letter.
 fn words_of(text: Str) -> List<Text?> {
-  composed = unicode.nfc(text)
+  composed = unicode.nfc(wording.as_printed(text))
   words = unicode.split_where(composed, character => not unicode.is_letter(character))
   words
     .filter(word => not word.is_empty())

@@ -15,11 +15,19 @@ pub fn problems(draft: Draft, grid: Grid) -> List<Problem> {
     }
   }
 
-  of_pictures(draft.pictures, grid)
+  of_title(draft.title)
+    + of_pictures(draft.pictures, grid)
     + of_fillers(draft, grid)
     + of_clues(draft, grid)
     + of_turns(draft, grid)
     + of_numbers(draft, grid)
+}
+
+// Where a problem of the whole puzzle is shown.
+const corner = Square { row: 1, column: 1 }
+
+fn of_title(title: Str) -> List<Problem> {
+  if wording.is_blank(title) { [Problem { at: corner, fault: :no_title }] } else { [] }
 }
 
 fn of_pictures(pictures: [Picture], grid: Grid) -> List<Problem> {
@@ -52,9 +60,7 @@ fn of_fillers(draft: Draft, grid: Grid) -> List<Problem> {
 }
 
 fn of_clues(draft: Draft, grid: Grid) -> List<Problem> {
-  if draft.clues.is_empty() {
-    return [Problem { at: Square { row: 1, column: 1 }, fault: :no_clues }]
-  }
+  if draft.clues.is_empty() { return [Problem { at: corner, fault: :no_clues }] }
 
   var found = List<Problem>(), arrows = Set<(Square, Arrow)>()
   for clue in draft.clues {

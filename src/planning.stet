@@ -12,7 +12,7 @@ import ./paging { Page }
 import ./plan { Plan }
 import ./roles { Role }
 import ./state { database, State }
-import ./wording { Title }
+import ./wording { LegibleTitle }
 
 pub fn add_routes(edit router: http.Router<Text>) {
   router.write("POST /issues", create)
@@ -31,7 +31,7 @@ pub fn add_routes(edit router: http.Router<Text>) {
 type PlannedAt = Moment
   where 2000 <= time.date(it).year <= 2999, "must be in the years 2000 to 2999"
 
-data NewIssue is Json { title: Title, planned_at: PlannedAt }
+data NewIssue is Json { title: LegibleTitle, planned_at: PlannedAt }
 
 fn create(editor: Editor, request: Request, new: NewIssue) -> Response {
   database.write(request, editor.caller, (state, tx) => {
@@ -72,7 +72,7 @@ fn save(edit state: State, tx: Tx, id: Str, take issue: Issue) -> Response {
   http.json_of(200, plan.of(state, access.writer_for(tx), id, tx.now))
 }
 
-data NewTitle is Json { title: Title }
+data NewTitle is Json { title: LegibleTitle }
 
 fn rename(editor: Editor, request: Request, id: Str, new: NewTitle) -> Response {
   database.write(request, editor.caller, (state, tx) => {

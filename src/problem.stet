@@ -5,6 +5,7 @@ import ./grid { Arrow, Square }
 pub data Problem { at: Square, fault: Fault }
 
 pub type Fault =
+  | no_title
   | off_grid
   | overlap
   | empty_picture
@@ -21,6 +22,7 @@ pub type Fault =
 // A code for programs, and a sentence for the setter.
 pub fn Fault.describe(self) -> (Text, Text) {
   match self {
+    :no_title => ("no_title", "The title has nothing that can be read.")
     :off_grid => ("off_grid", "This doesn't fit inside the grid.")
     :overlap => ("overlap", "Something else already covers this.")
     :empty_picture => ("empty_picture", "A picture needs an image or a caption.")
