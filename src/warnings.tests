@@ -2,7 +2,8 @@ import server/scenarios
 import ./draft { Draft }
 import ./samples { boat, prize_boat }
 import ./scenes {
-  add_issue, add_to_issue, member, publisher, try_postpone, try_release, with_server,
+  add_issue, add_puzzle, add_to_issue, member, publisher, try_postpone, try_release, try_solution,
+  with_server,
 }
 
 with scenarios
@@ -71,5 +72,24 @@ test "an issue's own title can give away the prize phrase of one that comes out 
     prize = add_to_issue(eva, first, prize_boat())
     expect eva.patch(second, `{"title":"Gröt är gott"}`).status() == 200
     expect eva.get("{second}/warnings").text_at("prize_giveaways.0.gives_away.0") == prize
+  })
+}
+
+test "editors are warned of a copy's solution, while the original's contest is open" {
+  with_server(() => {
+    eva = publisher()
+    (first, second) = (add_issue(eva, "2027-03-02"), add_issue(eva, "2027-03-09"))
+    original = add_to_issue(eva, first, prize_boat())
+    twin = add_puzzle(eva, prize_boat())
+    expect eva.put("{first}/puzzles/{twin}", `{"entry_days":7}`).status() == 200
+    expect try_solution(eva, second, twin).status() == 200
+
+    warnings = eva.get("{second}/warnings")
+    expect warnings.int_at("prize_giveaways.size") == 1
+    expect warnings.json_at("prize_giveaways.0.gives_away") == json.encode([original])
+    expect warnings.text_at("prize_giveaways.0.printed_in.0.puzzle") == twin
+
+    expect try_postpone(eva, second, "2027-03-16").status() == 200
+    expect eva.get("{second}/warnings").int_at("prize_giveaways.size") == 0
   })
 }
