@@ -1,9 +1,10 @@
-import server/scenarios
-import ./draft { Draft }
-import ./samples { boat, prize_boat }
+import unicode
+import server/scenarios { TestClient }
+import ./draft { Draft, Picture }
+import ./samples { at, boat, clue, png, prize_boat }
 import ./scenes {
-  add_issue, add_puzzle, add_to_issue, member, publisher, try_postpone, try_release, try_solution,
-  with_server,
+  add_issue, add_puzzle, add_to_issue, go_to, in_magazine, member, publisher, try_postpone,
+  try_release, try_solution, with_server,
 }
 
 with scenarios
@@ -91,5 +92,86 @@ test "editors are warned of a copy's solution, while the original's contest is o
 
     expect try_postpone(eva, second, "2027-03-16").status() == 200
     expect eva.get("{second}/warnings").int_at("prize_giveaways.size") == 0
+  })
+}
+
+// Each text that someone writes for an issue, or for a puzzle whose solution it has.
+type Spot = nowhere | issue_title | earlier_issue_title | in_blank(Part) | in_solution(Part)
+
+type Part = title | clue | caption | image_name | answer | prize_phrase
+
+fn every_spot() -> List<Spot> {
+  var spots: List<Spot> = [:nowhere, :issue_title, :earlier_issue_title]
+  for part in Part.all { spots.extend([Spot.in_blank(part), :in_solution(part)]) }
+  spots
+}
+
+fn words_for(has_phrase: Bool) -> Text {
+  if has_phrase { "Bred smör på" } else { "Frukost" }
+}
+
+// A puzzle with SMÖR in one part. Its prize phrase is its one answer, backward.
+fn puzzle_with(part: Part?) -> Draft {
+  answer = match part {
+    some(:answer) => "smör"
+    some(:prize_phrase) => "röms"
+    else => "mjuk"
+  }
+
+  (title, caption) = (words_for(part == :title), words_for(part == :caption))
+  image = if part == :image_name { "bild_smor2" } else { "bild" }
+  Draft {
+    title,
+    rows: 1,
+    columns: 6,
+    pictures: [Picture { at: at(1, 1), rows: 1, columns: 1, caption, image }],
+    clues: [clue(at(1, 2), :right, words_for(part == :clue), answer)],
+    prize: [[at(1, 6), at(1, 5), at(1, 4), at(1, 3)]],
+  }
+}
+
+fn add_short_contest(editor: TestClient, issue: Str, draft: Draft) -> Text {
+  id = add_puzzle(editor, draft)
+  for picture in draft.pictures {
+    name = picture.image else continue
+    expect editor.call_with_bytes("PUT", "/puzzles/{id}/images/{name}", png()).status() == 204
+  }
+
+  expect editor.put("{issue}/puzzles/{id}", `{"entry_days":1}`).status() == 200
+  id
+}
+
+// This judges only by what a subscriber is sent, and knows nothing of which texts are searched.
+test "editors are warned just if what subscribers get has an open contest's prize phrase" {
+  spot = each(every_spot())
+  with_server(() => {
+    eva = publisher()
+    (first, second) = (add_issue(eva, "2027-03-01"), add_issue(eva, "2027-03-05"))
+    contest = add_to_issue(eva, first, Draft {
+      title: "Tävling",
+      rows: 5,
+      columns: 1,
+      clues: [clue(at(1, 1), :down, "Fett", "smör")],
+      prize: [[at(2, 1), at(3, 1), at(4, 1), at(5, 1)]],
+    })
+
+    solved = puzzle_with(if spot is :in_solution(part) { part } else { none })
+    expect try_solution(eva, second, add_short_contest(eva, first, solved)).status() == 200
+    _ = add_short_contest(
+      eva,
+      second,
+      puzzle_with(if spot is :in_blank(part) { part } else { none }),
+    )
+    if spot is :issue_title | :earlier_issue_title {
+      renamed = if spot is :issue_title { second } else { first }
+      expect eva.patch(renamed, `{"title":"Smör och bröd"}`).status() == 200
+    }
+
+    expect try_release(eva, first).status() == 200
+    go_to("2027-03-05")
+    warned = eva.get("{second}/warnings").json_at("prize_giveaways").contains(contest)
+    expect try_release(eva, second).status() == 200
+    sent = unicode.lower(eva.get(in_magazine(second)).body)
+    expect warned == (sent.contains("smör") or sent.contains("smor"))
   })
 }
