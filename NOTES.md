@@ -36,12 +36,15 @@
   may be released at the very moment that entries close.
 - A repeat is an answer of two letters or more that's twice in an issue, or also in one that's
   within 90 days before or after it.
-- A giveaway is a run of whole words in a clue, a caption or a title. It spells a prize phrase, or
-  another puzzle's answer of three letters or more. The puzzles that count are those in the same
-  issue, and those whose contests are open when it comes out. A soft hyphen doesn't end a word.
-  Inflections and images aren't searched.
+- A giveaway is a run of whole words in a clue, a caption, a title or a solution's prize phrase. It
+  spells a prize phrase, or another puzzle's answer of three letters or more. The puzzles that count
+  are those in the same issue, and those whose contests are open when it comes out. A soft hyphen
+  doesn't end a word. Inflections and what images show aren't searched.
+- Subscribers see the names of images. One gives away a prize phrase that it spells, with A for Å
+  and Ä, and O for Ö.
 - Two puzzles with the same grid are separate puzzles, so one's contest doesn't hold the other's
-  solution. Their answers show up as repeats.
+  solution. But a solution's grid gives away a prize phrase that it has as an answer, or in the
+  squares that are numbered for it.
 - A subscriber can read every released issue, for as long as they have the role. Accounts aren't
   deleted, and a former setter's puzzles stay with the magazine.
 - An issue has at most 50 puzzles and 100 solutions, and there are at most 10,000 issues. A setter

@@ -1,9 +1,9 @@
 // Finds where an issue's texts spell out something that readers are still trying to work out.
 import json { Json }
 import unicode
-import ./alphabet
-import ./crossword
-import ./draft { Draft }
+import ./alphabet { Letter }
+import ./crossword { Crossword }
+import ./draft { Draft, ImageName }
 import ./grid { Square }
 import ./wording
 
@@ -11,8 +11,8 @@ import ./wording
 const min_answer_letters = 3
 
 // Where some words are first printed in one puzzle, and how many times in all. Listing every time
-// could take more room than the issue does. A title has no square, and the issue's own title has no
-// puzzle either.
+// could take more room than the issue does. A title or a solution has no square, and the issue's
+// own title has no puzzle either.
 pub data Place { puzzle: Text?, at: Square?, times: Int = 1 }
 
 // `words` are spelled as in the grid, and `gives_away` lists the puzzles that they're a part of.
@@ -32,8 +32,25 @@ fn Secret.note(edit self, place: Place) {
   }
 }
 
+// A prize phrase, and the letter that each of its numbered squares has.
+data Contest { phrase: Text, numbered: List<(Square, Letter)> }
+
+fn Contest.is_solved_by(self, solution: Crossword) -> Bool {
+  @numbered.all(((square, letter)) => solution.letter_at(square) == letter)
+}
+
+// An image's name can't have Å, Ä or Ö, so this is how a setter would write a phrase in one.
+fn without_marks(phrase: Str) -> Text {
+  phrase.replace("Å", "A").replace("Ä", "A").replace("Ö", "O")
+}
+
 // Give it all of the puzzles to protect first, and then the texts to search.
-pub type Finder { secrets: Map<Text, Secret> = Map(), longest_bytes: Int = 0 }
+pub type Finder {
+  secrets: Map<Text, Secret> = Map(),
+  longest_bytes: Int = 0,
+  contests: List<Contest> = [],
+  phrases_by_unmarked: Map<Text, Set<Text>> = Map(),
+}
 
 pub fn Finder.new() -> Finder { Finder {} }
 
@@ -44,9 +61,17 @@ fn Finder.secret(edit self, words: Str) -> edit Secret {
 
 pub fn Finder.protect(edit self, puzzle: Str, draft: Draft) {
   for answer in draft.answers(min_answer_letters) { @secret(answer).answer_in.push_unique(puzzle) }
-  if draft.has_prize() and crossword.check(draft).prize_phrase() is some(phrase) {
-    @secret(phrase.replace(" ", "")).prize_of.push(puzzle)
-  }
+  if not draft.has_prize() { return }
+
+  filled = crossword.check(draft)
+  phrase = (filled.prize_phrase() else return).replace(" ", "")
+  @secret(phrase).prize_of.push(puzzle)
+  @phrases_by_unmarked.get_or_insert(without_marks(phrase), Set()).add(phrase)
+  numbered = draft.numbered_squares().map(square => {
+    (square, filled.letter_at(square) else panic("a phrase's squares have letters"))
+  })
+
+  @contests.push(Contest { phrase, numbered })
 }
 
 // A text's words as a grid would spell them, with none for a word that has a foreign letter.
@@ -58,25 +83,56 @@ fn words_of(text: Str) -> List<Text?> {
     .map(word => alphabet.spell(word).map(letters => alphabet.text_of(letters)))
 }
 
-// A grid has no spaces, so this tries every run of whole words.
-pub fn Finder.search_text(edit self, text: Str, place: Place) {
+// A grid has no spaces, so any run of whole words may spell something.
+fn visit_runs(text: Str, max_bytes: Int, visit: fn(Str)) {
   words = words_of(text)
   for first in 0..words.size {
     var run = ""
     for word in words[first..] {
       run.add(word else break)
-      if run.size > @longest_bytes { break }
-      if edit @secrets.get(run) is some(secret) { secret.note(place) }
+      if run.size > max_bytes { break }
+      visit(run)
     }
   }
+}
+
+pub fn Finder.search_text(edit self, text: Str, place: Place) {
+  visit_runs(text, @longest_bytes, run => {
+    if edit @secrets.get(run) is some(secret) { secret.note(place) }
+  })
+}
+
+// Subscribers fetch an image by its name, which is likely to say what it shows.
+fn Finder.search_image_name(edit self, name: ImageName, place: Place) {
+  var phrases = List<Text>()
+  visit_runs(name, name.size, run => {
+    if @phrases_by_unmarked.get(run) is some(found) { phrases.append(found.keys()) }
+  })
+
+  for phrase in phrases { @secret(phrase).note(place) }
 }
 
 pub fn Finder.search_puzzle(edit self, puzzle: Str, draft: Draft) {
   @search_text(draft.title, Place { puzzle, at: none })
   for clue in draft.clues { @search_text(clue.text, Place { puzzle, at: clue.at }) }
   for picture in draft.pictures {
-    @search_text(picture.caption, Place { puzzle, at: picture.at })
+    place = Place { puzzle, at: picture.at }
+    @search_text(picture.caption, place)
+    if picture.image is some(name) { @search_image_name(name, place) }
   }
+}
+
+// A solution is printed without its clues, under the title of the issue that had its puzzle.
+pub fn Finder.search_solution(edit self, puzzle: Str, draft: Draft, issue_title: Str) {
+  (filled, place) = (crossword.check(draft), Place { puzzle, at: none })
+  @search_text(issue_title, place)
+  @search_text(draft.title, place)
+  if filled.prize_phrase() is some(phrase) { @search_text(phrase, place) }
+
+  // Its grid may have a prize phrase as an answer, or be a copy of the contest's own.
+  answers = Set.of(draft.answers(min_answer_letters))
+  shown = @contests.filter(contest => answers.has(contest.phrase) or contest.is_solved_by(filled))
+  for phrase in Set.of(shown.map(contest => contest.phrase)) { @secret(phrase).note(place) }
 }
 
 // A prize phrase mustn't be printed anywhere, even in its own puzzle.

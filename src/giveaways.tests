@@ -1,4 +1,4 @@
-import ./samples { at, characters_with, prize_boat, with_clues }
+import ./samples { at, boat, characters_with, prize_boat, with_clues }
 
 // The words of a text that give away an answer of another puzzle.
 fn given_away_by(text: Str) -> List<Text> {
@@ -49,4 +49,33 @@ test "a character that isn't printed neither hides a giveaway nor makes one" (pi
   for (i, _) in unicode.char_indices(text) {
     expect given_away_by("{text[..i]}{extra}{text[i..]}") == given_away_by(text)
   }
+}
+
+// The puzzles whose prize phrases a solution gives away.
+fn prizes_shown_by(solution: Draft) -> List<Text> {
+  var finder = Finder()
+  finder.protect("p", prize_boat())
+  finder.search_solution("q", solution, "Nr 1")
+  finder.prize_phrases().flat_map(found => found.gives_away)
+}
+
+test "a copy's solution gives a prize away, with no numbers of its own and an answer changed" {
+  expect prizes_shown_by(boat()) == ["p"]
+
+  var changed = boat()
+  changed.clues[2].answer = "låt"
+  expect prizes_shown_by(changed) == ["p"]
+
+  // The Ö is in a numbered square.
+  changed.clues[5].answer = "av"
+  expect prizes_shown_by(changed) == []
+}
+
+test "an image's name gives away a prize phrase without its rings and dots, and no answer" {
+  (name, count) = each(("grot-ar", 1), ("1_grotar", 1), ("grotarna", 0), ("sate", 0), ("ger", 0))
+  var draft = boat(), finder = Finder()
+  draft.pictures[0].image = name
+  finder.protect("p", prize_boat())
+  finder.search_puzzle("q", draft)
+  expect finder.prize_phrases().size == count and finder.answers() == []
 }

@@ -76,5 +76,11 @@ fn search_for_giveaways(
     finder.search_puzzle(placement.puzzle, access.puzzle(state, viewer, placement.puzzle).draft)
   }
 
+  for solution in issue.solutions {
+    source = state.issues.get(solution.issue) else panic("a solution's issue exists")
+    draft = access.puzzle(state, viewer, solution.puzzle).draft
+    finder.search_solution(solution.puzzle, draft, source.title)
+  }
+
   finder
 }
