@@ -79,3 +79,11 @@ test "an image's name gives away a prize phrase without its rings and dots, and 
   finder.search_puzzle("q", draft)
   expect finder.prize_phrases().size == count and finder.answers() == []
 }
+
+test "an answer can be in the puzzles of 200,000 open contests" {
+  var finder = Finder()
+  draft = with_clues([("", "åra"), ("", "åra")])
+  for number in 100_000..300_000 { finder.protect("{number}", draft) }
+  finder.search_text("En åra", Place { puzzle: none, at: none })
+  expect finder.answers().map(found => found.gives_away.size) == [200_000]
+}
