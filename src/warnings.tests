@@ -1,6 +1,10 @@
 import unicode
+import server/private_rows { Private }
+import server/saved_state
 import server/scenarios { TestClient }
 import ./draft { Draft, Picture }
+import ./issue { Placement }
+import ./roles { Role }
 import ./samples { at, boat, clue, png, prize_boat }
 import ./scenes {
   add_issue, add_puzzle, add_to_issue, go_to, in_magazine, member, publisher, try_postpone,
@@ -174,4 +178,26 @@ test "editors are warned just if what subscribers get has an open contest's priz
     sent = unicode.lower(eva.get(in_magazine(second)).body)
     expect warned == (sent.contains("smör") or sent.contains("smor"))
   })
+}
+
+// Work that grows faster than the number of puzzles runs into the limit on a test's steps.
+test "the most issues that there can be, all open and all alike, are searched in time" {
+  draft = Draft { ..prize_boat(), title: "Gröt är för en räv" }
+  (now, stored) = (Moment.epoch(), Private("sam", draft))
+  var state = State {}
+  for number in 10_000..20_000 {
+    puzzles = List.filled_by(25, i => Placement { puzzle: "{number}.{i + 10}", entry_days: 365 })
+    for placement in puzzles { state.puzzles.put(placement.puzzle, stored) }
+    state.issues.put("{number}", Issue { title: "Kryss", planned_at: now, puzzles })
+  }
+
+  editor = access.writer_for(saved_state.fake_tx("eva", now, Role.editor.rank))
+  issue = state.issues.get("10000") else panic("that's the first")
+  expect find_repeats(state, editor, "10000", issue, now).map(repeat => repeat.other_issues.size)
+    == List.filled(6, 9_999)
+
+  searched = search_for_giveaways(state, editor, "10000", issue, now)
+  for found in [searched.prize_phrases(), searched.answers()] {
+    expect found.map(giveaway => giveaway.gives_away.size) == [250_000]
+  }
 }
