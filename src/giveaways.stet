@@ -60,7 +60,7 @@ fn Finder.secret(edit self, words: Str) -> edit Secret {
 }
 
 pub fn Finder.protect(edit self, puzzle: Str, draft: Draft) {
-  for answer in draft.answers(min_answer_letters) { @secret(answer).answer_in.push_unique(puzzle) }
+  for answer in Set.of(draft.answers(min_answer_letters)) { @secret(answer).answer_in.push(puzzle) }
   if not draft.has_prize() { return }
 
   filled = crossword.check(draft)

@@ -20,7 +20,7 @@ pub data Repeat {
 
 pub Repeat is Json
 
-// Give it all of the issue's own puzzles first, and then those of the recent issues.
+// Give it all of the issue's own puzzles first, and then those of one recent issue at a time.
 pub type Finder { uses: Map<Text, Repeat> = Map() }
 
 pub fn Finder.new() -> Finder { Finder {} }
@@ -35,7 +35,8 @@ pub fn Finder.add_own(edit self, puzzle: Str, draft: Draft) {
 
 pub fn Finder.add_recent(edit self, issue: Str, draft: Draft) {
   for answer in draft.answers(min_letters) {
-    if edit @uses.get(answer) is some(repeat) { repeat.other_issues.push_unique(issue) }
+    edit repeat = @uses.get(answer) else continue
+    if repeat.other_issues.last() != issue { repeat.other_issues.push(issue) }
   }
 }
 
