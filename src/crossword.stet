@@ -159,6 +159,8 @@ pub fn check(draft: Draft) -> Crossword {
     }
   }
 
+  claim if result.is_sound() { reading.has_legible_clues(draft) }
+
   // Every answer can be read in the one grid, so crossings agree.
   claim if result.is_sound() {
     every entry in result.entries { result.spells(entry) }

@@ -86,6 +86,8 @@ pub fn printed_image(state: State, viewer: Viewer, puzzle: Str, name: ImageName)
       and any picture in draft.pictures { picture.image == name }
   }
 
+  claim if succeeds { state.images.row((puzzle, name)) == result }
+
   issue = error.found(state.issue_with(puzzle))
   blank = access.released_issue(state, viewer, issue).blank(state, puzzle)
 

@@ -1,5 +1,5 @@
 // Finds what would make a draft impossible to print or to read, whatever its answers are.
-import ./draft { Draft, Picture }
+import ./draft { Clue, Draft, Picture }
 import ./grid { Arrow, Grid, Square }
 import ./problem { Problem }
 import ./wording
@@ -13,6 +13,14 @@ pub fn problems(draft: Draft, grid: Grid) -> List<Problem> {
     every word in draft.prize {
       every at in word { grid.is_letter(at) }
     }
+  }
+
+  claim if result.is_empty() {
+    every clue in draft.clues { is_legible(clue, grid) }
+  }
+
+  claim if result.is_empty() {
+    every picture in draft.pictures { not is_empty(picture) }
   }
 
   of_title(draft.title)
@@ -30,7 +38,15 @@ fn of_title(title: Str) -> List<Problem> {
   if wording.is_blank(title) { [Problem { at: corner, fault: :no_title }] } else { [] }
 }
 
+fn is_empty(picture: Picture) -> Bool {
+  picture.image is none and wording.is_blank(picture.caption)
+}
+
 fn of_pictures(pictures: [Picture], grid: Grid) -> List<Problem> {
+  claim if result.is_empty() {
+    every picture in pictures { not is_empty(picture) }
+  }
+
   var found = List<Problem>()
   for i, picture in pictures {
     block = picture.block()
@@ -39,7 +55,7 @@ fn of_pictures(pictures: [Picture], grid: Grid) -> List<Problem> {
       found.push(Problem { at: picture.at, fault: :overlap })
     }
 
-    if picture.image is none and wording.is_blank(picture.caption) {
+    if is_empty(picture) {
       found.push(Problem { at: picture.at, fault: :empty_picture })
     }
   }
@@ -59,7 +75,15 @@ fn of_fillers(draft: Draft, grid: Grid) -> List<Problem> {
   found
 }
 
+spec fn is_legible(clue: Clue, grid: Grid) -> Bool {
+  grid.has(clue.at) and (not wording.is_blank(clue.text) or grid.is_in_picture(clue.at))
+}
+
 fn of_clues(draft: Draft, grid: Grid) -> List<Problem> {
+  claim if result.is_empty() {
+    every clue in draft.clues { is_legible(clue, grid) }
+  }
+
   if draft.clues.is_empty() { return [Problem { at: corner, fault: :no_clues }] }
 
   var found = List<Problem>(), arrows = Set<(Square, Arrow)>()

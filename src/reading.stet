@@ -3,6 +3,7 @@
 // both.
 import ./draft { Clue, Draft }
 import ./grid { Direction, Grid, Square, Step }
+import ./wording
 
 pub spec fn has_square(draft: Draft, row: Int, column: Int) -> Bool {
   1 <= row <= draft.rows and 1 <= column <= draft.columns
@@ -28,6 +29,18 @@ pub spec fn holds_letter(draft: Draft, row: Int, column: Int) -> Bool {
     and not has_clue(draft, row, column)
     and not has_picture(draft, row, column)
     and not has_filler(draft, row, column)
+}
+
+// Whether each clue is in the grid and gives a reader something to go on: its own text, or else a
+// picture's image or caption.
+pub spec fn has_legible_clues(draft: Draft) -> Bool {
+  (every clue in draft.clues {
+    has_square(draft, clue.at.row, clue.at.column)
+      and (not wording.is_blank(clue.text) or has_picture(draft, clue.at.row, clue.at.column))
+  })
+    and every picture in draft.pictures {
+      picture.image is not none or not wording.is_blank(picture.caption)
+    }
 }
 
 // How a square is drawn until it has a letter.
