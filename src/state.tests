@@ -111,6 +111,26 @@ test "a puzzle doesn't change while it's in an issue" {
   ) == rule
 }
 
+fn add_image(edit state: State, puzzle: Str, name: Str, contents: Str) {
+  image = Image { file: attachments.fake_file(contents), media_type: "image/png" }
+  state.images.put((puzzle, name), image)
+}
+
+test "no image of a puzzle is added, replaced or removed while it's in an issue" {
+  var before = State {}
+  add_issue(edit before, "1")
+  add_puzzle(edit before, "p", "sam")
+  add_image(edit before, "p", "field", "rye")
+  is_placed = each(false, true)
+  if is_placed { place(edit before, "1", "p") }
+
+  rule: Text? = if is_placed { "a puzzle doesn't change while it's in an issue" } else { none }
+  name = each("field", "new")
+  expect broken_rule(before, "sam", :setter, state => add_image(edit state, "p", name, "oats"))
+    == rule
+  expect broken_rule(before, "sam", :setter, state => state.images.remove(("p", "field"))) == rule
+}
+
 test "an issue has at most 50 puzzles" {
   var before = State {}
   add_issue(edit before, "1")
