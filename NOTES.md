@@ -9,7 +9,20 @@
   the solution is *held*: it stays where it was planned, and that issue can't be released until it's
   late enough or the solution is moved. Nothing is moved without an editor.
 - **Should a clue that spells out an open contest's prize phrase stop a release?** SPEC.md calls
-  giveaways warnings, so it's only a warning, of a kind of its own.
+  giveaways warnings, so it's only a warning, of a kind of its own. An editor who doesn't ask for the
+  warnings never sees it.
+- **Should a copy of a puzzle wait for the original's contest?** Here each saved puzzle has its own.
+  Printing one's solution while the other takes entries gets that same warning. A new contest on a
+  grid whose solution is already out only gets repeats, and only within 90 days. Holding or refusing
+  these would need a rule for when two puzzles are the same.
+- **Should images be printed as they're uploaded?** Here subscribers get the setter's name for one,
+  and all of its bytes, including any title, keywords or place inside it. So a picture clue named for
+  its own answer gives that away, with a warning only if it's the prize phrase. Only the first bytes
+  are checked, so a damaged image can be released. The alternative is to number and re-encode them.
+- **How much may one setter store?** Drafts are limited by count and kept in memory, so one setter
+  can fill a server of 1 GiB with 800 of the largest, and other setters' saves then fail. And since
+  released images stay, a setter's 1 GiB of them is for life. The alternative is a limit in bytes on
+  what's unreleased.
 
 ## Rules that must always hold
 1. Every letter square of a printed puzzle belongs to a clued answer.
@@ -49,4 +62,4 @@
   deleted, and a former setter's puzzles stay with the magazine.
 - An issue has at most 50 puzzles and 100 solutions, and there are at most 10,000 issues. A setter
   has at most 10,000 puzzles and 1 GiB of images, and a puzzle at most 100 images. A title, a clue or
-  a caption has at most 200 bytes.
+  a caption has at most 200 bytes, and a draft's JSON at most 2 MiB.

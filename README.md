@@ -64,7 +64,7 @@ is the `next` of the page before. An error is `{"error": code, "message": …}`.
 
 | Role | Route | What it does |
 |-|-|-|
-| anyone | `POST /join`, `/login`, `/logout` | Takes a `name` and a `password`. Someone who joins is a `visitor` |
+| anyone | `POST /join`, `/login`, `/logout` | The first two take a `name` and a `password`. Someone who joins is a `visitor` |
 | subscriber | `GET /magazine`, `/magazine/:id` | Released issues, with blank grids, deadlines and solutions |
 | | `GET /magazine/puzzles/:puzzle/images/:name` | A picture's image |
 | setter | `POST`, `GET /puzzles`; `GET`, `PUT`, `DELETE /puzzles/:id` | Their own drafts. Editors have everyone's |
@@ -89,6 +89,8 @@ result as JSON, is only tested.
 - In a draft that's called sound, every letter square is on the path of a clued answer, and every
   answer can be read from the one filled grid, so crossings agree. That a good draft is called sound
   is only tested, on generated grids with every kind of arrow, turns and pictures.
+- Each of its clues is inside the grid, and has a text or is in a picture with an image or a caption.
+  Telling a blank text from one that can be read is only tested.
 - An answer has one letter for each of its characters, in order, apart from spaces and hyphens. Two
   answers that fill their squares alike have Å, Ä and Ö in the same places. Joining a separately
   typed ring or dots to its letter comes before that, and is only tested.
@@ -97,13 +99,14 @@ result as JSON, is only tested.
 
 **What's printed**
 - A blank has its draft's layout, clues and numbers, and is the same whatever the answers are. A
-  clue, a title or an image can still give an answer away.
+  clue, a title, an image or its name can still give an answer away.
 - In a sound draft's solution, each answer can be read along its arrow, and the blank's numbered
   squares spell the printed prize phrase.
 - A subscriber can read an issue just if it's released. It has the puzzles and solutions that it
   lists, and each is made from the stored draft of the puzzle that it names. A printed deadline is
   the issue's release plus the contest's days.
-- A subscriber gets an image only if a puzzle of a released issue uses it.
+- A subscriber gets an image only if a puzzle of a released issue uses it, and it's the one that's
+  stored under that puzzle and name.
 
 **Issues**
 - No route can release a solution unless its puzzle's issue came out earlier, and has been out for
@@ -134,4 +137,5 @@ within their limits.
 
 **Only tested,** besides what's named above: the other checks on layout, which problems a faulty
 draft is told of, the counts in the list of issues, warnings, roles, who may fetch a draft's image,
-requests that race, and that what was acknowledged survives a crash.
+requests that race, and that what was acknowledged survives a crash. No test reaches a setter's limit
+of 1 GiB of images, which the store's library keeps.
