@@ -89,8 +89,8 @@ result as JSON, is only tested.
 - In a draft that's called sound, every letter square is on the path of a clued answer, and every
   answer can be read from the one filled grid, so crossings agree. That a good draft is called sound
   is only tested, on generated grids with every kind of arrow, turns and pictures.
-- Each of its clues is inside the grid, and has a text or is in a picture with an image or a caption.
-  Telling a blank text from one that can be read is only tested.
+- A sound draft's clues are inside the grid, and each has a text or is in a picture with an image or
+  a caption. Telling a blank text from one that can be read is only tested.
 - An answer has one letter for each of its characters, in order, apart from spaces and hyphens. Two
   answers that fill their squares alike have Å, Ä and Ö in the same places. Joining a separately
   typed ring or dots to its letter comes before that, and is only tested.
