@@ -6,8 +6,9 @@ import server/access_test { Customer }
 import server/request_search
 import server/scenarios { Reply, TestClient, anonymous, move_clock, power_loss, start }
 import server/two_worlds
+import ./alphabet
 import ./draft { Draft }
-import ./samples { boat, illustrated_boat, one_word, png, prize_boat }
+import ./samples { boat, illustrated_boat, one_word, png, prize_boat, varied }
 import ./scenes {
   add_issue, add_puzzle, add_to_issue, go_to, in_magazine, member, publisher, signed_in,
   try_postpone, try_release, try_solution, with_server,
@@ -25,7 +26,8 @@ fn set_up_setter(name: Str) -> Customer {
   printed = add_puzzle(pia, illustrated_boat())
   _ = pia.call_with_bytes("PUT", "/puzzles/{printed}/images/field", png())
   _ = pia.put("{first}/puzzles/{printed}", `{}`)
-  _ = try_solution(pia, second, add_to_issue(pia, first, prize_boat()))
+  initial = alphabet.letter_of(name.char_list()[0]) else panic("a name begins with a letter")
+  _ = try_solution(pia, second, add_to_issue(pia, first, one_word("{initial}Å")))
   _ = add_to_issue(pia, second, boat())
   _ = try_postpone(pia, second, "2027-03-21")
   _ = try_release(pia, first)
@@ -132,7 +134,7 @@ test "setting the clock back takes back no solution, and lets none out early" {
     (first, second) = (add_issue(pia, "2027-03-05"), add_issue(pia, "2027-03-20"))
     expect try_solution(pia, second, add_to_issue(pia, first, prize_boat())).status() == 200
     overdue = add_issue(pia, "2027-03-01")
-    plain = add_to_issue(pia, first, boat())
+    plain = add_to_issue(pia, first, varied(boat(), 'L'))
     go_to("2027-03-05")
     expect try_release(pia, first).status() == 200
     go_to("2027-03-20")

@@ -72,10 +72,11 @@ fn Model.add_issue(edit self, editor: TestClient, planned: Int) {
 }
 
 fn Model.add_puzzle(edit self, editor: TestClient, issue: Which, entry_days: Days) {
+  contest = one_word(["ÅS", "ÖS", "AS", "OS"][@puzzles.size])
   (draft, body) = if entry_days == 0 {
-    (Draft { ..one_word("ÅS"), prize: [] }, json.object().finish())
+    (Draft { ..contest, prize: [] }, json.object().finish())
   } else {
-    (one_word("ÅS"), json.object().put("entry_days", entry_days).finish())
+    (contest, json.object().put("entry_days", entry_days).finish())
   }
 
   id = add_puzzle(editor, draft)

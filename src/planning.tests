@@ -1,7 +1,7 @@
 import tasks
 import server/scenarios
 import ./draft { Draft }
-import ./samples { boat, prize_boat }
+import ./samples { boat, prize_boat, varied }
 import ./scenes {
   add_issue, add_puzzle, add_to_issue, go_to, in_magazine, try_postpone, try_release, try_solution,
   member, publisher, with_server,
@@ -128,7 +128,8 @@ test "a solution goes in one later issue, on or after the close of its contest" 
     eva = publisher()
     (earlier, first) = (add_issue(eva, "2027-03-02"), add_issue(eva, "2027-03-08"))
     (second, third) = (add_issue(eva, "2027-03-21"), add_issue(eva, "2027-03-22"))
-    (plain, prize) = (add_to_issue(eva, first, boat()), add_to_issue(eva, first, prize_boat()))
+    plain = add_to_issue(eva, first, boat())
+    prize = add_to_issue(eva, first, varied(prize_boat(), 'L'))
     expect try_solution(eva, second, "nothing").status() == 404
     expect try_solution(eva, second, add_puzzle(eva, boat())).text_at("error") == "not_placed"
     expect try_solution(eva, earlier, plain).text_at("error") == "not_later"
@@ -182,8 +183,9 @@ test "postponing an issue rechecks every solution that refers to it" {
     eva = publisher()
     (first, other) = (add_issue(eva, "2027-03-02"), add_issue(eva, "2027-03-02"))
     (second, third) = (add_issue(eva, "2027-03-16"), add_issue(eva, "2027-03-23"))
-    (plain, early) = (add_to_issue(eva, first, boat()), add_to_issue(eva, first, prize_boat()))
-    (late, unrelated) = (add_to_issue(eva, first, prize_boat()), add_to_issue(eva, other, boat()))
+    (plain, unrelated) = (add_to_issue(eva, first, boat()), add_to_issue(eva, other, boat()))
+    early = add_to_issue(eva, first, varied(prize_boat(), 'L'))
+    late = add_to_issue(eva, first, varied(prize_boat(), 'V'))
     expect eva.get("/issues").contains(`"unplanned_solutions":3`)
     for puzzle in [plain, early, unrelated] {
       expect try_solution(eva, second, puzzle).status() == 200
@@ -209,7 +211,8 @@ test "a solution that a postponement holds stops its issue until it's taken out"
   with_server(() => {
     eva = publisher()
     (first, second) = (add_issue(eva, "2027-03-02"), add_issue(eva, "2027-03-16"))
-    (prize, _) = (add_to_issue(eva, first, prize_boat()), add_to_issue(eva, second, boat()))
+    prize = add_to_issue(eva, first, prize_boat())
+    _ = add_to_issue(eva, second, varied(boat(), 'L'))
     expect try_solution(eva, second, prize).status() == 200
     expect try_postpone(eva, first, "2027-03-09").status() == 200
     go_to("2027-03-09")

@@ -1,6 +1,7 @@
 // Puzzles for the tests.
 import codec
 import unicode
+import ./alphabet { Letter }
 import ./draft { Answer, Clue, Draft, Picture }
 import ./grid { Arrow, Ordinal, Square }
 import ./wording { Line }
@@ -44,6 +45,12 @@ pub fn prize_boat() -> Draft {
 pub fn illustrated_boat() -> Draft {
   var draft = boat()
   draft.pictures[0].image = "field"
+  draft
+}
+
+// A boat with another grid. `letter` takes the place of the B, which isn't crossed or numbered.
+pub fn varied(take draft: Draft, letter: Letter) -> Draft {
+  draft.clues[2].answer = "{letter}åt"
   draft
 }
 

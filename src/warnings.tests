@@ -5,7 +5,7 @@ import server/scenarios { TestClient }
 import ./draft { Draft, Picture }
 import ./issue { Placement }
 import ./roles { Role }
-import ./samples { at, boat, clue, png, prize_boat }
+import ./samples { at, boat, clue, png, prize_boat, varied }
 import ./scenes {
   add_issue, add_puzzle, add_to_issue, go_to, in_magazine, member, publisher, try_postpone,
   try_release, try_solution, with_server,
@@ -59,7 +59,7 @@ test "a clue gives away another issue's prize phrase just while its contest is o
     eva = publisher()
     (first, second) = (add_issue(eva, "2027-03-02"), add_issue(eva, "2027-03-16"))
     prize = add_to_issue(eva, first, prize_boat())
-    _ = add_to_issue(eva, second, boat_that_says("Gröt är inte hans mat"))
+    _ = add_to_issue(eva, second, varied(boat_that_says("Gröt är inte hans mat"), 'L'))
     expect eva.get("{second}/warnings").int_at("prize_giveaways.size") == 0
 
     expect try_postpone(eva, first, "2027-03-03").status() == 200
@@ -80,12 +80,12 @@ test "an issue's own title can give away the prize phrase of one that comes out 
   })
 }
 
-test "editors are warned of a copy's solution, while the original's contest is open" {
+test "editors are warned of a near copy's solution, while the original's contest is open" {
   with_server(() => {
     eva = publisher()
     (first, second) = (add_issue(eva, "2027-03-02"), add_issue(eva, "2027-03-09"))
     original = add_to_issue(eva, first, prize_boat())
-    twin = add_puzzle(eva, prize_boat())
+    twin = add_puzzle(eva, varied(prize_boat(), 'L'))
     expect eva.put("{first}/puzzles/{twin}", `{"entry_days":7}`).status() == 200
     expect try_solution(eva, second, twin).status() == 200
 
@@ -115,11 +115,11 @@ fn words_for(has_phrase: Bool) -> Text {
 }
 
 // A puzzle with SMÖR in one part. Its prize phrase is its one answer, backward.
-fn puzzle_with(part: Part?) -> Draft {
+fn puzzle_with(part: Part?, usual_answer: Str) -> Draft {
   answer = match part {
     some(:answer) => "smör"
     some(:prize_phrase) => "röms"
-    else => "mjuk"
+    else => usual_answer
   }
 
   (title, caption) = (words_for(part == :title), words_for(part == :caption))
@@ -159,12 +159,12 @@ test "editors are warned just if what subscribers get has an open contest's priz
       prize: [[at(2, 1), at(3, 1), at(4, 1), at(5, 1)]],
     })
 
-    solved = puzzle_with(if spot is :in_solution(part) { part } else { none })
+    solved = puzzle_with(if spot is :in_solution(part) { part } else { none }, "mjuk")
     expect try_solution(eva, second, add_short_contest(eva, first, solved)).status() == 200
     _ = add_short_contest(
       eva,
       second,
-      puzzle_with(if spot is :in_blank(part) { part } else { none }),
+      puzzle_with(if spot is :in_blank(part) { part } else { none }, "hård"),
     )
     if spot is :issue_title | :earlier_issue_title {
       renamed = if spot is :issue_title { second } else { first }
