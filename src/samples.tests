@@ -41,6 +41,9 @@ pub fn prize_boat() -> Draft {
   Draft { ..boat(), prize: [[at(2, 5), at(2, 3), at(4, 2), at(3, 4)], [at(3, 3), at(4, 5)]] }
 }
 
+// The same grid, with README.md's prize phrase, SÖT.
+pub fn readme_boat() -> Draft { Draft { ..boat(), prize: [[at(3, 2), at(4, 2), at(3, 4)]] } }
+
 // The same grid, whose picture is the image "field".
 pub fn illustrated_boat() -> Draft {
   var draft = boat()
