@@ -43,12 +43,15 @@ pub fn add_issue(editor: TestClient, date: Str) -> Text {
   "/issues/{editor.post("/issues", body).text_at("id")}"
 }
 
-// Saves a puzzle and puts it in an issue, with a contest of 14 days if it has a prize. Returns its
-// id.
+// The body that places a puzzle, with a contest of 14 days if it has a prize.
+pub fn placing(draft: Draft) -> Text {
+  if draft.has_prize() { `{"entry_days":14}` } else { `{}` }
+}
+
+// Saves a puzzle and puts it in an issue. Returns its id.
 pub fn add_to_issue(editor: TestClient, issue: Str, draft: Draft) -> Text {
   id = add_puzzle(editor, draft)
-  body = if draft.has_prize() { `{"entry_days":14}` } else { `{}` }
-  expect editor.put("{issue}/puzzles/{id}", body).status() == 200
+  expect editor.put("{issue}/puzzles/{id}", placing(draft)).status() == 200
   id
 }
 
@@ -59,6 +62,10 @@ pub fn go_to(date: Str) {
 }
 
 pub fn try_release(editor: TestClient, issue: Str) -> Reply { editor.post("{issue}/release", "") }
+
+pub fn try_release_allowing(editor: TestClient, issue: Str, words: List<Text>) -> Reply {
+  editor.post("{issue}/release", json.object().put("allow", words).finish())
+}
 
 pub fn try_solution(editor: TestClient, issue: Str, puzzle: Str) -> Reply {
   editor.put("{issue}/solutions/{puzzle}", "")
