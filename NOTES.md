@@ -11,10 +11,6 @@
 - **Should a clue that spells out an open contest's prize phrase stop a release?** SPEC.md calls
   giveaways warnings, so it's only a warning, of a kind of its own. An editor who doesn't ask for the
   warnings never sees it.
-- **Should a copy of a puzzle wait for the original's contest?** Here each saved puzzle has its own.
-  Printing one's solution while the other takes entries gets that same warning. A new contest on a
-  grid whose solution is already out only gets repeats, and only within 90 days. Holding or refusing
-  these would need a rule for when two puzzles are the same.
 - **Should images be printed as they're uploaded?** Here subscribers get the setter's name for one,
   and all of its bytes, including any title, keywords or place inside it. So a picture clue named for
   its own answer gives that away, with a warning only if it's the prize phrase. Only the first bytes
@@ -33,6 +29,7 @@
 5. Until a solution is released, only the puzzle's setter and the editors can see its answers or its
    prize phrase.
 6. What has been released never changes.
+7. Saving a grid again is no way to get its solution out before its contest closes.
 
 ## Other rules
 - An answer may have spaces and hyphens, which take no square. É counts as E. Any other character
@@ -55,9 +52,8 @@
   doesn't end a word. Inflections and what images show aren't searched.
 - Subscribers see the names of images. One gives away a prize phrase that it spells, with A for Å
   and Ä, and O for Ö.
-- Two puzzles with the same grid are separate puzzles, so one's contest doesn't hold the other's
-  solution. But a solution's grid gives away a prize phrase that it has as an answer, or in the
-  squares that are numbered for it.
+- A solution's grid gives away a prize phrase that it has as an answer, or in the squares that are
+  numbered for it, as a near copy's may.
 - A subscriber can read every released issue, for as long as they have the role. Accounts aren't
   deleted, and a former setter's puzzles stay with the magazine.
 - An issue has at most 50 puzzles and 100 solutions, and there are at most 10,000 issues. A setter

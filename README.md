@@ -58,6 +58,17 @@ filler is on it. In a reply's `grid` those are `#`, `*` and `-`, and `.` is an e
 
 An unfinished draft is saved too. Its `problems` say what's wrong and in which square.
 
+## Copies
+Two puzzles are copies if their filled `grid`s are equal, whatever their titles, clues, images and
+numbers. Putting a puzzle in an issue gets 409 `same_grid`, which names a copy and its issue, if:
+- it has a prize, and a copy is in any issue, released or not; or
+- it has none, and a copy with a prize is in an issue, unless that's released and its contest has
+  closed.
+
+A puzzle that's already in the issue can still be moved or given other days. Near copies, which may
+differ in only one square, get nothing but the usual warnings. The same goes for copies that were
+placed before this rule.
+
 ## Routes
 Each role may do all that the ones above it in this table may. Lists take `limit`, and `from`, which
 is the `next` of the page before. An error is `{"error": code, "message": …}`.

@@ -1,11 +1,12 @@
 // Tests of puzzles whose filled grids are equal.
 import json
-import server/scenarios { kill, move_clock, start, TestClient }
+import tasks
+import server/scenarios { kill, move_clock, Reply, start, TestClient }
 import ./draft { Draft }
 import ./magazine { Edition }
 import ./samples { boat, prize_boat, readme_boat, varied }
 import ./scenes {
-  add_issue, add_puzzle, add_to_issue, in_magazine, placing, publisher, try_release,
+  add_issue, add_puzzle, add_to_issue, go_to, in_magazine, member, placing, publisher, try_release,
   try_release_allowing, try_solution, with_server,
 }
 
@@ -21,6 +22,111 @@ test "a copy with no prize can't be placed while the contest is open" {
     expect try_release(eva, first).status() == 200
     refused = eva.put("{second}/puzzles/{add_puzzle(eva, plain_boat())}", `{}`)
     expect refused.status() == 409 and refused.text_at("error") == "same_grid"
+  })
+}
+
+// Saves a draft, and tries to put it in an issue.
+fn try_adding(editor: TestClient, issue: Str, draft: Draft) -> Reply {
+  editor.put("{issue}/puzzles/{add_puzzle(editor, draft)}", placing(draft))
+}
+
+test "a planned contest keeps its copies out of every issue, and a planned copy keeps it out" {
+  with_server(() => {
+    eva = publisher()
+    (a, b) = (add_issue(eva, "2027-03-08"), add_issue(eva, "2028-03-08"))
+    contest = add_puzzle(member("sam", "setter"), readme_boat())
+    placed = "{a}/puzzles/{contest}"
+    expect eva.put(placed, `{"entry_days":14}`).status() == 200
+    for issue in [a, b] {
+      for draft in [plain_boat(), readme_boat(), reworded(boat()), reworded(prize_boat())] {
+        refused = try_adding(eva, issue, draft)
+        expect refused.text_at("error") == "same_grid"
+        expect refused.text_at("message")
+          == "Puzzle {contest} has the same grid, and is in issue {a.trim_prefix("/issues/")}."
+      }
+    }
+
+    expect eva.put(placed, `{"entry_days":7}`).status() == 200
+    expect eva.delete(placed).status() == 200
+    for issue in [b, a] { expect try_adding(eva, issue, plain_boat()).status() == 200 }
+    expect eva.put(placed, `{"entry_days":14}`).text_at("error") == "same_grid"
+  })
+}
+
+test "once entries close a grid can be printed again, but never with a prize" {
+  with_server(() => {
+    eva = publisher()
+    (a, b) = (add_issue(eva, "2027-03-01"), add_issue(eva, "2027-04-01"))
+    _ = add_to_issue(eva, a, readme_boat())
+    expect try_release(eva, a).status() == 200
+
+    move_clock(24h * 14 - 1m)
+    expect try_adding(eva, b, plain_boat()).text_at("error") == "same_grid"
+    move_clock(1m)
+    expect try_adding(eva, b, plain_boat()).status() == 200
+    expect eva.delete(b).status() == 204
+
+    go_to("2028-03-15")
+    later = publisher()
+    expect try_adding(later, add_issue(later, "2028-04-01"), readme_boat()).text_at("error")
+      == "same_grid"
+  })
+}
+
+test "a grid that differs in one letter is no copy, even if that's only by a ring" {
+  var near = plain_boat()
+  if each(false, true) {
+    near.clues[1].answer = "räd"
+    near.clues[5].answer = "öd"
+  } else {
+    near.clues[0].answer = "rag"
+    near.clues[2].answer = "bat"
+  }
+
+  with_server(() => {
+    eva = publisher()
+    issue = add_issue(eva, "2027-03-08")
+    _ = add_to_issue(eva, issue, readme_boat())
+    expect try_adding(eva, issue, near).status() == 200
+  })
+}
+
+test "a revised puzzle is a copy by the grid that it has now" {
+  with_server(() => {
+    eva = publisher()
+    (issue, id) = (add_issue(eva, "2027-03-08"), add_puzzle(eva, varied(boat(), 'L')))
+    expect eva.put("/puzzles/{id}", json.encode(readme_boat())).status() == 200
+    expect eva.put("{issue}/puzzles/{id}", `{"entry_days":14}`).status() == 200
+    expect try_adding(eva, issue, plain_boat()).text_at("error") == "same_grid"
+    expect try_adding(eva, issue, varied(readme_boat(), 'L')).status() == 200
+  })
+}
+
+test "a copy's other refusals come first" {
+  with_server(() => {
+    eva = publisher()
+    issue = add_issue(eva, "2027-03-08")
+    _ = add_to_issue(eva, issue, plain_boat())
+    placed = "{issue}/puzzles/{add_puzzle(eva, readme_boat())}"
+    expect eva.put(placed, `{}`).text_at("error") == "entry_days"
+    expect eva.put(placed, `{"entry_days":14,"position":3}`).text_at("error") == "position"
+
+    for _ in 1..50 { _ = add_to_issue(eva, issue, plain_boat()) }
+    expect eva.put(placed, `{"entry_days":14}`).body
+      == `{"error":"conflict","message":"The issue has too many puzzles."}`
+  })
+}
+
+test "when editors place a contest and its copies at once, just one of them succeeds" {
+  with_server(() => {
+    eva = publisher()
+    drafts = [readme_boat(), prize_boat(), plain_boat()]
+    paths = drafts.map(draft => "{add_issue(eva, "2027-03-08")}/puzzles/{add_puzzle(eva, draft)}")
+    statuses = simulate(only: [], () => {
+      tasks.map_index(3, i => eva.put(paths[i], placing(drafts[i])).status())
+    })
+
+    expect statuses.sorted() == [200, 409, 409]
   })
 }
 

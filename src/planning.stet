@@ -11,7 +11,7 @@ import ./issue { EntryDays, Issue, Placement, Solution }
 import ./paging { Page }
 import ./plan { Plan }
 import ./roles { Role }
-import ./state { database, State }
+import ./state { database, max_puzzles_per_issue, State }
 import ./wording { LegibleTitle }
 
 pub fn add_routes(edit router: http.Router<Text>) {
@@ -101,6 +101,11 @@ fn delete(editor: Editor, request: Request, id: Str) -> Response {
   })
 }
 
+// A 409 whose message has text in it. An `error.Error` can't have any, since its message is logged.
+fn conflict_reply(code: Str, message: Str) -> Response {
+  http.json(409, json.object().put("error", code).put("message", message).finish())
+}
+
 data Placing is Json { entry_days: EntryDays?, position: Int? }
 
 fn place(editor: Editor, request: Request, id: Str, puzzle: Str, placing: Placing) -> Response {
@@ -129,8 +134,21 @@ fn place(editor: Editor, request: Request, id: Str, puzzle: Str, placing: Placin
       )
     }
 
+    is_new = issue.placement(puzzle) is none
     if not issue.place(Placement { puzzle, entry_days: placing.entry_days }, placing.position) {
       fail error.bad_request("The issue has no such position.", code: "position")
+    }
+
+    // The store's rules refuse this too, but it has to come before `same_grid`.
+    if issue.puzzles.size > max_puzzles_per_issue {
+      fail error.conflict("The issue has too many puzzles.")
+    }
+
+    if is_new and state.clashing_copy(puzzle, draft, tx.now) is some(other) {
+      return conflict_reply(
+        "same_grid",
+        "Puzzle {other.puzzle} has the same grid, and is in issue {other.issue}.",
+      )
     }
 
     save(edit state, tx, id, issue)

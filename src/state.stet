@@ -1,4 +1,5 @@
 // The stored data, and the rules that every change has to pass.
+import sha256
 import server/attachments
 import server/private_rows { Private }
 import server/saved_state { Tx }
@@ -9,15 +10,30 @@ import ./issue { Hold, Issue, Placement, Solution }
 import ./roles { Role }
 
 const max_issues = 10_000
-const max_puzzles_per_issue = 50
+pub const max_puzzles_per_issue = 50
 const max_solutions_per_issue = 100
 const max_puzzles_per_setter = 10_000
 const max_images_per_puzzle = 100
 
-pub data PuzzleIndexes { setter: store.Index<Text> }
+// Puzzles are copies if their filled grids are equal. Any code can search an index, so copies are
+// found by a hash of the grid.
+pub type GridHash = [u8; 32]
+
+fn hash_of(filled_rows: [Text]) -> GridHash { sha256.sha256(filled_rows.join("\n")) }
+
+pub data PuzzleIndexes {
+  setter: store.Index<Text>,
+  plain_grid: store.Index<GridHash>,
+  prize_grid: store.Index<GridHash>,
+}
 
 pub PuzzleIndexes is store.Indexes<Text, Private<Draft>> {
-  fn add_keys(edit self, _id: Text, puzzle: Private<Draft>) { @setter.add(puzzle.owner) }
+  fn add_keys(edit self, _id: Text, puzzle: Private<Draft>) {
+    @setter.add(puzzle.owner)
+    draft = puzzle.read_for_index(@plain_grid)
+    hash = hash_of(crossword.check(draft).filled_rows())
+    if draft.has_prize() { @prize_grid.add(hash) } else { @plain_grid.add(hash) }
+  }
 }
 
 pub data IssueIndexes {
@@ -98,6 +114,28 @@ pub fn State.hold(self, issue: Issue, solution: Solution, now: Moment) -> Hold? 
   source = @issues.get(solution.issue) else panic("a solution's issue exists")
   placement = source.placement(solution.puzzle) else panic("a solution's puzzle is in its issue")
   issue.hold(source, placement, now)
+}
+
+pub data PlacedCopy { puzzle: Text, issue: Text }
+
+// Finds a copy that keeps a puzzle out of every issue, since the solution of one of the two would
+// give away the other's contest.
+pub fn State.clashing_copy(self, puzzle: Str, draft: Draft, now: Moment) -> PlacedCopy? {
+  hash = hash_of(crossword.check(draft).filled_rows())
+  var copies = @puzzles.all_with_key(it => it.prize_grid, hash).keys()
+  if draft.has_prize() {
+    copies += @puzzles.all_with_key(it => it.plain_grid, hash).keys()
+  }
+
+  for other in copies {
+    if other == puzzle { continue }
+    issue = @issue_with(other) else continue
+    if draft.has_prize() or not @is_contest_over(Solution { issue, puzzle: other }, now) {
+      return PlacedCopy { puzzle: other, issue }
+    }
+  }
+
+  none
 }
 
 // This doesn't use `hold`, so that a slip in one of them is caught by the other.
@@ -212,6 +250,18 @@ pub State is saved_state.Stored {
     kept_placed_fixed =
       tx.keeps_rule("a puzzle doesn't change while it's in an issue", placed_fixed)
     proved require kept_placed_fixed
+
+    placed_apart = issues.all_changes(before.issues, (_, was, now) => {
+      issue = now else return true
+      issue.puzzles.all(placement => {
+        if was is some(earlier) and earlier.placement(placement.puzzle) is not none { return true }
+        stored = puzzles.get(placement.puzzle) else return false
+        stored.read(private_rows.read_as(stored.owner)) is some(draft)
+          and after.clashing_copy(placement.puzzle, draft, tx.now) is none
+      })
+    })
+
+    tx.guard_rule("no puzzle is placed if it or a copy would give a contest away", placed_apart)
 
     // A proof doesn't know that no issue has a new puzzle's id.
     new_unplaced = puzzles.all_changes(

@@ -87,6 +87,31 @@ test "a puzzle with no prize has no contest, and one that's placed keeps its con
   }) == rule
 }
 
+test "no puzzle is placed if it or a copy would give a contest away" {
+  released_at = each(none, some(today - 24h * 14 + 1ms), some(today - 24h * 14))
+  var before = with_contest(released_at)
+  add_puzzle(edit before, "plain", "siv")
+  before.puzzles.put("prize", Private("siv", prize_boat()))
+
+  rule = "no puzzle is placed if it or a copy would give a contest away"
+  expect broken_rule(before, "eva", :editor, state => place(edit state, "2", "prize", 1)) == rule
+  expect broken_rule(before, "eva", :editor, state => place(edit state, "2", "plain"))
+    == if released_at == today - 24h * 14 { none } else { rule }
+}
+
+test "copies that are already in an issue can be moved, given other days and released" {
+  var before = with_contest(none)
+  add_puzzle(edit before, "plain", "sam")
+  place(edit before, "1", "plain")
+  expect broken_rule(before, "eva", :editor, state => {
+    expect state.issues.update("1", it => {
+      expect it.place(Placement { puzzle: "p", entry_days: 7 }, 2)
+    })
+
+    release(edit state, "1", today)
+  }) is none
+}
+
 test "a new puzzle is in no issue" {
   var before = State {}
   add_issue(edit before, "1")
