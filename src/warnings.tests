@@ -5,10 +5,10 @@ import server/scenarios { TestClient }
 import ./draft { Draft, Picture }
 import ./issue { Placement }
 import ./roles { Role }
-import ./samples { at, boat, clue, png, prize_boat, varied }
+import ./samples { at, boat, clue, png, prize_boat, readme_boat, varied }
 import ./scenes {
   add_issue, add_puzzle, add_to_issue, go_to, in_magazine, member, publisher, try_postpone,
-  try_release, try_solution, with_server,
+  try_release, try_release_allowing, try_solution, with_server,
 }
 
 with scenarios
@@ -96,6 +96,40 @@ test "editors are warned of a near copy's solution, while the original's contest
 
     expect try_postpone(eva, second, "2027-03-16").status() == 200
     expect eva.get("{second}/warnings").int_at("prize_giveaways.size") == 0
+  })
+}
+
+fn row_that_says(text: Str) -> Draft {
+  Draft { title: "Rad", rows: 1, columns: 4, clues: [clue(at(1, 1), :right, text, "rar")] }
+}
+
+// Releases the contest for SÖT, and returns an issue that's due and has a clue with this text.
+fn issue_during_contest(editor: TestClient, text: Str) -> Text {
+  (first, second) = (add_issue(editor, "2027-03-01"), add_issue(editor, "2027-03-01"))
+  _ = add_to_issue(editor, first, readme_boat())
+  expect try_release(editor, first).status() == 200
+  _ = add_to_issue(editor, second, row_that_says(text))
+  second
+}
+
+test "an open contest's prize phrase is released only if the editor allows it, exactly" {
+  with_server(() => {
+    (eva, bo) = (publisher(), member("bo", "subscriber"))
+    issue = issue_during_contest(eva, "Söt")
+    for refused in [
+      try_release(eva, issue),
+      eva.post("{issue}/release", `{}`),
+      try_release_allowing(eva, issue, []),
+      try_release_allowing(eva, issue, ["SOT"]),
+      try_release_allowing(eva, issue, ["söt", "SO\u{308}T", "SÖT ", "SÖTA", ""]),
+    ] {
+      expect refused.status() == 409 and refused.text_at("error") == "prize_in_print"
+      expect refused.text_at("message").contains("SÖT")
+    }
+
+    expect bo.get(in_magazine(issue)).status() == 404
+    expect try_release_allowing(eva, issue, ["SÖT", "ÖL"]).status() == 200
+    expect bo.get(in_magazine(issue)).status() == 200
   })
 }
 
