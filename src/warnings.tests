@@ -180,7 +180,7 @@ fn add_short_contest(editor: TestClient, issue: Str, draft: Draft) -> Text {
 }
 
 // This judges only by what a subscriber is sent, and knows nothing of which texts are searched.
-test "editors are warned just if what subscribers get has an open contest's prize phrase" {
+test "editors are warned and stopped just if subscribers would get an open contest's prize phrase" {
   spot = each(every_spot())
   with_server(() => {
     eva = publisher()
@@ -205,12 +205,19 @@ test "editors are warned just if what subscribers get has an open contest's priz
       expect eva.patch(renamed, `{"title":"Smör och bröd"}`).status() == 200
     }
 
-    expect try_release(eva, first).status() == 200
+    expect try_release_allowing(eva, first, ["SMÖR"]).status() == 200
     go_to("2027-03-05")
     warned = eva.get("{second}/warnings").json_at("prize_giveaways").contains(contest)
-    expect try_release(eva, second).status() == 200
+    unasked = try_release(eva, second)
+    is_stopped = unasked.status() != 200
+    if is_stopped {
+      expect unasked.text_at("error") == "prize_in_print"
+      expect try_release_allowing(eva, second, ["SMÖR"]).status() == 200
+    }
+
     sent = unicode.lower(eva.get(in_magazine(second)).body)
     expect warned == (sent.contains("smör") or sent.contains("smor"))
+    expect is_stopped == warned
   })
 }
 
