@@ -8,9 +8,6 @@
 - **What should a postponement do to a solution that's now too early?** Here it goes through, and
   the solution is *held*: it stays where it was planned, and that issue can't be released until it's
   late enough or the solution is moved. Nothing is moved without an editor.
-- **Should a clue that spells out an open contest's prize phrase stop a release?** SPEC.md calls
-  giveaways warnings, so it's only a warning, of a kind of its own. An editor who doesn't ask for the
-  warnings never sees it.
 - **Should images be printed as they're uploaded?** Here subscribers get the setter's name for one,
   and all of its bytes, including any title, keywords or place inside it. So a picture clue named for
   its own answer gives that away, with a warning only if it's the prize phrase. Only the first bytes
@@ -30,6 +27,7 @@
    prize phrase.
 6. What has been released never changes.
 7. Saving a grid again is no way to get its solution out before its contest closes.
+8. No issue is released with a prize giveaway that its editor didn't allow in that request.
 
 ## Other rules
 - An answer may have spaces and hyphens, which take no square. É counts as E. Any other character
@@ -41,6 +39,8 @@
   planned.
 - An issue is released by an editor, at or after its planned time, and never by itself. An overdue
   issue counts as postponed to the present.
+- A release's body is empty, or JSON with no field but `allow`. Any other gets 400, if the issue is
+  otherwise ready.
 - An issue can't be brought forward. Delete it and plan it again.
 - A contest's days are 24 hours each, so a deadline's local time shifts with summer time. A solution
   may be released at the very moment that entries close.
@@ -58,4 +58,4 @@
   deleted, and a former setter's puzzles stay with the magazine.
 - An issue has at most 50 puzzles and 100 solutions, and there are at most 10,000 issues. A setter
   has at most 10,000 puzzles and 1 GiB of images, and a puzzle at most 100 images. A title, a clue or
-  a caption has at most 200 bytes, and a draft's JSON at most 2 MiB.
+  a caption has at most 200 bytes, and the JSON of a draft or a release at most 2 MiB.

@@ -85,9 +85,12 @@ is the `next` of the page before. An error is `{"error": code, "message": …}`.
 | | `PUT`, `DELETE /issues/:id/solutions/:puzzle` | Plans a solution, if its contest will have closed |
 | | `GET /issues/:id/warnings` | `prize_giveaways`, `answer_giveaways` and `repeats` |
 | | `POST /issues/:id/postpone` | Takes a later `planned_at`. The reply's `solutions_elsewhere` rechecks each solution that refers to the issue, and those that are now too early have `held` |
-| | `POST /issues/:id/release` | Releases an issue that's due, unless one of its solutions is held |
+| | `POST /issues/:id/release` | Releases an issue that's due, unless one of its solutions is held. If it has any `prize_giveaways`, it gets 409 `prize_in_print`, unless a body such as `{"allow": ["SÖT"]}` lists the `words` of every one, exactly as the warnings give them |
 | | `GET /members`, `PUT /members/:id/role` | Gives someone of a lower role a `role`, up to one's own |
 | publisher | | The same, and can also demote an editor |
+
+Other writes wait while a release is searched for prize phrases. That's about 8 seconds for the
+largest issue that the limits allow, with 100,000 clues of 100 words each.
 
 ## What's proved
 The proofs trust the store's library, and say nothing of a call that panics. Those about a reply are

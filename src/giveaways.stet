@@ -46,6 +46,7 @@ fn without_marks(phrase: Str) -> Text {
 
 // Give it all of the puzzles to protect first, and then the texts to search.
 pub type Finder {
+  protects_answers: Bool = true,
   secrets: Map<Text, Secret> = Map(),
   longest_bytes: Int = 0,
   contests: List<Contest> = [],
@@ -54,13 +55,23 @@ pub type Finder {
 
 pub fn Finder.new() -> Finder { Finder {} }
 
+// It finds the same prize phrases, with less work, and no answers.
+pub fn Finder.for_prizes() -> Finder { Finder { protects_answers: false } }
+
+pub fn Finder.protects_nothing(self) -> Bool { @secrets.is_empty() }
+
 fn Finder.secret(edit self, words: Str) -> edit Secret {
   @longest_bytes = max(@longest_bytes, words.size)
   @secrets.get_or_insert(words, Secret {})
 }
 
 pub fn Finder.protect(edit self, puzzle: Str, draft: Draft) {
-  for answer in Set.of(draft.answers(min_answer_letters)) { @secret(answer).answer_in.push(puzzle) }
+  if @protects_answers {
+    for answer in Set.of(draft.answers(min_answer_letters)) {
+      @secret(answer).answer_in.push(puzzle)
+    }
+  }
+
   if not draft.has_prize() { return }
 
   filled = crossword.check(draft)

@@ -12,6 +12,7 @@ import ./paging { Page }
 import ./plan { Plan }
 import ./roles { Role }
 import ./state { database, max_puzzles_per_issue, State }
+import ./warnings
 import ./wording { LegibleTitle }
 
 pub fn add_routes(edit router: http.Router<Text>) {
@@ -25,7 +26,11 @@ pub fn add_routes(edit router: http.Router<Text>) {
   router.write("PUT /issues/:id/solutions/:puzzle", add_solution)
   router.write("DELETE /issues/:id/solutions/:puzzle", take_out_solution)
   router.write("POST /issues/:id/postpone", postpone)
-  router.write("POST /issues/:id/release", release)
+
+  // This searches the issue as its warnings do, and `allow` may have to list many long phrases.
+  router.with(http.Options { time_limit: 120s, memory: 1 << 30, max_body: 2 << 20 }, group => {
+    group.write("POST /issues/:id/release", release)
+  })
 }
 
 type PlannedAt = Moment
@@ -246,7 +251,15 @@ fn postpone_issue(edit state: State, tx: Tx, id: Str, planned_at: Moment) -> Pla
   plan.of(state, access.writer_for(tx), id, tx.now)
 }
 
-fn release(editor: Editor, request: Request, id: Str) -> Response {
+data Releasing is Json { allow: List<Text> = [] }
+
+fn release(
+  editor: Editor,
+  request: Request,
+  id: Str,
+  body: http.Body,
+  releasing: http.Later<Releasing>,
+) -> Response {
   database.write(request, editor.caller, (state, tx) => {
     issue = issue_to_change(state, id)
     if tx.now < issue.planned_at {
@@ -258,6 +271,23 @@ fn release(editor: Editor, request: Request, id: Str) -> Response {
     }
 
     for solution in issue.solutions { check_not_held(state, issue, solution, tx.now) }
-    save(edit state, tx, id, Issue { ..issue, released_at: tx.now })
+    sent = if body.bytes.is_empty() { Releasing {} } else { releasing.read() }
+    release_if_allowed(edit state, tx, id, issue, sent.allow)
   })
+}
+
+// The search is part of the change, so that no text or contest can be added after it.
+fn release_if_allowed(edit state: State, tx: Tx, id: Str, issue: Issue, allow: [Text]) -> Response {
+  (found, allowed) =
+    (warnings.prize_giveaways(state, access.writer_for(tx), id, issue, tx.now), Set.of(allow))
+  refused = found.filter(giveaway => not allowed.has(giveaway.words))
+  if not refused.is_empty() {
+    words = refused.map(giveaway => giveaway.words).join(", ")
+    return conflict_reply(
+      "prize_in_print",
+      "The issue prints prize phrases that weren't allowed: {words}.",
+    )
+  }
+
+  save(edit state, tx, id, Issue { ..issue, released_at: tx.now })
 }

@@ -1,4 +1,4 @@
-// The route that warns editors about an issue. No warning stops a release.
+// The route that warns editors about an issue. Only a prize giveaway stops a release.
 import error
 import json { Json }
 import server/http { Request }
@@ -26,13 +26,23 @@ fn show(editor: Editor, request: Request, id: Str) -> Warnings {
   now = Clock.now()
   database.read(request, state => {
     (issue, viewer) = (error.found(state.issues.get(id)), access.viewer_for(editor.caller))
-    searched = search_for_giveaways(state, viewer, id, issue, now)
+    searched = search_for_giveaways(giveaways.Finder(), state, viewer, id, issue, now)
     Warnings {
       prize_giveaways: searched.prize_phrases(),
       answer_giveaways: searched.answers(),
       repeats: find_repeats(state, viewer, id, issue, now),
     }
   })
+}
+
+pub fn prize_giveaways(
+  state: State,
+  viewer: Viewer,
+  id: Str,
+  issue: Issue,
+  now: Moment,
+) -> List<Giveaway> {
+  search_for_giveaways(giveaways.Finder.for_prizes(), state, viewer, id, issue, now).prize_phrases()
 }
 
 fn find_repeats(state: State, viewer: Viewer, id: Str, issue: Issue, now: Moment) -> List<Repeat> {
@@ -55,13 +65,13 @@ fn find_repeats(state: State, viewer: Viewer, id: Str, issue: Issue, now: Moment
 
 // Protects the issue's own puzzles, and any other whose contest is open when this issue comes out.
 fn search_for_giveaways(
+  take finder: giveaways.Finder,
   state: State,
   viewer: Viewer,
   id: Str,
   issue: Issue,
   now: Moment,
 ) -> giveaways.Finder {
-  var finder = giveaways.Finder()
   for row in state.issues.all() {
     other = row.value()
     for placement in other.puzzles {
@@ -71,6 +81,7 @@ fn search_for_giveaways(
     }
   }
 
+  if finder.protects_nothing() { return finder }
   finder.search_text(issue.title, Place { puzzle: none, at: none })
   for placement in issue.puzzles {
     finder.search_puzzle(placement.puzzle, access.puzzle(state, viewer, placement.puzzle).draft)

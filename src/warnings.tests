@@ -1,3 +1,4 @@
+import tasks
 import unicode
 import server/private_rows { Private }
 import server/saved_state
@@ -116,6 +117,7 @@ test "an open contest's prize phrase is released only if the editor allows it, e
   with_server(() => {
     (eva, bo) = (publisher(), member("bo", "subscriber"))
     issue = issue_during_contest(eva, "Söt")
+    since = scenarios.checkpoint()
     for refused in [
       try_release(eva, issue),
       eva.post("{issue}/release", `{}`),
@@ -130,6 +132,75 @@ test "an open contest's prize phrase is released only if the editor allows it, e
     expect bo.get(in_magazine(issue)).status() == 404
     expect try_release_allowing(eva, issue, ["SÖT", "ÖL"]).status() == 200
     expect bo.get(in_magazine(issue)).status() == 200
+    expect not since.was_logged("SÖT")
+  })
+}
+
+test "a prize phrase needs no allowing once its entries have closed" {
+  with_server(() => {
+    eva = publisher()
+    issue = issue_during_contest(eva, "Söt")
+    scenarios.move_clock(24h * 14 - 1m)
+    expect try_release(eva, issue).text_at("error") == "prize_in_print"
+    scenarios.move_clock(1m)
+    expect try_release(eva, issue).status() == 200
+  })
+}
+
+test "every phrase has to be allowed in one request, and a refusal names those that weren't" {
+  with_server(() => {
+    eva = publisher()
+    issue = issue_during_contest(eva, "Gröt är söt")
+    _ = add_to_issue(eva, issue, varied(prize_boat(), 'L'))
+    cases: List<(List<Text>, Text)> = [
+      ([], "SÖT, GRÖTÄR"),
+      (["SÖT", "GRÖT ÄR"], "GRÖTÄR"),
+      (["GRÖTÄR"], "SÖT"),
+    ]
+    for (allow, named) in cases {
+      expect try_release_allowing(eva, issue, allow).text_at("message")
+        == "The issue prints prize phrases that weren't allowed: {named}."
+    }
+
+    warned = json.decode<Warnings>(eva.get("{issue}/warnings").body).prize_giveaways
+    expect try_release_allowing(eva, issue, warned.map(found => found.words)).status() == 200
+  })
+}
+
+test "a release's other refusals come first, whatever its body is" {
+  body = each("", `{"allow":["SÖT"]}`, `{"allow":"SÖT"}`)
+  with_server(() => {
+    eva = publisher()
+    (a, b) = (add_issue(eva, "2027-03-02"), add_issue(eva, "2027-03-16"))
+    expect eva.post("{add_issue(eva, "2027-03-01")}/release", body).text_at("error") == "empty"
+    contest = add_to_issue(eva, a, Draft { ..readme_boat(), title: "Söt" })
+    expect try_solution(eva, b, contest).status() == 200
+    expect try_postpone(eva, a, "2027-03-05").status() == 200
+    expect eva.post("{a}/release", body).text_at("error") == "not_due"
+
+    go_to("2027-03-05")
+    expect eva.post("{a}/release", `{"allow":"SÖT"}`).status() == 400
+    expect try_release_allowing(eva, a, ["SÖT"]).status() == 200
+    expect eva.post("{a}/release", body).text_at("error") == "released"
+    go_to("2027-03-16")
+    expect eva.post("{b}/release", body).text_at("error") == "contest_open"
+  })
+}
+
+test "of a release and a title that gives a prize away, sent at once, just one succeeds" {
+  with_server(() => {
+    eva = publisher()
+    issue = issue_during_contest(eva, "Snäll")
+    (released, renamed) = simulate(
+      only: [],
+      () => tasks.all(() => try_release(eva, issue), () => eva.patch(issue, `{"title":"Söt"}`)),
+    )
+
+    if released.status() == 200 {
+      expect renamed.text_at("error") == "released"
+    } else {
+      expect released.text_at("error") == "prize_in_print" and renamed.status() == 200
+    }
   })
 }
 
@@ -237,7 +308,7 @@ test "the most issues that there can be, all open and all alike, are searched in
   expect find_repeats(state, editor, "10000", issue, now).map(repeat => repeat.other_issues.size)
     == List.filled(6, 9_999)
 
-  searched = search_for_giveaways(state, editor, "10000", issue, now)
+  searched = search_for_giveaways(giveaways.Finder(), state, editor, "10000", issue, now)
   for found in [searched.prize_phrases(), searched.answers()] {
     expect found.map(giveaway => giveaway.gives_away.size) == [250_000]
   }

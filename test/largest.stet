@@ -61,6 +61,15 @@ fn largest_puzzle(seed: u64) -> Draft {
   draft
 }
 
+// Numbers every letter square, so that a release has to search every run of words in every clue.
+fn with_longest_prize(take draft: Draft) -> Draft {
+  for row in 2..=50 by 2 {
+    draft.prize.push(List.filled_by(50, i => Square { row, column: i + 1 }))
+  }
+
+  draft
+}
+
 fn put(api: web.Client, path: Url, body: web.Body = :bytes("application/json", `{}`)) {
   _ = api.request(path, web.Request { method: "PUT", body })
 }
@@ -73,12 +82,13 @@ fn add_issue(api: web.Client) -> Text {
   api.post_json<Saved>("/issues", `{"title":"Kryss","planned_at":"2020-01-01T00:00:00Z"}`).id
 }
 
-fn add_puzzle(api: web.Client, issue: Str, seed: u64, image_bytes: Size) -> Text {
-  id = api.post_json<Saved>("/puzzles", json.encode(largest_puzzle(seed))).id
+fn add_puzzle(api: web.Client, issue: Str, draft: Draft, image_bytes: Size) -> Text {
+  id = api.post_json<Saved>("/puzzles", json.encode(draft)).id
   var image: List<u8> = [0x89, 'P', 'N', 'G', '\r', '\n', 0x1A, '\n']
   image.grow_to(image_bytes, 0)
   put(api, "/puzzles/{id}/images/photo", :bytes("image/png", image))
-  put(api, "/issues/{issue}/puzzles/{id}")
+  placing = if draft.has_prize() { `{"entry_days":14}` } else { `{}` }
+  put(api, "/issues/{issue}/puzzles/{id}", :bytes("application/json", placing))
   id
 }
 
@@ -88,13 +98,13 @@ fn main() {
   login = json.object().put("name", "pia").put("password", password).finish()
   api.auth = web.bearer_from_secret(copy api.post_json<Session>("/login", login).token, url)
 
-  // The last issue has 50 puzzles, and the 100 solutions of the other two.
+  // The last issue has 50 contests, and the 100 solutions of the other two.
   issues = List.filled_by(3, _ => add_issue(api))
   var puzzles = List<Text>()
   for n in 0..150 {
-    puzzles.push(
-      add_puzzle(api, issues[n / 50], u64(n), if n == 0 { largest_image } else { 1_000 })
-    )
+    plain = largest_puzzle(u64(n))
+    draft = if n < 100 { plain } else { with_longest_prize(plain) }
+    puzzles.push(add_puzzle(api, issues[n / 50], draft, if n == 0 { largest_image } else { 1_000 }))
   }
 
   for issue in issues[..2] { _ = api.post_json<Saved>("/issues/{issue}/release", `{}`) }
