@@ -1,7 +1,11 @@
+import json
 import tasks
-import server/scenarios { wait }
-import ./samples { illustrated_boat, png }
-import ./scenes { add_issue, add_puzzle, member, publisher, try_release, with_server }
+import server/scenarios { TestClient, wait }
+import ./draft { Draft, ImageName, Picture }
+import ./samples { at, clue, illustrated_boat, png }
+import ./scenes {
+  add_issue, add_puzzle, in_magazine, member, placing, publisher, try_release, with_server,
+}
 
 with scenarios
 
@@ -78,5 +82,74 @@ test "a puzzle has at most 100 images" {
     }
 
     expect eva.call_with_bytes("PUT", "{images}/101", png()).status() == 409
+  })
+}
+
+// A row of three pictures, and then ELEFANT, which is the prize phrase too.
+fn elephant(names: [ImageName?]) -> Draft {
+  Draft {
+    title: "Djur",
+    rows: 1,
+    columns: 10,
+    pictures: List.filled_by(3, i => Picture {
+      at: at(1, i + 1),
+      rows: 1,
+      columns: 1,
+      caption: "Vy",
+      image: names[i],
+    }),
+    clues: [clue(at(1, 3), :right, "", "elefant")],
+    prize: [List.filled_by(7, i => at(1, i + 4))],
+  }
+}
+
+fn numbered_png(number: Int) -> List<u8> { concat([png(), "{number}"]) }
+
+// Uploads a different image under each name, and releases the puzzle. Returns its issue and its id.
+fn release_with_images(
+  editor: TestClient,
+  setter: TestClient,
+  draft: Draft,
+  names: [Text],
+) -> (Text, Text) {
+  (issue, id) = (add_issue(editor, "2027-03-01"), add_puzzle(setter, draft))
+  for i, name in names {
+    expect setter.call_with_bytes("PUT", "/puzzles/{id}/images/{name}", numbered_png(i)).status()
+      == 204
+  }
+
+  expect editor.put("{issue}/puzzles/{id}", placing(draft)).status() == 200
+  expect editor.get("{issue}/warnings").json_at("prize_giveaways") == "[]"
+  expect try_release(editor, issue).status() == 200
+  (issue, id)
+}
+
+test "subscribers get an image by its picture's position, and never by its name" {
+  var draft = elephant([none, "elefant", "2"])
+  if each(true, false) { draft.prize = [] }
+  with_server(() => {
+    (eva, sam, bo) = (publisher(), member("sam", "setter"), member("bo", "subscriber"))
+    (issue, id) = release_with_images(eva, sam, draft, ["elefant", "2"])
+    printed = bo.get(in_magazine(issue))
+    expect not printed.contains("elefant")
+    expect printed.json_at("puzzles.0.pictures.0")
+      == `{"at":{"row":1,"column":1},"rows":1,"columns":1,"caption":"Vy"}`
+
+    images = "/magazine/puzzles/{id}/images"
+    for i, position in ["2", "3"] {
+      expect printed.json_at("puzzles.0.pictures.{i + 1}.image") == json.quote(position)
+      expect bo.get("{images}/{position}").bytes() == numbered_png(i)
+    }
+
+    for other in [
+      "1", "4", "02", "elefant", "giraff", "0", "-1", "+2", "2.0", "ELEFANT", "2%20",
+      "18446744073709551618",
+    ] {
+      refused = bo.get("{images}/{other}")
+      expect refused.status() == 404 and refused.body == bo.get("{images}/1").body
+    }
+
+    expect sam.get("/puzzles/{id}/images/elefant").bytes() == numbered_png(0)
+    expect eva.get("/puzzles/{id}").text_at("draft.pictures.1.image") == "elefant"
   })
 }
