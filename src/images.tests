@@ -1,7 +1,9 @@
+import codec
 import json
 import tasks
 import server/scenarios { TestClient, wait }
 import ./draft { Draft, ImageName, Picture }
+import ./magazine { Edition }
 import ./samples { at, clue, illustrated_boat, png }
 import ./scenes {
   add_issue, add_puzzle, in_magazine, member, placing, publisher, try_release, with_server,
@@ -110,7 +112,7 @@ fn release_with_images(
   editor: TestClient,
   setter: TestClient,
   draft: Draft,
-  names: [Text],
+  names: [ImageName],
 ) -> (Text, Text) {
   (issue, id) = (add_issue(editor, "2027-03-01"), add_puzzle(setter, draft))
   for i, name in names {
@@ -151,5 +153,37 @@ test "subscribers get an image by its picture's position, and never by its name"
 
     expect sam.get("/puzzles/{id}/images/elefant").bytes() == numbered_png(0)
     expect eva.get("/puzzles/{id}").text_at("draft.pictures.1.image") == "elefant"
+  })
+}
+
+// Two pictures can share a name, and a name can look like a position.
+const some_names: List<ImageName> = ["1", "2", "3", "elefant", "a_b-c"]
+type WhichName = Int where 0 <= it <= 4
+
+// All that a subscriber can get of a puzzle, without the ids and the times.
+fn seen_by(subscriber: TestClient, issue: Str, id: Str) -> List<Text> {
+  edition = json.decode<Edition>(subscriber.get(in_magazine(issue)).body)
+  [json.encode(edition.puzzles[0].blank.value)] + some_names.map(name => {
+    reply = subscriber.get("/magazine/puzzles/{id}/images/{name}")
+    headers = reply.header_text.lines().filter(line => line.cut(':').0 is not "date" | "etag")
+    "{reply.status()} {headers} {codec.hex(reply.bytes())}"
+  })
+}
+
+test "subscribers get the same whatever a puzzle's images are named" (
+  used: [WhichName?; 3],
+  shift: WhichName,
+) {
+  set_time_limit(5m)
+  with_server(() => {
+    (eva, bo) = (publisher(), member("bo", "subscriber"))
+    seen = [0, shift].map(by => {
+      names = List.filled_by(5, i => copy some_names[(i + by) % 5])
+      draft = Draft { ..elephant(used.map(which => which.map(i => copy names[i]))), prize: [] }
+      (issue, id) = release_with_images(eva, eva, draft, names)
+      seen_by(bo, issue, id)
+    })
+
+    expect seen[0] == seen[1]
   })
 }

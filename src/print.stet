@@ -73,6 +73,20 @@ pub proof fn blank_is_free_of_answers(a: Draft, b: Draft) {
   prove a.clues.map(clue => clue.at) == b.clues.map(clue => clue.at)
 }
 
+pub spec fn differ_only_in_image_names(a: Draft, b: Draft) -> Bool {
+  Draft { ..a, pictures: b.pictures } == b
+    and a.pictures.size == b.pictures.size
+    and every i, picture in a.pictures {
+      Picture { ..picture, image: b.pictures[i].image } == b.pictures[i]
+        and (picture.image is none) == (b.pictures[i].image is none)
+    }
+}
+
+pub proof fn blank_is_free_of_image_names(a: Draft, b: Draft) {
+  require differ_only_in_image_names(a, b)
+  claim blank(a) == blank(b)
+}
+
 pub data Solved { title: Text, grid: List<Text>, prize_phrase: Text? }
 pub Solved is Json
 
