@@ -8,10 +8,6 @@
 - **What should a postponement do to a solution that's now too early?** Here it goes through, and
   the solution is *held*: it stays where it was planned, and that issue can't be released until it's
   late enough or the solution is moved. Nothing is moved without an editor.
-- **Should images be printed as they're uploaded?** Here subscribers get the setter's name for one,
-  and all of its bytes, including any title, keywords or place inside it. So a picture clue named for
-  its own answer gives that away, with a warning only if it's the prize phrase. Only the first bytes
-  are checked, so a damaged image can be released. The alternative is to number and re-encode them.
 - **How much may one setter store?** Drafts are limited by count and kept in memory, so one setter
   can fill a server of 1 GiB with 800 of the largest, and other setters' saves then fail. And since
   released images stay, a setter's 1 GiB of them is for life. The alternative is a limit in bytes on
@@ -28,6 +24,7 @@
 6. What has been released never changes.
 7. Saving a grid again is no way to get its solution out before its contest closes.
 8. No issue is released with a prize giveaway that its editor didn't allow in that request.
+9. Nothing that a subscriber gets depends on what a setter named an image.
 
 ## Other rules
 - An answer may have spaces and hyphens, which take no square. É counts as E. Any other character
@@ -50,8 +47,6 @@
   spells a prize phrase, or another puzzle's answer of three letters or more. The puzzles that count
   are those in the same issue, and those whose contests are open when it comes out. A soft hyphen
   doesn't end a word. Inflections and what images show aren't searched.
-- Subscribers see the names of images. One gives away a prize phrase that it spells, with A for Å
-  and Ä, and O for Ö.
 - A solution's grid gives away a prize phrase that it has as an answer, or in the squares that are
   numbered for it, as a near copy's may.
 - A subscriber can read every released issue, for as long as they have the role. Accounts aren't

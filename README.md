@@ -77,9 +77,9 @@ is the `next` of the page before. An error is `{"error": code, "message": …}`.
 |-|-|-|
 | anyone | `POST /join`, `/login`, `/logout` | The first two take a `name` and a `password`. Someone who joins is a `visitor` |
 | subscriber | `GET /magazine`, `/magazine/:id` | Released issues, with blank grids, deadlines and solutions |
-| | `GET /magazine/puzzles/:puzzle/images/:name` | A picture's image |
+| | `GET /magazine/puzzles/:puzzle/images/:name` | A picture's image. In the magazine, its `image` and `:name` are its position in `pictures`, counted from 1, and never the setter's name for it |
 | setter | `POST`, `GET /puzzles`; `GET`, `PUT`, `DELETE /puzzles/:id` | Their own drafts. Editors have everyone's |
-| | `PUT`, `GET`, `DELETE /puzzles/:id/images/:name` | A PNG, JPEG or WebP of up to 20 MiB, sent as the body |
+| | `PUT`, `GET`, `DELETE /puzzles/:id/images/:name` | A PNG, JPEG or WebP of up to 20 MiB, sent as the body. It goes out as it was uploaded, with its metadata, such as a title, keywords or a place. Only its first bytes are checked, so a damaged one isn't noticed |
 | editor | `POST`, `GET /issues`; `GET`, `PATCH`, `DELETE /issues/:id` | An issue has a `title` and `planned_at`. `PATCH` renames it |
 | | `PUT`, `DELETE /issues/:id/puzzles/:puzzle` | Takes `entry_days` (1 to 365) if there's a prize, and optionally a `position` |
 | | `PUT`, `DELETE /issues/:id/solutions/:puzzle` | Plans a solution, if its contest will have closed |
@@ -112,15 +112,15 @@ result as JSON, is only tested.
   sound draft that has numbered squares has a phrase.
 
 **What's printed**
-- A blank has its draft's layout, clues and numbers, and is the same whatever the answers are. A
-  clue, a title, an image or its name can still give an answer away.
+- A blank has its draft's layout, clues and numbers, and is the same whatever the answers are, and
+  whatever its images are named. A clue, a title or an image can still give an answer away.
 - In a sound draft's solution, each answer can be read along its arrow, and the blank's numbered
   squares spell the printed prize phrase.
 - A subscriber can read an issue just if it's released. It has the puzzles and solutions that it
   lists, and each is made from the stored draft of the puzzle that it names. A printed deadline is
   the issue's release plus the contest's days.
 - A subscriber gets an image only if a puzzle of a released issue uses it, and it's the one that's
-  stored under that puzzle and name.
+  stored for the picture at that position.
 
 **Issues**
 - No route can release a solution unless its puzzle's issue came out earlier, and has been out for

@@ -8,7 +8,7 @@ import ./draft { Draft }
 import ./issue { Issue }
 import ./print { Blank, Solved }
 import ./roles { Role }
-import ./state { State }
+import ./state { Image, State }
 
 // A handler's first parameter. The numbers are the ranks in roles.stet.
 pub type Subscriber = verbs.HasRole<Text, 1>
@@ -75,7 +75,7 @@ pub spec fn stored_draft(state: State, puzzle: Text) -> Draft? {
   stored.read(private_rows.read_as(stored.owner))
 }
 
-// Only the two functions below call this, and each gives out just the part that's printed.
+// Only the three functions below call this, and each gives out just the part that's printed.
 fn open_for_print(state: State, puzzle: Str) -> Draft {
   stored = state.puzzles.get(puzzle) else panic("a puzzle that's in an issue exists")
   stored.read(private_rows.read_as(stored.owner)) else panic("a row can be read as its owner")
@@ -89,6 +89,17 @@ pub fn Released.blank(self, state: State, puzzle: Str) -> Blank {
 
   _ = error.found(@issue.placement(puzzle))
   print.blank(open_for_print(state, puzzle))
+}
+
+// `position` is a picture's `image` in the blank, so an upload that no picture uses can't be had.
+pub fn Released.image(self, state: State, puzzle: Str, position: Str) -> Image {
+  claim if succeeds { @issue.puzzles.any(placement => placement.puzzle == puzzle) }
+
+  index =
+    error.found(@blank(state, puzzle).pictures.find_where(picture => picture.image == position))
+  name =
+    open_for_print(state, puzzle).pictures[index].image else panic("its blank has an image there")
+  state.images.get((puzzle, name)) else panic("a placed puzzle has its images")
 }
 
 pub fn Released.solved(self, state: State, puzzle: Str) -> Solved {

@@ -3,7 +3,7 @@ import json { Json }
 import unicode
 import ./alphabet { Letter }
 import ./crossword { Crossword }
-import ./draft { Draft, ImageName }
+import ./draft { Draft }
 import ./grid { Square }
 import ./wording
 
@@ -39,18 +39,12 @@ fn Contest.is_solved_by(self, solution: Crossword) -> Bool {
   @numbered.all(((square, letter)) => solution.letter_at(square) == letter)
 }
 
-// An image's name can't have Å, Ä or Ö, so this is how a setter would write a phrase in one.
-fn without_marks(phrase: Str) -> Text {
-  phrase.replace("Å", "A").replace("Ä", "A").replace("Ö", "O")
-}
-
 // Give it all of the puzzles to protect first, and then the texts to search.
 pub type Finder {
   protects_answers: Bool = true,
   secrets: Map<Text, Secret> = Map(),
   longest_bytes: Int = 0,
   contests: List<Contest> = [],
-  phrases_by_unmarked: Map<Text, Set<Text>> = Map(),
 }
 
 pub fn Finder.new() -> Finder { Finder {} }
@@ -77,7 +71,6 @@ pub fn Finder.protect(edit self, puzzle: Str, draft: Draft) {
   filled = crossword.check(draft)
   phrase = (filled.prize_phrase() else return).replace(" ", "")
   @secret(phrase).prize_of.push(puzzle)
-  @phrases_by_unmarked.get_or_insert(without_marks(phrase), Set()).add(phrase)
   numbered = draft.numbered_squares().map(square => {
     (square, filled.letter_at(square) else panic("a phrase's squares have letters"))
   })
@@ -113,23 +106,11 @@ pub fn Finder.search_text(edit self, text: Str, place: Place) {
   })
 }
 
-// Subscribers fetch an image by its name, which is likely to say what it shows.
-fn Finder.search_image_name(edit self, name: ImageName, place: Place) {
-  var phrases = List<Text>()
-  visit_runs(name, name.size, run => {
-    if @phrases_by_unmarked.get(run) is some(found) { phrases.append(found.keys()) }
-  })
-
-  for phrase in phrases { @secret(phrase).note(place) }
-}
-
 pub fn Finder.search_puzzle(edit self, puzzle: Str, draft: Draft) {
   @search_text(draft.title, Place { puzzle, at: none })
   for clue in draft.clues { @search_text(clue.text, Place { puzzle, at: clue.at }) }
   for picture in draft.pictures {
-    place = Place { puzzle, at: picture.at }
-    @search_text(picture.caption, place)
-    if picture.image is some(name) { @search_image_name(name, place) }
+    @search_text(picture.caption, Place { puzzle, at: picture.at })
   }
 }
 

@@ -71,13 +71,13 @@ test "a copy's solution gives a prize away, with no numbers of its own and an an
   expect prizes_shown_by(changed) == []
 }
 
-test "an image's name gives away a prize phrase without its rings and dots, and no answer" {
-  (name, count) = each(("grot-ar", 1), ("1_grotar", 1), ("grotarna", 0), ("sate", 0), ("ger", 0))
+test "an image's name gives nothing away, since it isn't printed" {
+  name = each("grot-ar", "1_grotar", "grotarna", "sate", "ger")
   var draft = boat(), finder = Finder()
   draft.pictures[0].image = name
   finder.protect("p", prize_boat())
   finder.search_puzzle("q", draft)
-  expect finder.prize_phrases().size == count and finder.answers() == []
+  expect finder.prize_phrases() == [] and finder.answers() == []
 }
 
 test "an answer can be in the puzzles of 200,000 open contests" {

@@ -64,12 +64,14 @@ fn show_to_setter(
   attachments.show(request, database.upload_folder(), image.file, image.media_type, edit out)
 }
 
+// Here `name` is a picture's position. It takes any text, so that every wrong one gets the
+// same 404.
 fn show_to_subscriber(
   subscriber: Subscriber,
   edit out: http.Stream,
   request: Request,
   puzzle: Str,
-  name: ImageName,
+  name: Str,
 ) {
   image = database.read(request, state => {
     printed_image(state, access.viewer_for(subscriber.caller), puzzle, name)
@@ -78,20 +80,19 @@ fn show_to_subscriber(
   attachments.show(request, database.upload_folder(), image.file, image.media_type, edit out)
 }
 
-pub fn printed_image(state: State, viewer: Viewer, puzzle: Str, name: ImageName) -> Image {
+pub fn printed_image(state: State, viewer: Viewer, puzzle: Str, position: Str) -> Image {
   claim if succeeds {
-    state.issue_with(puzzle) is some(id)
-      and state.issues.row(id)?.released_at is not none
-      and access.stored_draft(state, puzzle) is some(draft)
-      and any picture in draft.pictures { picture.image == name }
+    state.issue_with(puzzle) is some(id) and state.issues.row(id)?.released_at is not none
   }
 
-  claim if succeeds { state.images.row((puzzle, name)) == result }
+  claim if succeeds {
+    access.stored_draft(state, puzzle) is some(draft) and any i, picture in draft.pictures {
+      position == "{i + 1}"
+        and picture.image is some(name)
+        and state.images.row((puzzle, name)) == result
+    }
+  }
 
   issue = error.found(state.issue_with(puzzle))
-  blank = access.released_issue(state, viewer, issue).blank(state, puzzle)
-
-  // One that the setter uploaded and didn't use isn't part of the issue.
-  if not blank.pictures.any(picture => picture.image == name) { fail error.not_found() }
-  state.images.get((puzzle, name)) else panic("a placed puzzle has its images")
+  access.released_issue(state, viewer, issue).image(state, puzzle, position)
 }

@@ -29,10 +29,10 @@ test "a puzzle needs its images to be placed, and subscribers get just those tha
     expect sam.delete("/puzzles/{id}/images/field").text_at("error") == "placed"
 
     printed = "/magazine/puzzles/{id}/images"
-    expect bo.get("{printed}/field").status() == 404
+    expect bo.get("{printed}/1").status() == 404
     expect try_release(eva, issue).status() == 200
-    expect bo.get("{printed}/field").bytes() == png()
-    expect bo.get("{printed}/field").header("content-type") == "image/png"
+    expect bo.get("{printed}/1").bytes() == png()
+    expect bo.get("{printed}/1").header("content-type") == "image/png"
     expect bo.get("{printed}/sketch").status() == 404
   })
 }

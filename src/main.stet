@@ -26,6 +26,7 @@ import ./warnings
 claim never uses private_rows.read_as except [
   access.read_draft,
   access.Released.blank,
+  access.Released.image,
   access.Released.solved,
   state.State.rules,
 ]

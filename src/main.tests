@@ -31,7 +31,7 @@ fn set_up_setter(name: Str) -> Customer {
   _ = add_to_issue(pia, second, boat())
   _ = try_postpone(pia, second, "2027-03-21")
   _ = try_release(pia, first)
-  _ = setter.get("/magazine/puzzles/{printed}/images/field")
+  _ = setter.get("/magazine/puzzles/{printed}/images/1")
 
   spare = signed_in(name)
   Customer {

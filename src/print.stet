@@ -3,17 +3,25 @@ import json { Json }
 import ./alphabet { Letter }
 import ./crossword
 import ./draft { Clue, Draft, Picture, Turn }
-import ./grid { Arrow, drawn_at, Square, Step }
+import ./grid { Arrow, drawn_at, Ordinal, Square, Step }
 import ./reading
 
 pub data PrintedClue { at: Square, arrow: Arrow, text: Text }
 pub data NumberedSquare { number: Int, at: Square }
 
+// `image` is the picture's position, counted from 1. The setter's name for it may be the answer.
+pub data PrintedPicture { at: Square, rows: Ordinal, columns: Ordinal, caption: Text, image: Text? }
+
+fn printed_picture(picture: Picture, position: Int) -> PrintedPicture {
+  Picture { at, rows, columns, caption, image } = picture
+  PrintedPicture { at, rows, columns, caption, image: image.map(_ => "{position}") }
+}
+
 pub data Blank {
   title: Text,
   grid: List<Text>,
   clues: List<PrintedClue>,
-  pictures: List<Picture>,
+  pictures: List<PrintedPicture>,
   turns: List<Turn>,
   numbered_squares: List<NumberedSquare>,
   prize_word_lengths: List<Int>,
@@ -36,7 +44,17 @@ pub fn blank(draft: Draft) -> Blank {
 
   // Readers get all that they need to solve it.
   claim result.title == draft.title
-  claim result.pictures == draft.pictures and result.turns == draft.turns
+  claim result.turns == draft.turns
+  claim result.pictures.size == draft.pictures.size and every i, picture in draft.pictures {
+    result.pictures[i] == PrintedPicture {
+      at: picture.at,
+      rows: picture.rows,
+      columns: picture.columns,
+      caption: picture.caption,
+      image: if picture.image is none { none } else { "{i + 1}" },
+    }
+  }
+
   claim result.clues.size == draft.clues.size and every i, clue in draft.clues {
     result.clues[i] == PrintedClue { at: clue.at, arrow: clue.arrow, text: clue.text }
   }
@@ -50,7 +68,7 @@ pub fn blank(draft: Draft) -> Blank {
     title: draft.title,
     grid: draft.grid().draw(_ => none),
     clues: draft.clues.map(clue => PrintedClue { at: clue.at, arrow: clue.arrow, text: clue.text }),
-    pictures: draft.pictures,
+    pictures: List.filled_by(draft.pictures.size, i => printed_picture(draft.pictures[i], i + 1)),
     turns: draft.turns,
     numbered_squares: List.filled_by(squares.size, i => NumberedSquare {
       number: i + 1,

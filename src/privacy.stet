@@ -5,7 +5,7 @@ import error
 import server/http { SignedIn }
 import server/private_rows { Private }
 import ./access
-import ./draft { Draft, ImageName }
+import ./draft { Draft }
 import ./images
 import ./magazine
 import ./print
@@ -67,7 +67,7 @@ pub fn printed_image_hides_answers(
   versions: Versions,
   caller: SignedIn<Text>,
   puzzle: Str,
-  name: ImageName,
+  position: Str,
 ) -> ProofOnly<Bool> fails nothing {
   proved require print.differ_only_in_answers(versions.one, versions.other)
   claim result
@@ -76,8 +76,8 @@ pub fn printed_image_hides_answers(
   proof print.blank_is_free_of_answers(versions.one, versions.other)
   (with_one, with_other) = versions.saved_in(state)
   viewer = access.viewer_for(caller)
-  first = outcome(() => images.printed_image(with_one, viewer, puzzle, name))
-  second = outcome(() => images.printed_image(with_other, viewer, puzzle, name))
+  first = outcome(() => images.printed_image(with_one, viewer, puzzle, position))
+  second = outcome(() => images.printed_image(with_other, viewer, puzzle, position))
   proof_only(identical(first, second))
 }
 

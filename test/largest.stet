@@ -125,7 +125,7 @@ fn main() {
     panic("the solution is wrong")
   }
 
-  image = download(api, "/magazine/puzzles/{puzzles[0]}/images/photo")
+  image = download(api, "/magazine/puzzles/{puzzles[0]}/images/50")
   if image.size != largest_image { panic("the image isn't whole") }
   if exec.stop(server, :term, 10s) is not :exited(0) { panic("the server didn't stop cleanly") }
 }
