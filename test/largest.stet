@@ -1,5 +1,7 @@
-// Runs the largest issues that the limits allow through the built server, and then kills it to see
-// that they're on the disk. It's started in an empty folder, with PROGRAM, PORT and URL set.
+// Runs the most images and the largest issues that the limits allow through the built server, and
+// then kills it to see that they're on the disk. It's started in an empty folder, with PROGRAM,
+// PORT and URL set.
+import error
 import exec
 import json { Json }
 import random
@@ -82,14 +84,40 @@ fn add_issue(api: web.Client) -> Text {
   api.post_json<Saved>("/issues", `{"title":"Kryss","planned_at":"2020-01-01T00:00:00Z"}`).id
 }
 
+fn upload(api: web.Client, puzzle: Str, bytes: Size) {
+  var image: List<u8> = [0x89, 'P', 'N', 'G', '\r', '\n', 0x1A, '\n']
+  image.grow_to(bytes, 0)
+  put(api, "/puzzles/{puzzle}/images/photo", :bytes("image/png", image))
+}
+
 fn add_puzzle(api: web.Client, issue: Str, draft: Draft, image_bytes: Size) -> Text {
   id = api.post_json<Saved>("/puzzles", json.encode(draft)).id
-  var image: List<u8> = [0x89, 'P', 'N', 'G', '\r', '\n', 0x1A, '\n']
-  image.grow_to(image_bytes, 0)
-  put(api, "/puzzles/{id}/images/photo", :bytes("image/png", image))
+  upload(api, id, image_bytes)
   placing = if draft.has_prize() { `{"entry_days":14}` } else { `{}` }
   put(api, "/issues/{issue}/puzzles/{id}", :bytes("application/json", placing))
   id
+}
+
+fn check_over_quota(api: web.Client, puzzle: Str, bytes: Size) {
+  upload(api, puzzle, bytes) catch error.Error { code: "403", .. } { return }
+  panic("an upload went past the quota")
+}
+
+// Fills a setter's 1 GiB to the byte, and then frees it all by releasing the puzzles.
+fn fill_image_quota(api: web.Client) {
+  clue = Clue { at: Square { row: 1, column: 1 }, arrow: :right, text: "Holme", answer: "Ö" }
+  draft = json.encode(Draft { title: "Kryss", rows: 1, columns: 2, clues: [clue] })
+  puzzles = List.filled_by(53, _ => api.post_json<Saved>("/puzzles", draft).id)
+  for id in puzzles[..51] { upload(api, id, largest_image) }
+  for bytes in [largest_image, (4 << 20) + 1] { check_over_quota(api, puzzles[51], bytes) }
+  for _ in 0..2 { upload(api, puzzles[51], 4 << 20) }
+
+  for i, id in puzzles {
+    issue = add_issue(api)
+    put(api, "/issues/{issue}/puzzles/{id}")
+    _ = api.post_json<Saved>("/issues/{issue}/release", `{}`)
+    if i == 0 { upload(api, puzzles[52], largest_image) }
+  }
 }
 
 fn main() {
@@ -97,6 +125,8 @@ fn main() {
   var api = web.Client { site: web.site(url), timeout: 120s }, server = start()
   login = json.object().put("name", "pia").put("password", password).finish()
   api.auth = web.bearer_from_secret(copy api.post_json<Session>("/login", login).token, url)
+
+  fill_image_quota(api)
 
   // The last issue has 50 contests, and the 100 solutions of the other two.
   issues = List.filled_by(3, _ => add_issue(api))
