@@ -11,6 +11,9 @@ import ./state { database, Image, State }
 
 const max_image_bytes = 20 << 20
 
+// How much room each setter has for images.
+pub data Quota { bytes: Size }
+
 pub fn add_routes(edit router: http.Router<Text>) {
   router.with(http.Options { max_body: max_image_bytes, stream_body: true }, group => {
     group.write_stream("PUT /puzzles/:id/images/:name", upload)

@@ -1,12 +1,13 @@
 import codec
 import json
 import tasks
-import server/scenarios { TestClient, wait }
+import server/scenarios { kill, Reply, start, TestClient, wait }
 import ./draft { Draft, ImageName, Picture }
 import ./magazine { Edition }
-import ./samples { at, clue, illustrated_boat, png }
+import ./samples { at, boat, clue, illustrated_boat, png }
 import ./scenes {
-  add_issue, add_puzzle, in_magazine, member, placing, publisher, try_release, with_server,
+  add_issue, add_puzzle, in_magazine, member, placing, publisher, try_release, small_quota,
+  with_server, with_small_quota,
 }
 
 with scenarios
@@ -185,5 +186,97 @@ test "subscribers get the same whatever a puzzle's images are named" (
     })
 
     expect seen[0] == seen[1]
+  })
+}
+
+fn upload_bytes(client: TestClient, puzzle: Str, name: Str, bytes: Size) -> Reply {
+  var image = png()
+  image.grow_to(bytes, 0)
+  client.call_with_bytes("PUT", "/puzzles/{puzzle}/images/{name}", image)
+}
+
+type WhichPuzzle = Int where 0 <= it <= 3
+type Units = Int where 1 <= it <= 3
+
+type Step =
+  | upload(puzzle: WhichPuzzle, is_sketch: Bool, units: Units, by_editor: Bool)
+  | delete_image(WhichPuzzle)
+  | delete_puzzle(WhichPuzzle)
+  | place(WhichPuzzle)
+  | release(WhichPuzzle)
+  | restart
+
+data ModelPuzzle { id: Text, setter: Int, sizes: Map<Text, Int> = Map(), counts: Bool = true }
+
+fn bytes_in_use(puzzles: [ModelPuzzle], setter: Int) -> Int {
+  puzzles.filter(it => it.setter == setter and it.counts).sum(it => it.sizes.values().sum())
+}
+
+test "a setter's room is always the quota, less the images of their unreleased puzzles" (
+  steps: [Step; 12],
+) {
+  set_time_limit(5m)
+  unit = small_quota / 5
+  with_small_quota(() => {
+    (eva, setters) = (publisher(), [member("sam", "setter"), member("siv", "setter")])
+
+    // The first four are being drafted. When one leaves, it moves to the end of the list.
+    var model = List<ModelPuzzle>()
+    for setter in [0, 0, 0, 1] {
+      id = add_puzzle(setters[setter], boat())
+      expect upload_bytes(setters[setter], id, "photo", unit).status() == 204
+      model.push(ModelPuzzle { id, setter, sizes: Map.of_pairs([("photo", unit)]) })
+    }
+
+    for step in steps {
+      match step {
+        :upload(which, is_sketch, units, by_editor) => {
+          (name, setter) = (if is_sketch { "sketch" } else { "photo" }, model[which].setter)
+          var wanted = copy model
+          wanted[which].sizes[name] = units * unit
+          fits = bytes_in_use(wanted, setter) <= small_quota
+          reply = upload_bytes(
+            if by_editor { eva } else { setters[setter] },
+            model[which].id,
+            name,
+            units * unit,
+          )
+          expect reply.status() == if fits { 204 } else { 403 }
+          if fits { model = wanted }
+        }
+        :delete_image(which) => if model[which].sizes.swap_remove("photo") is not none {
+          expect eva.delete("/puzzles/{model[which].id}/images/photo").status() == 204
+        }
+        :delete_puzzle(which) | :place(which) | :release(which) => {
+          left = copy model[which]
+          if step is :delete_puzzle(_) {
+            expect eva.delete("/puzzles/{left.id}").status() == 204
+          } else {
+            issue = add_issue(eva, "2027-03-01")
+            expect eva.put("{issue}/puzzles/{left.id}", `{}`).status() == 200
+            if step is :release(_) { expect try_release(eva, issue).status() == 200 }
+          }
+
+          model[which] = ModelPuzzle {
+            id: add_puzzle(setters[left.setter], boat()),
+            setter: left.setter,
+          }
+
+          model.push(ModelPuzzle { ..left, counts: step is :place(_) })
+        }
+        :restart => {
+          kill()
+          start([])
+        }
+      }
+    }
+
+    for i, setter in setters {
+      (id, room) = (add_puzzle(setter, boat()), small_quota - bytes_in_use(model, i))
+      expect upload_bytes(setter, id, "photo", room + 1).text_at("error") == "over_quota"
+      if room > 0 {
+        expect upload_bytes(setter, id, "photo", room).status() == 204
+      }
+    }
   })
 }

@@ -4,6 +4,7 @@
 import cores
 import settings
 import system
+import server/attachments
 import server/auth
 import server/config
 import server/http
@@ -45,7 +46,10 @@ fn sign_in(request: http.SignInRequest) -> auth.SignIn<Text> {
   members.identify_caller(request, database.members())
 }
 
-fn main() {
+fn main() { serve(images.Quota { bytes: 1 << 30 }) }
+
+// Tests pass a quota that's small enough to fill.
+pub fn serve(quota: images.Quota) {
   system.private_file_modes()  // so that this machine's other users can't read the answers
   host = settings.host("HOST") else "127.0.0.1"
   port = settings.port("PORT") else 8080
@@ -57,7 +61,8 @@ fn main() {
 
   // Check the settings first, since opening the data may upgrade it, and that can't be undone.
   http_config.validate(host)
-  with saved_state.Store = database.open() {
+  files = attachments.Options { max_bytes_per_owner: quota.bytes }
+  with saved_state.Store = database.open(saved_state.Options { files }) {
     members.add_admin_from_env(
       "PUBLISHER_NAME",
       "PUBLISHER_PASSWORD",

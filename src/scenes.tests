@@ -4,12 +4,21 @@ import json
 import time
 import server/scenarios { checkpoint, move_clock, Reply, TestClient, anonymous, as_user }
 import ./draft { Draft }
+import ./images { Quota }
 import ./main
 
-pub fn with_server(scene: fn()) {
-  settings = ["PUBLISHER_NAME=pia", "PUBLISHER_PASSWORD=pia password"]
-  scenarios.run(main.main, settings: settings, scene)
+const settings: [Str] = ["PUBLISHER_NAME=pia", "PUBLISHER_PASSWORD=pia password"]
+
+pub fn with_server(scene: fn()) { scenarios.run(main.main, settings: settings, scene) }
+
+pub const small_quota = 102_400
+
+fn serve_small_quota() -> u8 {
+  main.serve(Quota { bytes: small_quota }) catch e { panic("the server failed: {e}") }
+  0
 }
+
+pub fn with_small_quota(scene: fn()) { scenarios.run(serve_small_quota, settings: settings, scene) }
 
 pub fn signed_in(name: Str) -> TestClient {
   as_user(name)
