@@ -8,10 +8,6 @@
 - **What should a postponement do to a solution that's now too early?** Here it goes through, and
   the solution is *held*: it stays where it was planned, and that issue can't be released until it's
   late enough or the solution is moved. Nothing is moved without an editor.
-- **How much may one setter store?** Drafts are limited by count and kept in memory, so one setter
-  can fill a server of 1 GiB with 800 of the largest, and other setters' saves then fail. And since
-  released images stay, a setter's 1 GiB of them is for life. The alternative is a limit in bytes on
-  what's unreleased.
 
 ## Rules that must always hold
 1. Every letter square of a printed puzzle belongs to a clued answer.
@@ -52,5 +48,5 @@
 - A subscriber can read every released issue, for as long as they have the role. Accounts aren't
   deleted, and a former setter's puzzles stay with the magazine.
 - An issue has at most 50 puzzles and 100 solutions, and there are at most 10,000 issues. A setter
-  has at most 10,000 puzzles and 1 GiB of images, and a puzzle at most 100 images. A title, a clue or
+  has at most 10,000 puzzles, and a puzzle at most 100 images. A title, a clue or
   a caption has at most 200 bytes, and the JSON of a draft or a release at most 2 MiB.

@@ -89,6 +89,10 @@ is the `next` of the page before. An error is `{"error": code, "message": …}`.
 | | `GET /members`, `PUT /members/:id/role` | Gives someone of a lower role a `role`, up to one's own |
 | publisher | | The same, and can also demote an editor |
 
+The images of a setter's unreleased puzzles may take up to 1 GiB, whoever uploads them. Past that, an
+upload gets 403 `over_quota`. An image stops counting when it's replaced or deleted, or its puzzle is
+released.
+
 Other writes wait while a release is searched for prize phrases. That's about 8 seconds for the
 largest issue that the limits allow, with 100,000 clues of 100 words each.
 

@@ -1,5 +1,7 @@
 // The routes for the images that fill a puzzle's pictures. A draft refers to each by its name.
 import error
+import settings
+import system
 import server/attachments
 import server/http { Request, Response }
 import server/rules
@@ -7,12 +9,18 @@ import server/verbs { Verbs }
 import ./access { Setter, Subscriber, Viewer }
 import ./draft { ImageName }
 import ./puzzles
-import ./state { database, Image, State }
+import ./state { database, Image, max_images_per_puzzle, max_puzzles_per_setter, State }
 
 const max_image_bytes = 20 << 20
 
-// How much room each setter has for images.
+// How much room each setter has for the images of their unreleased puzzles.
 pub data Quota { bytes: Size }
+
+// The library's own limits count released images too, so a setter mustn't be able to reach them.
+pub const file_limits = attachments.Options {
+  max_bytes_per_owner: system.no_limit,
+  max_files_per_owner: max_puzzles_per_setter * max_images_per_puzzle,
+}
 
 pub fn add_routes(edit router: http.Router<Text>) {
   router.with(http.Options { max_body: max_image_bytes, stream_body: true }, group => {
@@ -36,11 +44,21 @@ fn upload(setter: Setter, edit out: http.Stream, request: Request, id: Str, name
     (state, tx) => puzzles.puzzle_to_change(state, access.writer_for(tx), id).setter,
     (state, tx, file, file_type) => {
       // The puzzle may have been placed or deleted while the image arrived.
-      _ = puzzles.puzzle_to_change(state, access.writer_for(tx), id)
+      owner = puzzles.puzzle_to_change(state, access.writer_for(tx), id).setter
       state.images.put((id, name), Image { file, media_type: file_type.media_type })
+      check_quota(state, owner)
       http.empty(204)
     },
   )
+}
+
+fn check_quota(state: State, setter: Str) {
+  if state.unreleased_image_bytes(setter) > settings.Given<Quota>.get().bytes {
+    fail error.forbidden(
+      "The setter's unreleased puzzles have no room for this image. Delete some of their images.",
+      code: "over_quota",
+    )
+  }
 }
 
 fn delete(setter: Setter, request: Request, id: Str, name: ImageName) -> Response {

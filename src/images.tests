@@ -195,6 +195,46 @@ fn upload_bytes(client: TestClient, puzzle: Str, name: Str, bytes: Size) -> Repl
   client.call_with_bytes("PUT", "/puzzles/{puzzle}/images/{name}", image)
 }
 
+test "a setter can fill their quota exactly, and a release makes room" {
+  mib = small_quota / 1_024  // at the scale of a quota of 1 GiB
+  with_small_quota(() => {
+    (eva, sam) = (publisher(), member("sam", "setter"))
+    ids = List.filled_by(53, _ => add_puzzle(sam, boat()))
+    for id in ids[..51] {
+      expect upload_bytes(sam, id, "photo", 20 * mib).status() == 204
+    }
+
+    refused = upload_bytes(sam, ids[51], "photo", 20 * mib)
+    expect refused.status() == 403 and refused.text_at("error") == "over_quota"
+    expect refused.text_at("message").contains("unreleased puzzles have no room")
+    expect sam.get("/puzzles/{ids[51]}").json_at("images") == "[]"
+    for _ in 0..2 {
+      expect upload_bytes(sam, ids[51], "photo", 4 * mib).status() == 204
+    }
+
+    expect upload_bytes(sam, ids[51], "photo", 4 * mib + 1).status() == 403
+    expect sam.get("/puzzles/{ids[51]}/images/photo").bytes().size == 4 * mib
+
+    issue = add_issue(eva, "2027-03-01")
+    expect eva.put("{issue}/puzzles/{ids[0]}", `{}`).status() == 200
+    expect upload_bytes(sam, ids[52], "photo", 20 * mib).status() == 403
+    expect try_release(eva, issue).status() == 200
+    expect upload_bytes(sam, ids[52], "photo", 20 * mib).status() == 204
+  })
+}
+
+test "uploads that arrive at once can't share the same room" {
+  with_small_quota(() => {
+    eva = publisher()
+    ids = List.filled_by(3, _ => add_puzzle(eva, boat()))
+    statuses = simulate(only: [], () => {
+      tasks.map_index(3, i => upload_bytes(eva, ids[i], "photo", small_quota / 2).status())
+    })
+
+    expect statuses.sorted() == [204, 204, 403]
+  })
+}
+
 type WhichPuzzle = Int where 0 <= it <= 3
 type Units = Int where 1 <= it <= 3
 

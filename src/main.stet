@@ -4,7 +4,6 @@
 import cores
 import settings
 import system
-import server/attachments
 import server/auth
 import server/config
 import server/http
@@ -61,8 +60,8 @@ pub fn serve(quota: images.Quota) {
 
   // Check the settings first, since opening the data may upgrade it, and that can't be undone.
   http_config.validate(host)
-  files = attachments.Options { max_bytes_per_owner: quota.bytes }
-  with saved_state.Store = database.open(saved_state.Options { files }) {
+  options = saved_state.Options { files: images.file_limits }
+  with saved_state.Store = database.open(options), settings.Given = settings.give(quota) {
     members.add_admin_from_env(
       "PUBLISHER_NAME",
       "PUBLISHER_PASSWORD",

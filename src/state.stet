@@ -12,8 +12,8 @@ import ./roles { Role }
 const max_issues = 10_000
 pub const max_puzzles_per_issue = 50
 const max_solutions_per_issue = 100
-const max_puzzles_per_setter = 10_000
-const max_images_per_puzzle = 100
+pub const max_puzzles_per_setter = 10_000
+pub const max_images_per_puzzle = 100
 
 // Puzzles are copies if their filled grids are equal. Any code can search an index, so copies are
 // found by a hash of the grid.
@@ -70,10 +70,20 @@ pub IssueIndexes is store.Indexes<Text, Issue> {
 
 pub data Image { file: attachments.File, media_type: Text }
 
+pub data ImageIndexes { puzzle: store.Index<Text> }
+
+pub ImageIndexes is store.Indexes<(Text, Text), Image> {
+  fn add_keys(edit self, id: (Text, Text), image: Image) {
+    @puzzle.add_amount(id.0, image.file.blob.size)
+  }
+}
+
 pub type State {
   // A puzzle's owner is its setter. Only access.stet and the rules below can look inside one.
   pub puzzles: store.Table<Text, Private<Draft>, store.InMemory, PuzzleIndexes> = store.Table(),
-  pub images: store.Table<(Text, Text), Image> = store.Table(),  // by puzzle and name
+
+  // By puzzle and name.
+  pub images: store.Table<(Text, Text), Image, store.InMemory, ImageIndexes> = store.Table(),
   pub issues: store.Table<Text, Issue, store.InMemory, IssueIndexes> = store.Table(),
 }
 
@@ -107,6 +117,14 @@ pub fn State.missing_images(self, puzzle: Str, draft: Draft) -> List<Text> {
   }
 
   missing
+}
+
+// Adds up the images of a setter's puzzles that haven't been released.
+pub fn State.unreleased_image_bytes(self, setter: Str) -> Int {
+  @puzzles.all_with_key(it => it.setter, setter).keys().sum(puzzle => {
+    is_released = @issues.find(it => it.puzzle, puzzle) is some((_, issue)) and issue.is_released()
+    if is_released { 0 } else { @images.sum_by(it => it.puzzle, puzzle) }
+  })
 }
 
 // Says what stops `issue` from printing a solution.
