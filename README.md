@@ -93,8 +93,8 @@ The images of a setter's unreleased puzzles may take up to 1 GiB, whoever upload
 upload gets 403 `over_quota`. An image stops counting when it's replaced or deleted, or its puzzle is
 released.
 
-Other writes wait while a release is searched for prize phrases. That's about 8 seconds for the
-largest issue that the limits allow, with 100,000 clues of 100 words each.
+A release takes about 8 seconds to search the largest issue, with 100,000 clues of 100 words each.
+Other writes only wait for that if the issue or the open contests change meanwhile.
 
 ## What's proved
 The proofs trust the store's library, and say nothing of a call that panics. Those about a reply are

@@ -28,9 +28,8 @@ pub fn add_routes(edit router: http.Router<Text>) {
   router.write("POST /issues/:id/postpone", postpone)
 
   // This searches the issue as its warnings do, and `allow` may have to list many long phrases.
-  router.with(http.Options { time_limit: 120s, memory: 1 << 30, max_body: 2 << 20 }, group => {
-    group.write("POST /issues/:id/release", release)
-  })
+  limits = http.Options { time_limit: 120s, cpu: 3s, memory: 1 << 30, max_body: 2 << 20 }
+  router.with(limits, group => group.write("POST /issues/:id/release", release))
 }
 
 type PlannedAt = Moment
@@ -251,6 +250,20 @@ fn postpone_issue(edit state: State, tx: Tx, id: Str, planned_at: Moment) -> Pla
   plan.of(state, access.writer_for(tx), id, tx.now)
 }
 
+fn issue_to_release(state: State, id: Str, now: Moment) -> Issue {
+  issue = issue_to_change(state, id)
+  if now < issue.planned_at {
+    fail error.conflict("The issue isn't due until {issue.planned_at}.", code: "not_due")
+  }
+
+  if issue.puzzles.is_empty() and issue.solutions.is_empty() {
+    fail error.conflict("The issue has nothing in it.", code: "empty")
+  }
+
+  for solution in issue.solutions { check_not_held(state, issue, solution, now) }
+  issue
+}
+
 data Releasing is Json { allow: List<Text> = [] }
 
 fn release(
@@ -260,34 +273,27 @@ fn release(
   body: http.Body,
   releasing: http.Later<Releasing>,
 ) -> Response {
-  database.write(request, editor.caller, (state, tx) => {
-    issue = issue_to_change(state, id)
-    if tx.now < issue.planned_at {
-      fail error.conflict("The issue isn't due until {issue.planned_at}.", code: "not_due")
-    }
-
-    if issue.puzzles.is_empty() and issue.solutions.is_empty() {
-      fail error.conflict("The issue has nothing in it.", code: "empty")
-    }
-
-    for solution in issue.solutions { check_not_held(state, issue, solution, tx.now) }
-    sent = if body.bytes.is_empty() { Releasing {} } else { releasing.read() }
-    release_if_allowed(edit state, tx, id, issue, sent.allow)
+  // Other writes wait for a change, so the long search comes first. Refusing is left to the write,
+  // which has to answer a repeated request as it did the first.
+  (viewer, now) = (access.viewer_for(editor.caller), Clock.now())
+  earlier: warnings.PrizeSearch? = database.read(request, state => {
+    issue = issue_to_release(state, id, now) catch _ { return none }
+    warnings.search_for_prizes(state, viewer, id, issue, now)
   })
-}
 
-// The search is part of the change, so that no text or contest can be added after it.
-fn release_if_allowed(edit state: State, tx: Tx, id: Str, issue: Issue, allow: [Text]) -> Response {
-  (found, allowed) =
-    (warnings.prize_giveaways(state, access.writer_for(tx), id, issue, tx.now), Set.of(allow))
-  refused = found.filter(giveaway => not allowed.has(giveaway.words))
-  if not refused.is_empty() {
-    words = refused.map(giveaway => giveaway.words).join(", ")
-    return conflict_reply(
-      "prize_in_print",
-      "The issue prints prize phrases that weren't allowed: {words}.",
-    )
-  }
+  database.write(request, editor.caller, (state, tx) => {
+    issue = issue_to_release(state, id, tx.now)
+    sent = if body.bytes.is_empty() { Releasing {} } else { releasing.read() }
+    allowed = Set.of(sent.allow)
+    found = warnings.search_for_prizes(state, access.writer_for(tx), id, issue, tx.now, earlier)
+    refused = found.words.filter(words => not allowed.has(words))
+    if not refused.is_empty() {
+      return conflict_reply(
+        "prize_in_print",
+        "The issue prints prize phrases that weren't allowed: {refused.join(", ")}.",
+      )
+    }
 
-  save(edit state, tx, id, Issue { ..issue, released_at: tx.now })
+    save(edit state, tx, id, Issue { ..issue, released_at: tx.now })
+  })
 }

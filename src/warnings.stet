@@ -2,8 +2,10 @@
 import error
 import json { Json }
 import server/http { Request }
+import server/private_rows { Private }
 import server/verbs { Verbs }
 import ./access { Editor, Viewer }
+import ./draft { Draft }
 import ./giveaways { Giveaway, Place }
 import ./issue { Issue }
 import ./repeats { Repeat }
@@ -35,16 +37,6 @@ fn show(editor: Editor, request: Request, id: Str) -> Warnings {
   })
 }
 
-pub fn prize_giveaways(
-  state: State,
-  viewer: Viewer,
-  id: Str,
-  issue: Issue,
-  now: Moment,
-) -> List<Giveaway> {
-  search_for_giveaways(giveaways.Finder.for_prizes(), state, viewer, id, issue, now).prize_phrases()
-}
-
 fn find_repeats(state: State, viewer: Viewer, id: Str, issue: Issue, now: Moment) -> List<Repeat> {
   var finder = repeats.Finder()
   for placement in issue.puzzles {
@@ -63,7 +55,23 @@ fn find_repeats(state: State, viewer: Viewer, id: Str, issue: Issue, now: Moment
   finder.found()
 }
 
-// Protects the issue's own puzzles, and any other whose contest is open when this issue comes out.
+data Protected { puzzle: Text, is_released: Bool }
+
+// The issue's own puzzles, and any other whose contest is open when this issue comes out.
+fn protected_puzzles(state: State, id: Str, issue: Issue, now: Moment) -> List<Protected> {
+  var found = List<Protected>()
+  for row in state.issues.all() {
+    other = row.value()
+    for placement in other.puzzles {
+      if row.key() == id or other.is_contest_open_at(placement, issue.date(now), now) {
+        found.push(Protected { puzzle: placement.puzzle, is_released: other.is_released() })
+      }
+    }
+  }
+
+  found
+}
+
 fn search_for_giveaways(
   take finder: giveaways.Finder,
   state: State,
@@ -72,13 +80,8 @@ fn search_for_giveaways(
   issue: Issue,
   now: Moment,
 ) -> giveaways.Finder {
-  for row in state.issues.all() {
-    other = row.value()
-    for placement in other.puzzles {
-      if row.key() == id or other.is_contest_open_at(placement, issue.date(now), now) {
-        finder.protect(placement.puzzle, access.puzzle(state, viewer, placement.puzzle).draft)
-      }
-    }
+  for Protected { puzzle, .. } in protected_puzzles(state, id, issue, now) {
+    finder.protect(puzzle, access.puzzle(state, viewer, puzzle).draft)
   }
 
   if finder.protects_nothing() { return finder }
@@ -94,4 +97,36 @@ fn search_for_giveaways(
   }
 
   finder
+}
+
+// All that a search reads and that can still change. What's released can't, and that includes the
+// puzzle and the issue of any solution that's free to go out now.
+data Basis { issue: Issue, protected: List<Protected>, unreleased: List<Private<Draft>> }
+
+fn basis_of(state: State, id: Str, issue: Issue, now: Moment) -> Basis {
+  protected = protected_puzzles(state, id, issue, now)
+  unreleased =
+    protected.filter(it => not it.is_released).filter_map(it => state.puzzles.get(it.puzzle))
+  Basis { issue, protected, unreleased }
+}
+
+// The `words` of the prize giveaways of an issue that's otherwise ready for release.
+pub type PrizeSearch { pub readonly words: List<Text>, basis: Basis }
+
+// Returns `earlier` without searching, if nothing that it read has changed.
+pub fn search_for_prizes(
+  state: State,
+  viewer: Viewer,
+  id: Str,
+  issue: Issue,
+  now: Moment,
+  earlier: PrizeSearch? = none,
+) -> PrizeSearch {
+  basis = basis_of(state, id, issue, now)
+  if earlier is some(done) and done.basis == basis {
+    return PrizeSearch { words: done.words, basis }
+  }
+
+  searched = search_for_giveaways(giveaways.Finder.for_prizes(), state, viewer, id, issue, now)
+  PrizeSearch { words: searched.prize_phrases().map(giveaway => giveaway.words), basis }
 }
