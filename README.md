@@ -137,6 +137,8 @@ result as JSON, is only tested.
 - No route can put a puzzle in an issue unless it's sound, and has a contest just if it has a prize.
   None can change or delete it, or its images, while it's there.
 - No route can change or remove a released issue's title, date, contests or list of contents.
+- The search for a copy that should keep a puzzle out misses none. That it stops no other puzzle is
+  only tested.
 
 **Secrecy**
 - A stored draft is opened only for its setter or an editor, to print the blank or the solution that
@@ -151,7 +153,7 @@ result as JSON, is only tested.
 **Checked on every change,** which is refused otherwise: a puzzle and its solution are each in one
 issue at most, and a solution names the issue that has its puzzle. Only editors change issues, and
 only they or its setter change a draft. The numbers of issues, puzzles, solutions and images stay
-within their limits.
+within their limits. No puzzle is put in an issue if the search finds a copy that should keep it out.
 
 **Only tested,** besides what's named above: the other checks on layout, which problems a faulty
 draft is told of, the counts in the list of issues, warnings, roles, who may fetch a draft's image,

@@ -139,6 +139,20 @@ pub data PlacedCopy { puzzle: Text, issue: Text }
 // Finds a copy that keeps a puzzle out of every issue, since the solution of one of the two would
 // give away the other's contest.
 pub fn State.clashing_copy(self, puzzle: Str, draft: Draft, now: Moment) -> PlacedCopy? {
+  // If it finds none, any placed copy has no prize or a closed contest, and this puzzle has no
+  // prize.
+  claim every other: Text {
+    if result is none
+        and other != puzzle
+        and @puzzles.row(other) is some(stored)
+        and stored.read(private_rows.read_as(stored.owner)) is some(its_draft)
+        and crossword.check(its_draft).filled_rows() == crossword.check(draft).filled_rows()
+        and @issue_with(other) is some(issue) {
+      not draft.has_prize()
+        and (not its_draft.has_prize() or @is_contest_over(Solution { issue, puzzle: other }, now))
+    }
+  }
+
   hash = hash_of(crossword.check(draft).filled_rows())
   var copies = @puzzles.all_with_key(it => it.prize_grid, hash).keys()
   if draft.has_prize() {
