@@ -1,10 +1,14 @@
-// What the scripts share: how to start the built server and call it.
+// What the scripts share: how to start the built server, call it, and fill it.
 import exec
 import json { Json }
+import random
 import settings
 import web
+import /src/draft { Clue, Draft, Picture }
+import /src/grid { Square }
 
 const password = "a long password"
+const alphabet = "ABCDEFGHIJKLMNOPQRSTUVWXYZÅÄÖ"
 pub const largest_image = 20 << 20
 
 data Session is Json { token: Text }
@@ -47,4 +51,38 @@ pub fn upload(api: web.Client, puzzle: Str, bytes: Size) {
   var image: List<u8> = [0x89, 'P', 'N', 'G', '\r', '\n', 0x1A, '\n']
   image.grow_to(bytes, 0)
   put(api, "/puzzles/{puzzle}/images/photo", :bytes("image/png", image))
+}
+
+// 50 by 50, with 50 pictures and 2,000 clues. Rows of clues alternate with rows of letters, and
+// each clue is as many words as fit in it, which is the most work for the search for giveaways.
+pub fn largest_puzzle(seed: u64) -> Draft {
+  var rng = random.new(seed), draft = Draft { title: "Jättekrysset", rows: 50, columns: 50 }
+  letters = alphabet.char_list()
+  for row in 1..50 by 2 {
+    below = List.filled_by(50, _ => "{letters[rng.below(29)]}")
+    for column in 1..=50 {
+      at = Square { row, column }
+      text = List.filled_by(100, _ => "{letters[rng.below(26)]}").join(" ")
+
+      // allow(slow-guard): the server tests each answer in the same way.
+      draft.clues.push(Clue { at, arrow: :down_right, text, answer: below[column - 1..].join("") })
+      if row < 30 {
+        draft.clues.push(Clue { at, arrow: :down, text, answer: below[column - 1] })
+      }
+
+      if row == 1 {
+        draft.pictures.push(Picture { at, rows: 1, columns: 1, image: "photo" })
+      }
+    }
+  }
+
+  draft
+}
+
+pub fn add_puzzle(api: web.Client, issue: Str, draft: Draft, image_bytes: Size) -> Text {
+  id = api.post_json<Saved>("/puzzles", json.encode(draft)).id
+  upload(api, id, image_bytes)
+  placing = if draft.has_prize() { `{"entry_days":14}` } else { `{}` }
+  put(api, "/issues/{issue}/puzzles/{id}", :bytes("application/json", placing))
+  id
 }

@@ -2,63 +2,16 @@
 // that they're on the disk. It's started in an empty folder, with PROGRAM, PORT and URL set.
 import exec
 import json { Json }
-import random
 import web
-import ./built { add_issue, largest_image, put, Saved, sign_in, start, upload }
-import /src/draft { Clue, Draft, Picture }
+import ./built { add_issue, add_puzzle, largest_image, largest_puzzle, put, Saved, sign_in, start }
 import /src/grid { Square }
-
-const alphabet = "ABCDEFGHIJKLMNOPQRSTUVWXYZÅÄÖ"
 
 data Printed is Json { puzzles: List<Saved>, solutions: List<Solution> }
 data Solution { grid: List<Text> }
 data Warnings is Json { answer_giveaways: List<json.RawJson>, repeats: List<json.RawJson> }
 
-// 50 by 50, with 50 pictures and 2,000 clues. Rows of clues alternate with rows of letters, and
-// each clue is as many words as fit in it, which is the most work for the search for giveaways.
-fn largest_puzzle(seed: u64) -> Draft {
-  var rng = random.new(seed), draft = Draft { title: "Jättekrysset", rows: 50, columns: 50 }
-  letters = alphabet.char_list()
-  for row in 1..50 by 2 {
-    below = List.filled_by(50, _ => "{letters[rng.below(29)]}")
-    for column in 1..=50 {
-      at = Square { row, column }
-      text = List.filled_by(100, _ => "{letters[rng.below(26)]}").join(" ")
-
-      // allow(slow-guard): the server tests each answer in the same way.
-      draft.clues.push(Clue { at, arrow: :down_right, text, answer: below[column - 1..].join("") })
-      if row < 30 {
-        draft.clues.push(Clue { at, arrow: :down, text, answer: below[column - 1] })
-      }
-
-      if row == 1 {
-        draft.pictures.push(Picture { at, rows: 1, columns: 1, image: "photo" })
-      }
-    }
-  }
-
-  draft
-}
-
-// Numbers every letter square, so that a release has to search every run of words in every clue.
-fn with_longest_prize(take draft: Draft) -> Draft {
-  for row in 2..=50 by 2 {
-    draft.prize.push(List.filled_by(50, i => Square { row, column: i + 1 }))
-  }
-
-  draft
-}
-
 fn download(api: web.Client, path: Url) -> List<u8> {
   api.request(path, web.Request { max_body: 100 << 20 }).body
-}
-
-fn add_puzzle(api: web.Client, issue: Str, draft: Draft, image_bytes: Size) -> Text {
-  id = api.post_json<Saved>("/puzzles", json.encode(draft)).id
-  upload(api, id, image_bytes)
-  placing = if draft.has_prize() { `{"entry_days":14}` } else { `{}` }
-  put(api, "/issues/{issue}/puzzles/{id}", :bytes("application/json", placing))
-  id
 }
 
 fn main() {
@@ -69,8 +22,11 @@ fn main() {
   issues = List.filled_by(3, _ => add_issue(api))
   var puzzles = List<Text>()
   for n in 0..150 {
-    plain = largest_puzzle(u64(n))
-    draft = if n < 100 { plain } else { with_longest_prize(plain) }
+    var draft = largest_puzzle(u64(n))
+    if n >= 100 {
+      draft.prize.push(List.filled_by(10, i => Square { row: 2, column: i + 1 }))
+    }
+
     puzzles.push(add_puzzle(api, issues[n / 50], draft, if n == 0 { largest_image } else { 1_000 }))
   }
 
