@@ -1,13 +1,7 @@
 # Notes
 
 ## Open questions
-- **Should the service take readers' entries?** SPEC.md only says that they close. So it keeps and
-  prints each contest's deadline, and the entries themselves go to the magazine some other way.
-- **Does a deadline move with a postponed issue?** Here it does. A contest is open for a number of
-  days from its issue's release, so that readers never lose time to a delay.
-- **What should a postponement do to a solution that's now too early?** Here it goes through, and
-  the solution is *held*: it stays where it was planned, and that issue can't be released until it's
-  late enough or the solution is moved. Nothing is moved without an editor.
+None.
 
 ## Rules that must always hold
 1. Every letter square of a printed puzzle belongs to a clued answer.
@@ -35,6 +29,10 @@
 - A release's body is empty, or JSON with no field but `allow`. Any other gets 400, if the issue is
   otherwise ready.
 - An issue can't be brought forward. Delete it and plan it again.
+- Readers' entries aren't taken. The service only keeps and prints each contest's deadline.
+- A contest runs from its issue's release, so its deadline moves with a postponed issue.
+- A solution that a postponement makes too early is *held*. It stays where it was planned, and that
+  issue can't be released until it's late enough or an editor moves the solution.
 - A contest's days are 24 hours each, so a deadline's local time shifts with summer time. A solution
   may be released at the very moment that entries close.
 - A repeat is an answer of two letters or more that's twice in an issue, or also in one that's
@@ -48,5 +46,5 @@
 - A subscriber can read every released issue, for as long as they have the role. Accounts aren't
   deleted, and a former setter's puzzles stay with the magazine.
 - An issue has at most 50 puzzles and 100 solutions, and there are at most 10,000 issues. A setter
-  has at most 10,000 puzzles, and a puzzle at most 100 images. A title, a clue or
-  a caption has at most 200 bytes, and the JSON of a draft or a release at most 2 MiB.
+  has at most 10,000 puzzles, and a puzzle at most 100 images. A title, a clue or a caption has at
+  most 200 bytes, and the JSON of a draft or a release at most 2 MiB.

@@ -58,6 +58,10 @@ filler is on it. In a reply's `grid` those are `#`, `*` and `-`, and `.` is an e
 
 An unfinished draft is saved too. Its `problems` say what's wrong and in which square.
 
+Drafts are kept in memory, and the largest take about 1 MB each. They're limited only by count, to
+10,000 for each setter. So about 800 of the largest fill a server of 1 GiB, and other setters' saves
+then fail too.
+
 ## Copies
 Two puzzles are copies if their filled `grid`s are equal, whatever their titles, clues, images and
 numbers. Putting a puzzle in an issue gets 409 `same_grid`, which names a copy and its issue, if:
@@ -89,9 +93,9 @@ is the `next` of the page before. An error is `{"error": code, "message": …}`.
 | | `GET /members`, `PUT /members/:id/role` | Gives someone of a lower role a `role`, up to one's own |
 | publisher | | The same, and can also demote an editor |
 
-The images of a setter's unreleased puzzles may take up to 1 GiB, whoever uploads them. Past that, an
-upload gets 403 `over_quota`. An image stops counting when it's replaced or deleted, or its puzzle is
-released.
+The images of a setter's unreleased puzzles may take up to 1 GiB, whoever uploads them. Past that,
+an upload gets 403 `over_quota`. An image stops counting when it's replaced or deleted, or its
+puzzle is released.
 
 A release takes about 8 seconds to search the largest issue, with 100,000 clues of 100 words each.
 Other writes only wait for that if the issue or the open contests change meanwhile.
@@ -157,5 +161,6 @@ within their limits. No puzzle is put in an issue if the search finds a copy tha
 
 **Only tested,** besides what's named above: the other checks on layout, which problems a faulty
 draft is told of, the counts in the list of issues, warnings, roles, who may fetch a draft's image,
-requests that race, and that what was acknowledged survives a crash. No test reaches a setter's limit
-of 1 GiB of images, which the store's library keeps.
+requests that race, and that what was acknowledged survives a crash. So are the refusal of a release
+whose prize giveaways weren't allowed, a setter's 1 GiB of images, and that images' names change
+nothing else that a subscriber gets, besides the blank.
