@@ -15,11 +15,16 @@ None.
 7. Saving a grid again is no way to get its solution out before its contest closes.
 8. No issue is released with a prize giveaway that its editor didn't allow in that request.
 9. Nothing that a subscriber gets depends on what a setter named an image.
+10. Every winner is a different account whose last entry before the deadline was right. A contest is
+    drawn once, after it closes, and who won never changes.
+11. Only its reader and the editors can learn anything in an entry, except a winner's name and town
+    once the solution is released.
 
 ## Other rules
 - An answer may have spaces and hyphens, which take no square. É counts as E. Any other character
   outside A to Ö is refused.
-- A clue, a caption or a title counts as blank if none of its characters can be seen.
+- A clue, a caption, a title or a field of an entry counts as blank if none of its characters can be
+  seen.
 - A letter needn't be crossed, and neighboring letters needn't form a word in the other direction.
 - A square has one prize number at most.
 - A puzzle can't change while it's in an issue. It can't leave its issue while its solution is
@@ -29,7 +34,13 @@ None.
 - A release's body is empty, or JSON with no field but `allow`. Any other gets 400, if the issue is
   otherwise ready.
 - An issue can't be brought forward. Delete it and plan it again.
-- Readers' entries aren't taken. The service only keeps and prints each contest's deadline.
+- An entry's phrase isn't held to an answer's 300 bytes, since a prize phrase can be longer.
+- A contest that's drawn, or whose solution is released, takes no entries even if the clock is set
+  back.
+- A bad body for a draw or a change of a winner gets 400 after any 404, and before any 409. A change
+  needs a `name` or a `town`, which have an entry's limits and can't be null.
+- A solution whose contest has a right entry isn't released until it's drawn. The refusal names every
+  such puzzle of the issue.
 - A contest runs from its issue's release, so its deadline moves with a postponed issue.
 - A solution that a postponement makes too early is *held*. It stays where it was planned, and that
   issue can't be released until it's late enough or an editor moves the solution.
@@ -37,14 +48,16 @@ None.
   may be released at the very moment that entries close.
 - A repeat is an answer of two letters or more that's twice in an issue, or also in one that's
   within 90 days before or after it.
-- A giveaway is a run of whole words in a clue, a caption, a title or a solution's prize phrase. It
-  spells a prize phrase, or another puzzle's answer of three letters or more. The puzzles that count
-  are those in the same issue, and those whose contests are open when it comes out. A soft hyphen
-  doesn't end a word. Inflections and what images show aren't searched.
+- A giveaway is a run of whole words in a clue, a caption, a title, a solution's prize phrase, or a
+  winner's name or town. It spells a prize phrase, or another puzzle's answer of three letters or
+  more. The puzzles that count are those in the same issue, and those whose contests are open when it
+  comes out. A soft hyphen doesn't end a word. Inflections and what images show aren't searched.
 - A solution's grid gives away a prize phrase that it has as an answer, or in the squares that are
   numbered for it, as a near copy's may.
 - A subscriber can read every released issue, for as long as they have the role. Accounts aren't
   deleted, and a former setter's puzzles stay with the magazine.
+- A setter's unfinished uploads may take 1 GiB together, apart from their quota. Each counts against
+  the puzzle's setter, whoever sends it, by the size that it declares, or as 20 MiB if it gives none.
 - An issue has at most 50 puzzles and 100 solutions, and there are at most 10,000 issues. A setter
   has at most 10,000 puzzles, and a puzzle at most 100 images. A title, a clue or a caption has at
   most 200 bytes, and the JSON of a draft or a release at most 2 MiB.
