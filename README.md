@@ -97,6 +97,9 @@ The images of a setter's unreleased puzzles may take up to 1 GiB, whoever upload
 an upload gets 403 `over_quota`. An image stops counting when it's replaced or deleted, or its
 puzzle is released.
 
+Apart from that, the unfinished uploads to a setter's puzzles may take 1 GiB together. One that
+would go past it gets 503, and can be sent again when others have ended.
+
 A release takes about 8 seconds to search the largest issue, with 100,000 clues of 100 words each.
 Other writes only wait for that if the issue or the open contests change meanwhile.
 

@@ -10,6 +10,7 @@ import ./access { Setter, Subscriber, Viewer }
 import ./draft { ImageName }
 import ./puzzles
 import ./state { database, Image, max_images_per_puzzle, max_puzzles_per_setter, State }
+import ./unfinished
 
 const max_image_bytes = 20 << 20
 
@@ -33,6 +34,8 @@ pub fn add_routes(edit router: http.Router<Text>) {
 }
 
 fn upload(setter: Setter, edit out: http.Stream, request: Request, id: Str, name: ImageName) {
+  reservation = unfinished.reserve(setter_to_charge(setter, request, id), declared_bytes(request))
+  has_room = reservation is not none
   attachments.receive_only(
     [:png, :jpeg, :webp],
     request,
@@ -41,7 +44,18 @@ fn upload(setter: Setter, edit out: http.Stream, request: Request, id: Str, name
     max_image_bytes,
     edit out,
     database,
-    (state, tx) => puzzles.puzzle_to_change(state, access.writer_for(tx), id).setter,
+    (state, tx) => {
+      // Refusing is left until here, so that a repeated request, a 404 and a 409 come first.
+      owner = puzzles.puzzle_to_change(state, access.writer_for(tx), id).setter
+      if not has_room {
+        fail error.with_retry_after(
+          error.unavailable("the setter's unfinished uploads are full"),
+          5s,
+        )
+      }
+
+      owner
+    },
     (state, tx, file, file_type) => {
       // The puzzle may have been placed or deleted while the image arrived.
       owner = puzzles.puzzle_to_change(state, access.writer_for(tx), id).setter
@@ -50,6 +64,18 @@ fn upload(setter: Setter, edit out: http.Stream, request: Request, id: Str, name
       http.empty(204)
     },
   )
+}
+
+// Someone who may not see the puzzle mustn't take its setter's room, even for a moment.
+fn setter_to_charge(setter: Setter, request: Request, id: Str) -> Text {
+  viewer = access.viewer_for(setter.caller)
+  database.read(request, state => access.puzzle(state, viewer, id).setter catch _ { viewer.id })
+}
+
+// An upload that's sent in chunks gives no size, and may turn out to be the largest.
+fn declared_bytes(request: Request) -> Size {
+  length = request.header("content-length") else return max_image_bytes
+  Size(length.to_int() else panic("the library refuses a length that isn't a number"))
 }
 
 fn check_quota(state: State, setter: Str) {

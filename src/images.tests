@@ -7,7 +7,7 @@ import ./magazine { Edition }
 import ./samples { at, boat, clue, illustrated_boat, png }
 import ./scenes {
   add_issue, add_puzzle, in_magazine, member, placing, publisher, try_release, small_quota,
-  with_server, with_small_quota,
+  upload_bytes, with_server, with_small_quota,
 }
 
 with scenarios
@@ -187,12 +187,6 @@ test "subscribers get the same whatever a puzzle's images are named" (
 
     expect seen[0] == seen[1]
   })
-}
-
-fn upload_bytes(client: TestClient, puzzle: Str, name: Str, bytes: Size) -> Reply {
-  var image = png()
-  image.grow_to(bytes, 0)
-  client.call_with_bytes("PUT", "/puzzles/{puzzle}/images/{name}", image)
 }
 
 test "a setter can fill their quota exactly, and a release makes room" {

@@ -19,6 +19,7 @@ import ./privacy
 import ./puzzles
 import ./roles { Role }
 import ./state { database }
+import ./unfinished
 import ./warnings
 
 // A stored puzzle can only be opened by these functions, each of which claims whom it's opened for,
@@ -45,10 +46,12 @@ fn sign_in(request: http.SignInRequest) -> auth.SignIn<Text> {
   members.identify_caller(request, database.members())
 }
 
-fn main() { serve(images.Quota { bytes: 1 << 30 }) }
+fn main() {
+  serve(images.Quota { bytes: 1 << 30 }, max_unfinished_bytes: 1 << 30)
+}
 
-// Tests pass a quota that's small enough to fill.
-pub fn serve(quota: images.Quota) {
+// Tests pass limits that are small enough to fill.
+pub fn serve(quota: images.Quota, max_unfinished_bytes: Size) {
   system.private_file_modes()  // so that this machine's other users can't read the answers
   host = settings.host("HOST") else "127.0.0.1"
   port = settings.port("PORT") else 8080
@@ -61,7 +64,9 @@ pub fn serve(quota: images.Quota) {
   // Check the settings first, since opening the data may upgrade it, and that can't be undone.
   http_config.validate(host)
   options = saved_state.Options { files: images.file_limits }
-  with saved_state.Store = database.open(options), settings.Given = settings.give(quota) {
+  with saved_state.Store = database.open(options),
+      settings.Given = settings.give(quota),
+      unfinished.Uploads = unfinished.Arriving(max_unfinished_bytes) {
     members.add_admin_from_env(
       "PUBLISHER_NAME",
       "PUBLISHER_PASSWORD",

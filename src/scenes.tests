@@ -6,15 +6,20 @@ import server/scenarios { checkpoint, move_clock, Reply, TestClient, anonymous, 
 import ./draft { Draft }
 import ./images { Quota }
 import ./main
+import ./samples { png }
 
 const settings: [Str] = ["PUBLISHER_NAME=pia", "PUBLISHER_PASSWORD=pia password"]
 
 pub fn with_server(scene: fn()) { scenarios.run(main.main, settings: settings, scene) }
 
 pub const small_quota = 102_400
+pub const small_unfinished_limit = 2 * small_quota
 
 fn serve_small_quota() -> u8 {
-  main.serve(Quota { bytes: small_quota }) catch e { panic("the server failed: {e}") }
+  main.serve(Quota { bytes: small_quota }, small_unfinished_limit) catch e {
+    panic("the server failed: {e}")
+  }
+
   0
 }
 
@@ -44,6 +49,12 @@ pub fn member(name: Str, role: Str) -> TestClient {
 // Returns the puzzle's id.
 pub fn add_puzzle(setter: TestClient, draft: Draft) -> Text {
   setter.post("/puzzles", json.encode(draft)).text_at("id")
+}
+
+pub fn upload_bytes(client: TestClient, puzzle: Str, name: Str, bytes: Size) -> Reply {
+  var image = png()
+  image.grow_to(bytes, 0)
+  client.call_with_bytes("PUT", "/puzzles/{puzzle}/images/{name}", image)
 }
 
 // Plans an issue for 09:00 UTC on a date, and returns its path.

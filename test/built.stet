@@ -31,12 +31,16 @@ pub fn start() -> exec.Child {
   server
 }
 
+pub fn new_token() -> Text {
+  url = settings.url("URL") else panic("URL isn't set")
+  login = json.object().put("name", "pia").put("password", password).finish()
+  api = web.Client { site: web.site(url), timeout: 120s }
+  api.post_json<Session>("/login", login).token
+}
+
 pub fn sign_in() -> web.Client {
   url = settings.url("URL") else panic("URL isn't set")
-  var api = web.Client { site: web.site(url), timeout: 120s }
-  login = json.object().put("name", "pia").put("password", password).finish()
-  api.auth = web.bearer_from_secret(copy api.post_json<Session>("/login", login).token, url)
-  api
+  web.Client { site: web.site(url), timeout: 120s, auth: web.bearer_from_secret(new_token(), url) }
 }
 
 pub fn put(api: web.Client, path: Url, body: web.Body = :bytes("application/json", `{}`)) {
@@ -47,10 +51,14 @@ pub fn add_issue(api: web.Client) -> Text {
   api.post_json<Saved>("/issues", `{"title":"Kryss","planned_at":"2020-01-01T00:00:00Z"}`).id
 }
 
-pub fn upload(api: web.Client, puzzle: Str, bytes: Size) {
+pub fn png(bytes: Size) -> List<u8> {
   var image: List<u8> = [0x89, 'P', 'N', 'G', '\r', '\n', 0x1A, '\n']
   image.grow_to(bytes, 0)
-  put(api, "/puzzles/{puzzle}/images/photo", :bytes("image/png", image))
+  image
+}
+
+pub fn upload(api: web.Client, puzzle: Str, bytes: Size) {
+  put(api, "/puzzles/{puzzle}/images/photo", :bytes("image/png", png(bytes)))
 }
 
 // 50 by 50, with 50 pictures and 2,000 clues. Rows of clues alternate with rows of letters, and
