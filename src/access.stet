@@ -1,9 +1,10 @@
-// Who may do what. Handlers look inside a puzzle only through these functions.
+// Who may do what. Handlers look inside a puzzle or an entry only through these functions.
 import error
 import server/http
 import server/private_rows { Private }
 import server/saved_state { Tx }
 import server/verbs
+import ./contest { Entry }
 import ./draft { Draft }
 import ./issue { Issue }
 import ./print { Blank, Solved }
@@ -110,4 +111,16 @@ pub fn Released.solved(self, state: State, puzzle: Str) -> Solved {
 
   _ = error.found(@issue.solutions.find_where(solution => solution.puzzle == puzzle))
   print.solved(open_for_print(state, puzzle))
+}
+
+// A puzzle's setter knows its answers, even after losing that role.
+pub fn may_enter(state: State, viewer: Viewer, puzzle: Str) -> Bool {
+  viewer.rank == Role.subscriber.rank and state.puzzles.get(puzzle)?.owner != viewer.id
+}
+
+pub fn own_entry(state: State, viewer: Viewer, puzzle: Str) -> Entry {
+  claim if succeeds { state.entries.row((puzzle, viewer.id))?.owner == viewer.id }
+
+  stored = error.found(state.entries.get((puzzle, viewer.id)))
+  stored.read(private_rows.read_as(viewer.id)) else panic("an entry is stored under its reader")
 }

@@ -2,6 +2,7 @@ import codec
 import json
 import tasks
 import server/scenarios { kill, Reply, start, TestClient, wait }
+import server/scenarios_disk
 import ./draft { Draft, ImageName, Picture }
 import ./magazine { Edition }
 import ./samples { at, boat, clue, illustrated_boat, png }
@@ -51,8 +52,9 @@ test "an image is for its puzzle's setter, has to be a picture, and goes with it
 
     expect sam.delete(image).status() == 204 and sam.get(image).status() == 404
     expect sam.call_with_bytes("PUT", image, png()).status() == 204
+    expect scenarios_disk.disk_store_rows("images").size == 1
     expect sam.delete("/puzzles/{id}").status() == 204
-    expect scenarios.stored_rows("images").size == 0
+    expect scenarios_disk.disk_store_rows("images").size == 0
   })
 }
 

@@ -10,8 +10,10 @@ import server/http
 import server/members
 import server/private_rows
 import server/saved_state
+import server/saved_state_disk
 import ./access
 import ./accounts
+import ./entries
 import ./images
 import ./magazine
 import ./planning
@@ -22,9 +24,10 @@ import ./state { database }
 import ./unfinished
 import ./warnings
 
-// A stored puzzle can only be opened by these functions, each of which claims whom it's opened for,
+// A private row can only be opened by these functions, each of which claims whom it's opened for,
 // and by the store's rules, which show it to nobody.
 claim never uses private_rows.read_as except [
+  access.own_entry,
   access.read_draft,
   access.Released.blank,
   access.Released.image,
@@ -39,6 +42,7 @@ fn add_routes(edit router: http.Router<Text>) {
   planning.add_routes(edit router)
   warnings.add_routes(edit router)
   magazine.add_routes(edit router)
+  entries.add_routes(edit router)
   router.health("/healthz", () => true)
 }
 
@@ -64,7 +68,7 @@ pub fn serve(quota: images.Quota, max_unfinished_bytes: Size) {
   // Check the settings first, since opening the data may upgrade it, and that can't be undone.
   http_config.validate(host)
   options = saved_state.Options { files: images.file_limits }
-  with saved_state.Store = database.open(options),
+  with saved_state.Store = saved_state_disk.open(database, options),
       settings.Given = settings.give(quota),
       unfinished.Uploads = unfinished.Arriving(max_unfinished_bytes) {
     members.add_admin_from_env(

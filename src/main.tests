@@ -7,6 +7,7 @@ import server/request_search
 import server/scenarios { Reply, TestClient, anonymous, move_clock, power_loss, start }
 import server/two_worlds
 import ./alphabet
+import ./contests { entry_path, form }
 import ./draft { Draft }
 import ./samples { boat, illustrated_boat, one_word, png, prize_boat, varied }
 import ./scenes {
@@ -27,15 +28,18 @@ fn set_up_setter(name: Str) -> Customer {
   _ = pia.call_with_bytes("PUT", "/puzzles/{printed}/images/field", png())
   _ = pia.put("{first}/puzzles/{printed}", `{}`)
   initial = alphabet.letter_of(name.char_list()[0]) else panic("a name begins with a letter")
-  _ = try_solution(pia, second, add_to_issue(pia, first, one_word("{initial}Å")))
+  contest = add_to_issue(pia, first, one_word("{initial}Å"))
+  _ = try_solution(pia, second, contest)
   _ = add_to_issue(pia, second, boat())
   _ = try_postpone(pia, second, "2027-03-21")
   _ = try_release(pia, first)
   _ = setter.get("/magazine/puzzles/{printed}/images/1")
+  reader = member("{name}reader", "subscriber")
+  expect reader.put(entry_path(contest), form("{initial}Å", name)).status() == 200
 
   spare = signed_in(name)
   Customer {
-    people: [setter],
+    people: [setter, reader],
     staff: [pia],
     staff_only: ["/issues/*", "/members/*"],
     leavers: [(spare, spare.new_request("POST", "/logout", ""))],

@@ -75,10 +75,11 @@ pub fn add_to_issue(editor: TestClient, issue: Str, draft: Draft) -> Text {
   id
 }
 
+pub fn set_clock(moment: Moment) { move_clock(moment - Moment.from_ms(checkpoint().at)) }
+
 // Sets the clock to 09:00 UTC on a date. Sessions last 30 days, so sign in again after a long jump.
 pub fn go_to(date: Str) {
-  wanted = time.parse("{date}T09:00:00Z") else panic("that's a date")
-  move_clock(wanted - Moment.from_ms(checkpoint().at))
+  set_clock(time.parse("{date}T09:00:00Z") else panic("that's a date"))
 }
 
 pub fn try_release(editor: TestClient, issue: Str) -> Reply { editor.post("{issue}/release", "") }

@@ -4,6 +4,7 @@ import server/attachments
 import server/private_rows { Private }
 import server/saved_state { Tx }
 import server/store
+import ./contest { Entry }
 import ./crossword
 import ./draft { Draft }
 import ./issue { Hold, Issue, Placement, Solution }
@@ -85,6 +86,9 @@ pub type State {
   // By puzzle and name.
   pub images: store.Table<(Text, Text), Image, store.InMemory, ImageIndexes> = store.Table(),
   pub issues: store.Table<Text, Issue, store.InMemory, IssueIndexes> = store.Table(),
+
+  // By puzzle and reader, who is the entry's owner.
+  pub entries: store.Table<(Text, Text), Private<Entry>, store.OnDisk> = store.Table(),
 }
 
 pub State is store.Tables
@@ -107,6 +111,24 @@ pub fn State.issue_with(self, puzzle: Str) -> Text? {
 pub fn State.issue_with_solution(self, puzzle: Str) -> Text? {
   (id, _) = try @issues.find(it => it.solution, puzzle)
   id
+}
+
+pub fn State.is_solution_released(self, puzzle: Str) -> Bool {
+  @issues.find(it => it.solution, puzzle) is some((_, issue)) and issue.is_released()
+}
+
+pub data Contest { puzzle: Text, issue: Text, closes_at: Moment }
+
+// Returns none unless the puzzle has a prize, and its issue is released.
+pub fn State.contest(self, puzzle: Str) -> Contest? {
+  (id, issue) = try @issues.find(it => it.puzzle, puzzle)
+  placement = issue.placement(puzzle) else panic("the index found the puzzle there")
+  Contest { puzzle, issue: id, closes_at: try issue.closing_time(placement, try issue.released_at) }
+}
+
+// The deadline alone isn't enough, since the clock can be set back.
+pub fn State.takes_entries(self, contest: Contest, now: Moment) -> Bool {
+  now < contest.closes_at and not @is_solution_released(contest.puzzle)
 }
 
 // Returns the names that a puzzle's draft uses, and that have no image yet.
@@ -194,7 +216,8 @@ pub State is saved_state.Stored {
   keeps_files = true
 
   fn rules(before: State, after: State, edit tx: Tx) {
-    State { puzzles, images, issues } = after  // A new table won't compile until it's listed here.
+    // A new table won't compile until it's listed here.
+    State { puzzles, images, issues, entries: _ } = after
     is_editor = tx.role >= Role.editor.rank
 
     by_its_setter = puzzles.all_changes(before.puzzles, (_, was, now) => {
@@ -327,5 +350,28 @@ pub State is saved_state.Stored {
       issues.size() <= max_issues,
       message: "There are too many issues.",
     )
+
+    entry_rules(before, after, edit tx)
   }
+}
+
+inline fn entry_rules(before: State, after: State, edit tx: Tx) {
+  by_its_reader = after.entries.all_changes(before.entries, ((puzzle, reader), _, now) => {
+    reader == tx.user_id
+      and now?.owner == reader
+      and tx.role == Role.subscriber.rank
+      and before.puzzles.get(puzzle)?.owner != reader
+  })
+
+  kept_by_its_reader =
+    tx.keeps_rule("an entry is an eligible reader's own, and stays", by_its_reader)
+  proved require kept_by_its_reader
+
+  in_time = after.entries.all_changes(before.entries, ((puzzle, _), _, _) => {
+    before.contest(puzzle) is some(contest)
+      and not before.is_contest_over(Solution { issue: contest.issue, puzzle }, tx.now)
+      and not after.is_solution_released(puzzle)
+  })
+
+  tx.guard_rule("an entry is only taken while its contest is open", in_time)
 }

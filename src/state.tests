@@ -276,3 +276,33 @@ test "an issue has at most 100 solutions" {
     state => add_solution(edit state, "last", "101", "101"),
   ) == "The issue has too many solutions."
 }
+
+fn enter(edit state: State, reader: Str, phrase: Str = "GRÖTÄR") {
+  entry = Entry { phrase, name: "Ann", town: "Mora", contact: "Box 1", entered_at: today }
+  state.entries.put(("p", reader), Private(reader, entry))
+}
+
+test "an entry is an eligible reader's own, and stays" {
+  var before = with_contest(today)
+  enter(edit before, "ann", "GRÖTEN")
+  expect broken_rule(before, "ann", :subscriber, state => enter(edit state, "ann")) is none
+
+  rule = "an entry is an eligible reader's own, and stays"
+  expect broken_rule(before, "bo", :subscriber, state => enter(edit state, "ann")) == rule
+  expect broken_rule(before, "sam", :subscriber, state => enter(edit state, "sam")) == rule
+  expect broken_rule(before, "ann", :subscriber, state => state.entries.remove(("p", "ann")))
+    == rule
+  role = each(Role.visitor, Role.setter, Role.editor)
+  expect broken_rule(before, "ann", role, state => enter(edit state, "ann")) == rule
+}
+
+test "an entry is only taken while its contest is open" {
+  var open = with_contest(today - 24h * 14 + 1ms)
+  expect broken_rule(open, "ann", :subscriber, state => enter(edit state, "ann")) is none
+
+  release(edit open, "2", today + 24h)
+  for before in [open, with_contest(none), with_contest(today - 24h * 14), State {}] {
+    expect broken_rule(before, "ann", :subscriber, state => enter(edit state, "ann"))
+      == "an entry is only taken while its contest is open"
+  }
+}

@@ -15,8 +15,10 @@ pub fn is_blank(text: Str) -> Bool {
   })
 }
 
-// A clue's text, or a picture's caption.
+// A clue's text, a picture's caption, or a reader's name, town or contact.
 pub type Line = Text where it.size <= 200, "must have at most 200 bytes"
+
+pub type LegibleLine = Line where not is_blank(it), "must have 1 to 200 bytes, and not be blank"
 
 // A title as it's stored, which can still be blank. Narrowing this would make saved rows
 // unreadable.

@@ -1,0 +1,46 @@
+// What the scenes about contests share.
+import json
+import time
+import server/scenarios { anonymous, Reply, TestClient }
+import ./samples { readme_boat }
+import ./scenes {
+  add_issue, add_puzzle, give_role, member, publisher, set_clock, try_release, try_solution,
+}
+
+// README.md's puzzle, which Sam has set, and whose prize phrase is SÖT. It's out in the first issue
+// with 14 days, and its solution is planned in the second, which is due when entries close.
+pub data Boat { editor: TestClient, id: Text, first: Text, second: Text, closes_at: Moment }
+
+pub fn Boat.new() -> Boat {
+  editor = publisher()
+  (first, id) =
+    (add_issue(editor, "2027-03-01"), add_puzzle(member("sam", "setter"), readme_boat()))
+  expect editor.put("{first}/puzzles/{id}", `{"entry_days":14}`).status() == 200
+  deadline = try_release(editor, first).text_at("puzzles.0.closes_at")
+  planned = json.object().put("title", "Kryss").put("planned_at", deadline).finish()
+  second = "/issues/{editor.post("/issues", planned).text_at("id")}"
+  expect try_solution(editor, second, id).status() == 200
+  Boat { editor, id, first, second, closes_at: time.parse(deadline) else panic("that's a time") }
+}
+
+pub fn Boat.close(self) { set_clock(@closes_at) }
+
+pub fn entry_path(puzzle: Str) -> Text { "/magazine/puzzles/{puzzle}/entry" }
+
+pub fn form(phrase: Str, name: Str = "Ann", town: Str = "Mora", contact: Str = "Box 1") -> Text {
+  json.object()
+    .put("phrase", phrase)
+    .put("name", name)
+    .put("town", town)
+    .put("contact", contact)
+    .finish()
+}
+
+pub fn Boat.enter(self, reader: TestClient, phrase: Str) -> Reply {
+  reader.put(entry_path(@id), form(phrase, reader.name, contact: "{reader.name}@example.com"))
+}
+
+pub fn change_role(name: Str, role: Str) {
+  login = anonymous().post("/login", "name={name}&password={name}+password", :form)
+  expect give_role(publisher(), login.text_at("id"), role).status() == 200
+}

@@ -1,0 +1,73 @@
+// The routes by which readers enter a contest.
+import error
+import json { Json }
+import server/http { Request, Response }
+import server/private_rows { Private }
+import server/verbs { Verbs }
+import ./access { Subscriber, Viewer }
+import ./alphabet
+import ./contest { Entry }
+import ./state { Contest, database, State }
+import ./wording { LegibleLine }
+
+pub fn add_routes(edit router: http.Router<Text>) {
+  router.write("PUT /magazine/puzzles/:puzzle/entry", enter)
+  router.read("GET /magazine/puzzles/:puzzle/entry", show)
+}
+
+pub data Form is Json { phrase: Text, name: LegibleLine, town: LegibleLine, contact: LegibleLine }
+
+fn enter(
+  subscriber: Subscriber,
+  request: Request,
+  puzzle: Str,
+  form: http.Later<Form>,
+) -> Response {
+  database.write(request, subscriber.caller, (state, tx) => {
+    contest = error.found(state.contest(puzzle))
+    entry = accepted_entry(state, access.writer_for(tx), contest, form.read(), tx.now)
+    state.entries.put((puzzle, tx.user_id), Private(tx.user_id, entry))
+    http.json_of(200, entry)
+  })
+}
+
+pub fn accepted_entry(
+  state: State,
+  viewer: Viewer,
+  contest: Contest,
+  form: Form,
+  now: Moment,
+) -> Entry {
+  blank = access.released_issue(state, viewer, contest.issue).blank(state, contest.puzzle)
+  letters = error.check_field(
+    "phrase",
+    spell_for(blank.numbered_squares.size, form.phrase),
+    "must have a letter from A to Ö for each numbered square, and otherwise only spaces and hyphens",
+  )
+
+  if not access.may_enter(state, viewer, contest.puzzle) {
+    fail error.forbidden(
+      "Staff can't enter, and nor can the puzzle's setter.",
+      code: "not_eligible",
+    )
+  }
+
+  if not state.takes_entries(contest, now) {
+    fail error.conflict("Entries closed at {contest.closes_at}.", code: "contest_closed")
+  }
+
+  Form { name, town, contact, .. } = form
+  Entry { phrase: alphabet.text_of(letters), name, town, contact, entered_at: now }
+}
+
+fn spell_for(squares: Int, typed: Str) -> List<alphabet.Letter>? {
+  letters = try alphabet.spell(typed)
+  if letters.size == squares { letters } else { none }
+}
+
+fn show(subscriber: Subscriber, request: Request, puzzle: Str) -> Entry {
+  database.read(
+    request,
+    state => access.own_entry(state, access.viewer_for(subscriber.caller), puzzle),
+  )
+}

@@ -1,0 +1,128 @@
+import server/scenarios { anonymous, power_loss, start }
+import ./contests { Boat, change_role, entry_path, form }
+import ./draft { Draft }
+import ./samples { at, clue, one_word }
+import ./scenes {
+  add_issue, add_puzzle, add_to_issue, member, publisher, set_clock, signed_in, try_release,
+  with_server,
+}
+
+with scenarios
+
+test "a phrase is spelled as an answer is, and a later entry replaces an earlier one" {
+  with_server(() => {
+    (boat, ann, bo) = (Boat(), member("ann", "subscriber"), member("bo", "subscriber"))
+    expect ann.get(entry_path(boat.id)).status() == 404
+    for (typed, phrase) in [
+      ("söt", "SÖT"),
+      ("S-O\u{308} T", "SÖT"),
+      ("sot", "SOT"),
+      ("idé", "IDE"),
+      ("söl", "SÖL"),
+    ] {
+      reply = ann.put(entry_path(boat.id), form(typed))
+      expect reply.status() == 200 and reply.is_time_near("entered_at", 0s)
+      expect reply.body
+        == form(phrase).replace("}", ",\"entered_at\":{reply.json_at("entered_at")}}")
+      expect ann.get(entry_path(boat.id)).body == reply.body
+    }
+
+    power_loss()
+    start([])
+    expect ann.get(entry_path(boat.id)).text_at("phrase") == "SÖL"
+    for other in [bo, boat.editor] { expect other.get(entry_path(boat.id)).status() == 404 }
+  })
+}
+
+test "a bad entry gets 400, isn't logged, and leaves the earlier one standing" {
+  with_server(() => {
+    (boat, ann, longest) = (Boat(), member("ann", "subscriber"), "ö".repeat(100))
+    since = scenarios.checkpoint()
+    first = ann.put(entry_path(boat.id), form("söt", longest, longest, longest))
+    var bodies = ["söta", "sö", "söt!", "sø t", "", " - "].map(phrase => form(phrase))
+    for bad in ["", " ", "\u{200B}\u{A0}", "{longest}a"] {
+      bodies.extend([form("söl", name: bad), form("söl", town: bad), form("söl", contact: bad)])
+    }
+
+    for body in bodies + ["", `{"phrase":"söl"}`] {
+      expect ann.put(entry_path(boat.id), body).status() == 400
+    }
+
+    expect first.status() == 200 and ann.get(entry_path(boat.id)).body == first.body
+    for text in ["söt", "SÖT", "Mora", longest] { expect not since.was_logged(text) }
+  })
+}
+
+test "a prize phrase can be entered though it's longer than any answer" {
+  var draft = Draft { title: "Långt", rows: 4, columns: 50 }
+  for row in 1..=4 {
+    draft.clues.push(clue(at(row, 1), :right, "Skärgård", "ö".repeat(49)))
+    draft.prize.push(List.filled_by(49, i => at(row, i + 2)))
+  }
+
+  with_server(() => {
+    (eva, ann) = (publisher(), member("ann", "subscriber"))
+    issue = add_issue(eva, "2027-03-01")
+    id = add_to_issue(eva, issue, draft)
+    expect try_release(eva, issue).status() == 200
+    expect ann.put(entry_path(id), form("ö".repeat(196))).text_at("phrase") == "Ö".repeat(196)
+  })
+}
+
+test "staff can't enter, and nor can the puzzle's setter in any role" {
+  with_server(() => {
+    boat = Boat()
+    change_role("sam", "subscriber")
+    if each(false, true) { boat.close() }
+    for client in [
+      boat.editor,
+      member("eva", "editor"),
+      member("siv", "setter"),
+      signed_in("sam"),
+    ] {
+      refused = boat.enter(client, "söt")
+      expect refused.status() == 403 and refused.text_at("error") == "not_eligible"
+      expect boat.enter(client, "söta").status() == 400
+    }
+  })
+}
+
+test "whatever isn't a released prize puzzle gets the same 404, but a visitor gets 403" {
+  with_server(() => {
+    (eva, ann, vera) = (publisher(), member("ann", "subscriber"), member("vera", "visitor"))
+    (released, planned) = (add_issue(eva, "2027-03-01"), add_issue(eva, "2027-03-01"))
+    ids = [
+      add_to_issue(eva, released, samples.boat()),
+      add_to_issue(eva, planned, one_word("ÅS")),
+      add_puzzle(eva, one_word("ÖL")),
+      "unknown",
+    ]
+
+    expect try_release(eva, released).status() == 200
+    unknown = ann.get(entry_path("unknown")).body
+    for path in ids.map(id => entry_path(id)) {
+      for reply in [ann.put(path, form("ås")), ann.put(path, "bad"), ann.get(path)] {
+        expect reply.status() == 404 and reply.body == unknown
+      }
+
+      expect vera.put(path, form("ås")).status() == 403 and vera.get(path).status() == 403
+    }
+  })
+}
+
+test "entries close at closes_at, and a released solution keeps them closed if the clock goes back" {
+  with_server(() => {
+    (boat, ann) = (Boat(), member("ann", "subscriber"))
+    set_clock(boat.closes_at - 1m)
+    expect boat.enter(ann, "sot").status() == 200
+    boat.close()
+    refused = boat.enter(ann, "söt")
+    expect refused.status() == 409 and refused.text_at("error") == "contest_closed"
+    expect boat.enter(ann, "söta").status() == 400
+
+    expect try_release(boat.editor, boat.second).status() == 200
+    set_clock(boat.closes_at - 24h)
+    expect boat.enter(ann, "söt").text_at("error") == "contest_closed"
+    expect ann.get(entry_path(boat.id)).text_at("phrase") == "SOT"
+  })
+}
