@@ -1,10 +1,10 @@
-// Who may do what. Handlers look inside a puzzle or an entry only through these functions.
+// Who may do what. Handlers look inside a private row only through these functions.
 import error
 import server/http
 import server/private_rows { Private }
 import server/saved_state { Tx }
 import server/verbs
-import ./contest { Entry }
+import ./contest { Entry, Winner }
 import ./draft { Draft }
 import ./issue { Issue }
 import ./print { Blank, Solved }
@@ -118,9 +118,27 @@ pub fn may_enter(state: State, viewer: Viewer, puzzle: Str) -> Bool {
   viewer.rank == Role.subscriber.rank and state.puzzles.get(puzzle)?.owner != viewer.id
 }
 
-pub fn own_entry(state: State, viewer: Viewer, puzzle: Str) -> Entry {
-  claim if succeeds { state.entries.row((puzzle, viewer.id))?.owner == viewer.id }
+// Returns none for anyone but the entry's reader and the editors.
+pub fn entry(state: State, viewer: Viewer, puzzle: Str, reader: Str) -> Entry? {
+  claim if result is not none {
+    viewer.rank >= Role.editor.rank or state.entries.row((puzzle, reader))?.owner == viewer.id
+  }
 
-  stored = error.found(state.entries.get((puzzle, viewer.id)))
-  stored.read(private_rows.read_as(viewer.id)) else panic("an entry is stored under its reader")
+  stored = try state.entries.get((puzzle, reader))
+  stored.read(
+    private_rows.read_as(if viewer.rank >= Role.editor.rank { stored.owner } else { viewer.id })
+  )
+}
+
+// They're in the order of their places, and there are none before the draw.
+pub fn winners(state: State, viewer: Viewer, puzzle: Str) -> List<Winner> {
+  claim succeeds == (viewer.rank >= Role.editor.rank)
+
+  if viewer.rank < Role.editor.rank { fail error.forbidden() }
+  open_winners(state, puzzle) else []
+}
+
+fn open_winners(state: State, puzzle: Str) -> List<Winner>? {
+  stored = try state.winners.get(puzzle)
+  stored.read(private_rows.read_as(stored.owner))
 }

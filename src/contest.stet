@@ -1,7 +1,22 @@
-// What readers send to a contest.
+// What readers send to a contest, and how its winners are picked.
 import json { Json }
 import ./wording { Line }
 
 // `phrase` has only letters, as a grid spells them. An entry isn't marked as it's taken, so nothing
 // that its reader gets can depend on whether it's right.
 pub data Entry is Json { phrase: Text, name: Line, town: Line, contact: Line, entered_at: Moment }
+
+// `name` and `town` are for print. They start as the entry's, and an editor can change them.
+pub data Winner { reader: Text, name: Line, town: Line }
+
+pub type WinnerCount = Int where 1 <= it <= 100
+
+// Gives each reader the same chance of each place.
+pub fn pick(take readers: List<Text>, count: WinnerCount) -> List<Text> {
+  var picked = List<Text>()
+  while picked.size < count and not readers.is_empty() {
+    picked.push(readers.swap_remove(Random.below(readers.size)))
+  }
+
+  picked
+}

@@ -40,6 +40,12 @@ pub fn Boat.enter(self, reader: TestClient, phrase: Str) -> Reply {
   reader.put(entry_path(@id), form(phrase, reader.name, contact: "{reader.name}@example.com"))
 }
 
+pub fn Boat.report(self) -> Reply { @editor.get("/contests/{@id}") }
+
+pub fn Boat.draw(self, winners: Int) -> Reply {
+  @editor.post("/contests/{@id}/draw", json.object().put("winners", winners).finish())
+}
+
 pub fn change_role(name: Str, role: Str) {
   login = anonymous().post("/login", "name={name}&password={name}+password", :form)
   expect give_role(publisher(), login.text_at("id"), role).status() == 200

@@ -66,8 +66,9 @@ fn spell_for(squares: Int, typed: Str) -> List<alphabet.Letter>? {
 }
 
 fn show(subscriber: Subscriber, request: Request, puzzle: Str) -> Entry {
-  database.read(
-    request,
-    state => access.own_entry(state, access.viewer_for(subscriber.caller), puzzle),
-  )
+  database.read(request, state => own_entry(state, access.viewer_for(subscriber.caller), puzzle))
+}
+
+pub fn own_entry(state: State, viewer: Viewer, puzzle: Str) -> Entry {
+  error.found(access.entry(state, viewer, puzzle, viewer.id))
 }

@@ -13,6 +13,7 @@ import server/saved_state
 import server/saved_state_disk
 import ./access
 import ./accounts
+import ./draws
 import ./entries
 import ./images
 import ./magazine
@@ -27,11 +28,12 @@ import ./warnings
 // A private row can only be opened by these functions, each of which claims whom it's opened for,
 // and by the store's rules, which show it to nobody.
 claim never uses private_rows.read_as except [
-  access.own_entry,
+  access.entry,
   access.read_draft,
   access.Released.blank,
   access.Released.image,
   access.Released.solved,
+  access.winners,
   state.State.rules,
 ]
 
@@ -43,6 +45,7 @@ fn add_routes(edit router: http.Router<Text>) {
   warnings.add_routes(edit router)
   magazine.add_routes(edit router)
   entries.add_routes(edit router)
+  draws.add_routes(edit router)
   router.health("/healthz", () => true)
 }
 

@@ -41,7 +41,7 @@ fn set_up_setter(name: Str) -> Customer {
   Customer {
     people: [setter, reader],
     staff: [pia],
-    staff_only: ["/issues/*", "/members/*"],
+    staff_only: ["/contests/*", "/issues/*", "/members/*"],
     leavers: [(spare, spare.new_request("POST", "/logout", ""))],
   }
 }

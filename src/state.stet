@@ -4,7 +4,8 @@ import server/attachments
 import server/private_rows { Private }
 import server/saved_state { Tx }
 import server/store
-import ./contest { Entry }
+import ./alphabet
+import ./contest { Entry, Winner }
 import ./crossword
 import ./draft { Draft }
 import ./issue { Hold, Issue, Placement, Solution }
@@ -79,6 +80,25 @@ pub ImageIndexes is store.Indexes<(Text, Text), Image> {
   }
 }
 
+// A puzzle, and the hash of a phrase that was sent for it.
+pub type PhraseKey = (Text, [u8; 32])
+
+pub data EntryIndexes { phrase: store.Index<PhraseKey> }
+
+pub EntryIndexes is store.Indexes<(Text, Text), Private<Entry>> {
+  fn add_keys(edit self, id: (Text, Text), entry: Private<Entry>) {
+    @phrase.add((id.0, sha256.sha256(entry.read_for_index(@phrase).phrase)))
+  }
+}
+
+fn right_key(puzzle: Str, draft: Draft) -> PhraseKey {
+  phrase = crossword.check(draft).prize_phrase() else panic("a contest's puzzle has a prize phrase")
+  (puzzle, sha256.sha256(phrase.replace(" ", "")))
+}
+
+// The owner of every list of winners.
+pub const editors = "editors"
+
 pub type State {
   // A puzzle's owner is its setter. Only access.stet and the rules below can look inside one.
   pub puzzles: store.Table<Text, Private<Draft>, store.InMemory, PuzzleIndexes> = store.Table(),
@@ -88,7 +108,11 @@ pub type State {
   pub issues: store.Table<Text, Issue, store.InMemory, IssueIndexes> = store.Table(),
 
   // By puzzle and reader, who is the entry's owner.
-  pub entries: store.Table<(Text, Text), Private<Entry>, store.OnDisk> = store.Table(),
+  pub entries: store.Table<(Text, Text), Private<Entry>, store.OnDisk, EntryIndexes> =
+    store.Table(),
+
+  // By puzzle, for each contest that's drawn.
+  pub winners: store.Table<Text, Private<List<Winner>>> = store.Table(),
 }
 
 pub State is store.Tables
@@ -128,7 +152,20 @@ pub fn State.contest(self, puzzle: Str) -> Contest? {
 
 // The deadline alone isn't enough, since the clock can be set back.
 pub fn State.takes_entries(self, contest: Contest, now: Moment) -> Bool {
-  now < contest.closes_at and not @is_solution_released(contest.puzzle)
+  now < contest.closes_at
+    and not @winners.has(contest.puzzle)
+    and not @is_solution_released(contest.puzzle)
+}
+
+pub fn State.count_right(self, puzzle: Str, draft: Draft) -> Int {
+  @entries.count_by(it => it.phrase, right_key(puzzle, draft))
+}
+
+pub fn State.right_readers(self, puzzle: Str, draft: Draft) -> List<Text> {
+  @entries
+    .all_with_key(it => it.phrase, right_key(puzzle, draft))
+    .keys()
+    .map(((_, reader)) => copy reader)
 }
 
 // Returns the names that a puzzle's draft uses, and that have no image yet.
@@ -217,7 +254,7 @@ pub State is saved_state.Stored {
 
   fn rules(before: State, after: State, edit tx: Tx) {
     // A new table won't compile until it's listed here.
-    State { puzzles, images, issues, entries: _ } = after
+    State { puzzles, images, issues, entries: _, winners: _ } = after
     is_editor = tx.role >= Role.editor.rank
 
     by_its_setter = puzzles.all_changes(before.puzzles, (_, was, now) => {
@@ -352,6 +389,7 @@ pub State is saved_state.Stored {
     )
 
     entry_rules(before, after, edit tx)
+    winner_rules(before, after, edit tx)
   }
 }
 
@@ -370,8 +408,57 @@ inline fn entry_rules(before: State, after: State, edit tx: Tx) {
   in_time = after.entries.all_changes(before.entries, ((puzzle, _), _, _) => {
     before.contest(puzzle) is some(contest)
       and not before.is_contest_over(Solution { issue: contest.issue, puzzle }, tx.now)
+      and not after.winners.has(puzzle)
       and not after.is_solution_released(puzzle)
   })
 
   tx.guard_rule("an entry is only taken while its contest is open", in_time)
+}
+
+fn opened<T>(stored: Private<T>) -> read T {
+  stored.read(private_rows.read_as(stored.owner)) else panic("a row can be read as its owner")
+}
+
+fn who_won(stored: Private<List<Winner>>) -> List<Text> {
+  opened(stored).map(winner => winner.reader)
+}
+
+// This marks each entry from the grid, and not by the index that a draw uses.
+fn State.are_all_right(self, puzzle: Str, readers: [Text]) -> Bool {
+  stored = @puzzles.get(puzzle) else return false
+  filled = crossword.check(opened(stored))
+  letters = opened(stored).numbered_squares().filter_map(square => filled.letter_at(square))
+  phrase = alphabet.text_of(letters)
+  readers.all(
+    reader => @entries.get((puzzle, reader)) is some(entry) and opened(entry).phrase == phrase
+  )
+}
+
+inline fn winner_rules(before: State, after: State, edit tx: Tx) {
+  by_editor = after.winners.all_changes(before.winners, (_, _, _) => tx.role >= Role.editor.rank)
+  tx.guard_rule("only an editor draws or changes winners", by_editor)
+
+  drawn_closed = after.winners.all_changes(before.winners, (puzzle, was, _) => {
+    if was is not none { return true }
+    before.issue_with(puzzle) is some(issue)
+      and before.is_contest_over(Solution { issue, puzzle }, tx.now)
+  })
+
+  kept_drawn_closed = tx.keeps_rule("no contest is drawn before it closes", drawn_closed)
+  proved require kept_drawn_closed
+
+  same_readers = after.winners.all_changes(before.winners, (_, was, now) => {
+    earlier = was else return true
+    now is some(later) and who_won(later) == who_won(earlier)
+  })
+
+  kept_same_readers = tx.keeps_rule("who won never changes", same_readers)
+  proved require kept_same_readers
+
+  all_right = after.winners.all_changes(before.winners, (puzzle, _, now) => {
+    readers = who_won(now else return true)
+    Set.of(readers).size == readers.size and after.are_all_right(puzzle, readers)
+  })
+
+  tx.guard_rule("every winner is a different reader whose entry is right", all_right)
 }

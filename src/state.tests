@@ -300,9 +300,56 @@ test "an entry is only taken while its contest is open" {
   var open = with_contest(today - 24h * 14 + 1ms)
   expect broken_rule(open, "ann", :subscriber, state => enter(edit state, "ann")) is none
 
+  var drawn = copy open
+  draw(edit drawn, ["bo"])
   release(edit open, "2", today + 24h)
-  for before in [open, with_contest(none), with_contest(today - 24h * 14), State {}] {
+  for before in [open, drawn, with_contest(none), with_contest(today - 24h * 14), State {}] {
     expect broken_rule(before, "ann", :subscriber, state => enter(edit state, "ann"))
       == "an entry is only taken while its contest is open"
   }
+}
+
+fn draw(edit state: State, readers: [Text], town: Str = "Mora") {
+  state.winners.put("p", Private(editors, readers.map(reader => Winner {
+    reader,
+    name: "Ann",
+    town,
+  })))
+}
+
+// Ann and Bo are right, and Cia is wrong.
+fn with_entries(released_at: Moment? = today - 24h * 14) -> State {
+  var state = with_contest(released_at)
+  for reader in ["ann", "bo"] { enter(edit state, reader) }
+  enter(edit state, "cia", "GROTÄR")
+  state
+}
+
+test "only an editor draws a contest, and not before it closes" {
+  expect broken_rule(with_entries(), "eva", :editor, state => draw(edit state, ["bo", "ann"]))
+    is none
+  expect broken_rule(with_entries(), "sam", :setter, state => draw(edit state, ["ann"]))
+    == "only an editor draws or changes winners"
+
+  open = with_entries(each(none, some(today - 24h * 14 + 1ms)))
+  expect broken_rule(open, "eva", :editor, state => draw(edit state, ["ann"]))
+    == "no contest is drawn before it closes"
+}
+
+test "every winner is a different reader whose entry is right" {
+  second = each("ann", "cia", "dan")
+  expect broken_rule(with_entries(), "eva", :editor, state => draw(edit state, ["ann", second]))
+    == "every winner is a different reader whose entry is right"
+}
+
+test "who won never changes" {
+  var before = with_entries()
+  draw(edit before, ["ann", "bo"])
+  expect broken_rule(before, "eva", :editor, state => draw(edit state, ["ann", "bo"], "Orsa"))
+    is none
+
+  rule = "who won never changes"
+  expect broken_rule(before, "eva", :editor, state => draw(edit state, ["bo", "ann"])) == rule
+  expect broken_rule(before, "eva", :editor, state => draw(edit state, ["ann"])) == rule
+  expect broken_rule(before, "eva", :editor, state => state.winners.remove("p")) == rule
 }

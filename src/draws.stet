@@ -1,0 +1,73 @@
+// The routes by which editors follow a contest, and draw its winners.
+import error
+import json { Json }
+import server/http { Request, Response }
+import server/private_rows { Private }
+import server/verbs { Verbs }
+import ./access { Editor, Viewer }
+import ./contest { Entry, pick, Winner, WinnerCount }
+import ./state { Contest, database, editors, State }
+
+pub fn add_routes(edit router: http.Router<Text>) {
+  router.read("GET /contests/:puzzle", show)
+  router.write("POST /contests/:puzzle/draw", draw)
+}
+
+data PlacedWinner { place: Int, name: Text, town: Text, contact: Text }
+data Report is Json { closes_at: Moment, entries: Int, right: Int, winners: List<PlacedWinner> }
+
+fn report(state: State, viewer: Viewer, contest: Contest) -> Report {
+  Contest { puzzle, closes_at, .. } = contest
+  winners = access.winners(state, viewer, puzzle)
+  Report {
+    closes_at,
+    entries: state.entries.count_under(puzzle),
+    right: state.count_right(puzzle, access.puzzle(state, viewer, puzzle).draft),
+    winners: List.filled_by(winners.size, i => {
+      Winner { reader, name, town } = winners[i]
+      contact = entry_of(state, viewer, puzzle, reader).contact
+      PlacedWinner { place: i + 1, name, town, contact }
+    }),
+  }
+}
+
+fn entry_of(state: State, editor: Viewer, puzzle: Str, reader: Str) -> Entry {
+  access.entry(state, editor, puzzle, reader) else panic("a winner has an entry")
+}
+
+fn show(editor: Editor, request: Request, puzzle: Str) -> Report {
+  database.read(request, state => {
+    report(state, access.viewer_for(editor.caller), error.found(state.contest(puzzle)))
+  })
+}
+
+data Drawing is Json { winners: WinnerCount }
+
+fn draw(editor: Editor, request: Request, puzzle: Str, drawing: http.Later<Drawing>) -> Response {
+  database.write(request, editor.caller, (state, tx) => {
+    (viewer, contest) = (access.writer_for(tx), error.found(state.contest(puzzle)))
+    count = drawing.read().winners
+    if tx.now < contest.closes_at {
+      fail error.conflict("The contest is open until {contest.closes_at}.", code: "contest_open")
+    }
+
+    if state.winners.has(puzzle) {
+      fail error.conflict("The contest has been drawn.", code: "already_drawn")
+    }
+
+    state.winners.insert(puzzle, Private(editors, pick_winners(state, viewer, puzzle, count)))
+    http.json_of(200, report(state, viewer, contest))
+  })
+}
+
+fn pick_winners(state: State, viewer: Viewer, puzzle: Str, count: WinnerCount) -> List<Winner> {
+  readers = state.right_readers(puzzle, access.puzzle(state, viewer, puzzle).draft)
+  if readers.is_empty() {
+    fail error.conflict("Nobody sent the right phrase.", code: "no_right_entries")
+  }
+
+  pick(readers, count).map(reader => {
+    Entry { name, town, .. } = entry_of(state, viewer, puzzle, reader)
+    Winner { reader, name, town }
+  })
+}

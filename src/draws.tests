@@ -1,0 +1,154 @@
+import tasks
+import server/saved_state
+import server/scenarios { power_loss, start }
+import ./contests { Boat, change_role }
+import ./roles { Role }
+import ./samples { one_word, readme_boat }
+import ./scenes {
+  add_issue, add_to_issue, member, publisher, set_clock, signed_in, try_release, with_server,
+}
+
+with scenarios
+
+// Ann and Bo are right. Cia is wrong, and so is Dan in the end.
+fn boat_with_entries() -> Boat {
+  boat = Boat()
+  for (name, phrase) in [("ann", "söt"), ("bo", "S-O\u{308} T"), ("cia", "sot"), ("dan", "söt")] {
+    expect boat.enter(member(name, "subscriber"), phrase).status() == 200
+  }
+
+  expect boat.enter(signed_in("dan"), "söl").status() == 200
+  boat
+}
+
+test "editors get a contest's counts, which go by each reader's last entry" {
+  with_server(() => {
+    boat = boat_with_entries()
+    for _ in 0..2 {
+      expect boat.report().body
+        == json.encode(Report { closes_at: boat.closes_at, entries: 4, right: 2, winners: [] })
+      power_loss()
+      start([])
+    }
+
+    for name in ["ann", "sam"] {
+      expect signed_in(name).get("/contests/{boat.id}").status() == 403
+      expect signed_in(name).post("/contests/{boat.id}/draw", `{"winners":1}`).status() == 403
+    }
+  })
+}
+
+test "only a released prize puzzle has a contest" {
+  with_server(() => {
+    eva = publisher()
+    (released, planned) = (add_issue(eva, "2027-03-01"), add_issue(eva, "2027-03-01"))
+    ids = [
+      add_to_issue(eva, released, samples.boat()),
+      add_to_issue(eva, planned, one_word("ÅS")),
+      "unknown",
+    ]
+    expect try_release(eva, released).status() == 200
+    for id in ids {
+      expect eva.get("/contests/{id}").status() == 404
+      expect eva.post("/contests/{id}/draw", `{"winners":0}`).status() == 404
+    }
+  })
+}
+
+test "a closed contest is drawn once, among its right entries, whatever their readers' roles are now" {
+  with_server(() => {
+    boat = boat_with_entries()
+    change_role("bo", "visitor")
+    set_clock(boat.closes_at - 1m)
+    expect boat.draw(3).text_at("error") == "contest_open"
+    boat.close()
+    for count in [0, 101] { expect boat.draw(count).status() == 400 }
+
+    drawn = boat.draw(3)
+    winners = json.decode_strict<Report>(drawn.body).winners
+    expect drawn.status() == 200 and winners.map(winner => winner.place) == [1, 2]
+    expect winners.map(winner => "{winner.name} {winner.town} {winner.contact}").sorted()
+      == ["ann Mora ann@example.com", "bo Mora bo@example.com"]
+
+    power_loss()
+    start([])
+    expect boat.draw(1).text_at("error") == "already_drawn"
+    set_clock(boat.closes_at - 24h)
+    expect boat.enter(signed_in("ann"), "söl").text_at("error") == "contest_closed"
+    expect boat.report().body == drawn.body
+  })
+}
+
+test "a contest that nobody got right has no draw, and its solution needs none" {
+  with_server(() => {
+    boat = Boat()
+    expect boat.enter(member("cia", "subscriber"), "sot").status() == 200
+    expect boat.draw(1).text_at("error") == "contest_open"
+    boat.close()
+    refused = boat.draw(1)
+    expect refused.status() == 409 and refused.text_at("error") == "no_right_entries"
+    expect try_release(boat.editor, boat.second).status() == 200
+  })
+}
+
+test "of two editors who draw at once, just one succeeds" {
+  with_server(() => {
+    boat = boat_with_entries()
+    evas = Boat { ..boat, editor: member("eva", "editor") }
+    boat.close()
+    (one, other) = simulate(only: [], () => tasks.all(() => boat.draw(1), () => evas.draw(2)))
+    (drawn, refused) = if one.status() == 200 { (one, other) } else { (other, one) }
+    expect drawn.body == boat.report().body and refused.text_at("error") == "already_drawn"
+  })
+}
+
+test "an entry that races the deadline and the draw either counts or is refused" {
+  with_server(() => {
+    (boat, ann) = (boat_with_entries(), signed_in("ann"))
+    set_clock(boat.closes_at - 1s)
+    (spoiled, drawn) = simulate(
+      only: [],
+      () => tasks.all(
+        () => boat.enter(ann.with_slow_body(each(900ms, 1s, 2s)), "söl"),
+        () => {
+          scenarios.wait(1s)
+          boat.draw(3)
+        },
+      ),
+    )
+
+    if spoiled.status() != 200 { expect spoiled.text_at("error") == "contest_closed" }
+    expect drawn.status() == 200 and drawn.contains("ann@") == (spoiled.status() != 200)
+  })
+}
+
+test "whatever fails, winners that an editor was told of are kept" {
+  set_time_limit(5m)
+  with_server(() => {
+    boat = boat_with_entries()
+    boat.close()
+    drawn = simulate(() => boat.draw(1))
+    power_loss()
+    start([])
+    if drawn.end is :status(200) { expect boat.report().body == drawn.body }
+  })
+}
+
+test "over 300 contests, each right reader wins about as often, however many times they entered" {
+  var state = State {}, wins = Map<Text, Int>()
+  editor = access.writer_for(saved_state.fake_tx("eva", Moment.epoch(), Role.editor.rank))
+  for number in 0..300 {
+    puzzle = "{number}"
+    state.puzzles.put(puzzle, Private("sam", readme_boat()))
+    for name in List.filled(10, "ann") + ["bo", "cia", "dan"] {
+      phrase = if name == "dan" { "SÖL" } else { "SÖT" }
+      entry = Entry { phrase, name, town: "Mora", contact: "Box 1", entered_at: Moment.epoch() }
+      state.entries.put((puzzle, name), Private(name, entry))
+    }
+
+    for winner in pick_winners(state, editor, puzzle, 1) { wins.increment(winner.reader) }
+  }
+
+  expect wins.keys().sorted() == ["ann", "bo", "cia"] and wins.values().sum() == 300
+  expect wins.all((_, times) => 60 <= times <= 140)
+}
