@@ -2,10 +2,12 @@ import tasks
 import server/saved_state
 import server/scenarios { power_loss, start }
 import ./contests { Boat, change_role }
+import ./draft { Draft }
 import ./roles { Role }
-import ./samples { one_word, readme_boat }
+import ./samples { one_word, readme_boat, varied }
 import ./scenes {
-  add_issue, add_to_issue, member, publisher, set_clock, signed_in, try_release, with_server,
+  add_issue, add_to_issue, member, publisher, set_clock, signed_in, try_release,
+  try_release_allowing, try_solution, with_server,
 }
 
 with scenarios
@@ -88,6 +90,39 @@ test "a contest that nobody got right has no draw, and its solution needs none" 
     refused = boat.draw(1)
     expect refused.status() == 409 and refused.text_at("error") == "no_right_entries"
     expect try_release(boat.editor, boat.second).status() == 200
+  })
+}
+
+test "a solution with a right entry waits for its draw, whatever the release allows" {
+  with_server(() => {
+    boat = boat_with_entries()
+    boat.close()
+    _ = add_to_issue(boat.editor, boat.second, Draft { ..one_word("ÅS"), title: "Ås" })
+    for body in ["", `{"allow":["ÅS"]}`, `{"allow":"ÅS"}`] {
+      refused = boat.editor.post("{boat.second}/release", body)
+      expect refused.status() == 409 and refused.text_at("error") == "not_drawn"
+      expect refused.text_at("message").contains(boat.id)
+    }
+
+    expect boat.draw(1).status() == 200
+    expect try_release(boat.editor, boat.second).text_at("error") == "prize_in_print"
+    expect try_release_allowing(boat.editor, boat.second, ["ÅS"]).status() == 200
+  })
+}
+
+test "a solution can be planned with no draw, and any held solution is refused before it" {
+  with_server(() => {
+    boat = boat_with_entries()
+    eva = boat.editor
+    expect eva.delete("{boat.second}/solutions/{boat.id}").status() == 200
+    expect try_solution(eva, boat.second, boat.id).status() == 200
+
+    overdue = add_issue(eva, "2027-03-02")
+    expect try_solution(eva, boat.second, add_to_issue(eva, overdue, varied(samples.boat(), 'L')))
+        .status()
+      == 200
+    boat.close()
+    expect try_release(eva, boat.second).text_at("error") == "not_later"
   })
 }
 

@@ -5,7 +5,7 @@ import time
 import server/http { Created, Reply, Request, Response }
 import server/saved_state { Tx }
 import server/verbs { Verbs }
-import ./access { Editor }
+import ./access { Editor, Viewer }
 import ./crossword
 import ./issue { EntryDays, Issue, Placement, Solution }
 import ./paging { Page }
@@ -264,6 +264,15 @@ fn issue_to_release(state: State, id: Str, now: Moment) -> Issue {
   issue
 }
 
+// The puzzles of an issue's solutions whose contests have a right entry, and no draw.
+fn awaiting_draw(state: State, viewer: Viewer, issue: Issue) -> List<Text> {
+  issue.solutions.map(solution => copy solution.puzzle).filter(puzzle => {
+    not state.winners.has(puzzle)
+      and state.entries.count_under(puzzle) > 0
+      and state.count_right(puzzle, access.puzzle(state, viewer, puzzle).draft) > 0
+  })
+}
+
 data Releasing is Json { allow: List<Text> = [] }
 
 fn release(
@@ -278,11 +287,17 @@ fn release(
   (viewer, now) = (access.viewer_for(editor.caller), Clock.now())
   earlier: warnings.PrizeSearch? = database.read(request, state => {
     issue = issue_to_release(state, id, now) catch _ { return none }
+    if not awaiting_draw(state, viewer, issue).is_empty() { return none }
     warnings.search_for_prizes(state, viewer, id, issue, now)
   })
 
   database.write(request, editor.caller, (state, tx) => {
     issue = issue_to_release(state, id, tx.now)
+    undrawn = awaiting_draw(state, access.writer_for(tx), issue)
+    if not undrawn.is_empty() {
+      return conflict_reply("not_drawn", "Draw these puzzles' winners first: {undrawn.join(", ")}.")
+    }
+
     sent = if body.bytes.is_empty() { Releasing {} } else { releasing.read() }
     allowed = Set.of(sent.allow)
     found = warnings.search_for_prizes(state, access.writer_for(tx), id, issue, tx.now, earlier)

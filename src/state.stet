@@ -461,4 +461,15 @@ inline fn winner_rules(before: State, after: State, edit tx: Tx) {
   })
 
   tx.guard_rule("every winner is a different reader whose entry is right", all_right)
+
+  drawn_first = after.issues.all_changes(before.issues, (_, _, now) => {
+    issue = now else return true
+    not issue.is_released() or issue.solutions.all(solution => {
+      puzzle = solution.puzzle
+      if after.winners.has(puzzle) or after.entries.count_under(puzzle) == 0 { return true }
+      after.puzzles.get(puzzle) is some(stored) and after.count_right(puzzle, opened(stored)) == 0
+    })
+  })
+
+  tx.guard_rule("no solution is released with a right entry and no draw", drawn_first)
 }

@@ -353,3 +353,12 @@ test "who won never changes" {
   expect broken_rule(before, "eva", :editor, state => draw(edit state, ["ann"])) == rule
   expect broken_rule(before, "eva", :editor, state => state.winners.remove("p")) == rule
 }
+
+test "no solution is released with a right entry and no draw" {
+  var before = with_entries()
+  expect broken_rule(before, "eva", :editor, state => release(edit state, "2", today))
+    == "no solution is released with a right entry and no draw"
+
+  draw(edit before, ["ann"])
+  expect broken_rule(before, "eva", :editor, state => release(edit state, "2", today)) is none
+}
