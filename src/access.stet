@@ -4,7 +4,7 @@ import server/http
 import server/private_rows { Private }
 import server/saved_state { Tx }
 import server/verbs
-import ./contest { Entry, Winner }
+import ./contest { Entry, PrintedWinner, Winner }
 import ./draft { Draft }
 import ./issue { Issue }
 import ./print { Blank, Solved }
@@ -136,6 +136,14 @@ pub fn winners(state: State, viewer: Viewer, puzzle: Str) -> List<Winner> {
 
   if viewer.rank < Role.editor.rank { fail error.forbidden() }
   open_winners(state, puzzle) else []
+}
+
+// Returns none if the puzzle has no contest, or it wasn't drawn.
+pub fn Released.winners(self, state: State, puzzle: Str) -> List<PrintedWinner>? {
+  claim succeeds == @issue.solutions.any(solution => solution.puzzle == puzzle)
+
+  _ = error.found(@issue.solutions.find_where(solution => solution.puzzle == puzzle))
+  contest.printed(try open_winners(state, puzzle))
 }
 
 fn open_winners(state: State, puzzle: Str) -> List<Winner>? {

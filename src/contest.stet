@@ -9,6 +9,16 @@ pub data Entry is Json { phrase: Text, name: Line, town: Line, contact: Line, en
 // `name` and `town` are for print. They start as the entry's, and an editor can change them.
 pub data Winner { reader: Text, name: Line, town: Line }
 
+pub data PrintedWinner { place: Int, name: Text, town: Text }
+
+pub fn printed(winners: [Winner]) -> List<PrintedWinner> {
+  List.filled_by(winners.size, i => PrintedWinner {
+    place: i + 1,
+    name: winners[i].name,
+    town: winners[i].town,
+  })
+}
+
 pub type WinnerCount = Int where 1 <= it <= 100
 
 // Gives each reader the same chance of each place.

@@ -6,7 +6,7 @@ import ./draft { Draft }
 import ./roles { Role }
 import ./samples { one_word, readme_boat, varied }
 import ./scenes {
-  add_issue, add_to_issue, member, publisher, set_clock, signed_in, try_release,
+  add_issue, add_to_issue, in_magazine, member, publisher, set_clock, signed_in, try_release,
   try_release_allowing, try_solution, with_server,
 }
 
@@ -90,6 +90,34 @@ test "a contest that nobody got right has no draw, and its solution needs none" 
     refused = boat.draw(1)
     expect refused.status() == 409 and refused.text_at("error") == "no_right_entries"
     expect try_release(boat.editor, boat.second).status() == 200
+    expect not signed_in("cia")
+      .get(in_magazine(boat.second))
+      .json_at("solutions.0")
+      .contains("winners")
+  })
+}
+
+test "a solution prints its winners in order, with no contact, and its puzzle's issue stays as it was" {
+  with_server(() => {
+    (boat, cia) = (Boat(), member("cia", "subscriber"))
+    blank = cia.get(in_magazine(boat.first))
+    for name in ["ann", "bo"] {
+      expect boat.enter(member(name, "subscriber"), "söt").status() == 200
+    }
+
+    boat.close()
+    drawn = boat.draw(3)
+    expect try_release(boat.editor, boat.second).status() == 200
+
+    printed = cia.get(in_magazine(boat.second))
+    expect printed.int_at("solutions.0.winners.size") == 2
+    for i in 0..2 {
+      name = drawn.text_at("winners.{i}.name")
+      expect printed.json_at("solutions.0.winners.{i}")
+        == json.object().put("place", i + 1).put("name", name).put("town", "Mora").finish()
+    }
+
+    expect cia.get(in_magazine(boat.first)).body == blank.body
   })
 }
 

@@ -4,6 +4,7 @@ import json { Json }
 import server/http { Request }
 import server/verbs { Verbs }
 import ./access { Subscriber, Viewer }
+import ./contest { PrintedWinner }
 import ./issue { Solution }
 import ./paging { Page }
 import ./print { Blank, Solved }
@@ -31,7 +32,13 @@ fn list(_: Subscriber, request: Request, page: Page) -> Summaries {
 pub data PrintedPuzzle { id: Text, closes_at: Moment?, blank: Flat<Blank> }
 
 // `issue` is the one that the puzzle was in.
-pub data PrintedSolution { puzzle: Text, issue: Text, issue_title: Text, solved: Flat<Solved> }
+pub data PrintedSolution {
+  puzzle: Text,
+  issue: Text,
+  issue_title: Text,
+  solved: Flat<Solved>,
+  winners: List<PrintedWinner>?,
+}
 
 pub data Edition is Json {
   id: Text,
@@ -99,6 +106,7 @@ pub fn edition(state: State, viewer: Viewer, id: Str) -> Edition {
     issue: solution.issue,
     issue_title: (state.issues.get(solution.issue) else panic("a solution's issue exists")).title,
     solved: Flat(released.solved(state, solution.puzzle)),
+    winners: released.winners(state, solution.puzzle),
   })
 
   Edition { id, title: issue.title, released_at, puzzles, solutions }

@@ -33,6 +33,7 @@ claim never uses private_rows.read_as except [
   access.Released.blank,
   access.Released.image,
   access.Released.solved,
+  access.Released.winners,
   access.winners,
   state.State.rules,
 ]

@@ -462,6 +462,12 @@ inline fn winner_rules(before: State, after: State, edit tx: Tx) {
 
   tx.guard_rule("every winner is a different reader whose entry is right", all_right)
 
+  printed_fixed = after.winners.all_changes(
+    before.winners,
+    (puzzle, _, _) => not after.is_solution_released(puzzle),
+  )
+  tx.guard_rule("a released solution's winners never change", printed_fixed)
+
   drawn_first = after.issues.all_changes(before.issues, (_, _, now) => {
     issue = now else return true
     not issue.is_released() or issue.solutions.all(solution => {

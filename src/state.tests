@@ -362,3 +362,11 @@ test "no solution is released with a right entry and no draw" {
   draw(edit before, ["ann"])
   expect broken_rule(before, "eva", :editor, state => release(edit state, "2", today)) is none
 }
+
+test "a released solution's winners never change, and it gains none" {
+  var before = with_entries()
+  if each(true, false) { draw(edit before, ["ann"]) }
+  release(edit before, "2", today)
+  expect broken_rule(before, "eva", :editor, state => draw(edit state, ["ann"], "Orsa"))
+    == "a released solution's winners never change"
+}

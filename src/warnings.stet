@@ -5,6 +5,7 @@ import server/http { Request }
 import server/private_rows { Private }
 import server/verbs { Verbs }
 import ./access { Editor, Viewer }
+import ./contest { Winner }
 import ./draft { Draft }
 import ./giveaways { Giveaway, Place }
 import ./issue { Issue }
@@ -94,6 +95,11 @@ fn search_for_giveaways(
     source = state.issues.get(solution.issue) else panic("a solution's issue exists")
     draft = access.puzzle(state, viewer, solution.puzzle).draft
     finder.search_solution(solution.puzzle, draft, source.title)
+    for winner in access.winners(state, viewer, solution.puzzle) {
+      for text in [winner.name, winner.town] {
+        finder.search_text(text, Place { puzzle: solution.puzzle, at: none })
+      }
+    }
   }
 
   finder
@@ -101,13 +107,19 @@ fn search_for_giveaways(
 
 // All that a search reads and that can still change. What's released can't, and that includes the
 // puzzle and the issue of any solution that's free to go out now.
-data Basis { issue: Issue, protected: List<Protected>, unreleased: List<Private<Draft>> }
+data Basis {
+  issue: Issue,
+  protected: List<Protected>,
+  unreleased: List<Private<Draft>>,
+  winners: List<Private<List<Winner>>?>,
+}
 
 fn basis_of(state: State, id: Str, issue: Issue, now: Moment) -> Basis {
   protected = protected_puzzles(state, id, issue, now)
   unreleased =
     protected.filter(it => not it.is_released).filter_map(it => state.puzzles.get(it.puzzle))
-  Basis { issue, protected, unreleased }
+  winners = issue.solutions.map(solution => state.winners.get(solution.puzzle))
+  Basis { issue, protected, unreleased, winners }
 }
 
 // The `words` of the prize giveaways of an issue that's otherwise ready for release.

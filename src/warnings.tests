@@ -3,14 +3,17 @@ import unicode
 import server/private_rows { Private }
 import server/saved_state
 import server/scenarios { TestClient }
+import ./contest { Winner }
+import ./contests { entry_path, form }
 import ./draft { Draft, Picture }
-import ./issue { Placement }
+import ./issue { Placement, Solution }
 import ./roles { Role }
-import ./samples { at, boat, clue, png, prize_boat, readme_boat, varied }
+import ./samples { at, boat, clue, one_word, png, prize_boat, readme_boat, varied }
 import ./scenes {
   add_issue, add_puzzle, add_to_issue, go_to, in_magazine, member, publisher, try_postpone,
   try_release, try_release_allowing, try_solution, with_server,
 }
+import ./state { editors }
 
 with scenarios
 
@@ -213,6 +216,8 @@ data Circumstances {
   has_clue: Bool,
   has_contest: Bool,
   is_phrase_other: Bool,
+  is_drawn: Bool,
+  town_says_it: Bool,
   day: Day,
 }
 
@@ -235,6 +240,14 @@ fn Circumstances.search(self, earlier: PrizeSearch?) -> PrizeSearch {
     second.puzzles.push(Placement { puzzle: "q", entry_days: none })
   }
 
+  state.puzzles.put("solved", Private("sam", one_word("ÅS")))
+  state.issues.put("0", Issue { title: "Kryss", planned_at: Moment.epoch() })
+  second.solutions.push(Solution { issue: "0", puzzle: "solved" })
+  if @is_drawn {
+    winner = Winner { reader: "ann", name: "Ann", town: if @town_says_it { "Söt" } else { "Mora" } }
+    state.winners.put("solved", Private(editors, [winner]))
+  }
+
   state.issues.put("1", first)
   state.issues.put("2", second)
 
@@ -245,27 +258,37 @@ fn Circumstances.search(self, earlier: PrizeSearch?) -> PrizeSearch {
 
 test "an earlier search makes no difference to what a release finds" (before: Circumstances) {
   var after = before
-  match each(0..7) {
+  match each(0..9) {
     0 => after.title_says_it = not before.title_says_it
     1 => after.clue_says_it = not before.clue_says_it
     2 => after.has_clue = not before.has_clue
     3 => after.has_contest = not before.has_contest
     4 => after.is_phrase_other = not before.is_phrase_other
     5 => after.day = (before.day + 1) % 3
+    6 => after.is_drawn = not before.is_drawn
+    7 => after.town_says_it = not before.town_says_it
     else => {}
   }
 
   expect after.search(before.search(none)).words == after.search(none).words
 }
 
-// Each text that someone writes for an issue, or for a puzzle whose solution it has.
-type Spot = nowhere | issue_title | earlier_issue_title | in_blank(Part) | in_solution(Part)
+// Each text that someone writes for an issue, or for a puzzle or contest whose solution it has.
+type Spot =
+  | nowhere
+  | issue_title
+  | earlier_issue_title
+  | in_blank(Part)
+  | in_solution(Part)
+  | in_winning_entry(Field)
 
 type Part = title | clue | caption | image_name | answer | prize_phrase
+type Field = reader_name | town | contact
 
 fn every_spot() -> List<Spot> {
   var spots: List<Spot> = [:nowhere, :issue_title, :earlier_issue_title]
   for part in Part.all { spots.extend([Spot.in_blank(part), :in_solution(part)]) }
+  for field in Field.all { spots.push(:in_winning_entry(field)) }
   spots
 }
 
@@ -319,7 +342,8 @@ test "editors are warned and stopped just if subscribers would get an open conte
     })
 
     solved = puzzle_with(if spot is :in_solution(part) { part } else { none }, "mjuk")
-    expect try_solution(eva, second, add_short_contest(eva, first, solved)).status() == 200
+    solved_id = add_short_contest(eva, first, solved)
+    expect try_solution(eva, second, solved_id).status() == 200
     _ = add_short_contest(
       eva,
       second,
@@ -331,7 +355,17 @@ test "editors are warned and stopped just if subscribers would get an open conte
     }
 
     expect try_release_allowing(eva, first, ["SMÖR"]).status() == 200
+    field: Field? = if spot is :in_winning_entry(chosen) { chosen } else { none }
+    entry = form(
+      eva.get("/puzzles/{solved_id}").text_at("prize_phrase"),
+      words_for(field == :reader_name),
+      words_for(field == :town),
+      words_for(field == :contact),
+    )
+
+    expect member("ann", "subscriber").put(entry_path(solved_id), entry).status() == 200
     go_to("2027-03-05")
+    expect eva.post("/contests/{solved_id}/draw", `{"winners":1}`).status() == 200
     warned = eva.get("{second}/warnings").json_at("prize_giveaways").contains(contest)
     unasked = try_release(eva, second)
     is_stopped = unasked.status() != 200
