@@ -46,6 +46,10 @@ pub fn Boat.draw(self, winners: Int) -> Reply {
   @editor.post("/contests/{@id}/draw", json.object().put("winners", winners).finish())
 }
 
+pub fn Boat.correct(self, place: Str, body: Str) -> Reply {
+  @editor.patch("/contests/{@id}/winners/{place}", body)
+}
+
 pub fn change_role(name: Str, role: Str) {
   login = anonymous().post("/login", "name={name}&password={name}+password", :form)
   expect give_role(publisher(), login.text_at("id"), role).status() == 200

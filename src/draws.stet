@@ -1,4 +1,5 @@
-// The routes by which editors follow a contest, and draw its winners.
+// The routes by which editors follow a contest, draw its winners, and correct what's printed of
+// them.
 import error
 import json { Json }
 import server/http { Request, Response }
@@ -7,10 +8,12 @@ import server/verbs { Verbs }
 import ./access { Editor, Viewer }
 import ./contest { Entry, pick, Winner, WinnerCount }
 import ./state { Contest, database, editors, State }
+import ./wording { LegibleLine }
 
 pub fn add_routes(edit router: http.Router<Text>) {
   router.read("GET /contests/:puzzle", show)
   router.write("POST /contests/:puzzle/draw", draw)
+  router.write("PATCH /contests/:puzzle/winners/:place", correct)
 }
 
 data PlacedWinner { place: Int, name: Text, town: Text, contact: Text }
@@ -69,5 +72,34 @@ fn pick_winners(state: State, viewer: Viewer, puzzle: Str, count: WinnerCount) -
   pick(readers, count).map(reader => {
     Entry { name, town, .. } = entry_of(state, viewer, puzzle, reader)
     Winner { reader, name, town }
+  })
+}
+
+data Correction { name: LegibleLine?, town: LegibleLine? }
+Correction is Json { null_is_none = false }
+
+fn correct(
+  editor: Editor,
+  request: Request,
+  puzzle: Str,
+  place: Int,
+  correction: http.Later<Correction>,
+) -> Response {
+  database.write(request, editor.caller, (state, tx) => {
+    (viewer, contest) = (access.writer_for(tx), error.found(state.contest(puzzle)))
+    var winners = access.winners(state, viewer, puzzle)
+    if not (1 <= place <= winners.size) { fail error.not_found() }
+
+    Correction { name, town } = correction.read()
+    if name is none and town is none { fail error.bad_request("Send a name, a town or both.") }
+    if state.is_solution_released(puzzle) {
+      fail error.conflict("The solution has been released.", code: "released")
+    }
+
+    edit winner = winners[place - 1]
+    if name is some(new) { winner.name = new }
+    if town is some(new) { winner.town = new }
+    state.winners.put(puzzle, Private(editors, winners))
+    http.json_of(200, report(state, viewer, contest))
   })
 }

@@ -1,10 +1,10 @@
 import tasks
 import server/saved_state
 import server/scenarios { power_loss, start }
-import ./contests { Boat, change_role }
+import ./contests { Boat, change_role, entry_path }
 import ./draft { Draft }
 import ./roles { Role }
-import ./samples { one_word, readme_boat, varied }
+import ./samples { at, clue, one_word, readme_boat, varied }
 import ./scenes {
   add_issue, add_to_issue, in_magazine, member, publisher, set_clock, signed_in, try_release,
   try_release_allowing, try_solution, with_server,
@@ -36,6 +36,7 @@ test "editors get a contest's counts, which go by each reader's last entry" {
     for name in ["ann", "sam"] {
       expect signed_in(name).get("/contests/{boat.id}").status() == 403
       expect signed_in(name).post("/contests/{boat.id}/draw", `{"winners":1}`).status() == 403
+      expect signed_in(name).patch("/contests/{boat.id}/winners/first", `{}`).status() == 403
     }
   })
 }
@@ -53,6 +54,7 @@ test "only a released prize puzzle has a contest" {
     for id in ids {
       expect eva.get("/contests/{id}").status() == 404
       expect eva.post("/contests/{id}/draw", `{"winners":0}`).status() == 404
+      expect eva.patch("/contests/{id}/winners/1", `{}`).status() == 404
     }
   })
 }
@@ -151,6 +153,96 @@ test "a solution can be planned with no draw, and any held solution is refused b
       == 200
     boat.close()
     expect try_release(eva, boat.second).text_at("error") == "not_later"
+  })
+}
+
+// Ann, of Mora, has won. Another contest is still open, and its phrase is MORA.
+fn boat_won_by_ann() -> Boat {
+  boat = Boat()
+  expect boat.enter(member("ann", "subscriber"), "söt").status() == 200
+  boat.close()
+  expect boat.correct("1", `{"town":"Orsa"}`).status() == 404
+  expect boat.draw(1).status() == 200
+
+  issue = add_issue(boat.editor, "2027-03-01")
+  _ = add_to_issue(boat.editor, issue, Draft {
+    title: "Orter",
+    rows: 1,
+    columns: 5,
+    clues: [clue(at(1, 1), :right, "Vasaloppets mål", "mora")],
+    prize: [List.filled_by(4, i => at(1, i + 2))],
+  })
+
+  expect try_release(boat.editor, issue).status() == 200
+  boat
+}
+
+test "a winner's town that gives a prize away can be changed, until the solution is released" {
+  with_server(() => {
+    (boat, ann) = (boat_won_by_ann(), signed_in("ann"))
+    warnings = boat.editor.get("{boat.second}/warnings")
+    expect warnings.text_at("prize_giveaways.0.words") == "MORA"
+    expect warnings.text_at("prize_giveaways.0.printed_in.0.puzzle") == boat.id
+    expect try_release(boat.editor, boat.second).text_at("error") == "prize_in_print"
+
+    changed = boat.correct("1", `{"town":"Dalarna"}`)
+    expect changed.status() == 200 and changed.body == boat.report().body
+    expect try_release(boat.editor, boat.second).status() == 200
+    refused = boat.correct("1", `{"name":"Anna"}`)
+    expect refused.status() == 409 and refused.text_at("error") == "released"
+    expect ann.get(in_magazine(boat.second)).json_at("solutions.0.winners")
+      == `[{"place":1,"name":"ann","town":"Dalarna"}]`
+    expect ann.get(entry_path(boat.id)).text_at("town") == "Mora"
+  })
+}
+
+test "a change needs a winner's place, and a name or a town that can be printed" {
+  with_server(() => {
+    boat = boat_won_by_ann()
+    for place in ["2", "0", "-1", "first", "-9223372036854775808"] {
+      expect boat.correct(place, `{"town":"Orsa"}`).status() == 404
+    }
+
+    for body in [
+      "",
+      `{}`,
+      `{"name":" "}`,
+      `{"name":"Anna","town":null}`,
+      `{"name":"Anna","contact":"Box 2"}`,
+      json.object().put("town", "a".repeat(201)).finish(),
+    ] {
+      expect boat.correct("1", body).status() == 400
+    }
+  })
+}
+
+test "a change leaves the other winners alone" {
+  with_server(() => {
+    boat = boat_with_entries()
+    boat.close()
+    var expected = json.decode<Report>(boat.draw(2).body)
+    expected.winners[1] = PlacedWinner { ..expected.winners[1], name: "Anna", town: "Orsa" }
+    expect boat.correct("2", `{"name":"Anna","town":"Orsa"}`).body == json.encode(expected)
+  })
+}
+
+test "of a release and a change of name that gives a prize away, sent at once, just one succeeds" {
+  with_server(() => {
+    boat = boat_won_by_ann()
+    expect boat.correct("1", `{"town":"Dalarna"}`).status() == 200
+    (released, changed) = simulate(
+      only: [],
+      () => tasks.all(
+        () => try_release(boat.editor, boat.second),
+        () => boat.correct("1", `{"name":"Mora-Nisse"}`),
+      ),
+    )
+
+    if released.status() == 200 {
+      expect changed.text_at("error") == "released"
+    } else {
+      expect released.text_at("error") == "prize_in_print" and changed.status() == 200
+    }
   })
 }
 
