@@ -1,6 +1,6 @@
 import tasks
 import server/saved_state
-import server/scenarios { power_loss, start }
+import server/scenarios { Reply, power_loss, start }
 import ./contests { Boat, change_role, entry_path }
 import ./draft { Draft }
 import ./roles { Role }
@@ -306,4 +306,112 @@ test "over 300 contests, each right reader wins about as often, however many tim
 
   expect wins.keys().sorted() == ["ann", "bo", "cia"] and wins.values().sum() == 300
   expect wins.all((_, times) => 60 <= times <= 140)
+}
+
+const readers: List<Text> = ["ann", "bo", "cia"]
+type WhichReader = Int where 0 <= it <= 2
+type Few = Int where 1 <= it <= 3
+
+type Step =
+  | enter(WhichReader, is_right: Bool)
+  | move_clock(is_late: Bool)
+  | draw(Few)
+  | correct(place: Few)
+  | release
+  | restart
+
+// A plain model of one contest. `sent` has whether each reader's last entry was right.
+data Model {
+  sent: Map<Text, Bool> = Map(),
+  winners: List<PlacedWinner> = [],
+  is_late: Bool = false,
+  is_released: Bool = false,
+}
+
+fn Model.right(self) -> Int { @sent.count((_, is_right) => is_right) }
+
+// Expects the first refusal that applies, or else success. Returns whether it succeeded.
+fn is_accepted(reply: Reply, refusals: [(Bool, Str)]) -> Bool {
+  if refusals.first_where(refusal => refusal.0) is some((_, code)) {
+    expect reply.text_at("error") == code
+    return false
+  }
+
+  expect reply.status() == 200
+  true
+}
+
+fn Model.take_step(edit self, boat: Boat, step: Step) {
+  is_drawn = not @winners.is_empty()
+  match step {
+    :enter(which, is_right) => {
+      reply = boat.enter(signed_in(readers[which]), if is_right { "söt" } else { "sot" })
+      if is_accepted(reply, [(@is_late or is_drawn or @is_released, "contest_closed")]) {
+        @sent[readers[which]] = is_right
+      }
+    }
+    :move_clock(is_late) => {
+      set_clock(if is_late { boat.closes_at } else { boat.closes_at - 1h })
+      @is_late = is_late
+    }
+    :draw(count) => {
+      reply = boat.draw(count)
+      if is_accepted(reply, [
+        (not @is_late, "contest_open"),
+        (is_drawn, "already_drawn"),
+        (@right() == 0, "no_right_entries"),
+      ]) {
+        @winners = json.decode<Report>(reply.body).winners
+        names = @winners.map(winner => copy winner.name)
+        expect names.size == min(count, @right()) and Set.of(names).size == names.size
+        expect names.all(name => @sent.get(name) == true)
+      }
+    }
+    :correct(place) => {
+      reply = boat.correct("{place}", `{"town":"Orsa"}`)
+      if is_accepted(reply, [(place > @winners.size, "not_found"), (@is_released, "released")]) {
+        @winners[place - 1].town = "Orsa"
+      }
+    }
+    :release => {
+      reply = try_release(boat.editor, boat.second)
+      if is_accepted(reply, [
+        (@is_released, "released"),
+        (not @is_late, "not_due"),
+        (@right() > 0 and not is_drawn, "not_drawn"),
+      ]) {
+        @is_released = true
+      }
+    }
+    :restart => {
+      power_loss()
+      start([])
+    }
+  }
+}
+
+test "a contest follows a plain model, even if the clock goes back" (
+  early: [Bool?; 3],
+  steps: [Step; 12],
+) {
+  set_time_limit(5m)
+  with_server(() => {
+    boat = Boat()
+    var model = Model {}
+    for which in 0..3 {
+      _ = member(readers[which], "subscriber")
+      if early[which] is some(is_right) { model.take_step(boat, :enter(which, is_right)) }
+    }
+
+    model.take_step(boat, :move_clock(true))
+    for step in steps {
+      model.take_step(boat, step)
+      expect json.decode<Report>(boat.report().body) == Report {
+        closes_at: boat.closes_at,
+        entries: model.sent.size,
+        right: model.right(),
+        winners: model.winners,
+      }
+    }
+  })
 }

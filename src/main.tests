@@ -75,6 +75,41 @@ test "while a contest is open, nothing that others can ask for depends on its an
     expect try_release(pia, first).status() == 200
 
     for outsider in outsiders {
+      _ = outsider.put(entry_path(id), form("ÅS", "Kryss", "Kryss", "Kryss"))
+      _ = outsider.call_with_bytes("PUT", "/puzzles/{id}/images/field", png())
+      _ = outsider.delete("/puzzles/{id}/images/field")
+    }
+  })
+}
+
+// A draw that's saved takes longer than one that's refused, and later ids have the time in them. So
+// it has to be part of the secret step, which takes as long in both worlds.
+fn enter_and_draw(reader: TestClient, editor: TestClient, puzzle: Str, entry: Str) -> Reply {
+  entered = reader.put(entry_path(puzzle), entry)
+  move_clock(24h * 14)
+  _ = editor.post("/contests/{puzzle}/draw", `{"winners":1}`)
+  entered
+}
+
+test "nothing that others can ask for depends on an entry, even one that has won" {
+  set_time_limit(5m)
+  two_worlds.run(with_server, worlds => {
+    (pia, sam, ann) = (publisher(), member("sam", "setter"), member("ann", "subscriber"))
+    outsiders = [member("bo", "subscriber"), sam]
+    (first, second) = (add_issue(pia, "2027-03-01"), add_issue(pia, "2027-03-20"))
+    id = add_puzzle(sam, one_word("ÅS"))
+    expect pia.put("{first}/puzzles/{id}", `{"entry_days":14}`).status() == 200
+    expect try_solution(pia, second, id).status() == 200
+    expect try_release(pia, first).status() == 200
+    _ = worlds.secretly_either(
+      ann,
+      outsiders,
+      () => enter_and_draw(ann, pia, id, form("ÅS")),
+      () => enter_and_draw(ann, pia, id, form("ÖL", "Anna", "Orsa", "Box 2")),
+    )
+
+    for outsider in outsiders {
+      _ = outsider.put("/puzzles/{id}", json.encode(one_word("ÅS")))
       _ = outsider.call_with_bytes("PUT", "/puzzles/{id}/images/field", png())
       _ = outsider.delete("/puzzles/{id}/images/field")
     }
