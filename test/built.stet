@@ -87,6 +87,16 @@ pub fn largest_puzzle(seed: u64) -> Draft {
   draft
 }
 
+// The same, with every letter square numbered.
+pub fn longest_prize_puzzle(seed: u64) -> Draft {
+  var draft = largest_puzzle(seed)
+  for row in 2..=50 by 2 {
+    draft.prize.push(List.filled_by(50, i => Square { row, column: i + 1 }))
+  }
+
+  draft
+}
+
 pub fn add_puzzle(api: web.Client, issue: Str, draft: Draft, image_bytes: Size) -> Text {
   id = api.post_json<Saved>("/puzzles", json.encode(draft)).id
   upload(api, id, image_bytes)
