@@ -130,17 +130,32 @@ pub fn entry(state: State, viewer: Viewer, puzzle: Str, reader: Str) -> Entry? {
   )
 }
 
+pub spec fn stored_winners(state: State, puzzle: Text) -> List<Winner>? {
+  stored = try state.winners.row(puzzle)
+  stored.read(private_rows.read_as(stored.owner))
+}
+
 // They're in the order of their places, and there are none before the draw.
 pub fn winners(state: State, viewer: Viewer, puzzle: Str) -> List<Winner> {
   claim succeeds == (viewer.rank >= Role.editor.rank)
+  claim if succeeds { result == (stored_winners(state, puzzle) else []) }
 
   if viewer.rank < Role.editor.rank { fail error.forbidden() }
   open_winners(state, puzzle) else []
 }
 
+// Whether these are the contest's winners, each with their own place, name and town.
+pub spec fn are_winners_of(state: State, puzzle: Text, printed: List<PrintedWinner>?) -> Bool {
+  drawn = stored_winners(state, puzzle) else return printed is none
+  printed is some(shown) and shown.size == drawn.size and every i, one in shown {
+    one.place == i + 1 and one.name == drawn[i].name and one.town == drawn[i].town
+  }
+}
+
 // Returns none if the puzzle has no contest, or it wasn't drawn.
 pub fn Released.winners(self, state: State, puzzle: Str) -> List<PrintedWinner>? {
   claim succeeds == @issue.solutions.any(solution => solution.puzzle == puzzle)
+  claim if succeeds { are_winners_of(state, puzzle, result) }
 
   _ = error.found(@issue.solutions.find_where(solution => solution.puzzle == puzzle))
   contest.printed(try open_winners(state, puzzle))

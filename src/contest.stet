@@ -9,6 +9,10 @@ pub data Entry is Json { phrase: Text, name: Line, town: Line, contact: Line, en
 // `name` and `town` are for print. They start as the entry's, and an editor can change them.
 pub data Winner { reader: Text, name: Line, town: Line }
 
+pub fn has_same_readers(a: [Winner], b: [Winner]) -> Bool {
+  a.size == b.size and every i in 0..a.size { a[i].reader == b[i].reader }
+}
+
 pub data PrintedWinner { place: Int, name: Text, town: Text }
 
 pub fn printed(winners: [Winner]) -> List<PrintedWinner> {
@@ -23,8 +27,19 @@ pub type WinnerCount = Int where 1 <= it <= 100
 
 // Gives each reader the same chance of each place.
 pub fn pick(take readers: List<Text>, count: WinnerCount) -> List<Text> {
+  claim result.size == min(count, (old readers).size)
+  claim every reader: Text {
+    result.count(it => it == reader) <= (old readers).count(it => it == reader)
+  }
+
   var picked = List<Text>()
   while picked.size < count and not readers.is_empty() {
+    invariant picked.size + readers.size == (old readers).size
+    invariant every reader: Text {
+      picked.count(it => it == reader) + readers.count(it => it == reader)
+        == (old readers).count(it => it == reader)
+    }
+
     picked.push(readers.swap_remove(Random.below(readers.size)))
   }
 

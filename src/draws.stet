@@ -6,7 +6,7 @@ import server/http { Request, Response }
 import server/private_rows { Private }
 import server/verbs { Verbs }
 import ./access { Editor, Viewer }
-import ./contest { Entry, pick, Winner, WinnerCount }
+import ./contest { Entry, has_same_readers, pick, Winner, WinnerCount }
 import ./state { Contest, database, editors, State }
 import ./wording { LegibleLine }
 
@@ -78,6 +78,16 @@ fn pick_winners(state: State, viewer: Viewer, puzzle: Str, count: WinnerCount) -
 data Correction { name: LegibleLine?, town: LegibleLine? }
 Correction is Json { null_is_none = false }
 
+fn corrected(winners: [Winner], index: Int, correction: Correction) -> Private<List<Winner>> {
+  claim result.read(private_rows.read_as(result.owner)) is some(later)
+    and has_same_readers(winners, later)
+
+  var changed = copy winners
+  if correction.name is some(name) { changed[index].name = name }
+  if correction.town is some(town) { changed[index].town = town }
+  Private(editors, changed)
+}
+
 fn correct(
   editor: Editor,
   request: Request,
@@ -87,19 +97,19 @@ fn correct(
 ) -> Response {
   database.write(request, editor.caller, (state, tx) => {
     (viewer, contest) = (access.writer_for(tx), error.found(state.contest(puzzle)))
-    var winners = access.winners(state, viewer, puzzle)
+    winners = access.winners(state, viewer, puzzle)
     if not (1 <= place <= winners.size) { fail error.not_found() }
 
-    Correction { name, town } = correction.read()
-    if name is none and town is none { fail error.bad_request("Send a name, a town or both.") }
+    sent = correction.read()
+    if sent.name is none and sent.town is none {
+      fail error.bad_request("Send a name, a town or both.")
+    }
+
     if state.is_solution_released(puzzle) {
       fail error.conflict("The solution has been released.", code: "released")
     }
 
-    edit winner = winners[place - 1]
-    if name is some(new) { winner.name = new }
-    if town is some(new) { winner.town = new }
-    state.winners.put(puzzle, Private(editors, winners))
+    state.winners.put(puzzle, corrected(winners, place - 1, sent))
     http.json_of(200, report(state, viewer, contest))
   })
 }

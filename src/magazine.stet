@@ -92,6 +92,12 @@ pub fn edition(state: State, viewer: Viewer, id: Str) -> Edition {
     }
   }
 
+  claim if succeeds {
+    every printed in result.solutions {
+      access.are_winners_of(state, printed.puzzle, printed.winners)
+    }
+  }
+
   released = access.released_issue(state, viewer, id)
   issue = released.issue
   released_at = issue.released_at else panic("a Released issue has been released")

@@ -5,7 +5,7 @@ import server/private_rows { Private }
 import server/saved_state { Tx }
 import server/store
 import ./alphabet
-import ./contest { Entry, Winner }
+import ./contest { Entry, has_same_readers, Winner }
 import ./crossword
 import ./draft { Draft }
 import ./issue { Hold, Issue, Placement, Solution }
@@ -145,6 +145,17 @@ pub data Contest { puzzle: Text, issue: Text, closes_at: Moment }
 
 // Returns none unless the puzzle has a prize, and its issue is released.
 pub fn State.contest(self, puzzle: Str) -> Contest? {
+  claim if result is some(contest) {
+    contest.puzzle == puzzle
+      and @issues.row(contest.issue) is some(issue)
+      and issue.released_at is some(released)
+      and any placement in issue.puzzles {
+        placement.puzzle == puzzle
+          and placement.entry_days is some(days)
+          and contest.closes_at == released + 24h * days
+      }
+  }
+
   (id, issue) = try @issues.find(it => it.puzzle, puzzle)
   placement = issue.placement(puzzle) else panic("the index found the puzzle there")
   Contest { puzzle, issue: id, closes_at: try issue.closing_time(placement, try issue.released_at) }
@@ -407,20 +418,17 @@ inline fn entry_rules(before: State, after: State, edit tx: Tx) {
 
   in_time = after.entries.all_changes(before.entries, ((puzzle, _), _, _) => {
     before.contest(puzzle) is some(contest)
-      and not before.is_contest_over(Solution { issue: contest.issue, puzzle }, tx.now)
+      and tx.now < contest.closes_at
       and not after.winners.has(puzzle)
       and not after.is_solution_released(puzzle)
   })
 
-  tx.guard_rule("an entry is only taken while its contest is open", in_time)
+  kept_in_time = tx.keeps_rule("an entry is only taken while its contest is open", in_time)
+  proved require kept_in_time
 }
 
 fn opened<T>(stored: Private<T>) -> read T {
   stored.read(private_rows.read_as(stored.owner)) else panic("a row can be read as its owner")
-}
-
-fn who_won(stored: Private<List<Winner>>) -> List<Text> {
-  opened(stored).map(winner => winner.reader)
 }
 
 // This marks each entry from the grid, and not by the index that a draw uses.
@@ -449,14 +457,14 @@ inline fn winner_rules(before: State, after: State, edit tx: Tx) {
 
   same_readers = after.winners.all_changes(before.winners, (_, was, now) => {
     earlier = was else return true
-    now is some(later) and who_won(later) == who_won(earlier)
+    now is some(later) and has_same_readers(opened(earlier), opened(later))
   })
 
   kept_same_readers = tx.keeps_rule("who won never changes", same_readers)
   proved require kept_same_readers
 
   all_right = after.winners.all_changes(before.winners, (puzzle, _, now) => {
-    readers = who_won(now else return true)
+    readers = opened(now else return true).map(winner => winner.reader)
     Set.of(readers).size == readers.size and after.are_all_right(puzzle, readers)
   })
 
