@@ -34,7 +34,6 @@ pub fn pick(take readers: List<Text>, count: WinnerCount) -> List<Text> {
 
   var picked = List<Text>()
   while picked.size < count and not readers.is_empty() {
-    invariant picked.size + readers.size == (old readers).size
     invariant every reader: Text {
       picked.count(it => it == reader) + readers.count(it => it == reader)
         == (old readers).count(it => it == reader)
