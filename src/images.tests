@@ -1,8 +1,9 @@
 import codec
 import json
 import tasks
-import server/scenarios { kill, Reply, start, TestClient, wait }
-import server/scenarios_disk
+import server/scenarios {
+  becomes_true, count_files_containing, kill, Reply, start, TestClient, wait,
+}
 import ./draft { Draft, ImageName, Picture }
 import ./magazine { Edition }
 import ./samples { at, boat, clue, illustrated_boat, png }
@@ -51,10 +52,12 @@ test "an image is for its puzzle's setter, has to be a picture, and goes with it
     expect sam.get(image).bytes() == png()
 
     expect sam.delete(image).status() == 204 and sam.get(image).status() == 404
-    expect sam.call_with_bytes("PUT", image, png()).status() == 204
-    expect scenarios_disk.disk_store_rows("images").size == 1
+
+    // A file is kept for as long as any row holds it.
+    expect sam.call_with_bytes("PUT", image, concat([png(), "a rye field"])).status() == 204
+    expect count_files_containing("a rye field") > 0
     expect sam.delete("/puzzles/{id}").status() == 204
-    expect scenarios_disk.disk_store_rows("images").size == 0
+    expect becomes_true(1m, () => count_files_containing("a rye field") == 0)
   })
 }
 
