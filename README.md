@@ -2,8 +2,8 @@
 
 An HTTP service for a Swedish crossword magazine. Setters draft grids, and it traces their arrows,
 checks their crossings and reads out their prize phrases. Editors arrange puzzles into issues, with
-warnings about repeats and giveaways. Subscribers get blank grids, and then solutions in later
-issues, but never before a contest has closed.
+warnings about repeats and giveaways. Subscribers get blank grids and enter their contests. They get
+the solutions and the winners in later issues, but never before a contest has closed.
 
 ## Running it
     stet build
@@ -73,6 +73,26 @@ A puzzle that's already in the issue can still be moved or given other days. Nea
 differ in only one square, get nothing but the usual warnings. The same goes for copies that were
 placed before this rule.
 
+## Contests
+A puzzle has a contest if it has a prize and its issue is released. For any other, the routes for
+entries and contests give 404.
+
+An entry has a `phrase`, a `name`, a `town` and a `contact`. The phrase is spelled as an answer is,
+and needs one letter for each numbered square. The others can't be blank or over 200 bytes. After a
+400 for those, an entry gets 403 `not_eligible` if it's from a setter or above, or from the puzzle's
+own setter in any role, and then 409 `contest_closed` from the moment of `closes_at`. An account has
+one entry in each contest, which a later one replaces, and which stands if its role changes.
+
+A draw picks different right entries, or all of them if there are too few, and each has the same
+chance of each place. Its 409s are `contest_open`, `already_drawn` and `no_right_entries`, in that
+order. A drawn contest's solution is printed with `winners`, each with a `place`, a `name` and a
+`town`. Those names and towns are searched for giveaways.
+
+Entries are kept on disk, and only winners in memory. With 1.3 million entries, the server starts in
+about 70 MB, and draws a contest of 300,000 in 0.1 seconds. The store holds up to 350 MB of disk in
+reserve. Data from before there were entries opens as it is, but an older build then can't open it
+again, so take a backup first.
+
 ## Routes
 Each role may do all that the ones above it in this table may. Lists take `limit`, and `from`, which
 is the `next` of the page before. An error is `{"error": code, "message": …}`.
@@ -80,8 +100,9 @@ is the `next` of the page before. An error is `{"error": code, "message": …}`.
 | Role | Route | What it does |
 |-|-|-|
 | anyone | `POST /join`, `/login`, `/logout` | The first two take a `name` and a `password`. Someone who joins is a `visitor` |
-| subscriber | `GET /magazine`, `/magazine/:id` | Released issues, with blank grids, deadlines and solutions |
+| subscriber | `GET /magazine`, `/magazine/:id` | Released issues, with blank grids, deadlines, solutions and winners |
 | | `GET /magazine/puzzles/:puzzle/images/:name` | A picture's image. In the magazine, its `image` and `:name` are its position in `pictures`, counted from 1, and never the setter's name for it |
+| | `PUT`, `GET /magazine/puzzles/:puzzle/entry` | The caller's own entry, with its `phrase` as bare capitals, and `entered_at`. Neither says whether it's right |
 | setter | `POST`, `GET /puzzles`; `GET`, `PUT`, `DELETE /puzzles/:id` | Their own drafts. Editors have everyone's |
 | | `PUT`, `GET`, `DELETE /puzzles/:id/images/:name` | A PNG, JPEG or WebP of up to 20 MiB, sent as the body. It goes out as it was uploaded, with its metadata, such as a title, keywords or a place. Only its first bytes are checked, so a damaged one isn't noticed |
 | editor | `POST`, `GET /issues`; `GET`, `PATCH`, `DELETE /issues/:id` | An issue has a `title` and `planned_at`. `PATCH` renames it |
@@ -89,7 +110,10 @@ is the `next` of the page before. An error is `{"error": code, "message": …}`.
 | | `PUT`, `DELETE /issues/:id/solutions/:puzzle` | Plans a solution, if its contest will have closed |
 | | `GET /issues/:id/warnings` | `prize_giveaways`, `answer_giveaways` and `repeats` |
 | | `POST /issues/:id/postpone` | Takes a later `planned_at`. The reply's `solutions_elsewhere` rechecks each solution that refers to the issue, and those that are now too early have `held` |
-| | `POST /issues/:id/release` | Releases an issue that's due, unless one of its solutions is held. If it has any `prize_giveaways`, it gets 409 `prize_in_print`, unless a body such as `{"allow": ["SÖT"]}` lists the `words` of every one, exactly as the warnings give them |
+| | `POST /issues/:id/release` | Releases an issue that's due, unless one of its solutions is held. Next, it gets 409 `not_drawn` if a solution's contest has a right entry but no draw. If it has any `prize_giveaways`, it gets 409 `prize_in_print`, unless a body such as `{"allow": ["SÖT"]}` lists the `words` of every one, exactly as the warnings give them |
+| | `GET /contests/:puzzle` | `closes_at`, the counts `entries` and `right`, and `winners`, each with a `place`, `name`, `town` and `contact` |
+| | `POST /contests/:puzzle/draw` | Takes a number of `winners` (1 to 100), and replies with the contest |
+| | `PATCH /contests/:puzzle/winners/:place` | Changes a winner's `name`, `town` or both, but not their entry, and replies with the contest. Once the solution is released, it gets 409 `released` |
 | | `GET /members`, `PUT /members/:id/role` | Gives someone of a lower role a `role`, up to one's own |
 | publisher | | The same, and can also demote an editor |
 
@@ -98,10 +122,11 @@ an upload gets 403 `over_quota`. An image stops counting when it's replaced or d
 puzzle is released.
 
 Apart from that, the unfinished uploads to a setter's puzzles may take 1 GiB together. One that
-would go past it gets 503, and can be sent again when others have ended.
+would go past it gets 503, and can be sent again when others have ended. One that doesn't give its
+size counts as 20 MiB.
 
 A release takes about 8 seconds to search the largest issue, with 100,000 clues of 100 words each.
-Other writes only wait for that if the issue or the open contests change meanwhile.
+Other writes only wait for that if the issue, its winners or the open contests change meanwhile.
 
 ## What's proved
 The proofs trust the store's library, and say nothing of a call that panics. Those about a reply are
@@ -147,6 +172,19 @@ result as JSON, is only tested.
 - The search for a copy that should keep a puzzle out misses none. That it stops no other puzzle is
   only tested.
 
+**Contests**
+- No route can save an entry except for the subscriber who sends it, who isn't the puzzle's setter.
+  None can save one unless the puzzle's issue is released and its contest's days haven't run out, nor
+  once it's drawn or its solution is released. None can remove one.
+- No route can draw a contest before it closes, or afterward change who won or in which order.
+- Picking from a list of readers gives as many as were asked for, or all of them, and nobody more
+  often than they're listed. Finding and counting the right entries is only tested, and so is that
+  each has the same chance.
+- A printed solution has winners just if its contest was drawn, and they're the stored ones, in
+  order, with their names and towns.
+- That a good entry, draw or change of a winner is accepted, and how a bad one is refused, is only
+  tested, in part against a model.
+
 **Secrecy**
 - A stored draft is opened only for its setter or an editor, to print the blank or the solution that
   a released issue lists, or by the store's rules, which show it to nobody.
@@ -154,16 +192,23 @@ result as JSON, is only tested.
   issue is released and has its solution. Nor do they change which printed image is sent or refused.
 - Nothing in a draft makes a difference to the reply or refusal for `GET /puzzles/:id`, except for
   its setter and the editors.
+- A puzzle's answers make no difference to how an entry for it is accepted or refused.
+- A stored entry is opened only for its reader or an editor, or by the store's rules. It makes no
+  difference to what another reader gets when they ask for their own.
+- No entry makes a difference to `GET /magazine/:id`. Nor do a contest's winners, unless that issue
+  is released and has its solution.
 - For the other routes, including lists and writes, that's only tested, by comparing two runs with
-  different answers. Nothing checks how long a reply takes.
+  different answers, and two with different entries. Nothing checks how long a reply takes.
 
 **Checked on every change,** which is refused otherwise: a puzzle and its solution are each in one
 issue at most, and a solution names the issue that has its puzzle. Only editors change issues, and
 only they or its setter change a draft. The numbers of issues, puzzles, solutions and images stay
 within their limits. No puzzle is put in an issue if the search finds a copy that should keep it out.
+Every winner is a different account whose entry is right. Only editors draw or change winners, and
+not once the solution is released. No solution is released undrawn if a right entry is counted for it.
 
 **Only tested,** besides what's named above: the other checks on layout, which problems a faulty
 draft is told of, the counts in the list of issues, warnings, roles, who may fetch a draft's image,
 requests that race, and that what was acknowledged survives a crash. So are the refusal of a release
-whose prize giveaways weren't allowed, a setter's 1 GiB of images, and that images' names change
-nothing else that a subscriber gets, besides the blank.
+whose prize giveaways weren't allowed, a setter's 1 GiB of images and 1 GiB of unfinished uploads,
+and that images' names change nothing else that a subscriber gets, besides the blank.
