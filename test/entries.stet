@@ -14,7 +14,8 @@ import /src/draft { Draft }
 import /src/issue { Issue, Placement }
 import /src/state { EntryIndexes }
 
-// Three of the server's tables, without its rules.
+// Three of the server's tables, without its rules. Don't record them with `stet accept`, though
+// check suggests it: the server would then take this data for a later release's, and refuse it.
 type Tables {
   puzzles: store.Table<Text, Private<Draft>> = store.Table(),
   issues: store.Table<Text, Issue> = store.Table(),
