@@ -125,7 +125,7 @@ Apart from that, the unfinished uploads to a setter's puzzles may take 1 GiB tog
 would go past it gets 503, and can be sent again when others have ended. One that doesn't give its
 size counts as 20 MiB.
 
-A release takes about 8 seconds to search the largest issue, with 100,000 clues of 100 words each.
+A release takes about 10 seconds to search the largest issue, with 100,000 clues of 100 words each.
 Other writes only wait for that if the issue, its winners or the open contests change meanwhile.
 
 ## What's proved
