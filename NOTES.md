@@ -1,7 +1,9 @@
 # Notes
 
 ## Open questions
-None.
+- Should a winner who withdraws before the solution is released still be printed by name and town?
+  The ticket for withdrawals doesn't mention winners. For now they are, since who won never changes
+  (rule 10), and an editor can change the name and town until the release.
 
 ## Rules that must always hold
 1. Every letter square of a printed puzzle belongs to a clued answer.
@@ -19,6 +21,9 @@ None.
     drawn once, after it closes, and who won never changes.
 11. Only its reader and the editors can learn anything in an entry, except a winner's name and town
     once the solution is released.
+12. Only its own reader can remove an entry, and that changes no other entry.
+13. An entry that has been withdrawn is never picked in a later draw, and doesn't come back after a
+    restart. Its contact is in no reply.
 
 ## Other rules
 - An answer may have spaces and hyphens, which take no square. É counts as E. Any other character
@@ -37,6 +42,11 @@ None.
 - An entry's phrase isn't held to an answer's 300 bytes, since a prize phrase can be longer.
 - A contest that's drawn, or whose solution is released, takes no entries even if the clock is set
   back.
+- A winner can withdraw their entry. They keep their place, name and town, but have no `contact`, and
+  nobody is drawn in their stead.
+- A write that's repeated under its `idempotency-key` shows no withdrawn contact. A reader's writes
+  from before their withdrawal get 409 `already_done`, and a draw or a change of a winner gets its
+  first reply without that contact.
 - A bad body for a draw or a change of a winner gets 400 after any 404, and before any 409. A change
   needs a `name` or a `town`, which have an entry's limits and can't be null.
 - A solution whose contest has a right entry isn't released until it's drawn. The refusal names every
