@@ -40,6 +40,8 @@ pub fn Boat.enter(self, reader: TestClient, phrase: Str) -> Reply {
   reader.put(entry_path(@id), form(phrase, reader.name, contact: "{reader.name}@example.com"))
 }
 
+pub fn Boat.withdraw(self, reader: TestClient) -> Reply { reader.delete(entry_path(@id)) }
+
 pub fn Boat.report(self) -> Reply { @editor.get("/contests/{@id}") }
 
 pub fn Boat.draw(self, winners: Int) -> Reply {

@@ -16,7 +16,8 @@ pub fn add_routes(edit router: http.Router<Text>) {
   router.write("PATCH /contests/:puzzle/winners/:place", correct)
 }
 
-data PlacedWinner { place: Int, name: Text, town: Text, contact: Text }
+// A winner who has withdrawn their entry has no `contact`.
+data PlacedWinner { place: Int, name: Text, town: Text, contact: Text? }
 data Report is Json { closes_at: Moment, entries: Int, right: Int, winners: List<PlacedWinner> }
 
 fn report(state: State, viewer: Viewer, contest: Contest) -> Report {
@@ -28,14 +29,10 @@ fn report(state: State, viewer: Viewer, contest: Contest) -> Report {
     right: state.count_right(puzzle, access.puzzle(state, viewer, puzzle).draft),
     winners: List.filled_by(winners.size, i => {
       Winner { reader, name, town } = winners[i]
-      contact = entry_of(state, viewer, puzzle, reader).contact
+      contact = access.entry(state, viewer, puzzle, reader)?.contact
       PlacedWinner { place: i + 1, name, town, contact }
     }),
   }
-}
-
-fn entry_of(state: State, editor: Viewer, puzzle: Str, reader: Str) -> Entry {
-  access.entry(state, editor, puzzle, reader) else panic("a winner has an entry")
 }
 
 fn show(editor: Editor, request: Request, puzzle: Str) -> Report {
@@ -70,7 +67,8 @@ fn pick_winners(state: State, viewer: Viewer, puzzle: Str, count: WinnerCount) -
   }
 
   pick(readers, count).map(reader => {
-    Entry { name, town, .. } = entry_of(state, viewer, puzzle, reader)
+    Entry { name, town, .. } =
+      access.entry(state, viewer, puzzle, reader) else panic("the index found their entry")
     Winner { reader, name, town }
   })
 }

@@ -71,7 +71,7 @@ test "a closed contest is drawn once, among its right entries, whatever their re
     drawn = boat.draw(3)
     winners = json.decode_strict<Report>(drawn.body).winners
     expect drawn.status() == 200 and winners.map(winner => winner.place) == [1, 2]
-    expect winners.map(winner => "{winner.name} {winner.town} {winner.contact}").sorted()
+    expect winners.map(winner => "{winner.name} {winner.town} {winner.contact else ""}").sorted()
       == ["ann Mora ann@example.com", "bo Mora bo@example.com"]
 
     power_loss()

@@ -1,7 +1,7 @@
-// The routes by which readers enter a contest.
+// The routes by which readers enter a contest, and withdraw from it.
 import error
 import json { Json }
-import server/http { Request, Response }
+import server/http { Request, Response, SignedIn }
 import server/private_rows { Private }
 import server/verbs { Verbs }
 import ./access { Subscriber, Viewer }
@@ -13,6 +13,7 @@ import ./wording { LegibleLine }
 pub fn add_routes(edit router: http.Router<Text>) {
   router.write("PUT /magazine/puzzles/:puzzle/entry", enter)
   router.read("GET /magazine/puzzles/:puzzle/entry", show)
+  router.write("DELETE /magazine/puzzles/:puzzle/entry", withdraw)
 }
 
 pub data Form is Json { phrase: Text, name: LegibleLine, town: LegibleLine, contact: LegibleLine }
@@ -71,4 +72,17 @@ fn show(subscriber: Subscriber, request: Request, puzzle: Str) -> Entry {
 
 pub fn own_entry(state: State, viewer: Viewer, puzzle: Str) -> Entry {
   error.found(access.entry(state, viewer, puzzle, viewer.id))
+}
+
+// This needs no role, since many who ask have stopped subscribing.
+fn withdraw(caller: SignedIn<Text>, request: Request, puzzle: Str) -> Response {
+  database.write(request, caller, (state, tx) => {
+    remove_own_entry(edit state, access.writer_for(tx), puzzle)
+    http.empty(204)
+  })
+}
+
+fn remove_own_entry(edit state: State, viewer: Viewer, puzzle: Str) {
+  _ = own_entry(state, viewer, puzzle)
+  state.entries.remove((puzzle, viewer.id))
 }

@@ -406,17 +406,25 @@ pub State is saved_state.Stored {
 
 inline fn entry_rules(before: State, after: State, edit tx: Tx) {
   by_its_reader = after.entries.all_changes(before.entries, ((puzzle, reader), _, now) => {
+    saved = now else return true
     reader == tx.user_id
-      and now?.owner == reader
+      and saved.owner == reader
       and tx.role == Role.subscriber.rank
       and before.puzzles.get(puzzle)?.owner != reader
   })
 
-  kept_by_its_reader =
-    tx.keeps_rule("an entry is an eligible reader's own, and stays", by_its_reader)
+  kept_by_its_reader = tx.keeps_rule("an entry is an eligible reader's own", by_its_reader)
   proved require kept_by_its_reader
 
-  in_time = after.entries.all_changes(before.entries, ((puzzle, _), _, _) => {
+  removed_own = after.entries.all_changes(
+    before.entries,
+    ((_, reader), _, now) => now is not none or reader == tx.user_id,
+  )
+  kept_removed_own = tx.keeps_rule("only its reader removes an entry", removed_own)
+  proved require kept_removed_own
+
+  in_time = after.entries.all_changes(before.entries, ((puzzle, _), _, now) => {
+    if now is none { return true }
     before.contest(puzzle) is some(contest)
       and tx.now < contest.closes_at
       and not after.winners.has(puzzle)
@@ -463,7 +471,9 @@ inline fn winner_rules(before: State, after: State, edit tx: Tx) {
   kept_same_readers = tx.keeps_rule("who won never changes", same_readers)
   proved require kept_same_readers
 
-  all_right = after.winners.all_changes(before.winners, (puzzle, _, now) => {
+  // This is tested at the draw, since a winner may withdraw their entry afterward.
+  all_right = after.winners.all_changes(before.winners, (puzzle, was, now) => {
+    if was is not none { return true }
     readers = opened(now else return true).map(winner => winner.reader)
     Set.of(readers).size == readers.size and after.are_all_right(puzzle, readers)
   })

@@ -282,16 +282,14 @@ fn enter(edit state: State, reader: Str, phrase: Str = "GRÖTÄR") {
   state.entries.put(("p", reader), Private(reader, entry))
 }
 
-test "an entry is an eligible reader's own, and stays" {
+test "an entry is an eligible reader's own" {
   var before = with_contest(today)
   enter(edit before, "ann", "GRÖTEN")
   expect broken_rule(before, "ann", :subscriber, state => enter(edit state, "ann")) is none
 
-  rule = "an entry is an eligible reader's own, and stays"
+  rule = "an entry is an eligible reader's own"
   expect broken_rule(before, "bo", :subscriber, state => enter(edit state, "ann")) == rule
   expect broken_rule(before, "sam", :subscriber, state => enter(edit state, "sam")) == rule
-  expect broken_rule(before, "ann", :subscriber, state => state.entries.remove(("p", "ann")))
-    == rule
   role = each(Role.visitor, Role.setter, Role.editor)
   expect broken_rule(before, "ann", role, state => enter(edit state, "ann")) == rule
 }
@@ -325,6 +323,13 @@ fn with_entries(released_at: Moment? = today - 24h * 14) -> State {
   state
 }
 
+test "only its reader removes an entry, in any role and at any time" {
+  (before, role) = (with_entries(each(today, today - 24h * 14)), each(Role.all))
+  expect broken_rule(before, "ann", role, state => state.entries.remove(("p", "ann"))) is none
+  expect broken_rule(before, each("bo", ""), role, state => state.entries.remove(("p", "ann")))
+    == "only its reader removes an entry"
+}
+
 test "only an editor draws a contest, and not before it closes" {
   expect broken_rule(with_entries(), "eva", :editor, state => draw(edit state, ["bo", "ann"]))
     is none
@@ -340,6 +345,18 @@ test "every winner is a different reader whose entry is right" {
   second = each("ann", "cia", "dan")
   expect broken_rule(with_entries(), "eva", :editor, state => draw(edit state, ["ann", second]))
     == "every winner is a different reader whose entry is right"
+}
+
+test "a reader who has withdrawn can't be drawn, but stays a winner if they already were" {
+  var before = with_entries()
+  before.entries.remove(("p", "ann"))
+  expect broken_rule(before, "eva", :editor, state => draw(edit state, ["ann"]))
+    == "every winner is a different reader whose entry is right"
+
+  draw(edit before, ["ann"])
+  expect broken_rule(before, "eva", :editor, state => draw(edit state, ["ann"], "Orsa")) is none
+  expect broken_rule(before, "eva", :editor, state => draw(edit state, ["bo"]))
+    == "who won never changes"
 }
 
 test "who won never changes" {

@@ -1,0 +1,170 @@
+// Scenes in which readers withdraw their entries.
+import server/scenarios { anonymous, power_loss, start, TestClient }
+import ./contests { Boat, change_role, entry_path, form }
+import ./samples { one_word }
+import ./scenes {
+  add_issue, add_to_issue, in_magazine, member, set_clock, try_release, with_server,
+}
+
+with scenarios
+
+// Returns a new subscriber who has entered.
+fn entrant(boat: Boat, name: Str, phrase: Str) -> TestClient {
+  reader = member(name, "subscriber")
+  expect boat.enter(reader, phrase).status() == 200
+  reader
+}
+
+// The contest's `entries` and `right`.
+fn counts(boat: Boat) -> (Int, Int) {
+  report = boat.report()
+  (report.int_at("entries"), report.int_at("right"))
+}
+
+test "a withdrawn entry is gone for good and isn't drawn, and the others stand" {
+  with_server(() => {
+    boat = Boat()
+    (ann, path) = (entrant(boat, "ann", "söt"), entry_path(boat.id))
+    others = [entrant(boat, "bo", "söt"), entrant(boat, "cia", "sot")]
+    theirs = others.map(other => other.get(path).body)
+
+    withdrawn = boat.withdraw(ann)
+    expect withdrawn.status() == 204 and withdrawn.body == ""
+    for _ in 0..2 {
+      expect ann.get(path).status() == 404 and boat.withdraw(ann).status() == 404
+      expect counts(boat) == (2, 1) and others.map(other => other.get(path).body) == theirs
+      power_loss()
+      start([])
+    }
+
+    boat.close()
+    drawn = boat.draw(3)
+    expect drawn.int_at("winners.size") == 1 and drawn.text_at("winners.0.name") == "bo"
+  })
+}
+
+test "a reader who has withdrawn can enter again while the contest is open" {
+  with_server(() => {
+    boat = Boat()
+    ann = entrant(boat, "ann", "sot")
+    expect boat.withdraw(ann).status() == 204
+    expect ann.put(entry_path(boat.id), form("söt", contact: "Box 2")).status() == 200
+    expect counts(boat) == (1, 1)
+
+    boat.close()
+    expect boat.draw(1).json_at("winners")
+      == `[{"place":1,"name":"Ann","town":"Mora","contact":"Box 2"}]`
+  })
+}
+
+test "a contest whose only right entry is withdrawn is like one that nobody got right" {
+  with_server(() => {
+    boat = Boat()
+    ann = entrant(boat, "ann", "söt")
+    boat.close()
+    expect try_release(boat.editor, boat.second).text_at("error") == "not_drawn"
+
+    expect boat.withdraw(ann).status() == 204
+    expect boat.enter(ann, "söt").text_at("error") == "contest_closed"
+    expect boat.draw(1).text_at("error") == "no_right_entries"
+    expect try_release(boat.editor, boat.second).status() == 200
+    expect not ann.get(in_magazine(boat.second)).json_at("solutions.0").contains("winners")
+  })
+}
+
+test "anyone who's signed in can withdraw their own entry, whatever their role is now" {
+  with_server(() => {
+    boat = Boat()
+    (ann, bo, cia) =
+      (entrant(boat, "ann", "söt"), entrant(boat, "bo", "söt"), entrant(boat, "cia", "söt"))
+    change_role("bo", "visitor")
+    change_role("cia", "setter")
+    expect bo.get(entry_path(boat.id)).status() == 403 and boat.enter(bo, "söt").status() == 403
+
+    for reader in [bo, cia] { expect boat.withdraw(reader).status() == 204 }
+    expect boat.withdraw(boat.editor).status() == 404
+    expect boat.withdraw(anonymous()).status() == 401
+    expect counts(boat) == (1, 1) and ann.get(entry_path(boat.id)).text_at("name") == "ann"
+  })
+}
+
+test "a withdrawal leaves the reader's entry in another contest alone" {
+  with_server(() => {
+    boat = Boat()
+    (ann, issue) = (entrant(boat, "ann", "söt"), add_issue(boat.editor, "2027-03-01"))
+    other = entry_path(add_to_issue(boat.editor, issue, one_word("ÅS")))
+    expect try_release(boat.editor, issue).status() == 200
+    entered = ann.put(other, form("ås"))
+
+    expect boat.withdraw(ann).status() == 204
+    expect entered.status() == 200 and ann.get(other).body == entered.body
+  })
+}
+
+test "a caller with no entry gets the same 404, whatever the puzzle is" {
+  with_server(() => {
+    (boat, vera) = (Boat(), member("vera", "visitor"))
+    _ = entrant(boat, "ann", "söt")
+    eva = boat.editor
+    (released, planned) = (add_issue(eva, "2027-03-01"), add_issue(eva, "2027-03-01"))
+    ids = [
+      boat.id,
+      add_to_issue(eva, released, samples.varied(samples.boat(), 'L')),
+      add_to_issue(eva, planned, one_word("ÅS")),
+      "a".repeat(4_000),  // A whole path may have 4,096 bytes.
+    ]
+    expect try_release(eva, released).status() == 200
+
+    unknown = vera.delete(entry_path("unknown"))
+    expect unknown.status() == 404
+    for id in ids {
+      refused = vera.delete(entry_path(id))
+      expect refused.status() == 404 and refused.body == unknown.body
+    }
+  })
+}
+
+test "an entry can be withdrawn after its solution is released" {
+  with_server(() => {
+    boat = Boat()
+    (_, cia) = (entrant(boat, "ann", "söt"), entrant(boat, "cia", "sot"))
+    boat.close()
+    expect boat.draw(1).status() == 200 and try_release(boat.editor, boat.second).status() == 200
+
+    set_clock(boat.closes_at + 24h * 7)
+    expect boat.withdraw(cia).status() == 204 and counts(boat) == (1, 1)
+  })
+}
+
+test "a winner who withdraws keeps their place with no contact, and can still be corrected" {
+  with_server(() => {
+    boat = Boat()
+    ann = entrant(boat, "ann", "söt")
+    boat.close()
+    expect boat.draw(1).status() == 200
+
+    expect boat.withdraw(ann).status() == 204
+    expect ann.get(entry_path(boat.id)).status() == 404 and counts(boat) == (0, 0)
+    expect boat.report().json_at("winners") == `[{"place":1,"name":"ann","town":"Mora"}]`
+    expect boat.draw(1).text_at("error") == "already_drawn"
+
+    corrected = `[{"place":1,"name":"A.","town":"Mora"}]`
+    expect boat.correct("1", `{"name":"A."}`).json_at("winners") == corrected
+    expect try_release(boat.editor, boat.second).status() == 200
+    expect ann.get(in_magazine(boat.second)).json_at("solutions.0.winners") == corrected
+  })
+}
+
+test "a printed winner who withdraws changes nothing that was released" {
+  with_server(() => {
+    boat = Boat()
+    ann = entrant(boat, "ann", "söt")
+    boat.close()
+    expect boat.draw(1).status() == 200 and try_release(boat.editor, boat.second).status() == 200
+    printed = ann.get(in_magazine(boat.second))
+
+    expect boat.withdraw(ann).status() == 204
+    expect boat.report().json_at("winners") == printed.json_at("solutions.0.winners")
+    expect ann.get(in_magazine(boat.second)).body == printed.body
+  })
+}
