@@ -41,10 +41,26 @@ fn show(editor: Editor, request: Request, puzzle: Str) -> Report {
   })
 }
 
+// A repeated write gets the report that was stored for the first, and a winner may have withdrawn
+// since. Nothing else can change the contact at a place.
+fn without_withdrawn_contacts(
+  take response: Response,
+  editor: Editor,
+  request: Request,
+  puzzle: Str,
+) -> Response {
+  if not response.is_repeat { return response }
+  body = response.bytes() else panic("a report has no token in it")
+  var stored = json.decode<Report>(body) catch _ { panic("only a report is stored") }
+  current = show(editor, request, puzzle)
+  for edit winner in stored.winners { winner.contact = current.winners[winner.place - 1].contact }
+  http.json_of(200, stored).as_repeat()
+}
+
 data Drawing is Json { winners: WinnerCount }
 
 fn draw(editor: Editor, request: Request, puzzle: Str, drawing: http.Later<Drawing>) -> Response {
-  database.write(request, editor.caller, (state, tx) => {
+  response = database.write(request, editor.caller, (state, tx) => {
     (viewer, contest) = (access.writer_for(tx), error.found(state.contest(puzzle)))
     count = drawing.read().winners
     if tx.now < contest.closes_at {
@@ -58,6 +74,8 @@ fn draw(editor: Editor, request: Request, puzzle: Str, drawing: http.Later<Drawi
     state.winners.insert(puzzle, Private(editors, pick_winners(state, viewer, puzzle, count)))
     http.json_of(200, report(state, viewer, contest))
   })
+
+  without_withdrawn_contacts(response, editor, request, puzzle)
 }
 
 fn pick_winners(state: State, viewer: Viewer, puzzle: Str, count: WinnerCount) -> List<Winner> {
@@ -93,7 +111,7 @@ fn correct(
   place: Int,
   correction: http.Later<Correction>,
 ) -> Response {
-  database.write(request, editor.caller, (state, tx) => {
+  response = database.write(request, editor.caller, (state, tx) => {
     (viewer, contest) = (access.writer_for(tx), error.found(state.contest(puzzle)))
     winners = access.winners(state, viewer, puzzle)
     if not (1 <= place <= winners.size) { fail error.not_found() }
@@ -110,4 +128,6 @@ fn correct(
     state.winners.put(puzzle, corrected(winners, place - 1, sent))
     http.json_of(200, report(state, viewer, contest))
   })
+
+  without_withdrawn_contacts(response, editor, request, puzzle)
 }

@@ -78,6 +78,9 @@ pub fn own_entry(state: State, viewer: Viewer, puzzle: Str) -> Entry {
 fn withdraw(caller: SignedIn<Text>, request: Request, puzzle: Str) -> Response {
   database.write(request, caller, (state, tx) => {
     remove_own_entry(edit state, access.writer_for(tx), puzzle)
+
+    // Otherwise a repeat of the request that made the entry would still show it.
+    tx.withhold_stored_responses(tx.user_id)
     http.empty(204)
   })
 }

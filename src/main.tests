@@ -11,7 +11,7 @@ import ./contests { entry_path, form }
 import ./draft { Draft }
 import ./samples { boat, illustrated_boat, one_word, png, prize_boat, varied }
 import ./scenes {
-  add_issue, add_puzzle, add_to_issue, go_to, in_magazine, member, publisher, signed_in,
+  add_issue, add_puzzle, add_to_issue, go_to, in_magazine, keyed, member, publisher, signed_in,
   try_postpone, try_release, try_solution, with_server,
 }
 
@@ -184,8 +184,6 @@ test "setting the clock back takes back no solution, and lets none out early" {
     expect try_solution(pia, overdue, plain).text_at("error") == "not_later"
   })
 }
-
-fn keyed(client: TestClient, key: Str) -> TestClient { client.with_header("idempotency-key", key) }
 
 test "whatever fails, an acknowledged release is kept, and a retried draft is saved once" {
   set_time_limit(5m)

@@ -32,6 +32,10 @@ pub fn signed_in(name: Str) -> TestClient {
 
 pub fn publisher() -> TestClient { signed_in("pia") }
 
+pub fn keyed(client: TestClient, key: Str) -> TestClient {
+  client.with_header("idempotency-key", key)
+}
+
 // Returns the new member's id.
 pub fn sign_up(name: Str) -> Text {
   anonymous().post("/join", "name={name}&password={name}+password", :form).text_at("id")

@@ -3,7 +3,7 @@ import server/scenarios { anonymous, power_loss, start, TestClient }
 import ./contests { Boat, change_role, entry_path, form }
 import ./samples { one_word }
 import ./scenes {
-  add_issue, add_to_issue, in_magazine, member, set_clock, try_release, with_server,
+  add_issue, add_to_issue, in_magazine, keyed, member, set_clock, try_release, with_server,
 }
 
 with scenarios
@@ -166,5 +166,58 @@ test "a printed winner who withdraws changes nothing that was released" {
     expect boat.withdraw(ann).status() == 204
     expect boat.report().json_at("winners") == printed.json_at("solutions.0.winners")
     expect ann.get(in_magazine(boat.second)).body == printed.body
+  })
+}
+
+test "repeating a withdrawn entry's request neither shows it nor brings it back" {
+  with_server(() => {
+    (boat, ann) = (Boat(), member("ann", "subscriber"))
+    entered = boat.enter(keyed(ann, "enter"), "söt")
+    expect entered.status() == 200 and boat.enter(keyed(ann, "enter"), "söt").body == entered.body
+
+    if each(false, true) { scenarios.move_clock(-1h) }
+    expect boat.withdraw(ann).status() == 204
+    expect boat.enter(keyed(ann, "enter"), "söt").text_at("error") == "already_done"
+    expect counts(boat) == (0, 0)
+
+    power_loss()
+    start([])
+    again = ann.put(entry_path(boat.id), form("sot", contact: "Box 2"))
+    expect boat.enter(keyed(ann, "enter"), "söt").text_at("error") == "already_done"
+    expect again.status() == 200 and ann.get(entry_path(boat.id)).body == again.body
+  })
+}
+
+test "a withdrawal and the entry after it can each be repeated, and that entry stands" {
+  with_server(() => {
+    boat = Boat()
+    ann = entrant(boat, "ann", "sot")
+    for _ in 0..2 {
+      expect boat.withdraw(keyed(ann, "withdraw")).status() == 204
+      expect boat.enter(keyed(ann, "enter"), "söt").status() == 200 and counts(boat) == (1, 1)
+    }
+  })
+}
+
+test "a repeated draw or correction gets its first reply, without a contact that's been withdrawn" {
+  with_server(() => {
+    boat = Boat()
+    (ann, _) = (entrant(boat, "ann", "söt"), entrant(boat, "bo", "söt"))
+    pias = Boat { ..boat, editor: keyed(boat.editor, "draw") }
+    evas = Boat { ..boat, editor: keyed(member("eva", "editor"), "correct") }
+    boat.close()
+    (drawn, corrected) = (pias.draw(2).body, evas.correct("1", `{"town":"Orsa"}`).body)
+    expect boat.correct("2", `{"town":"Sveg"}`).status() == 200
+    expect pias.draw(2).body == drawn and evas.correct("1", `{"town":"Orsa"}`).body == corrected
+
+    hers = `,"contact":"ann@example.com"`
+    expect drawn.contains(hers) and corrected.contains(hers)
+    expect boat.withdraw(ann).status() == 204
+    expect pias.draw(2).body == drawn.replace(hers, "")
+    expect evas.correct("1", `{"town":"Orsa"}`).body == corrected.replace(hers, "")
+
+    // Being given a role withholds her stored replies.
+    change_role("eva", "editor")
+    expect evas.correct("1", `{"town":"Orsa"}`).text_at("error") == "already_done"
   })
 }
