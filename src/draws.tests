@@ -314,6 +314,7 @@ type Few = Int where 1 <= it <= 3
 
 type Step =
   | enter(WhichReader, is_right: Bool)
+  | withdraw(WhichReader)
   | move_clock(is_late: Bool)
   | draw(Few)
   | correct(place: Few)
@@ -349,6 +350,12 @@ fn Model.take_step(edit self, boat: Boat, step: Step) {
       if is_accepted(reply, [(@is_late or is_drawn or @is_released, "contest_closed")]) {
         @sent[readers[which]] = is_right
       }
+    }
+    :withdraw(which) => {
+      name = readers[which]
+      had_entry = @sent.swap_remove(name) is not none
+      expect boat.withdraw(signed_in(name)).status() == if had_entry { 204 } else { 404 }
+      if edit @winners.first_where(it => it.name == name) is some(winner) { winner.contact = none }
     }
     :move_clock(is_late) => {
       set_clock(if is_late { boat.closes_at } else { boat.closes_at - 1h })
@@ -392,7 +399,7 @@ fn Model.take_step(edit self, boat: Boat, step: Step) {
 
 test "a contest follows a plain model, even if the clock goes back" (
   early: [Bool?; 3],
-  steps: [Step; 12],
+  steps: [Step; 14],
 ) {
   set_time_limit(5m)
   with_server(() => {

@@ -1,4 +1,5 @@
 // Scenes in which readers withdraw their entries.
+import tasks
 import server/scenarios { anonymous, power_loss, start, TestClient }
 import ./contests { Boat, change_role, entry_path, form }
 import ./samples { one_word }
@@ -219,5 +220,39 @@ test "a repeated draw or correction gets its first reply, without a contact that
     // Being given a role withholds her stored replies.
     change_role("eva", "editor")
     expect evas.correct("1", `{"town":"Orsa"}`).text_at("error") == "already_done"
+  })
+}
+
+test "a withdrawal that races the draw either comes first, or leaves a winner with no contact" {
+  with_server(() => {
+    boat = Boat()
+    ann = entrant(boat, "ann", "söt")
+    boat.close()
+    (withdrawn, drawn) =
+      simulate(only: [], () => tasks.all(() => boat.withdraw(ann), () => boat.draw(1)))
+
+    expect withdrawn.status() == 204 and counts(boat) == (0, 0)
+    winners = boat.report().json_at("winners")
+    if drawn.status() == 200 {
+      expect drawn.int_at("right") == 1 and winners == `[{"place":1,"name":"ann","town":"Mora"}]`
+    } else {
+      expect drawn.text_at("error") == "no_right_entries" and winners == "[]"
+    }
+  })
+}
+
+test "whatever fails, an entry whose withdrawal was acknowledged stays gone, and no other is lost" {
+  set_time_limit(5m)
+  with_server(() => {
+    boat = Boat()
+    (ann, bo) = (entrant(boat, "ann", "söt"), entrant(boat, "bo", "söt"))
+    withdrawn = simulate(() => boat.withdraw(ann))
+    power_loss()
+    start([])
+
+    expect bo.get(entry_path(boat.id)).text_at("name") == "bo"
+    is_gone = ann.get(entry_path(boat.id)).status() == 404
+    expect counts(boat) == if is_gone { (1, 1) } else { (2, 2) }
+    if withdrawn.end is :status(204) { expect is_gone }
   })
 }
