@@ -21,6 +21,16 @@ data PlacedWinner { place: Int, name: Text, town: Text, contact: Text? }
 data Report is Json { closes_at: Moment, entries: Int, right: Int, winners: List<PlacedWinner> }
 
 fn report(state: State, viewer: Viewer, contest: Contest) -> Report {
+  // Every winner is listed, and one whose entry is gone has no contact.
+  claim if succeeds {
+    drawn = access.stored_winners(state, contest.puzzle) else []
+    result.winners.size == drawn.size and every i, winner in drawn {
+      if state.entries.row((contest.puzzle, winner.reader)) is none {
+        result.winners[i].contact is none
+      }
+    }
+  }
+
   Contest { puzzle, closes_at, .. } = contest
   winners = access.winners(state, viewer, puzzle)
   Report {

@@ -86,6 +86,13 @@ fn withdraw(caller: SignedIn<Text>, request: Request, puzzle: Str) -> Response {
 }
 
 fn remove_own_entry(edit state: State, viewer: Viewer, puzzle: Str) {
+  // No role, deadline or draw stands in the way. With no entry, it's refused.
+  claim if (old state.entries).row((puzzle, viewer.id))?.owner == viewer.id { succeeds }
+  claim if (old state.entries).row((puzzle, viewer.id)) is none { fails }
+
+  claim if succeeds { state.entries.row((puzzle, viewer.id)) is none }
+  claim state.entries.differs_only_at(old state.entries, (puzzle, viewer.id))
+
   _ = own_entry(state, viewer, puzzle)
   state.entries.remove((puzzle, viewer.id))
 }

@@ -139,14 +139,15 @@ pub fn own_entry_hides_others(
   proof_only(identical(first, second))
 }
 
-// GET /magazine/:id, before and after any entry. The same goes for a draw or a change of a winner,
-// unless the issue is released and has that puzzle's solution.
+// GET /magazine/:id, before and after any entry is sent or withdrawn. The same goes for a draw or a
+// change of a winner, unless the issue is released and has that puzzle's solution.
 pub fn edition_hides_entries(
   edit state: State,
   caller: SignedIn<Text>,
   id: Str,
   puzzle: Str,
   entry: Private<Entry>,
+  is_withdrawn: Bool,
   winners: Private<List<Winner>>,
 ) -> ProofOnly<Bool> fails nothing {
   claim result
@@ -155,6 +156,7 @@ pub fn edition_hides_entries(
   first = outcome(() => magazine.edition(state, viewer, id))
 
   state.entries.put((puzzle, entry.owner), entry)
+  if is_withdrawn { state.entries.remove((puzzle, entry.owner)) }
   prints_them = state.issues.get(id) is some(issue)
     and issue.released_at is not none
     and issue.solutions.any(solution => solution.puzzle == puzzle)
