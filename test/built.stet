@@ -7,7 +7,7 @@ import web
 import /src/draft { Clue, Draft, Picture }
 import /src/grid { Square }
 
-const password = "a long password"
+pub const password = "a long password"
 const alphabet = "ABCDEFGHIJKLMNOPQRSTUVWXYZÅÄÖ"
 pub const largest_image = 20 << 20
 
@@ -31,16 +31,20 @@ pub fn start() -> exec.Child {
   server
 }
 
-pub fn new_token() -> Text {
+pub fn new_token(name: Str = "pia") -> Text {
   url = settings.url("URL") else panic("URL isn't set")
-  login = json.object().put("name", "pia").put("password", password).finish()
+  login = json.object().put("name", name).put("password", password).finish()
   api = web.Client { site: web.site(url), timeout: 120s }
   api.post_json<Session>("/login", login).token
 }
 
-pub fn sign_in() -> web.Client {
+pub fn sign_in(name: Str = "pia") -> web.Client {
   url = settings.url("URL") else panic("URL isn't set")
-  web.Client { site: web.site(url), timeout: 120s, auth: web.bearer_from_secret(new_token(), url) }
+  web.Client {
+    site: web.site(url),
+    timeout: 120s,
+    auth: web.bearer_from_secret(new_token(name), url),
+  }
 }
 
 pub fn put(api: web.Client, path: Url, body: web.Body = :bytes("application/json", `{}`)) {

@@ -1,13 +1,15 @@
-// Counts and draws a contest of 20,000 long entries on the built server. Its clock can't be moved,
-// and joining is slow, so this writes the contest into its data before it starts.
+// Withdraws from, counts and draws a contest of 20,000 long entries on the built server. Its clock
+// can't be moved, and joining is slow, so this writes the contest into its data before it starts.
 import exec
 import json { Json }
+import web
+import server/members
 import server/private_rows { Private }
 import server/rules
 import server/saved_state
 import server/saved_state_disk
 import server/store
-import ./built { add_issue, longest_prize_puzzle, put, Saved, sign_in, start }
+import ./built { add_issue, longest_prize_puzzle, password, put, Saved, sign_in, start }
 import /src/contest { Entry }
 import /src/crossword
 import /src/draft { Draft }
@@ -25,12 +27,15 @@ type Tables {
 Tables is store.Tables
 
 Tables is saved_state.Stored {
+  keeps_members = true
+
   fn rules(_before: Tables, _after: Tables, edit _tx: saved_state.Tx) {}
 }
 
 const database = saved_state.Database<Tables>.new()
 
-// Every fourth reader is wrong, and says so in their name.
+// Every fourth reader is wrong, and says so in their name. Ann, who is now a visitor, has one
+// more right entry.
 fn add_closed_contest() {
   draft = longest_prize_puzzle(0)
   database.change(rules.no_caller(), (tables, tx) => {
@@ -55,6 +60,13 @@ fn add_closed_contest() {
       }
     })
   }
+
+  hash = members.hash_password(password, database)
+  database.change(rules.no_caller(), (tables, tx) => {
+    (ann, name) = (members.add_account(edit tx, "ann", hash, database), "Ann".pad_end(200, '.'))
+    entry = Entry { phrase: right, name, town: name, contact: name, entered_at: tx.now - 36h }
+    tables.entries.put(("p", ann.id), Private(ann.id, entry))
+  })
 }
 
 data Report is Json { entries: Int, right: Int, winners: List<Winner> }
@@ -68,6 +80,7 @@ fn main() {
 
   server = start()
   (api, began) = (sign_in(), Clock.monotonic())
+  _ = sign_in("ann").request("/magazine/puzzles/p/entry", web.Request { method: "DELETE" })
   counted = api.get_json<Report>("/contests/p")
   if counted.entries != 20_000 or counted.right != 15_000 { panic("the counts are wrong") }
 
