@@ -88,6 +88,16 @@ chance of each place. Its 409s are `contest_open`, `already_drawn` and `no_right
 order. A drawn contest's solution is printed with `winners`, each with a `place`, a `name` and a
 `town`. Those names and towns are searched for giveaways.
 
+A reader can withdraw their entry at any time, in any role. It's then neither counted nor drawn, and
+its contact is in no reply. They can enter again while the contest is open. A winner who withdraws
+keeps their place, and their name and town are still printed, but editors no longer get a `contact`
+to send the prize to.
+
+**A withdrawn entry isn't wiped from the data files at once.** Its details can linger there until the
+store next rewrites those files. Any reply that was stored for an `idempotency-key` is first kept for
+a day, though its contact isn't sent again. Backups keep what they copied, so restoring an earlier one
+brings the entry back. A winner's account, name and town are kept for good.
+
 Entries are kept on disk, and only winners in memory. With 1.3 million entries, the server starts in
 about 70 MB, and draws a contest of 300,000 in 0.1 seconds. The store holds up to 350 MB of disk in
 reserve. Data from before there were entries opens as it is, but an older build then can't open it
@@ -100,6 +110,7 @@ is the `next` of the page before. An error is `{"error": code, "message": …}`.
 | Role | Route | What it does |
 |-|-|-|
 | anyone | `POST /join`, `/login`, `/logout` | The first two take a `name` and a `password`. Someone who joins is a `visitor` |
+| visitor | `DELETE /magazine/puzzles/:puzzle/entry` | Withdraws the caller's own entry, and replies 204. With no entry, it gets the same 404 whatever the puzzle is |
 | subscriber | `GET /magazine`, `/magazine/:id` | Released issues, with blank grids, deadlines, solutions and winners |
 | | `GET /magazine/puzzles/:puzzle/images/:name` | A picture's image. In the magazine, its `image` and `:name` are its position in `pictures`, counted from 1, and never the setter's name for it |
 | | `PUT`, `GET /magazine/puzzles/:puzzle/entry` | The caller's own entry, with its `phrase` as bare capitals, and `entered_at`. Neither says whether it's right |
@@ -111,7 +122,7 @@ is the `next` of the page before. An error is `{"error": code, "message": …}`.
 | | `GET /issues/:id/warnings` | `prize_giveaways`, `answer_giveaways` and `repeats` |
 | | `POST /issues/:id/postpone` | Takes a later `planned_at`. The reply's `solutions_elsewhere` rechecks each solution that refers to the issue, and those that are now too early have `held` |
 | | `POST /issues/:id/release` | Releases an issue that's due, unless one of its solutions is held. Next, it gets 409 `not_drawn` if a solution's contest has a right entry but no draw. If it has any `prize_giveaways`, it gets 409 `prize_in_print`, unless a body such as `{"allow": ["SÖT"]}` lists the `words` of every one, exactly as the warnings give them |
-| | `GET /contests/:puzzle` | `closes_at`, the counts `entries` and `right`, and `winners`, each with a `place`, `name`, `town` and `contact` |
+| | `GET /contests/:puzzle` | `closes_at`, the counts `entries` and `right`, and `winners`, each with a `place`, `name`, `town` and, unless they've withdrawn, `contact` |
 | | `POST /contests/:puzzle/draw` | Takes a number of `winners` (1 to 100), and replies with the contest |
 | | `PATCH /contests/:puzzle/winners/:place` | Changes a winner's `name`, `town` or both, but not their entry, and replies with the contest. Once the solution is released, it gets 409 `released` |
 | | `GET /members`, `PUT /members/:id/role` | Gives someone of a lower role a `role`, up to one's own |
@@ -175,7 +186,13 @@ result as JSON, is only tested.
 **Contests**
 - No route can save an entry except for the subscriber who sends it, who isn't the puzzle's setter.
   None can save one unless the puzzle's issue is released and its contest's days haven't run out, nor
-  once it's drawn or its solution is released. None can remove one.
+  once it's drawn or its solution is released.
+- No route can remove an entry except for its own reader.
+- A withdrawal removes the caller's entry for that puzzle, whatever their role or the date, and
+  changes no other entry. It's refused if they have none. That the store then saves it, and that every
+  such refusal is the same 404, are only tested.
+- A contest's report has as many winners as were drawn, and no contact for one whose entry is gone.
+  That the reply to a repeated write has none either is only tested.
 - No route can draw a contest before it closes, or afterward change who won or in which order.
 - Picking from a list of readers gives as many as were asked for, or all of them, and nobody more
   often than they're listed. Finding and counting the right entries is only tested, and so is that
@@ -195,8 +212,8 @@ result as JSON, is only tested.
 - A puzzle's answers make no difference to how an entry for it is accepted or refused.
 - A stored entry is opened only for its reader or an editor, or by the store's rules. It makes no
   difference to what another reader gets when they ask for their own.
-- No entry makes a difference to `GET /magazine/:id`. Nor do a contest's winners, unless that issue
-  is released and has its solution.
+- No entry makes a difference to `GET /magazine/:id`, and nor does withdrawing one. Nor do a
+  contest's winners, unless that issue is released and has its solution.
 - For the other routes, including lists and writes, that's only tested, by comparing two runs with
   different answers, and two with different entries. Nothing checks how long a reply takes.
 
@@ -204,8 +221,9 @@ result as JSON, is only tested.
 issue at most, and a solution names the issue that has its puzzle. Only editors change issues, and
 only they or its setter change a draft. The numbers of issues, puzzles, solutions and images stay
 within their limits. No puzzle is put in an issue if the search finds a copy that should keep it out.
-Every winner is a different account whose entry is right. Only editors draw or change winners, and
-not once the solution is released. No solution is released undrawn if a right entry is counted for it.
+At the draw, every winner is a different account whose entry is right and hasn't been withdrawn. Only
+editors draw or change winners, and not once the solution is released. No solution is released undrawn
+if a right entry is counted for it.
 
 **Only tested,** besides what's named above: the other checks on layout, which problems a faulty
 draft is told of, the counts in the list of issues, warnings, roles, who may fetch a draft's image,
