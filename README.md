@@ -140,9 +140,14 @@ A release takes about 10 seconds to search the largest issue, with 100,000 clues
 Other writes only wait for that if the issue, its winners or the open contests change meanwhile.
 
 ## What's proved
-The proofs trust the store's library, and say nothing of a call that panics. Those about a reply are
-about the function that builds it: that its route passes the right caller, id and time, and sends the
-result as JSON, is only tested.
+The proofs trust the store's library and the server's clock, and say nothing of a call that panics.
+A rule that says "no route can" is proved of the whole server. Most others are proved of the function
+that does a route's work. It's only tested that the route lets the right roles in, gives that function
+the right caller, id and time, and then saves and sends its result.
+
+The proofs keep a puzzle's own solution out of print during its contest. Its answers can still get out
+through a clue, a title, an image or a near copy. The warnings that look for some of those are only
+tested.
 
 **Grids**
 - The letter squares are those with no clue, picture or filler. Each answer's path starts where its
@@ -160,62 +165,64 @@ result as JSON, is only tested.
 
 **What's printed**
 - A blank has its draft's layout, clues and numbers, and is the same whatever the answers are, and
-  whatever its images are named. A clue, a title or an image can still give an answer away.
+  whatever its images are named.
 - In a sound draft's solution, each answer can be read along its arrow, and the blank's numbered
   squares spell the printed prize phrase.
-- A subscriber can read an issue just if it's released. It has the puzzles and solutions that it
-  lists, and each is made from the stored draft of the puzzle that it names. A printed deadline is
-  the issue's release plus the contest's days.
+- A subscriber can read every released issue, and no other. It has the puzzles and solutions that
+  were planned for it, each made from its own stored draft. A printed deadline is the issue's release
+  plus the contest's days.
 - A subscriber gets an image only if a puzzle of a released issue uses it, and it's the one that's
   stored for the picture at that position.
 
 **Issues**
 - No route can release a solution unless its puzzle's issue came out earlier, and has been out for
-  all of its contest's days by the server's clock. None can backdate a release. That a release which
-  breaks no rule is accepted is only tested, against a model on generated schedules.
-- An editor can postpone any unreleased issue whose puzzles exist, and no other issue changes. The
-  reply lists every solution that refers to the issue, and no others. By the new date, each is held
-  just if it wouldn't come after its puzzle, or its contest would still be open. That none is listed
-  twice is only tested.
-- No route can put a puzzle in an issue unless it's sound, and has a contest just if it has a prize.
-  None can change or delete it, or its images, while it's there.
-- No route can change or remove a released issue's title, date, contests or list of contents.
-- The search for a copy that should keep a puzzle out misses none. That it stops no other puzzle is
+  all of its contest's days. None can backdate a release. That a release which breaks no rule is
+  accepted is only tested, against a model on generated schedules.
+- An editor can postpone any unreleased issue, and no other issue changes. The reply lists every
+  solution that refers to the issue, and no others. It marks as held exactly those that would no
+  longer come after their puzzle, or whose contest would still be open. That none is listed twice is
   only tested.
+- No route can put an unsound puzzle in an issue, or a prize puzzle with no days for entries, or any
+  other puzzle with them. None can change or delete a puzzle, or its images, while it's in an issue.
+- No route can change or remove a released issue's title, date, contests or list of contents.
+- The search behind `same_grid` misses no exact copy that should keep a puzzle out of an issue. That
+  it stops no other puzzle is only tested.
 
 **Contests**
 - No route can save an entry except for the subscriber who sends it, who isn't the puzzle's setter.
-  None can save one unless the puzzle's issue is released and its contest's days haven't run out, nor
-  once it's drawn or its solution is released.
+  That the entry is saved as it was sent is only tested.
+- No route can save an entry before the puzzle's issue is released, after the deadline, or after the
+  draw. That a released solution also stops entries, if the clock is set back, is only tested.
 - No route can remove an entry except for its own reader.
-- A withdrawal removes the caller's entry for that puzzle, whatever their role or the date, and
-  changes no other entry. It's refused if they have none. That the store then saves it, and that every
-  such refusal is the same 404, are only tested.
-- A contest's report has as many winners as were drawn, and no contact for one whose entry is gone.
-  That the reply to a repeated write has none either is only tested.
+- A withdrawal removes the caller's entry for that puzzle, whatever the date, and changes no other
+  entry. It's refused if they have none. That every such refusal is the same 404 is only tested.
+- Editors are shown as many winners as were drawn, and no contact for one who has withdrawn. It's only
+  tested that each has their own name, town and contact, and that a repeated write shows no withdrawn
+  contact.
 - No route can draw a contest before it closes, or afterward change who won or in which order.
-- Picking from a list of readers gives as many as were asked for, or all of them, and nobody more
-  often than they're listed. Finding and counting the right entries is only tested, and so is that
+- Given a list of entries, the lottery picks as many as were asked for, or all of them, and none
+  twice. It's only tested that it's given the right entries, that they're counted correctly, and that
   each has the same chance.
-- A printed solution has winners just if its contest was drawn, and they're the stored ones, in
-  order, with their names and towns.
+- A drawn contest's solution is printed with the stored winners' names and towns, in order. No other
+  solution has winners.
 - That a good entry, draw or change of a winner is accepted, and how a bad one is refused, is only
   tested, in part against a model.
 
 **Secrecy**
-- A stored draft is opened only for its setter or an editor, to print the blank or the solution that
-  a released issue lists, or by the store's rules, which show it to nobody.
+- A stored draft is opened only for its setter or an editor, or to print a released issue. A stored
+  entry is opened only for its reader or an editor. The store's own rules and indexes read both too.
 - A puzzle's answers make no difference to the reply or refusal for `GET /magazine/:id`, unless that
   issue is released and has its solution. Nor do they change which printed image is sent or refused.
 - Nothing in a draft makes a difference to the reply or refusal for `GET /puzzles/:id`, except for
   its setter and the editors.
 - A puzzle's answers make no difference to how an entry for it is accepted or refused.
-- A stored entry is opened only for its reader or an editor, or by the store's rules. It makes no
-  difference to what another reader gets when they ask for their own.
-- No entry makes a difference to `GET /magazine/:id`, and nor does withdrawing one. Nor do a
-  contest's winners, unless that issue is released and has its solution.
-- For the other routes, including lists and writes, that's only tested, by comparing two runs with
-  different answers, and two with different entries. Nothing checks how long a reply takes.
+- A reader's entry makes no difference to what another reader gets when they ask for their own.
+- Sending or withdrawing an entry makes no difference to `GET /magazine/:id`. Nor does a draw, unless
+  that issue is released and has the contest's solution. That a draw takes only a winner's name and
+  town for print, and never their contact, is only tested.
+- That the other routes keep these secrets, including lists and writes, is only tested, by comparing
+  two runs with different answers, and two with different entries. Nothing checks how long a reply
+  takes.
 
 **Checked on every change,** which is refused otherwise: a puzzle and its solution are each in one
 issue at most, and a solution names the issue that has its puzzle. Only editors change issues, and
@@ -226,7 +233,7 @@ editors draw or change winners, and not once the solution is released. No soluti
 if a right entry is counted for it.
 
 **Only tested,** besides what's named above: the other checks on layout, which problems a faulty
-draft is told of, the counts in the list of issues, warnings, roles, who may fetch a draft's image,
+draft is told of, the counts in the list of issues, changes of role, who may fetch a draft's image,
 requests that race, and that what was acknowledged survives a crash. So are the refusal of a release
 whose prize giveaways weren't allowed, a setter's 1 GiB of images and 1 GiB of unfinished uploads,
 and that images' names change nothing else that a subscriber gets, besides the blank.
