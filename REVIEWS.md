@@ -71,3 +71,57 @@ Each was tried. The program does what README.md or NOTES.md says, but someone co
   every list.
 - The largest draft with nearly everything wrong (0.3 s), and the largest release while another
   contest opened (15 s, which held up one entry for 7 s, as README.md warns).
+
+## 2027-01-08, a second review, of 98693cb
+No new bug. The code is the same as in the review above, so its two bugs and nine questions stand.
+All of this was tried on the built server. Its clock was shifted from outside at each start, so closed
+contests and draws ran there too.
+
+### For the owner to decide
+Each was tried. None is clearly against README.md or NOTES.md, but someone could be hurt.
+1. **How is a publisher shut out?** Demoting one got 403 `outranked` from another publisher, from
+   themselves, and from a new one made by `PUBLISHER_NAME`. A restart with a new `PUBLISHER_PASSWORD`
+   kept the old password, and no route changes one. So a publisher who leaves, or whoever learns their
+   password, can read every answer and winner's contact for good.
+2. **How does a reader who has lost their password withdraw?** A session had ended after 40 days, no
+   route resets a password, and only the reader can remove an entry. The ticket says that people
+   mostly ask about old contests.
+3. **Should a retry a day later undo a withdrawal?** Ann entered under an `idempotency-key`, and
+   withdrew. The same request got 409 after 23 hours, but 200 after 25, and she was later drawn with
+   that contact. README.md says that replies are kept for a day, but NOTES.md promises the 409 with no
+   limit.
+4. **Should the search for giveaways read accents other than É's?** An answer can't have À, so the
+   prize phrase was saved as A LA CARTE. While its contest was open, an issue with the clue
+   "À la carte" had no warning, and was released. "Crème" and "Müsli" gave no warning of CREME and
+   MUSLI either, though "Café" did of CAFE.
+5. **Should a solution give away a phrase whose words are separate answers?** While the contest for
+   GLAD PÅSK was open, a solution whose rows were `#GLAD` and `#PÅSK` was released with no warning.
+6. **Should an editor draw a contest that they've entered?** A subscriber entered, was made an editor,
+   and drew themselves as the winner. README.md says that an entry stands if the role changes.
+7. **Should a winner's name be printed with control characters?** Names with a NUL, a line break or a
+   right-to-left override went out to subscribers as they were typed. So did one that was only U+FFFC,
+   which a pasted picture leaves behind. A clue of just that character counts as sound.
+
+### Tried, with no bug found
+- About 19,000 random steps of planning, postponing, releasing, entering and drawing, with kills and
+  jumps of up to 40 days, against a model written for this review. The refusals, holds and all three
+  kinds of warning agreed, and no edition changed. Few of those runs got as far as a draw.
+- In each of 150 closed contests, two draws, six withdrawals, a correction and a release were sent at
+  once. The server was killed in 50 of them, and what was cut off was retried under its key. Each had
+  one draw, whose winners were the ones printed, and no withdrawn contact was left.
+- 60 draws from copies of one data folder gave all six possible results, so a backup doesn't foretell
+  a draw. A draw of 100 winners with odd names was repeated correctly after withdrawals and a kill.
+- Data from the builds of 428c46c and 044be1e, stopped or killed, opened with its editions, images and
+  sessions, and its open contests took entries. Those builds then refused the data, and left it whole.
+- A journal that was cut short, changed or missing stopped the start. The exception was a cut last
+  write after a kill, which was dropped and logged. A damaged image file was never sent as if whole.
+  A second server on the same folder was refused, and a linked folder worked.
+- Uploads that were cut off or killed left the old image and no stray file. An image that was replaced
+  during its download arrived whole.
+- A withdrawn contact was gone from the data files about a minute after a start 26 hours later. That
+  bears on question 5 of the review above.
+- A restart with memory full, a demotion and a withdrawal after 100,000 keyed writes each, 120 weekly
+  issues of 20 puzzles, 300 readers at once, and README.md's example.
+- The largest issue, made of grids with long answers that turn, and with 100 solutions of contests
+  that nobody got right. Its warnings took 21 s, its edition 1.5 s, and its release 10 s, which held up
+  an entry for 3 s though nothing had changed.
