@@ -1,8 +1,14 @@
 // Tests of starting the server with ONLY_PUBLISHER.
 import json
-import server/scenarios { checkpoint, run_command, send_sigterm, start, TestClient }
+import server/scenarios {
+  checkpoint, fill_in_path, power_loss, run_command, send_sigterm, served_routes, start, TestClient,
+}
+import ./roles { Role }
 import ./samples { readme_boat }
-import ./scenes { add_puzzle, give_role, keyed, member, publisher, sign_up, signed_in, with_server }
+import ./scenes {
+  add_issue, add_puzzle, add_to_issue, give_role, keyed, member, publisher, sign_up, signed_in,
+  try_release, with_server,
+}
 
 with scenarios
 
@@ -70,5 +76,73 @@ test "a start fails and demotes nobody, unless the name is a publisher's" {
 
     start(["ONLY_PUBLISHER={each("pia", "PIA")}"])
     expect roles_shown_to(pia) == ["pia publisher", "per visitor", "eva editor"]
+  })
+}
+
+// What a client gets from every route that reads, including any that's added later.
+fn all_read_by(client: TestClient, ids: [Text]) -> List<(Text, Int, Text)> {
+  reads = served_routes().filter(((method, _)) => method == "GET")
+  reads.flat_map(((_, pattern)) => fill_in_path(pattern, ids)).map(path => {
+    reply = client.get(path)
+    (copy path, reply.status(), reply.body)
+  })
+}
+
+type Which = Int where 0 <= it <= 3
+
+test "whoever is kept is the only publisher, and the former ones read what a visitor does" (
+  drawn: [Role; 4],
+  kept: Which,
+) {
+  set_time_limit(5m)
+  names = ["pia", "per", "eva", "sam"]
+  roles = List.filled_by(4, i => if i == 0 or i == kept { Role.publisher } else { drawn[i] })
+  with_server(() => {
+    var clients: List<TestClient> = [publisher()]
+    for i in 1..4 { clients.push(member(names[i], roles[i].name)) }
+    visitor = member("vera", "visitor")
+    issue = add_issue(clients[0], "2027-03-01")
+    puzzle = add_to_issue(clients[0], issue, readme_boat())
+    expect try_release(clients[0], issue).status() == 200
+    ids: List<Text> = [puzzle, issue.trim_prefix("/issues/")]
+
+    for name in [names[kept], ""] {
+      power_loss()
+      start(["ONLY_PUBLISHER={name}"])
+      shown = roles_shown_to(clients[kept])
+      for i, role in roles {
+        is_former = role is :publisher and i != kept
+        expect shown[i] == "{names[i]} {if is_former { Role.visitor.name } else { role.name }}"
+        if is_former {
+          expect all_read_by(clients[i], ids) == all_read_by(visitor, ids)
+        }
+      }
+    }
+  })
+}
+
+test "a former publisher's old writes stay withheld, whichever role they're given later" {
+  with_server(() => {
+    (pia, id) = (publisher(), sign_up("per"))
+    expect give_role(pia, id, "publisher").status() == 200
+    (puzzle, body) = ("/puzzles/{add_puzzle(pia, readme_boat())}", json.encode(readme_boat()))
+    per = keyed(signed_in("per"), "revise")
+    expect per.put(puzzle, body).contains("SÖT")
+
+    start(["ONLY_PUBLISHER=pia"])
+    expect give_role(pia, id, each("setter", "publisher")).status() == 200
+    expect per.put(puzzle, body).text_at("error") == "already_done"
+  })
+}
+
+test "whatever fails during the start, a server that comes up has one publisher" {
+  set_time_limit(5m)
+  with_server(() => {
+    for name in ["per", "nina"] { _ = member(name, "publisher") }
+    send_sigterm()
+    simulate(() => start(["ONLY_PUBLISHER=nina"]))
+    power_loss()
+    start(["ONLY_PUBLISHER="])
+    expect roles_shown_to(signed_in("nina")) == ["pia visitor", "per visitor", "nina publisher"]
   })
 }
