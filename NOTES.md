@@ -24,6 +24,8 @@
 12. Only its own reader can remove an entry, and that changes no other entry.
 13. An entry that has been withdrawn is never picked in a later draw, and doesn't come back after a
     restart. Its contact is in no reply.
+14. After a start with `ONLY_PUBLISHER`, that account is the only publisher, and the former ones can
+    read no more than any visitor, also after a restart. No route demotes a publisher.
 
 ## Other rules
 - An answer may have spaces and hyphens, which take no square. É counts as E. Any other character

@@ -44,6 +44,21 @@ api GET /magazine/$FIRST                        # the blank grid
 api PUT /issues/$NEXT/solutions/$PUZZLE         # refused with contest_open
 ```
 
+## Replacing a publisher
+No route demotes a publisher, and no password can be changed, not even by a new
+`PUBLISHER_PASSWORD`. If a publisher leaves, or their password gets out, restart the server with a
+name that no account has yet:
+
+    PUBLISHER_NAME=nina PUBLISHER_PASSWORD='another long password' ONLY_PUBLISHER=nina tmp/main
+
+Before any request is served, every other publisher becomes a visitor, and a repeat of their old
+writes shows them nothing. Their puzzles stay. So do the roles that they gave others, so look through
+`GET /members` for editors that you don't know.
+
+`ONLY_PUBLISHER` can also name someone who's already a publisher, in capitals or not. If the name
+isn't a publisher's, the start fails, and nobody is demoted. Unset or empty, it does nothing. It applies
+at every start that has it, so take it out before you appoint a second publisher.
+
 ## Drafts
 Rows and columns count from 1, up to 50. Every square holds a letter, unless a clue, a picture or a
 filler is on it. In a reply's `grid` those are `#`, `*` and `-`, and `.` is an empty letter square.

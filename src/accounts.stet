@@ -1,8 +1,11 @@
 // Signing up, logging in and out, and giving people their roles.
 import error
 import json { Json }
+import settings
 import server/http { Anyone, NoLimit, Request, Response, SignedIn, Staff }
 import server/members
+import server/rules
+import server/saved_state { Tx }
 import server/verbs { Verbs }
 import ./paging { Page }
 import ./roles { Role }
@@ -45,15 +48,37 @@ fn list(_: Staff<Text>, page: Page) -> People {
   People { members: found.items.map(member => person(member)), next: found.next }
 }
 
+fn change_role(edit tx: Tx, id: Str, role: Role, permission: members.Permission) {
+  members.set_role(edit tx, id, role.rank, permission, database)
+
+  // Otherwise they could repeat an old request to see answers that they've lost the right to.
+  tx.withhold_stored_responses(id)
+}
+
 data NewRole is Json { role: Role }
 
 // The library lets staff change only those below them, and give no role above their own.
 fn set_role(staff: Staff<Text>, request: Request, id: Str, new: NewRole) -> Response {
   database.write(request, staff, (_, tx) => {
-    members.set_role(edit tx, id, new.role.rank, members.as_staff(staff), database)
-
-    // Otherwise they could repeat an old request to see answers that they've lost the right to.
-    tx.withhold_stored_responses(id)
+    change_role(edit tx, id, new.role, members.as_staff(staff))
     http.json_of(200, person(error.found(tx.members.get(id))))
+  })
+}
+
+// No member outranks a publisher, so this is for whoever starts the server.
+pub fn demote_other_publishers(name: Str) {
+  database.change(rules.no_caller(), (_, tx) => {
+    kept = tx.members.by_name(name)
+    if kept?.role != Role.publisher.rank {
+      fail settings.invalid("ONLY_PUBLISHER", "no publisher has that name")
+    }
+
+    // Otherwise a publisher could keep their role by filling the store.
+    tx.allow_when_full()
+    for member in tx.members.list().items {
+      if member.role == Role.publisher.rank and member.id != kept?.id {
+        change_role(edit tx, member.id, :visitor, members.allowed_by_app())
+      }
+    }
   })
 }

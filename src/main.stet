@@ -39,6 +39,9 @@ claim never uses private_rows.read_as except [
 ]
 
 fn add_routes(edit router: http.Router<Text>) {
+  // Only the start may change a role without outranking its holder.
+  claim never uses members.allowed_by_app
+
   accounts.add_routes(edit router)
   puzzles.add_routes(edit router)
   images.add_routes(edit router)
@@ -63,6 +66,7 @@ pub fn serve(quota: images.Quota, max_unfinished_bytes: Size) {
   system.private_file_modes()  // so that this machine's other users can't read the answers
   host = settings.host("HOST") else "127.0.0.1"
   port = settings.port("PORT") else 8080
+  only_publisher = settings.text("ONLY_PUBLISHER")
   http_config = http.Config {
     max_body: 65_536,
     staff_role: Role.editor.rank,
@@ -81,6 +85,7 @@ pub fn serve(quota: images.Quota, max_unfinished_bytes: Size) {
       database,
       Role.publisher.rank,
     )
+    if only_publisher is some(name) { accounts.demote_other_publishers(name) }
     cores.each(config.core_count(port), _ => {
       http.serve(
         host,

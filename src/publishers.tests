@@ -122,6 +122,7 @@ test "whoever is kept is the only publisher, and the former ones read what a vis
 }
 
 test "a former publisher's old writes stay withheld, whichever role they're given later" {
+  (role, refusal) = each(("setter", "role_lowered"), ("publisher", "already_done"))
   with_server(() => {
     (pia, id) = (publisher(), sign_up("per"))
     expect give_role(pia, id, "publisher").status() == 200
@@ -130,8 +131,8 @@ test "a former publisher's old writes stay withheld, whichever role they're give
     expect per.put(puzzle, body).contains("SÖT")
 
     start(["ONLY_PUBLISHER=pia"])
-    expect give_role(pia, id, each("setter", "publisher")).status() == 200
-    expect per.put(puzzle, body).text_at("error") == "already_done"
+    expect give_role(pia, id, role).status() == 200
+    expect per.put(puzzle, body).text_at("error") == refusal
   })
 }
 
