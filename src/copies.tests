@@ -2,9 +2,9 @@
 import json
 import tasks
 import server/scenarios { kill, move_clock, Reply, start, TestClient }
-import ./draft { Draft }
+import ./draft { Draft, Picture }
 import ./magazine { Edition }
-import ./samples { boat, prize_boat, readme_boat, varied }
+import ./samples { at, boat, padded, prize_boat, readme_boat, varied }
 import ./scenes {
   add_issue, add_puzzle, add_to_issue, go_to, in_magazine, member, placing, publisher, try_release,
   try_release_allowing, try_solution, with_server,
@@ -88,6 +88,31 @@ test "a grid that differs in one letter is no copy, even if that's only by a rin
     issue = add_issue(eva, "2027-03-08")
     _ = add_to_issue(eva, issue, readme_boat())
     expect try_adding(eva, issue, near).status() == 200
+  })
+}
+
+test "a grid that has only been moved, or has other squares around its letters, is a copy" {
+  lowered = padded(boat(), top: 1)
+  var pictured = Draft { ..boat(), fillers: [] }, near = copy lowered
+  pictured.pictures.push(Picture { at: at(4, 4), rows: 1, columns: 1, caption: "Eka" })
+  near.clues[3].answer = "get"
+
+  with_server(() => {
+    eva = publisher()
+    (a, b) = (add_issue(eva, "2027-03-01"), add_issue(eva, "2027-03-01"))
+    contest = add_to_issue(eva, a, readme_boat())
+    expect try_release(eva, a).status() == 200
+    for draft in [lowered, padded(boat(), left: 1), padded(boat(), bottom: 1), pictured] {
+      refused = try_adding(eva, b, draft)
+      expect refused.status() == 409 and refused.text_at("error") == "same_grid"
+      expect refused.contains(contest) and refused.contains(a.trim_prefix("/issues/"))
+    }
+
+    expect try_adding(eva, b, near).status() == 200
+
+    move_clock(24h * 14)
+    expect try_adding(eva, b, padded(readme_boat(), top: 1)).text_at("error") == "same_grid"
+    expect try_adding(eva, b, lowered).status() == 200
   })
 }
 

@@ -1,4 +1,4 @@
-import ./samples { at, boat, characters_with, prize_boat, with_clues }
+import ./samples { at, boat, characters_with, padded, prize_boat, with_clues }
 
 // The words of a text that give away an answer of another puzzle.
 fn given_away_by(text: Str) -> List<Text> {
@@ -69,6 +69,11 @@ test "a copy's solution gives a prize away, with no numbers of its own and an an
   // The Ö is in a numbered square.
   changed.clues[5].answer = "av"
   expect prizes_shown_by(changed) == []
+}
+
+// One can be in an issue if it was placed by an older build, or before the clock was set back.
+test "a moved copy's solution gives a prize away" {
+  expect prizes_shown_by(padded(boat(), top: 1)) == ["p"]
 }
 
 test "an image's name gives nothing away, since it isn't printed" {

@@ -3,7 +3,7 @@ import codec
 import unicode
 import ./alphabet { Letter }
 import ./draft { Answer, Clue, Draft, Picture }
-import ./grid { Arrow, Ordinal, Square }
+import ./grid { Arrow, Block, Ordinal, Square }
 import ./wording { Line }
 
 pub fn at(row: Ordinal, column: Ordinal) -> Square { Square { row, column } }
@@ -55,6 +55,33 @@ pub fn illustrated_boat() -> Draft {
 pub fn varied(take draft: Draft, letter: Letter) -> Draft {
   draft.clues[2].answer = "{letter}åt"
   draft
+}
+
+// The same puzzle with rows and columns of fillers around it.
+pub fn padded(
+  take draft: Draft,
+  top: Size = 0,
+  left: Size = 0,
+  bottom: Size = 0,
+  right: Size = 0,
+) -> Draft {
+  for edit one in draft.clues { one.at = slid(one.at, top, left) }
+  for edit picture in draft.pictures { picture.at = slid(picture.at, top, left) }
+  for edit turn in draft.turns { turn.at = slid(turn.at, top, left) }
+  for edit filler in draft.fillers { filler = slid(filler, top, left) }
+  for edit word in draft.prize {
+    for edit square in word { square = slid(square, top, left) }
+  }
+
+  inside = Block { at: at(top + 1, left + 1), rows: draft.rows, columns: draft.columns }
+  draft.rows += top + bottom
+  draft.columns += left + right
+  draft.fillers += draft.grid().squares().filter(square => not inside.covers(square))
+  draft
+}
+
+fn slid(square: Square, down: Size, right: Size) -> Square {
+  at(square.row + down, square.column + right)
 }
 
 // This is as small as can be, since `two_worlds` tries each word of its scene in every request.
