@@ -1,4 +1,3 @@
-// Tests of puzzles whose filled grids are equal.
 import json
 import tasks
 import server/scenarios { kill, move_clock, Reply, start, TestClient }
@@ -173,7 +172,7 @@ fn rush_solution(editor: TestClient, puzzle: Str) -> Text? {
   issue
 }
 
-type WhichCopy = Int where 0 <= it <= 3
+type WhichCopy = Int where 0 <= it <= 5
 type WhichIssue = Int where 0 <= it <= 2
 type Weeks = Int where 0 <= it <= 2
 
@@ -192,7 +191,14 @@ test "however often a grid is saved, its solution comes after every deadline tha
   set_time_limit(5m)
   with_server(() => {
     var eva = publisher()
-    drafts = [readme_boat(), plain_boat(), reworded(prize_boat()), reworded(boat())]
+    drafts = [
+      readme_boat(),
+      plain_boat(),
+      reworded(prize_boat()),
+      reworded(boat()),
+      padded(readme_boat(), left: 2),
+      padded(boat(), top: 1, right: 1),
+    ]
     ids = drafts.map(draft => add_puzzle(eva, draft))
     var issues = List.filled_by(3, _ => add_issue(eva, "2027-03-01"))
     for move in moves {

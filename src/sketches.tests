@@ -146,3 +146,14 @@ pub fn Sketch.finished(self) -> Sketch {
   mended.cells[square.row - 1][square.column - 1] = :clues
   mended.finished()
 }
+
+pub data Retouch { spot: Spot, cell: Cell, letter: Letter }
+
+// The same sketch with one square drawn again.
+pub fn Sketch.retouched(self, retouch: Retouch) -> Sketch {
+  Retouch { spot, cell, letter } = retouch
+  var changed = copy self
+  changed.cells[spot.row - 1][spot.column - 1] = cell
+  changed.letters[spot.row - 1][spot.column - 1] = letter
+  changed
+}

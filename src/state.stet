@@ -6,6 +6,7 @@ import server/saved_state { Tx }
 import server/store
 import ./alphabet
 import ./contest { Entry, has_same_readers, Winner }
+import ./copies
 import ./crossword
 import ./draft { Draft }
 import ./issue { Hold, Issue, Placement, Solution }
@@ -211,12 +212,12 @@ pub data PlacedCopy { puzzle: Text, issue: Text }
 pub fn State.clashing_copy(self, puzzle: Str, draft: Draft, now: Moment) -> PlacedCopy? {
   // If it finds none, any placed copy has no prize or a closed contest, and this puzzle has no
   // prize.
-  claim every other: Text {
+  claim every other: Text, down: Int, right: Int {
     if result is none
         and other != puzzle
         and @puzzles.row(other) is some(stored)
         and stored.read(private_rows.read_as(stored.owner)) is some(its_draft)
-        and crossword.check(its_draft).filled_rows() == crossword.check(draft).filled_rows()
+        and copies.slides_onto(crossword.check(its_draft), crossword.check(draft), down, right)
         and @issue_with(other) is some(issue) {
       not draft.has_prize()
         and (not its_draft.has_prize() or @is_contest_over(Solution { issue, puzzle: other }, now))
