@@ -14,7 +14,8 @@
 5. Until a solution is released, only the puzzle's setter and the editors can see its answers or its
    prize phrase.
 6. What has been released never changes.
-7. Saving a grid again is no way to get its solution out before its contest closes.
+7. Saving a grid again, wherever its letters are moved to, is no way to get its solution out before
+   its contest closes.
 8. No issue is released with a prize giveaway that its editor didn't allow in that request.
 9. Nothing that a subscriber gets depends on what a setter named an image.
 10. Every winner is a different account whose last entry before the deadline was right. A contest is
@@ -65,7 +66,7 @@
   more. The puzzles that count are those in the same issue, and those whose contests are open when it
   comes out. A soft hyphen doesn't end a word. Inflections and what images show aren't searched.
 - A solution's grid gives away a prize phrase that it has as an answer, or in the squares that are
-  numbered for it, as a near copy's may.
+  numbered for it, as a near copy's may. A copy's gives it away wherever its letters are.
 - A subscriber can read every released issue, for as long as they have the role. Accounts aren't
   deleted, and a former setter's puzzles stay with the magazine.
 - A setter's unfinished uploads may take 1 GiB together, apart from their quota. Each counts against

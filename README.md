@@ -78,15 +78,17 @@ Drafts are kept in memory, and the largest take about 1 MB each. They're limited
 then fail too.
 
 ## Copies
-Two puzzles are copies if their filled `grid`s are equal, whatever their titles, clues, images and
-numbers. Putting a puzzle in an issue gets 409 `same_grid`, which names a copy and its issue, if:
+Two puzzles are copies if the letters of one can be slid, without turning or mirroring, exactly onto
+the same letters of the other, with none left over in either. Their sizes, other squares, titles, clues,
+images and numbers don't matter. Putting a puzzle in an issue gets 409 `same_grid`, which names a copy
+and its issue, if:
 - it has a prize, and a copy is in any issue, released or not; or
 - it has none, and a copy with a prize is in an issue, unless that's released and its contest has
   closed.
 
 A puzzle that's already in the issue can still be moved or given other days. Near copies, which may
-differ in only one square, get nothing but the usual warnings. The same goes for copies that were
-placed before this rule.
+differ in only one square, get nothing but the usual warnings. Copies that were placed before this rule
+stay in their issues, but such a copy's solution is a prize giveaway while the contest is open.
 
 ## Contests
 A puzzle has a contest if it has a prize and its issue is released. For any other, the routes for
@@ -200,8 +202,8 @@ tested.
 - No route can put an unsound puzzle in an issue, or a prize puzzle with no days for entries, or any
   other puzzle with them. None can change or delete a puzzle, or its images, while it's in an issue.
 - No route can change or remove a released issue's title, date, contests or list of contents.
-- The search behind `same_grid` misses no exact copy that should keep a puzzle out of an issue. That
-  it stops no other puzzle is only tested.
+- The search behind `same_grid` misses no copy that should keep a puzzle out of an issue, however far
+  its letters have been slid. That it stops no other puzzle is only tested.
 
 **Contests**
 - No route can save an entry except for the subscriber who sends it, who isn't the puzzle's setter.

@@ -68,6 +68,12 @@ pub fn Crossword.letter_at(self, square: Square) -> Letter? {
   if @marks.get(square) is some([letter]) { letter } else { none }
 }
 
+pub fn Crossword.filled_squares(self) -> List<Square> {
+  claim every square: Square { result.has(square) == (@letter_at(square) is not none) }
+
+  @marks.keys().filter(square => @letter_at(square) is not none)
+}
+
 pub fn Crossword.filled_rows(self) -> List<Text> { @grid.draw(square => @letter_at(square)) }
 
 // Returns none unless each of the squares has a letter.

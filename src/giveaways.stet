@@ -2,6 +2,7 @@
 import json { Json }
 import unicode
 import ./alphabet { Letter }
+import ./copies { GridHash }
 import ./crossword { Crossword }
 import ./draft { Draft }
 import ./grid { Square }
@@ -32,11 +33,11 @@ fn Secret.note(edit self, place: Place) {
   }
 }
 
-// A prize phrase, and the letter that each of its numbered squares has.
-data Contest { phrase: Text, numbered: List<(Square, Letter)> }
+// A prize phrase, its grid, and the letter that each of its numbered squares has.
+data Contest { phrase: Text, grid: GridHash, numbered: List<(Square, Letter)> }
 
-fn Contest.is_solved_by(self, solution: Crossword) -> Bool {
-  @numbered.all(((square, letter)) => solution.letter_at(square) == letter)
+fn Contest.is_solved_by(self, solution: Crossword, its_grid: GridHash) -> Bool {
+  @grid == its_grid or @numbered.all(((square, letter)) => solution.letter_at(square) == letter)
 }
 
 // Give it all of the puzzles to protect first, and then the texts to search.
@@ -75,7 +76,7 @@ pub fn Finder.protect(edit self, puzzle: Str, draft: Draft) {
     (square, filled.letter_at(square) else panic("a phrase's squares have letters"))
   })
 
-  @contests.push(Contest { phrase, numbered })
+  @contests.push(Contest { phrase, grid: copies.hash_of(filled), numbered })
 }
 
 // A text's words as a grid would spell them, with none for a word that has a foreign letter.
@@ -123,7 +124,9 @@ pub fn Finder.search_solution(edit self, puzzle: Str, draft: Draft, issue_title:
 
   // Its grid may have a prize phrase as an answer, or be a copy of the contest's own.
   answers = Set.of(draft.answers(min_answer_letters))
-  shown = @contests.filter(contest => answers.has(contest.phrase) or contest.is_solved_by(filled))
+  hash = copies.hash_of(filled)
+  shown =
+    @contests.filter(contest => answers.has(contest.phrase) or contest.is_solved_by(filled, hash))
   for phrase in Set.of(shown.map(contest => contest.phrase)) { @secret(phrase).note(place) }
 }
 

@@ -6,8 +6,8 @@ import server/saved_state { Tx }
 import server/store
 import ./alphabet
 import ./contest { Entry, has_same_readers, Winner }
-import ./copies
-import ./crossword
+import ./copies { GridHash }
+import ./crossword { Crossword }
 import ./draft { Draft }
 import ./issue { Hold, Issue, Placement, Solution }
 import ./roles { Role }
@@ -18,12 +18,6 @@ const max_solutions_per_issue = 100
 pub const max_puzzles_per_setter = 10_000
 pub const max_images_per_puzzle = 100
 
-// Puzzles are copies if their filled grids are equal. Any code can search an index, so copies are
-// found by a hash of the grid.
-pub type GridHash = [u8; 32]
-
-fn hash_of(filled_rows: [Text]) -> GridHash { sha256.sha256(filled_rows.join("\n")) }
-
 pub data PuzzleIndexes {
   setter: store.Index<Text>,
   plain_grid: store.Index<GridHash>,
@@ -32,9 +26,14 @@ pub data PuzzleIndexes {
 
 pub PuzzleIndexes is store.Indexes<Text, Private<Draft>> {
   fn add_keys(edit self, _id: Text, puzzle: Private<Draft>) {
+    claim if puzzle.read(private_rows.read_as(puzzle.owner)) is some(saved) {
+      key = copies.hash_of(crossword.check(saved))
+      if saved.has_prize() { @prize_grid.has(key) } else { @plain_grid.has(key) }
+    }
+
     @setter.add(puzzle.owner)
     draft = puzzle.read_for_index(@plain_grid)
-    hash = hash_of(crossword.check(draft).filled_rows())
+    hash = copies.hash_of(crossword.check(draft))
     if draft.has_prize() { @prize_grid.add(hash) } else { @plain_grid.add(hash) }
   }
 }
@@ -217,6 +216,7 @@ pub fn State.clashing_copy(self, puzzle: Str, draft: Draft, now: Moment) -> Plac
         and other != puzzle
         and @puzzles.row(other) is some(stored)
         and stored.read(private_rows.read_as(stored.owner)) is some(its_draft)
+        and copies.hash_of(crossword.check(its_draft)) returns _  // as it did for the index
         and copies.slides_onto(crossword.check(its_draft), crossword.check(draft), down, right)
         and @issue_with(other) is some(issue) {
       not draft.has_prize()
@@ -224,13 +224,32 @@ pub fn State.clashing_copy(self, puzzle: Str, draft: Draft, now: Moment) -> Plac
     }
   }
 
-  hash = hash_of(crossword.check(draft).filled_rows())
-  var copies = @puzzles.all_with_key(it => it.prize_grid, hash).keys()
-  if draft.has_prize() {
-    copies += @puzzles.all_with_key(it => it.plain_grid, hash).keys()
+  filled = crossword.check(draft)
+  hash = copies.hash_of(filled)
+  prove every moved: Crossword, down: Int, right: Int {
+    if copies.hash_of(moved) returns its_hash and copies.slides_onto(moved, filled, down, right) {
+      its_hash == hash
+    }
+  } by {
+    copies.copies_hash_alike(moved, filled, down, right)
   }
 
-  for other in copies {
+  var alike = @puzzles.all_with_key(it => it.prize_grid, hash).keys()
+  if draft.has_prize() {
+    alike += @puzzles.all_with_key(it => it.plain_grid, hash).keys()
+  }
+
+  // The indexes miss no puzzle that has this hash.
+  prove every other: Text {
+    if @puzzles.row(other) is some(stored)
+        and stored.read(private_rows.read_as(stored.owner)) is some(its_draft)
+        and copies.hash_of(crossword.check(its_draft)) == hash
+        and (draft.has_prize() or its_draft.has_prize()) {
+      alike.has(other)
+    }
+  }
+
+  for other in alike {
     if other == puzzle { continue }
     issue = @issue_with(other) else continue
     if draft.has_prize() or not @is_contest_over(Solution { issue, puzzle: other }, now) {
