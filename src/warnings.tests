@@ -109,11 +109,7 @@ fn row_that_says(text: Str) -> Draft {
 
 // Releases the contest for SÖT, and returns an issue that's due and has a clue with this text.
 fn issue_during_contest(editor: TestClient, text: Str) -> Text {
-  (first, second) = (add_issue(editor, "2027-03-01"), add_issue(editor, "2027-03-01"))
-  _ = add_to_issue(editor, first, readme_boat())
-  expect try_release(editor, first).status() == 200
-  _ = add_to_issue(editor, second, row_that_says(text))
-  second
+  issue_after(editor, [readme_boat()], [text])
 }
 
 test "an open contest's prize phrase is released only if the editor allows it, exactly" {
@@ -167,6 +163,66 @@ test "every phrase has to be allowed in one request, and a refusal names those t
 
     warned = json.decode<Warnings>(eva.get("{issue}/warnings").body).prize_giveaways
     expect try_release_allowing(eva, issue, warned.map(found => found.words)).status() == 200
+  })
+}
+
+// One row, whose answer is its prize phrase.
+fn contest_for(phrase: Str) -> Draft {
+  var draft = Draft {
+    title: "Tävling",
+    rows: 1,
+    columns: 1,
+    clues: [clue(at(1, 1), :right, "Gissa", phrase)],
+  }
+
+  for word in phrase.words() {
+    draft.prize.push(List.filled_by(word.char_count(), i => at(1, draft.columns + i + 1)))
+    draft.columns += word.char_count()
+  }
+
+  draft
+}
+
+// Releases these puzzles, and returns another issue, which is due and has these clues.
+fn issue_after(editor: TestClient, drafts: [Draft], texts: [Text]) -> Text {
+  (first, second) = (add_issue(editor, "2027-03-01"), add_issue(editor, "2027-03-01"))
+  for draft in drafts { _ = add_to_issue(editor, first, draft) }
+  expect try_release(editor, first).status() == 200
+  for text in texts { _ = add_to_issue(editor, second, row_that_says(text)) }
+  second
+}
+
+fn prizes_warned_of(editor: TestClient, issue: Str) -> List<Text> {
+  warned = json.decode<Warnings>(editor.get("{issue}/warnings").body)
+  warned.prize_giveaways.map(found => copy found.words)
+}
+
+test "an accent or a ligature hides no prize phrase, and is printed as it was typed" {
+  var texts: List<Text> = ["À la carte", "Crème", "Müsli", "\u{FB01}sk"]
+  if each(false, true) { texts = texts.map(text => unicode.nfd(text)) }
+  contests = ["a la carte", "creme", "musli", "fisk"].map(phrase => contest_for(phrase))
+  with_server(() => {
+    eva = publisher()
+    issue = issue_after(eva, contests, texts)
+    warned = prizes_warned_of(eva, issue)
+    expect warned == ["ALACARTE", "CREME", "MUSLI", "FISK"]
+    expect try_release(eva, issue).text_at("error") == "prize_in_print"
+    expect try_release_allowing(eva, issue, warned).status() == 200
+
+    sent = member("bo", "subscriber").get(in_magazine(issue))
+    for i, text in texts { expect sent.text_at("puzzles.{i}.clues.0.text") == text }
+  })
+}
+
+test "no accent makes or unmakes an Å or an Ö, and an answer still can't have one" {
+  with_server(() => {
+    eva = publisher()
+    issue = issue_after(eva, [readme_boat(), contest_for("rag")], ["Sot", "Sôt", "Søt", "Råg"])
+    expect prizes_warned_of(eva, issue) == []
+    expect try_release(eva, issue).status() == 200
+
+    accented = json.encode(contest_for("creme")).replace("creme", "crème")
+    expect eva.post("/puzzles", accented).status() == 400
   })
 }
 
