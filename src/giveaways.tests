@@ -51,6 +51,49 @@ test "a character that isn't printed neither hides a giveaway nor makes one" (pi
   }
 }
 
+// What each character counts as. This builds letters up from A to Z, where the code takes them
+// apart.
+fn readings() -> Map<Char, Text> {
+  var found = Map<Char, Text>()
+  for plain in "abcdefghijklmnopqrstuvwxyz".chars {
+    capital = unicode.upper_char(plain)
+    var letters: List<Char> = [plain, capital]
+    while letters.pop() is some(letter) {
+      found[letter] = "{capital}"
+      for point in 0x300..0x370 {
+        accent = Char.of(u32(point)) else panic("that's a character")
+        if unicode.compose_chars(letter, accent) is some(composed) { letters.push(composed) }
+      }
+    }
+  }
+
+  for letter in "åäöÅÄÖ".chars { found[letter] = "{unicode.upper_char(letter)}" }
+
+  // The last two are the signs for kelvins and ångströms, which Unicode takes for K and Å.
+  others = "\u{FB00}\u{FB01}\u{FB02}\u{FB03}\u{FB04}\u{FB05}\u{FB06}\u{212A}\u{212B}".char_list()
+  for i, letters in ["FF", "FI", "FL", "FFI", "FFL", "ST", "ST", "K", "Å"] {
+    found[others[i]] = letters
+  }
+
+  found
+}
+
+test "every letter that has a case gives away just the words that it's read as" {
+  (read_as, is_in_parts) = (readings(), each(false, true))
+  var protecting = Finder()
+  for letters in Set.of(read_as.values() + ["AE", "OE", "SS", "IJ"]) {
+    protecting.protect(letters, with_clues([("", "ab{letters}cd")]))
+  }
+
+  for character in characters_with("Cased").filter(it => unicode.is_letter(it)) {
+    var finder = copy protecting
+    typed = if is_in_parts { unicode.nfd("{character}") } else { "{character}" }
+    finder.search_text("Ab{typed}cd", Place { puzzle: none, at: none })
+    found = finder.answers().map(giveaway => copy giveaway.gives_away[0]).join(" ")
+    expect (character, found) == (character, read_as.get(character) else "")
+  }
+}
+
 // The puzzles whose prize phrases a solution gives away.
 fn prizes_shown_by(solution: Draft) -> List<Text> {
   var finder = Finder()
