@@ -90,6 +90,12 @@ A puzzle that's already in the issue can still be moved or given other days. Nea
 differ in only one square, get nothing but the usual warnings. Copies that were placed before this rule
 stay in their issues, but such a copy's solution is a prize giveaway while the contest is open.
 
+## Giveaways
+An issue's warnings list the prize phrases and the other puzzles' answers that it would print. In both
+searches, Å, Ä and Ö stay themselves. Any other letter that Unicode composes of one of A to Z and
+accents counts as that plain letter, so "Crème" gives away CREME. The ligatures U+FB00 to U+FB06, such
+as ﬁ, count as their letters. Others, such as Ø, Æ and ß, match nothing.
+
 ## Contests
 A puzzle has a contest if it has a prize and its issue is released. For any other, the routes for
 entries and contests give 404.

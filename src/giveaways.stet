@@ -79,13 +79,30 @@ pub fn Finder.protect(edit self, puzzle: Str, draft: Draft) {
   @contests.push(Contest { phrase, grid: copies.hash_of(filled), numbered })
 }
 
+// How a reader would write a composed word in the grid, or none if it has a letter such as Ø.
+fn as_in_grid(word: Str) -> Text? {
+  var letters = ""
+  for character in word.chars {
+    if alphabet.letter_of(character) is some(letter) {
+      letters.push_char(letter)
+    } else if is_ligature(character) {
+      letters.add(unicode.nfkd("{character}").upper_ascii())
+    } else {
+      unaccented = unicode.nfd("{character}").char_list()[0]
+      letters.push_char(try alphabet.letter_of(unaccented))
+    }
+  }
+
+  letters
+}
+
+fn is_ligature(character: Char) -> Bool { character is '\u{FB00}'..='\u{FB06}' }
+
 // A text's words as a grid would spell them, with none for a word that has a foreign letter.
 fn words_of(text: Str) -> List<Text?> {
   composed = unicode.nfc(wording.as_printed(text))
   words = unicode.split_where(composed, character => not unicode.is_letter(character))
-  words
-    .filter(word => not word.is_empty())
-    .map(word => alphabet.spell(word).map(letters => alphabet.text_of(letters)))
+  words.filter(word => not word.is_empty()).map(word => as_in_grid(word))
 }
 
 // A grid has no spaces, so any run of whole words may spell something.
