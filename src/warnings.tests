@@ -226,6 +226,23 @@ test "no accent makes or unmakes an Å or an Ö, and an answer still can't have 
   })
 }
 
+test "a solution gives away a prize phrase of two letters that it has as an answer" {
+  onion = Draft { ..contest_for("lök"), prize: [[at(1, 3), at(1, 2)]] }
+  with_server(() => {
+    eva = publisher()
+    (a, b) = (add_issue(eva, "2027-03-01"), add_issue(eva, "2027-03-02"))
+    _ = add_to_issue(eva, a, onion)
+    beer = add_to_issue(eva, a, Draft { ..one_word("öl"), prize: [] })
+    expect try_solution(eva, b, beer).status() == 200
+    expect try_release(eva, a).status() == 200
+
+    go_to("2027-03-02")
+    expect prizes_warned_of(eva, b) == ["ÖL"]
+    expect try_release(eva, b).text_at("error") == "prize_in_print"
+    expect try_release_allowing(eva, b, ["ÖL"]).status() == 200
+  })
+}
+
 test "a release's other refusals come first, whatever its body is" {
   body = each("", `{"allow":["SÖT"]}`, `{"allow":"SÖT"}`)
   with_server(() => {
