@@ -1,4 +1,5 @@
-import ./samples { at, boat, characters_with, padded, prize_boat, with_clues }
+import ./samples { at, boat, characters_with, contest_for, padded, prize_boat, with_clues }
+import ./sketches { Sketch }
 
 // The words of a text that give away an answer of another puzzle.
 fn given_away_by(text: Str) -> List<Text> {
@@ -117,6 +118,25 @@ test "a copy's solution gives a prize away, with no numbers of its own and an an
 // One can be in an issue if it was placed by an older build, or before the clock was set back.
 test "a moved copy's solution gives a prize away" {
   expect prizes_shown_by(padded(boat(), top: 1)) == ["p"]
+}
+
+test "any answer of a solution gives away the prize that it spells, as a clue would" (
+  drawn: Sketch,
+) {
+  solution = Draft { ..drawn.finished().draft(), title: "2", prize: [] }
+  for clue in solution.clues {
+    // Its numbered squares are below any sketch's.
+    var solved = Finder()
+    solved.protect("p", padded(contest_for(clue.answer), top: 6))
+    var clued = copy solved
+    solved.search_solution("q", solution, "1")
+    clued.search_text(clue.answer, Place { puzzle: "q", at: none })
+
+    expect solved.prize_phrases().map(found => copy found.words) == [clue.answer]
+    expect clued.prize_phrases() == solved.prize_phrases()
+    expect clued.answers().is_empty() == (clue.answer.char_count() < 3)
+    expect solved.answers() == clued.answers()
+  }
 }
 
 test "an image's name gives nothing away, since it isn't printed" {

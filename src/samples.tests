@@ -90,6 +90,23 @@ pub fn one_word(answer: Answer) -> Draft {
   Draft { title: "Kryss", rows: 1, columns: 3, clues, prize: [[at(1, 2), at(1, 3)]] }
 }
 
+// One row, whose answer is its prize phrase.
+pub fn contest_for(phrase: Str) -> Draft {
+  var draft = Draft {
+    title: "Tävling",
+    rows: 1,
+    columns: 1,
+    clues: [clue(at(1, 1), :right, "Gissa", phrase)],
+  }
+
+  for word in phrase.words() {
+    draft.prize.push(List.filled_by(word.char_count(), i => at(1, draft.columns + i + 1)))
+    draft.columns += word.char_count()
+  }
+
+  draft
+}
+
 // A draft that has these texts and answers, one on each row, and isn't meant to be sound.
 pub fn with_clues(pairs: [(Line, Answer)]) -> Draft {
   clues = List.filled_by(pairs.size, i => clue(at(i + 1, 1), :right, pairs[i].0, pairs[i].1))

@@ -8,7 +8,7 @@ import ./contests { entry_path, form }
 import ./draft { Draft, Picture }
 import ./issue { Placement, Solution }
 import ./roles { Role }
-import ./samples { at, boat, clue, one_word, png, prize_boat, readme_boat, varied }
+import ./samples { at, boat, clue, contest_for, one_word, png, prize_boat, readme_boat, varied }
 import ./scenes {
   add_issue, add_puzzle, add_to_issue, go_to, in_magazine, member, publisher, try_postpone,
   try_release, try_release_allowing, try_solution, with_server,
@@ -164,23 +164,6 @@ test "every phrase has to be allowed in one request, and a refusal names those t
     warned = json.decode<Warnings>(eva.get("{issue}/warnings").body).prize_giveaways
     expect try_release_allowing(eva, issue, warned.map(found => found.words)).status() == 200
   })
-}
-
-// One row, whose answer is its prize phrase.
-fn contest_for(phrase: Str) -> Draft {
-  var draft = Draft {
-    title: "Tävling",
-    rows: 1,
-    columns: 1,
-    clues: [clue(at(1, 1), :right, "Gissa", phrase)],
-  }
-
-  for word in phrase.words() {
-    draft.prize.push(List.filled_by(word.char_count(), i => at(1, draft.columns + i + 1)))
-    draft.columns += word.char_count()
-  }
-
-  draft
 }
 
 // Releases these puzzles, and returns another issue, which is due and has these clues.
