@@ -67,8 +67,9 @@
   comes out. A soft hyphen doesn't end a word. Inflections and what images show aren't searched.
 - In a giveaway, Ǻ, Ǟ and Ȫ count as A, A and O. An accent that Unicode can't join to its letter ends
   the word.
-- A solution's grid gives away a prize phrase that it has as an answer, or in the squares that are
-  numbered for it, as a near copy's may. A copy's gives it away wherever its letters are.
+- A solution's grid gives away a prize phrase that it has as an answer, however short, or in the
+  squares that are numbered for it, as a near copy's may. A copy's gives it away wherever its letters
+  are.
 - A subscriber can read every released issue, for as long as they have the role. Accounts aren't
   deleted, and a former setter's puzzles stay with the magazine.
 - A setter's unfinished uploads may take 1 GiB together, apart from their quota. Each counts against

@@ -139,8 +139,8 @@ pub fn Finder.search_solution(edit self, puzzle: Str, draft: Draft, issue_title:
   @search_text(draft.title, place)
   if filled.prize_phrase() is some(phrase) { @search_text(phrase, place) }
 
-  // Its grid may have a prize phrase as an answer, or be a copy of the contest's own.
-  answers = Set.of(draft.answers(min_answer_letters))
+  // Its grid may have a prize phrase of any length as an answer, or be a copy of the contest's own.
+  answers = Set.of(draft.answers(min_letters: 1))
   hash = copies.hash_of(filled)
   shown =
     @contests.filter(contest => answers.has(contest.phrase) or contest.is_solved_by(filled, hash))
