@@ -1,4 +1,5 @@
 import tasks
+import time
 import unicode
 import server/private_rows { Private }
 import server/saved_state
@@ -10,8 +11,8 @@ import ./issue { Placement, Solution }
 import ./roles { Role }
 import ./samples { at, boat, clue, contest_for, one_word, png, prize_boat, readme_boat, varied }
 import ./scenes {
-  add_issue, add_puzzle, add_to_issue, go_to, in_magazine, member, publisher, try_postpone,
-  try_release, try_release_allowing, try_solution, with_server,
+  add_issue, add_puzzle, add_to_issue, go_to, in_magazine, member, publisher, set_clock,
+  try_postpone, try_release, try_release_allowing, try_solution, with_server,
 }
 import ./state { editors }
 
@@ -143,6 +144,37 @@ test "a prize phrase needs no allowing once its entries have closed" {
     expect try_release(eva, issue).text_at("error") == "prize_in_print"
     scenarios.move_clock(1m)
     expect try_release(eva, issue).status() == 200
+  })
+}
+
+test "a contest stays open if the clock is set back to before its release" {
+  with_server(() => {
+    eva = publisher()
+    scenarios.move_clock(2h)
+    issue = issue_during_contest(eva, "Söt")
+    released_at =
+      time.parse(eva.get("/magazine").text_at("issues.0.released_at")) else panic("that's a time")
+    for step in [5s, 1h] {
+      set_clock(released_at - step)
+      expect prizes_warned_of(eva, issue) == ["SÖT"]
+      expect try_release(eva, issue).text_at("error") == "prize_in_print"
+    }
+
+    set_clock(released_at + 24h * 14)
+    expect try_release(eva, issue).status() == 200
+  })
+}
+
+test "a released issue isn't warned of a contest that came out after it" {
+  with_server(() => {
+    eva = publisher()
+    (a, b) = (add_issue(eva, "2027-03-01"), add_issue(eva, "2027-03-02"))
+    _ = add_to_issue(eva, a, row_that_says("Söt"))
+    _ = add_to_issue(eva, b, readme_boat())
+    expect try_release(eva, a).status() == 200
+    go_to("2027-03-02")
+    expect try_release(eva, b).status() == 200
+    expect prizes_warned_of(eva, a) == []
   })
 }
 
