@@ -60,6 +60,17 @@ data Protected { puzzle: Text, is_released: Bool }
 
 // The issue's own puzzles, and any other whose contest is open when this issue comes out.
 fn protected_puzzles(state: State, id: Str, issue: Issue, now: Moment) -> List<Protected> {
+  // Whatever the clock says, an issue that's due has to keep the secret of any contest that a
+  // reader could enter.
+  claim every puzzle: Text {
+    if issue.released_at is none
+        and issue.planned_at <= now
+        and state.contest(puzzle) is some(contest)
+        and state.takes_entries(contest, now) {
+      any one in result { one.puzzle == puzzle }
+    }
+  }
+
   var found = List<Protected>()
   for row in state.issues.all() {
     other = row.value()
