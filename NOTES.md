@@ -65,6 +65,8 @@
   winner's name or town. It spells a prize phrase, or another puzzle's answer of three letters or
   more. The puzzles that count are those in the same issue, and those whose contests are open when it
   comes out. A soft hyphen doesn't end a word. Inflections and what images show aren't searched.
+- A released contest counts for every unreleased issue that's to come out before its deadline, even if
+  the clock is set back to before its release.
 - In a giveaway, Ǻ, Ǟ and Ȫ count as A, A and O. An accent that Unicode can't join to its letter ends
   the word.
 - A solution's grid gives away a prize phrase that it has as an answer, however short, or in the

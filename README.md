@@ -210,6 +210,8 @@ tested.
 - No route can change or remove a released issue's title, date, contests or list of contents.
 - The search behind `same_grid` misses no copy that should keep a puzzle out of an issue, however far
   its letters have been slid. That it stops no other puzzle is only tested.
+- The puzzles that a due issue's warnings and release protect include every contest that takes
+  entries, even if the clock has been set back. Finding their phrases in the issue is only tested.
 
 **Contests**
 - No route can save an entry except for the subscriber who sends it, who isn't the puzzle's setter.

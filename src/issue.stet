@@ -33,9 +33,11 @@ pub fn Issue.placement(self, puzzle: Str) -> Placement? {
   @puzzles.first_where(placement => placement.puzzle == puzzle)
 }
 
-// Whether a puzzle is out, or will be, and is still taking entries at `moment`.
-pub fn Issue.is_contest_open_at(self, placement: Placement, moment: Moment, now: Moment) -> Bool {
-  @closing_time(placement, now) is some(closes_at) and @date(now) <= moment < closes_at
+// Whether a puzzle of this issue is out, and is still taking entries, when `other` comes out.
+pub fn Issue.is_contest_open_for(self, placement: Placement, other: Issue, now: Moment) -> Bool {
+  // What's released comes before what isn't, even if the clock has been set back since.
+  is_out = (@is_released() and not other.is_released()) or @date(now) <= other.date(now)
+  is_out and @closing_time(placement, now) is some(closes_at) and other.date(now) < closes_at
 }
 
 // Why a solution can't be printed in an issue, as the dates stand.

@@ -73,12 +73,21 @@ fn protected_puzzles(state: State, id: Str, issue: Issue, now: Moment) -> List<P
 
   var found = List<Protected>()
   for row in state.issues.all() {
-    other = row.value()
-    for placement in other.puzzles {
-      if row.key() == id or other.is_contest_open_at(placement, issue.date(now), now) {
-        found.push(Protected { puzzle: placement.puzzle, is_released: other.is_released() })
+    // No open contest of an earlier row has been missed.
+    invariant every other_id: Text {
+      if state.issues.row(other_id) is some(earlier) and not _rest.rows_left().has(other_id) {
+        every placement in earlier.puzzles {
+          if earlier.is_contest_open_for(placement, issue, now) {
+            found.has(Protected { puzzle: placement.puzzle, is_released: earlier.is_released() })
+          }
+        }
       }
     }
+
+    other = row.value()
+    found += other.puzzles
+      .filter(placement => row.key() == id or other.is_contest_open_for(placement, issue, now))
+      .map(placement => Protected { puzzle: placement.puzzle, is_released: other.is_released() })
   }
 
   found

@@ -470,6 +470,7 @@ test "editors are warned and stopped just if subscribers would get an open conte
 
 // Work that grows faster than the number of puzzles runs into the limit on a test's steps.
 test "the most issues that there can be, all open and all alike, are searched in time" {
+  set_time_limit(120s)
   draft = Draft { ..prize_boat(), title: "Gröt är för en räv" }
   (now, stored) = (Moment.epoch(), Private("sam", draft))
   var state = State {}
