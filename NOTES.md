@@ -1,9 +1,8 @@
 # Notes
 
 ## Open questions
-- Should a winner who withdraws before the solution is released still be printed by name and town?
-  The ticket for withdrawals doesn't mention winners. For now they are, since who won never changes
-  (rule 10), and an editor can change the name and town until the release.
+- Should the solution of a copy that was already in an issue be held until the contest closes
+  (rule 7)? For now it's a prize giveaway while the contest is open, which an editor can allow.
 
 ## Rules that must always hold
 1. Every letter square of a printed puzzle belongs to a clued answer.
@@ -45,11 +44,11 @@
 - An entry's phrase isn't held to an answer's 300 bytes, since a prize phrase can be longer.
 - A contest that's drawn, or whose solution is released, takes no entries even if the clock is set
   back.
-- A winner can withdraw their entry. They keep their place, name and town, but have no `contact`, and
-  nobody is drawn in their stead.
-- A write that's repeated under its `idempotency-key` shows no withdrawn contact. A reader's writes
-  from before their withdrawal get 409 `already_done`, and a draw or a change of a winner gets its
-  first reply without that contact.
+- A winner can withdraw their entry. They keep their place, and are still printed by name and town,
+  but have no `contact`. Nobody is drawn in their stead.
+- A write that's repeated under its `idempotency-key` is recognized for a day, and shows no withdrawn
+  contact. A reader's writes from before their withdrawal get 409 `already_done`, and a draw or a
+  change of a winner gets its first reply without that contact. After that day it's a new request.
 - A bad body for a draw or a change of a winner gets 400 after any 404, and before any 409. A change
   needs a `name` or a `town`, which have an entry's limits and can't be null.
 - A solution whose contest has a right entry isn't released until it's drawn. The refusal names every

@@ -117,9 +117,10 @@ keeps their place, and their name and town are still printed, but editors no lon
 to send the prize to.
 
 **A withdrawn entry isn't wiped from the data files at once.** Its details can linger there until the
-store next rewrites those files. Any reply that was stored for an `idempotency-key` is first kept for
-a day, though its contact isn't sent again. Backups keep what they copied, so restoring an earlier one
-brings the entry back. A winner's account, name and town are kept for good.
+store next rewrites those files, for which no time is promised. Any reply that was stored for an
+`idempotency-key` is first kept for a day, though its contact isn't sent again. Backups keep what they
+copied, so restoring an earlier one brings the entry back. A winner's account, name and town are kept
+for good.
 
 Entries are kept on disk, and only winners in memory. With 1.3 million entries, the server starts in
 about 70 MB, and draws a contest of 300,000 in 0.1 seconds. The store holds up to 350 MB of disk in
@@ -161,6 +162,16 @@ size counts as 20 MiB.
 
 A release takes about 10 seconds to search the largest issue, with 100,000 clues of 100 words each.
 Other writes only wait for that if the issue, its winners or the open contests change meanwhile.
+
+## Known limits
+- A contest isn't checked against what's already in print, so it can open with its phrase published.
+- A solution whose separate answers make up a phrase, such as GLAD and PÅSK, gets no warning.
+- A copy's solution doesn't close a contest for good, so an undrawn one reopens if the clock is set back.
+- A former editor or publisher who becomes a subscriber can enter a contest whose phrase they've read.
+- An editor can draw a contest that they entered as a subscriber, and can win it.
+- A reader who has lost their password can't withdraw an entry, and nobody can do it for them.
+- A repeated write is recognized for a day. After that it's new, so an old entry can undo a withdrawal.
+- Control characters in a winner's name or a clue are printed as typed, and U+FFFC isn't taken for blank.
 
 ## What's proved
 The proofs trust the store's library and the server's clock, and say nothing of a call that panics.
@@ -258,7 +269,7 @@ editors draw or change winners, and not once the solution is released. No soluti
 if a right entry is counted for it.
 
 **Only tested,** besides what's named above: the other checks on layout, which problems a faulty
-draft is told of, the counts in the list of issues, changes of role, who may fetch a draft's image,
-requests that race, and that what was acknowledged survives a crash. So are the refusal of a release
-whose prize giveaways weren't allowed, a setter's 1 GiB of images and 1 GiB of unfinished uploads,
-and that images' names change nothing else that a subscriber gets, besides the blank.
+draft is told of, the counts in the list of issues, changes of role, `ONLY_PUBLISHER`, who may fetch a
+draft's image, requests that race, and that what was acknowledged survives a crash. So are the refusal
+of a release whose prize giveaways weren't allowed, a setter's 1 GiB of images and 1 GiB of unfinished
+uploads, and that images' names change nothing else that a subscriber gets, besides the blank.
