@@ -221,8 +221,9 @@ tested.
 - No route can change or remove a released issue's title, date, contests or list of contents.
 - The search behind `same_grid` misses no copy that should keep a puzzle out of an issue, however far
   its letters have been slid. That it stops no other puzzle is only tested.
-- The puzzles that a due issue's warnings and release protect include every contest that takes
-  entries, even if the clock has been set back. Finding their phrases in the issue is only tested.
+- Every contest that takes entries counts as open for an issue that's due, even if the clock has been
+  set back. It's only tested that the warnings and the release then find its phrase, and that a release
+  reuses no stale search.
 
 **Contests**
 - No route can save an entry except for the subscriber who sends it, who isn't the puzzle's setter.
