@@ -1,9 +1,5 @@
 # Notes
 
-## Open questions
-- Should the solution of a copy that was already in an issue be held until the contest closes
-  (rule 7)? For now it's a prize giveaway while the contest is open, which an editor can allow.
-
 ## Rules that must always hold
 1. Every letter square of a printed puzzle belongs to a clued answer.
 2. Crossings agree, and Å, Ä and Ö are single letters, distinct from each other and from A and O.
@@ -14,7 +10,8 @@
    prize phrase.
 6. What has been released never changes.
 7. Saving a grid again, wherever its letters are moved to, is no way to get its solution out before
-   its contest closes.
+   its contest closes. The exception is a copy that was already in an issue. Its solution isn't held,
+   but is a prize giveaway while the contest is open, which an editor can allow.
 8. No issue is released with a prize giveaway that its editor didn't allow in that request.
 9. Nothing that a subscriber gets depends on what a setter named an image.
 10. Every winner is a different account whose last entry before the deadline was right. A contest is
