@@ -3,10 +3,10 @@ import tasks
 import server/scenarios { kill, move_clock, Reply, start, TestClient }
 import ./draft { Draft, Picture }
 import ./magazine { Edition }
-import ./samples { at, boat, padded, prize_boat, readme_boat, varied }
+import ./samples { at, boat, clue, contest_for, padded, prize_boat, readme_boat, varied }
 import ./scenes {
-  add_issue, add_puzzle, add_to_issue, go_to, in_magazine, member, placing, publisher, try_release,
-  try_release_allowing, try_solution, with_server,
+  add_issue, add_puzzle, add_to_issue, go_to, in_magazine, member, placing, prizes_warned_of,
+  publisher, try_release, try_release_allowing, try_solution, with_server,
 }
 
 with scenarios
@@ -112,6 +112,26 @@ test "a grid that has only been moved, or has other squares around its letters, 
     move_clock(24h * 14)
     expect try_adding(eva, b, padded(readme_boat(), top: 1)).text_at("error") == "same_grid"
     expect try_adding(eva, b, lowered).status() == 200
+  })
+}
+
+test "a turned or mirrored grid is no copy, but its solution can have the prize as an answer" {
+  across = contest_for("råg")
+  down = Draft { title: "Kryss", rows: 4, columns: 1, clues: [clue(at(1, 1), :down, "Säd", "råg")] }
+  backward = Draft { ..contest_for("går"), prize: [] }
+  with_server(() => {
+    pia = publisher()
+    (a, b) = (add_issue(pia, "2027-03-01"), add_issue(pia, "2027-03-02"))
+    _ = add_to_issue(pia, a, across)
+    (turned, mirrored) = (add_to_issue(pia, a, down), add_to_issue(pia, a, backward))
+    expect try_release(pia, a).status() == 200
+
+    go_to("2027-03-02")
+    expect try_solution(pia, b, mirrored).status() == 200
+    expect prizes_warned_of(pia, b) == []
+    expect try_solution(pia, b, turned).status() == 200
+    expect prizes_warned_of(pia, b) == ["RÅG"]
+    expect try_release(pia, b).text_at("error") == "prize_in_print"
   })
 }
 

@@ -1,12 +1,12 @@
 import tasks
 import server/saved_state
 import server/scenarios { Reply, power_loss, start }
-import ./contests { Boat, change_role, entry_path }
+import ./contests { Boat, change_role, entry_path, form }
 import ./draft { Draft }
 import ./roles { Role }
 import ./samples { at, clue, one_word, readme_boat, varied }
 import ./scenes {
-  add_issue, add_to_issue, in_magazine, member, publisher, set_clock, signed_in, try_release,
+  add_issue, add_to_issue, go_to, in_magazine, member, publisher, set_clock, signed_in, try_release,
   try_release_allowing, try_solution, with_server,
 }
 
@@ -137,6 +137,29 @@ test "a solution with a right entry waits for its draw, whatever the release all
     expect boat.draw(1).status() == 200
     expect try_release(boat.editor, boat.second).text_at("error") == "prize_in_print"
     expect try_release_allowing(boat.editor, boat.second, ["ÅS"]).status() == 200
+  })
+}
+
+test "a release names just the contests that still need a draw" {
+  with_server(() => {
+    (pia, ann) = (publisher(), member("ann", "subscriber"))
+    (a, b) = (add_issue(pia, "2027-03-01"), add_issue(pia, "2027-03-16"))
+    ids = ["ÅS", "ÖL", "EK"].map(phrase => add_to_issue(pia, a, one_word(phrase)))
+    expect try_release(pia, a).status() == 200
+    for i, phrase in ["ås", "öl", "en"] {
+      expect ann.put(entry_path(ids[i]), form(phrase, "Ann", "Mora")).status() == 200
+      expect try_solution(pia, b, ids[i]).status() == 200
+    }
+
+    go_to("2027-03-16")
+    for i, named in ["{ids[0]}, {ids[1]}", ids[1]] {
+      refused = try_release(pia, b)
+      expect refused.text_at("error") == "not_drawn"
+      expect refused.text_at("message") == "Draw these puzzles' winners first: {named}."
+      expect pia.post("/contests/{ids[i]}/draw", `{"winners":1}`).status() == 200
+    }
+
+    expect try_release(pia, b).status() == 200
   })
 }
 

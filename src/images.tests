@@ -6,7 +6,7 @@ import server/scenarios {
 }
 import ./draft { Draft, ImageName, Picture }
 import ./magazine { Edition }
-import ./samples { at, boat, clue, illustrated_boat, png }
+import ./samples { at, boat, clue, gif, illustrated_boat, jpeg, png, webp }
 import ./scenes {
   add_issue, add_puzzle, in_magazine, member, placing, publisher, try_release, small_quota,
   upload_bytes, with_server, with_small_quota,
@@ -58,6 +58,29 @@ test "an image is for its puzzle's setter, has to be a picture, and goes with it
     expect count_files_containing("a rye field") > 0
     expect sam.delete("/puzzles/{id}").status() == 204
     expect becomes_true(1m, () => count_files_containing("a rye field") == 0)
+  })
+}
+
+test "two puzzles' images of one name each keep their own bytes and type, and a GIF is refused" {
+  var draft = boat()
+  draft.pictures[0].image = "foto"
+  uploads = [(jpeg(), "image/jpeg"), (webp(), "image/webp")]
+  with_server(() => {
+    (pia, bo) = (publisher(), member("bo", "subscriber"))
+    issue = add_issue(pia, "2027-03-01")
+    ids = uploads.map(((bytes, _)) => {
+      id = add_puzzle(pia, draft)
+      expect pia.call_with_bytes("PUT", "/puzzles/{id}/images/foto", bytes).status() == 204
+      expect pia.call_with_bytes("PUT", "/puzzles/{id}/images/foto", gif()).status() == 415
+      expect pia.put("{issue}/puzzles/{id}", `{}`).status() == 200
+      id
+    })
+
+    expect try_release(pia, issue).status() == 200
+    for i, (bytes, media_type) in uploads {
+      sent = bo.get("/magazine/puzzles/{ids[i]}/images/1")
+      expect sent.bytes() == bytes and sent.header("content-type") == media_type
+    }
   })
 }
 

@@ -1,6 +1,6 @@
-import server/scenarios { anonymous }
+import server/scenarios { anonymous, Reply, TestClient }
 import ./draft { Draft }
-import ./samples { one_word, prize_boat }
+import ./samples { boat, one_word, prize_boat }
 import ./scenes {
   add_issue, add_to_issue, give_role, go_to, in_magazine, member, publisher, sign_up, signed_in,
   try_release, try_solution, with_server,
@@ -54,6 +54,43 @@ test "the magazine is for those who subscribe now" {
       expect give_role(eva, id, role).status() == 200
       expect bo.get("/magazine").status() == status
         and bo.get(in_magazine(issue)).status() == status
+    }
+  })
+}
+
+// The issues on a page, by the paths that editors have them at.
+fn issues_on(page: Reply) -> List<Text> {
+  List.filled_by(page.int_at("issues.size"), i => "/issues/{page.text_at("issues.{i}.id")}")
+}
+
+// Expects a list to have two issues on its first page, and one on its last.
+fn expect_pages(client: TestClient, route: Str, issues: [Text; 3]) {
+  first = client.get("{route}?limit=2")
+  expect issues_on(first) == issues[..2]
+  last = client.get("{route}?limit=2&from={first.text_at("next")}")
+  expect issues_on(last) == issues[2..] and not last.body.contains(`"next"`)
+}
+
+test "issues are listed a page at a time, by their release once they have one" {
+  with_server(() => {
+    pia = publisher()
+    [a, b, c] = [
+      add_issue(pia, "2027-02-26"),
+      add_issue(pia, "2027-02-27"),
+      add_issue(pia, "2027-02-28"),
+    ]
+    for issue in [a, b, c] { _ = add_to_issue(pia, issue, boat()) }
+    expect_pages(pia, "/issues", [c, b, a])
+
+    for issue in [c, a, b] {
+      expect try_release(pia, issue).status() == 200
+      scenarios.move_clock(1m)
+    }
+
+    for route in ["/issues", "/magazine"] {
+      expect_pages(pia, route, [b, a, c])
+      expect issues_on(pia.get("{route}?limit=200")) == [b, a, c]
+      for limit in [0, 201] { expect pia.get("{route}?limit={limit}").status() == 400 }
     }
   })
 }

@@ -25,6 +25,21 @@ test "issues are listed latest first, and can be renamed and deleted" {
   })
 }
 
+test "an issue is planned for the years 2000 to 2999, as UTC counts them" {
+  with_server(() => {
+    pia = publisher()
+    for (planned_at, status) in [
+      ("2000-01-01T00:00:00Z", 201),
+      ("2999-12-31T23:59:59Z", 201),
+      ("2000-01-01T00:30:00+01:00", 400),
+      ("3000-01-01T00:00:00Z", 400),
+    ] {
+      body = json.object().put("title", "Kryss").put("planned_at", planned_at).finish()
+      expect pia.post("/issues", body).status() == status
+    }
+  })
+}
+
 test "an editor puts puzzles in order" {
   with_server(() => {
     eva = publisher()
@@ -54,6 +69,23 @@ test "only a sound puzzle goes in an issue, with a contest if it has a prize" {
     expect eva.put("{issue}/puzzles/{prize}", `{}`).text_at("error") == "entry_days"
     expect eva.put("{issue}/puzzles/{prize}", `{"entry_days":7}`).int_at("puzzles.0.entry_days")
       == 7
+  })
+}
+
+test "a contest has 1 to 365 days, even in a leap year" {
+  with_server(() => {
+    pia = publisher()
+    created = pia.post("/issues", `{"title":"Kryss","planned_at":"2032-01-01T06:00:00Z"}`)
+    issue = "/issues/{created.text_at("id")}"
+    placed = "{issue}/puzzles/{add_puzzle(pia, prize_boat())}"
+    expect pia.put(placed, `{"entry_days":365}`).text_at("puzzles.0.closes_at")
+      == "2032-12-31T06:00:00.000Z"
+
+    for body in [`{"entry_days":0}`, `{"entry_days":366}`] {
+      expect pia.put(placed, body).status() == 400
+    }
+
+    expect pia.get(issue).int_at("puzzles.0.entry_days") == 365
   })
 }
 

@@ -1,6 +1,7 @@
 import server/scenarios
+import ./contests { change_role }
 import ./samples { boat, prize_boat }
-import ./scenes { add_puzzle, member, with_server }
+import ./scenes { add_puzzle, member, publisher, with_server }
 
 with scenarios
 
@@ -55,5 +56,27 @@ test "a draft is for its setter and the editors" {
     expect eva.get("/puzzles").text_at("puzzles.0.id") == id
     expect eva.put("/puzzles/{id}", body).status() == 200
     expect sam.get("/puzzles").json_at("puzzles.0.has_prize") == "true"
+  })
+}
+
+fn puzzles_on(page: scenarios.Reply) -> List<Text> {
+  List.filled_by(page.int_at("puzzles.size"), i => page.text_at("puzzles.{i}.id"))
+}
+
+test "a setter lists their own puzzles a page at a time, and has them back along with the role" {
+  with_server(() => {
+    (sam, siv) = (member("sam", "setter"), member("siv", "setter"))
+    ids = [sam, siv, sam, sam].map(setter => add_puzzle(setter, boat()))
+    first = sam.get("/puzzles?limit=2")
+    next_page = "/puzzles?limit=2&from={first.text_at("next")}"
+    second = sam.get(next_page)
+    expect puzzles_on(first) == [ids[0], ids[2]] and puzzles_on(second) == [ids[3]]
+
+    change_role("sam", "subscriber")
+    expect sam.get("/puzzles/{ids[0]}").status() == 403
+    expect puzzles_on(publisher().get("/puzzles")) == ids
+
+    change_role("sam", "setter")
+    expect sam.get("/puzzles?limit=2").body == first.body and sam.get(next_page).body == second.body
   })
 }

@@ -119,6 +119,14 @@ pub fn png() -> List<u8> {
   codec.from_base64(encoded) else panic("that's base64")
 }
 
+// These three are just the start of a file, which is all that the server looks at.
+pub fn jpeg() -> List<u8> {
+  [0xFF, 0xD8, 0xFF, 0xE0, 0, 16, 'J', 'F', 'I', 'F', 0, 1, 1, 0, 0, 1]
+}
+
+pub fn webp() -> List<u8> { copy "RIFF\u{1A}\0\0\0WEBPVP8L".bytes }
+pub fn gif() -> List<u8> { copy "GIF89a\u{1}\0\u{1}\0\0\0\0".bytes }
+
 // Every character that has a Unicode property, such as White_Space.
 pub fn characters_with(property: Str) -> List<Char> {
   ranges = unicode.property_ranges(property) else panic("that's a property")

@@ -86,6 +86,14 @@ pub fn go_to(date: Str) {
   set_clock(time.parse("{date}T09:00:00Z") else panic("that's a date"))
 }
 
+// The `words` of an issue's prize giveaways.
+pub fn prizes_warned_of(editor: TestClient, issue: Str) -> List<Text> {
+  warnings = editor.get("{issue}/warnings")
+  List.filled_by(warnings.int_at("prize_giveaways.size"), i => {
+    warnings.text_at("prize_giveaways.{i}.words")
+  })
+}
+
 pub fn try_release(editor: TestClient, issue: Str) -> Reply { editor.post("{issue}/release", "") }
 
 pub fn try_release_allowing(editor: TestClient, issue: Str, words: List<Text>) -> Reply {

@@ -11,8 +11,8 @@ import ./issue { Placement, Solution }
 import ./roles { Role }
 import ./samples { at, boat, clue, contest_for, one_word, png, prize_boat, readme_boat, varied }
 import ./scenes {
-  add_issue, add_puzzle, add_to_issue, go_to, in_magazine, member, publisher, set_clock,
-  try_postpone, try_release, try_release_allowing, try_solution, with_server,
+  add_issue, add_puzzle, add_to_issue, go_to, in_magazine, member, prizes_warned_of, publisher,
+  set_clock, try_postpone, try_release, try_release_allowing, try_solution, with_server,
 }
 import ./state { editors }
 
@@ -207,11 +207,6 @@ fn issue_after(editor: TestClient, drafts: [Draft], texts: [Text]) -> Text {
   second
 }
 
-fn prizes_warned_of(editor: TestClient, issue: Str) -> List<Text> {
-  warned = json.decode<Warnings>(editor.get("{issue}/warnings").body)
-  warned.prize_giveaways.map(found => copy found.words)
-}
-
 test "an accent or a ligature hides no prize phrase, and is printed as it was typed" {
   var texts: List<Text> = ["À la carte", "Crème", "Müsli", "\u{FB01}sk"]
   if each(false, true) { texts = texts.map(text => unicode.nfd(text)) }
@@ -275,6 +270,17 @@ test "a release's other refusals come first, whatever its body is" {
     expect eva.post("{a}/release", body).text_at("error") == "released"
     go_to("2027-03-16")
     expect eva.post("{b}/release", body).text_at("error") == "contest_open"
+  })
+}
+
+test "a release's body has no field but allow, which may list a phrase that isn't printed" {
+  with_server(() => {
+    pia = publisher()
+    issue = add_issue(pia, "2027-03-01")
+    _ = add_to_issue(pia, issue, boat())
+    expect pia.post("{issue}/release", `{"allow":[],"force":true}`).status() == 400
+    expect pia.get(in_magazine(issue)).status() == 404
+    expect try_release_allowing(pia, issue, ["SÖT"]).status() == 200
   })
 }
 
