@@ -1,4 +1,6 @@
-// The stored data, and the rules that every change has to pass.
+// The stored tables and their indexes. The parts have the queries and the rules.
+part state/queries, state/copy_search, state/rules
+
 import sha256
 import server/attachments
 import server/private_rows { Private }
@@ -91,16 +93,11 @@ pub EntryIndexes is store.Indexes<(Text, Text), Private<Entry>> {
   }
 }
 
-fn right_key(puzzle: Str, draft: Draft) -> PhraseKey {
-  phrase = crossword.check(draft).prize_phrase() else panic("a contest's puzzle has a prize phrase")
-  (puzzle, sha256.sha256(phrase.replace(" ", "")))
-}
-
 // The owner of every list of winners.
 pub const editors = "editors"
 
 pub type State {
-  // A puzzle's owner is its setter. Only access.stet and the rules below can look inside one.
+  // A puzzle's owner is its setter. Only access.stet and this module can look inside one.
   pub puzzles: store.Table<Text, Private<Draft>, store.InMemory, PuzzleIndexes> = store.Table(),
 
   // By puzzle and name.
@@ -118,402 +115,3 @@ pub type State {
 pub State is store.Tables
 
 pub const database = saved_state.Database<State>.new()
-
-// Returns the id of the issue that a puzzle is in.
-pub fn State.issue_with(self, puzzle: Str) -> Text? {
-  claim every id: Text {
-    (result == id)
-      == (@issues.row(id) is some(issue)
-        and any placement in issue.puzzles { placement.puzzle == puzzle })
-  }
-
-  (id, _) = try @issues.find(it => it.puzzle, puzzle)
-  id
-}
-
-// Returns the id of the issue that a puzzle's solution is in.
-pub fn State.issue_with_solution(self, puzzle: Str) -> Text? {
-  (id, _) = try @issues.find(it => it.solution, puzzle)
-  id
-}
-
-pub fn State.is_solution_released(self, puzzle: Str) -> Bool {
-  @issues.find(it => it.solution, puzzle) is some((_, issue)) and issue.is_released()
-}
-
-pub data Contest { puzzle: Text, issue: Text, closes_at: Moment }
-
-// Returns none unless the puzzle has a prize, and its issue is released.
-pub fn State.contest(self, puzzle: Str) -> Contest? {
-  claim if result is some(contest) {
-    contest.puzzle == puzzle
-      and @issues.row(contest.issue) is some(issue)
-      and issue.released_at is some(released)
-      and any placement in issue.puzzles {
-        placement.puzzle == puzzle
-          and placement.entry_days is some(days)
-          and contest.closes_at == released + 24h * days
-      }
-  }
-
-  (id, issue) = try @issues.find(it => it.puzzle, puzzle)
-  placement = issue.placement(puzzle) else panic("the index found the puzzle there")
-  Contest { puzzle, issue: id, closes_at: try issue.closing_time(placement, try issue.released_at) }
-}
-
-// The deadline alone isn't enough, since the clock can be set back.
-pub fn State.takes_entries(self, contest: Contest, now: Moment) -> Bool {
-  now < contest.closes_at
-    and not @winners.has(contest.puzzle)
-    and not @is_solution_released(contest.puzzle)
-}
-
-pub fn State.count_right(self, puzzle: Str, draft: Draft) -> Int {
-  @entries.count_by(it => it.phrase, right_key(puzzle, draft))
-}
-
-pub fn State.right_readers(self, puzzle: Str, draft: Draft) -> List<Text> {
-  @entries
-    .all_with_key(it => it.phrase, right_key(puzzle, draft))
-    .keys()
-    .map(((_, reader)) => copy reader)
-}
-
-// Returns the names that a puzzle's draft uses, and that have no image yet.
-pub fn State.missing_images(self, puzzle: Str, draft: Draft) -> List<Text> {
-  var missing = List<Text>()
-  for picture in draft.pictures {
-    if picture.image is some(name) and not @images.has((puzzle, name)) { missing.push_unique(name) }
-  }
-
-  missing
-}
-
-// Adds up the images of a setter's puzzles that haven't been released.
-pub fn State.unreleased_image_bytes(self, setter: Str) -> Int {
-  @puzzles.all_with_key(it => it.setter, setter).keys().sum(puzzle => {
-    is_released = @issues.find(it => it.puzzle, puzzle) is some((_, issue)) and issue.is_released()
-    if is_released { 0 } else { @images.sum_by(it => it.puzzle, puzzle) }
-  })
-}
-
-// Says what stops `issue` from printing a solution.
-pub fn State.hold(self, issue: Issue, solution: Solution, now: Moment) -> Hold? {
-  source = @issues.get(solution.issue) else panic("a solution's issue exists")
-  placement = source.placement(solution.puzzle) else panic("a solution's puzzle is in its issue")
-  issue.hold(source, placement, now)
-}
-
-pub data PlacedCopy { puzzle: Text, issue: Text }
-
-// Finds a copy that keeps a puzzle out of every issue, since the solution of one of the two would
-// give away the other's contest.
-pub fn State.clashing_copy(self, puzzle: Str, draft: Draft, now: Moment) -> PlacedCopy? {
-  // If it finds none, any placed copy has no prize or a closed contest, and this puzzle has no
-  // prize.
-  claim every other: Text, down: Int, right: Int {
-    if result is none
-        and other != puzzle
-        and @puzzles.row(other) is some(stored)
-        and stored.read(private_rows.read_as(stored.owner)) is some(its_draft)
-        and copies.hash_of(crossword.check(its_draft)) returns _  // as it did for the index
-        and copies.slides_onto(crossword.check(its_draft), crossword.check(draft), down, right)
-        and @issue_with(other) is some(issue) {
-      not draft.has_prize()
-        and (not its_draft.has_prize() or @is_contest_over(Solution { issue, puzzle: other }, now))
-    }
-  }
-
-  filled = crossword.check(draft)
-  hash = copies.hash_of(filled)
-  prove every moved: Crossword, down: Int, right: Int {
-    if copies.hash_of(moved) returns its_hash and copies.slides_onto(moved, filled, down, right) {
-      its_hash == hash
-    }
-  } by {
-    copies.copies_hash_alike(moved, filled, down, right)
-  }
-
-  var alike = @puzzles.all_with_key(it => it.prize_grid, hash).keys()
-  if draft.has_prize() {
-    alike += @puzzles.all_with_key(it => it.plain_grid, hash).keys()
-  }
-
-  // The indexes miss no puzzle that has this hash.
-  prove every other: Text {
-    if @puzzles.row(other) is some(stored)
-        and stored.read(private_rows.read_as(stored.owner)) is some(its_draft)
-        and copies.hash_of(crossword.check(its_draft)) == hash
-        and (draft.has_prize() or its_draft.has_prize()) {
-      alike.has(other)
-    }
-  }
-
-  for other in alike {
-    if other == puzzle { continue }
-    issue = @issue_with(other) else continue
-    if draft.has_prize() or not @is_contest_over(Solution { issue, puzzle: other }, now) {
-      return PlacedCopy { puzzle: other, issue }
-    }
-  }
-
-  none
-}
-
-// This doesn't use `hold`, so that a slip in one of them is caught by the other.
-fn State.is_contest_over(self, solution: Solution, now: Moment) -> Bool {
-  source = @issues.get(solution.issue) else return false
-  released = source.released_at else return false
-  source.puzzles.any(placement => {
-    placement.puzzle == solution.puzzle and released + 24h * (placement.entry_days else 0) <= now
-  })
-}
-
-fn State.has_sources_of(self, issue: Issue) -> Bool {
-  issue.solutions.all(solution => @issue_with(solution.puzzle) == solution.issue)
-}
-
-fn State.is_fit_to_print(self, draft: Draft, placement: Placement) -> Bool {
-  crossword.check(draft).is_sound()
-    and @missing_images(placement.puzzle, draft).is_empty()
-    and draft.has_prize() == (placement.entry_days is not none)
-}
-
-pub State is saved_state.Stored {
-  keeps_members = true
-  keeps_files = true
-
-  fn rules(before: State, after: State, edit tx: Tx) {
-    // A new table won't compile until it's listed here.
-    State { puzzles, images, issues, entries: _, winners: _ } = after
-    is_editor = tx.role >= Role.editor.rank
-
-    by_its_setter = puzzles.all_changes(before.puzzles, (_, was, now) => {
-      setter = was?.owner else tx.user_id
-      (now?.owner else setter) == setter
-        and (is_editor or (tx.role >= Role.setter.rank and setter == tx.user_id))
-    })
-
-    tx.guard_rule(
-      "only its setter or an editor changes a puzzle, and it stays the setter's",
-      by_its_setter,
-    )
-
-    tx.guard_rule(
-      "a setter has at most 10,000 puzzles",
-      puzzles.count_by(it => it.setter, tx.user_id) <= max_puzzles_per_setter,
-      message: "You have too many puzzles.",
-    )
-
-    tx.guard_rule(
-      "a puzzle has at most 100 images",
-      images.all_changes(
-        before.images,
-        ((id, _), _, _) => images.count_under(id) <= max_images_per_puzzle,
-      ),
-      message: "The puzzle has too many images.",
-    )
-
-    by_editor = issues.all_changes(before.issues, (_, _, _) => is_editor)
-    tx.guard_rule("only an editor changes an issue", by_editor)
-
-    released_fixed = issues.all_old_rows(before.issues, issue => not issue.is_released())
-    kept_released_fixed = tx.keeps_rule("a released issue never changes", released_fixed)
-    proved require kept_released_fixed
-
-    // Contests are timed from this, so it can't be backdated.
-    released_now = issues.all_new_values(
-      before.issues,
-      issue => issue.released_at,
-      moment => (moment else tx.now) == tx.now,
-    )
-    kept_released_now = tx.keeps_rule("an issue is dated by its release", released_now)
-    proved require kept_released_now
-
-    // The puzzle's issue is looked up as it was before, so it came out in an earlier change.
-    contests_over = issues.all_changes(before.issues, (_, _, now) => {
-      issue = now else return true
-      not issue.is_released()
-        or issue.solutions.all(solution => before.is_contest_over(solution, tx.now))
-    })
-
-    kept_contests_over =
-      tx.keeps_rule("no solution is released before its contest closes", contests_over)
-    proved require kept_contests_over
-
-    sources_exist = issues.all_changes(before.issues, (id, _, now) => {
-      if now is some(issue) and not after.has_sources_of(issue) { return false }
-      referring = issues.all_with_key(it => it.refers_to, id).values()
-      referring.all(other => after.has_sources_of(other))
-    })
-
-    tx.guard_rule("a solution refers to the issue that has its puzzle", sources_exist)
-
-    // These two keep every puzzle that's in an issue sound.
-    placed_sound = issues.all_changes(before.issues, (_, was, now) => {
-      issue = now else return true
-      issue.puzzles.all(placement => {
-        if was is some(earlier) and earlier.puzzles.has(placement) { return true }
-        stored = puzzles.get(placement.puzzle) else return false
-        stored.read(private_rows.read_as(stored.owner)) is some(draft)
-          and after.is_fit_to_print(draft, placement)
-      })
-    })
-
-    kept_placed_sound = tx.keeps_rule(
-      "a puzzle is sound when it's placed, and has a contest if it has a prize",
-      placed_sound,
-    )
-    proved require kept_placed_sound
-
-    placed_fixed = puzzles.all_changes(
-      before.puzzles,
-      (id, was, _) => was is none or after.issue_with(id) is none,
-    ) and images.all_changes(before.images, ((id, _), _, _) => after.issue_with(id) is none)
-    kept_placed_fixed =
-      tx.keeps_rule("a puzzle doesn't change while it's in an issue", placed_fixed)
-    proved require kept_placed_fixed
-
-    placed_apart = issues.all_changes(before.issues, (_, was, now) => {
-      issue = now else return true
-      issue.puzzles.all(placement => {
-        if was is some(earlier) and earlier.placement(placement.puzzle) is not none { return true }
-        stored = puzzles.get(placement.puzzle) else return false
-        stored.read(private_rows.read_as(stored.owner)) is some(draft)
-          and after.clashing_copy(placement.puzzle, draft, tx.now) is none
-      })
-    })
-
-    tx.guard_rule("no puzzle is placed if it or a copy would give a contest away", placed_apart)
-
-    // A proof doesn't know that no issue has a new puzzle's id.
-    new_unplaced = puzzles.all_changes(
-      before.puzzles,
-      (id, was, _) => was is not none or after.issue_with(id) is none,
-    )
-    tx.guard_rule("a new puzzle is in no issue", new_unplaced)
-
-    tx.guard_rule(
-      "an issue has at most 50 puzzles",
-      issues.all_new_values(
-        before.issues,
-        issue => issue.puzzles.size,
-        size => size <= max_puzzles_per_issue,
-      ),
-      message: "The issue has too many puzzles.",
-    )
-
-    tx.guard_rule(
-      "an issue has at most 100 solutions",
-      issues.all_new_values(
-        before.issues,
-        issue => issue.solutions.size,
-        size => size <= max_solutions_per_issue,
-      ),
-      message: "The issue has too many solutions.",
-    )
-
-    tx.guard_rule(
-      "there are at most 10,000 issues",
-      issues.size() <= max_issues,
-      message: "There are too many issues.",
-    )
-
-    entry_rules(before, after, edit tx)
-    winner_rules(before, after, edit tx)
-  }
-}
-
-inline fn entry_rules(before: State, after: State, edit tx: Tx) {
-  by_its_reader = after.entries.all_changes(before.entries, ((puzzle, reader), _, now) => {
-    saved = now else return true
-    reader == tx.user_id
-      and saved.owner == reader
-      and tx.role == Role.subscriber.rank
-      and before.puzzles.get(puzzle)?.owner != reader
-  })
-
-  kept_by_its_reader = tx.keeps_rule("an entry is an eligible reader's own", by_its_reader)
-  proved require kept_by_its_reader
-
-  removed_own = after.entries.all_changes(
-    before.entries,
-    ((_, reader), _, now) => now is not none or reader == tx.user_id,
-  )
-  kept_removed_own = tx.keeps_rule("only its reader removes an entry", removed_own)
-  proved require kept_removed_own
-
-  in_time = after.entries.all_changes(before.entries, ((puzzle, _), _, now) => {
-    if now is none { return true }
-    before.contest(puzzle) is some(contest)
-      and tx.now < contest.closes_at
-      and not after.winners.has(puzzle)
-      and not after.is_solution_released(puzzle)
-  })
-
-  kept_in_time = tx.keeps_rule("an entry is only taken while its contest is open", in_time)
-  proved require kept_in_time
-}
-
-fn opened<T>(stored: Private<T>) -> read T {
-  stored.read(private_rows.read_as(stored.owner)) else panic("a row can be read as its owner")
-}
-
-// This marks each entry from the grid, and not by the index that a draw uses.
-fn State.are_all_right(self, puzzle: Str, readers: [Text]) -> Bool {
-  stored = @puzzles.get(puzzle) else return false
-  filled = crossword.check(opened(stored))
-  letters = opened(stored).numbered_squares().filter_map(square => filled.letter_at(square))
-  phrase = alphabet.text_of(letters)
-  readers.all(
-    reader => @entries.get((puzzle, reader)) is some(entry) and opened(entry).phrase == phrase
-  )
-}
-
-inline fn winner_rules(before: State, after: State, edit tx: Tx) {
-  by_editor = after.winners.all_changes(before.winners, (_, _, _) => tx.role >= Role.editor.rank)
-  tx.guard_rule("only an editor draws or changes winners", by_editor)
-
-  drawn_closed = after.winners.all_changes(before.winners, (puzzle, was, _) => {
-    if was is not none { return true }
-    before.issue_with(puzzle) is some(issue)
-      and before.is_contest_over(Solution { issue, puzzle }, tx.now)
-  })
-
-  kept_drawn_closed = tx.keeps_rule("no contest is drawn before it closes", drawn_closed)
-  proved require kept_drawn_closed
-
-  same_readers = after.winners.all_changes(before.winners, (_, was, now) => {
-    earlier = was else return true
-    now is some(later) and has_same_readers(opened(earlier), opened(later))
-  })
-
-  kept_same_readers = tx.keeps_rule("who won never changes", same_readers)
-  proved require kept_same_readers
-
-  // This is tested at the draw, since a winner may withdraw their entry afterward.
-  all_right = after.winners.all_changes(before.winners, (puzzle, was, now) => {
-    if was is not none { return true }
-    readers = opened(now else return true).map(winner => winner.reader)
-    Set.of(readers).size == readers.size and after.are_all_right(puzzle, readers)
-  })
-
-  tx.guard_rule("every winner is a different reader whose entry is right", all_right)
-
-  printed_fixed = after.winners.all_changes(
-    before.winners,
-    (puzzle, _, _) => not after.is_solution_released(puzzle),
-  )
-  tx.guard_rule("a released solution's winners never change", printed_fixed)
-
-  drawn_first = after.issues.all_changes(before.issues, (_, _, now) => {
-    issue = now else return true
-    not issue.is_released() or issue.solutions.all(solution => {
-      puzzle = solution.puzzle
-      if after.winners.has(puzzle) or after.entries.count_under(puzzle) == 0 { return true }
-      after.puzzles.get(puzzle) is some(stored) and after.count_right(puzzle, opened(stored)) == 0
-    })
-  })
-
-  tx.guard_rule("no solution is released with a right entry and no draw", drawn_first)
-}
