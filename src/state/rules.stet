@@ -2,6 +2,86 @@
 // already checked, so that a slip in one is caught by the other. Don't merge the two.
 part of state
 
+pub State is saved_state.Stored {
+  keeps_members = true
+  keeps_files = true
+
+  fn rules(before: State, after: State, edit tx: Tx) {
+    // A new table won't compile until it's listed here.
+    State { puzzles: _, images: _, issues: _, entries: _, winners: _ } = after
+
+    puzzle_rules(before, after, edit tx)
+    image_rules(before, after, edit tx)
+    issue_rules(before, after, edit tx)
+
+    // Keep a `proved require` here. Without one, those in the functions that this calls aren't
+    // passed on to the routes, and can't be proved.
+    kept_contests_over = tx.keeps_rule(
+      "no solution is released before its contest closes",
+      releases_no_solution_early(before, after, tx.now),
+    )
+    proved require kept_contests_over
+
+    solution_rules(before, after, edit tx)
+    placement_rules(before, after, edit tx)
+    issue_limits(before, after, edit tx)
+    entry_rules(before, after, edit tx)
+    winner_rules(before, after, edit tx)
+  }
+}
+
+fn opened<T>(stored: Private<T>) -> read T {
+  stored.read(private_rows.read_as(stored.owner)) else panic("a row can be read as its owner")
+}
+
+inline fn puzzle_rules(before: State, after: State, edit tx: Tx) {
+  by_its_setter = after.puzzles.all_changes(before.puzzles, (_, was, new) => {
+    setter = was?.owner else tx.user_id
+    (new?.owner else setter) == setter
+      and (tx.role >= Role.editor.rank or (tx.role >= Role.setter.rank and setter == tx.user_id))
+  })
+
+  tx.guard_rule(
+    "only its setter or an editor changes a puzzle, and it stays the setter's",
+    by_its_setter,
+  )
+
+  tx.guard_rule(
+    "a setter has at most 10,000 puzzles",
+    after.puzzles.count_by(it => it.setter, tx.user_id) <= max_puzzles_per_setter,
+    message: "You have too many puzzles.",
+  )
+}
+
+inline fn image_rules(before: State, after: State, edit tx: Tx) {
+  tx.guard_rule(
+    "a puzzle has at most 100 images",
+    after.images.all_changes(
+      before.images,
+      ((id, _), _, _) => after.images.count_under(id) <= max_images_per_puzzle,
+    ),
+    message: "The puzzle has too many images.",
+  )
+}
+
+inline fn issue_rules(before: State, after: State, edit tx: Tx) {
+  by_editor = after.issues.all_changes(before.issues, (_, _, _) => tx.role >= Role.editor.rank)
+  tx.guard_rule("only an editor changes an issue", by_editor)
+
+  released_fixed = after.issues.all_old_rows(before.issues, issue => not issue.is_released())
+  kept_released_fixed = tx.keeps_rule("a released issue never changes", released_fixed)
+  proved require kept_released_fixed
+
+  // Contests are timed from this, so it can't be backdated.
+  released_now = after.issues.all_new_values(
+    before.issues,
+    issue => issue.released_at,
+    moment => (moment else tx.now) == tx.now,
+  )
+  kept_released_now = tx.keeps_rule("an issue is dated by its release", released_now)
+  proved require kept_released_now
+}
+
 // This doesn't use `hold`, so that a slip in one of them is caught by the other.
 fn State.is_contest_over(self, solution: Solution, now: Moment) -> Bool {
   source = @issues.get(solution.issue) else return false
@@ -11,8 +91,44 @@ fn State.is_contest_over(self, solution: Solution, now: Moment) -> Bool {
   })
 }
 
+// The puzzle's issue is looked up as it was before, so it came out in an earlier change.
+inline fn releases_no_solution_early(before: State, after: State, now: Moment) -> Bool {
+  after.issues.all_changes(before.issues, (_, _, new) => {
+    issue = new else return true
+    not issue.is_released()
+      or issue.solutions.all(solution => before.is_contest_over(solution, now))
+  })
+}
+
 fn State.has_sources_of(self, issue: Issue) -> Bool {
   issue.solutions.all(solution => @issue_with(solution.puzzle) == solution.issue)
+}
+
+inline fn solution_rules(before: State, after: State, edit tx: Tx) {
+  sources_exist = after.issues.all_changes(before.issues, (id, _, new) => {
+    if new is some(issue) and not after.has_sources_of(issue) { return false }
+    referring = after.issues.all_with_key(it => it.refers_to, id).values()
+    referring.all(other => after.has_sources_of(other))
+  })
+
+  tx.guard_rule("a solution refers to the issue that has its puzzle", sources_exist)
+}
+
+// Tests each placement in a changed issue, along with its draft. It skips those that the issue
+// `already_had` before the change.
+inline fn all_new_placements(
+  before: State,
+  after: State,
+  already_had: pure fn(Issue, Placement) -> Bool,
+  passes: pure fn(Placement, Draft) -> Bool,
+) -> Bool {
+  after.issues.all_changes(before.issues, (_, was, new) => {
+    issue = new else return true
+    issue.puzzles.all(placement => {
+      if was is some(earlier) and already_had(earlier, placement) { return true }
+      after.puzzles.get(placement.puzzle) is some(stored) and passes(placement, opened(stored))
+    })
+  })
 }
 
 fn State.is_fit_to_print(self, draft: Draft, placement: Placement) -> Bool {
@@ -21,154 +137,80 @@ fn State.is_fit_to_print(self, draft: Draft, placement: Placement) -> Bool {
     and draft.has_prize() == (placement.entry_days is not none)
 }
 
-pub State is saved_state.Stored {
-  keeps_members = true
-  keeps_files = true
+inline fn placement_rules(before: State, after: State, edit tx: Tx) {
+  // These two keep every puzzle that's in an issue sound.
+  placed_sound = all_new_placements(
+    before,
+    after,
+    already_had: (issue, placement) => issue.puzzles.has(placement),
+    passes: (placement, draft) => after.is_fit_to_print(draft, placement),
+  )
 
-  fn rules(before: State, after: State, edit tx: Tx) {
-    // A new table won't compile until it's listed here.
-    State { puzzles, images, issues, entries: _, winners: _ } = after
-    is_editor = tx.role >= Role.editor.rank
+  kept_placed_sound = tx.keeps_rule(
+    "a puzzle is sound when it's placed, and has a contest if it has a prize",
+    placed_sound,
+  )
+  proved require kept_placed_sound
 
-    by_its_setter = puzzles.all_changes(before.puzzles, (_, was, now) => {
-      setter = was?.owner else tx.user_id
-      (now?.owner else setter) == setter
-        and (is_editor or (tx.role >= Role.setter.rank and setter == tx.user_id))
-    })
+  puzzles_fixed = after.puzzles.all_changes(
+    before.puzzles,
+    (id, was, _) => was is none or after.issue_with(id) is none,
+  )
+  images_fixed =
+    after.images.all_changes(before.images, ((id, _), _, _) => after.issue_with(id) is none)
+  kept_placed_fixed =
+    tx.keeps_rule("a puzzle doesn't change while it's in an issue", puzzles_fixed and images_fixed)
+  proved require kept_placed_fixed
 
-    tx.guard_rule(
-      "only its setter or an editor changes a puzzle, and it stays the setter's",
-      by_its_setter,
-    )
+  // Here other days don't make a placement new, since older data can have copies in its issues.
+  placed_apart = all_new_placements(
+    before,
+    after,
+    already_had: (issue, placement) => issue.placement(placement.puzzle) is not none,
+    passes: (placement, draft) => after.clashing_copy(placement.puzzle, draft, tx.now) is none,
+  )
 
-    tx.guard_rule(
-      "a setter has at most 10,000 puzzles",
-      puzzles.count_by(it => it.setter, tx.user_id) <= max_puzzles_per_setter,
-      message: "You have too many puzzles.",
-    )
+  tx.guard_rule("no puzzle is placed if it or a copy would give a contest away", placed_apart)
 
-    tx.guard_rule(
-      "a puzzle has at most 100 images",
-      images.all_changes(
-        before.images,
-        ((id, _), _, _) => images.count_under(id) <= max_images_per_puzzle,
-      ),
-      message: "The puzzle has too many images.",
-    )
+  // A proof doesn't know that no issue has a new puzzle's id.
+  new_unplaced = after.puzzles.all_changes(
+    before.puzzles,
+    (id, was, _) => was is not none or after.issue_with(id) is none,
+  )
+  tx.guard_rule("a new puzzle is in no issue", new_unplaced)
+}
 
-    by_editor = issues.all_changes(before.issues, (_, _, _) => is_editor)
-    tx.guard_rule("only an editor changes an issue", by_editor)
-
-    released_fixed = issues.all_old_rows(before.issues, issue => not issue.is_released())
-    kept_released_fixed = tx.keeps_rule("a released issue never changes", released_fixed)
-    proved require kept_released_fixed
-
-    // Contests are timed from this, so it can't be backdated.
-    released_now = issues.all_new_values(
+inline fn issue_limits(before: State, after: State, edit tx: Tx) {
+  tx.guard_rule(
+    "an issue has at most 50 puzzles",
+    after.issues.all_new_values(
       before.issues,
-      issue => issue.released_at,
-      moment => (moment else tx.now) == tx.now,
-    )
-    kept_released_now = tx.keeps_rule("an issue is dated by its release", released_now)
-    proved require kept_released_now
+      issue => issue.puzzles.size,
+      size => size <= max_puzzles_per_issue,
+    ),
+    message: "The issue has too many puzzles.",
+  )
 
-    // The puzzle's issue is looked up as it was before, so it came out in an earlier change.
-    contests_over = issues.all_changes(before.issues, (_, _, now) => {
-      issue = now else return true
-      not issue.is_released()
-        or issue.solutions.all(solution => before.is_contest_over(solution, tx.now))
-    })
+  tx.guard_rule(
+    "an issue has at most 100 solutions",
+    after.issues.all_new_values(
+      before.issues,
+      issue => issue.solutions.size,
+      size => size <= max_solutions_per_issue,
+    ),
+    message: "The issue has too many solutions.",
+  )
 
-    kept_contests_over =
-      tx.keeps_rule("no solution is released before its contest closes", contests_over)
-    proved require kept_contests_over
-
-    sources_exist = issues.all_changes(before.issues, (id, _, now) => {
-      if now is some(issue) and not after.has_sources_of(issue) { return false }
-      referring = issues.all_with_key(it => it.refers_to, id).values()
-      referring.all(other => after.has_sources_of(other))
-    })
-
-    tx.guard_rule("a solution refers to the issue that has its puzzle", sources_exist)
-
-    // These two keep every puzzle that's in an issue sound.
-    placed_sound = issues.all_changes(before.issues, (_, was, now) => {
-      issue = now else return true
-      issue.puzzles.all(placement => {
-        if was is some(earlier) and earlier.puzzles.has(placement) { return true }
-        stored = puzzles.get(placement.puzzle) else return false
-        stored.read(private_rows.read_as(stored.owner)) is some(draft)
-          and after.is_fit_to_print(draft, placement)
-      })
-    })
-
-    kept_placed_sound = tx.keeps_rule(
-      "a puzzle is sound when it's placed, and has a contest if it has a prize",
-      placed_sound,
-    )
-    proved require kept_placed_sound
-
-    placed_fixed = puzzles.all_changes(
-      before.puzzles,
-      (id, was, _) => was is none or after.issue_with(id) is none,
-    ) and images.all_changes(before.images, ((id, _), _, _) => after.issue_with(id) is none)
-    kept_placed_fixed =
-      tx.keeps_rule("a puzzle doesn't change while it's in an issue", placed_fixed)
-    proved require kept_placed_fixed
-
-    placed_apart = issues.all_changes(before.issues, (_, was, now) => {
-      issue = now else return true
-      issue.puzzles.all(placement => {
-        if was is some(earlier) and earlier.placement(placement.puzzle) is not none { return true }
-        stored = puzzles.get(placement.puzzle) else return false
-        stored.read(private_rows.read_as(stored.owner)) is some(draft)
-          and after.clashing_copy(placement.puzzle, draft, tx.now) is none
-      })
-    })
-
-    tx.guard_rule("no puzzle is placed if it or a copy would give a contest away", placed_apart)
-
-    // A proof doesn't know that no issue has a new puzzle's id.
-    new_unplaced = puzzles.all_changes(
-      before.puzzles,
-      (id, was, _) => was is not none or after.issue_with(id) is none,
-    )
-    tx.guard_rule("a new puzzle is in no issue", new_unplaced)
-
-    tx.guard_rule(
-      "an issue has at most 50 puzzles",
-      issues.all_new_values(
-        before.issues,
-        issue => issue.puzzles.size,
-        size => size <= max_puzzles_per_issue,
-      ),
-      message: "The issue has too many puzzles.",
-    )
-
-    tx.guard_rule(
-      "an issue has at most 100 solutions",
-      issues.all_new_values(
-        before.issues,
-        issue => issue.solutions.size,
-        size => size <= max_solutions_per_issue,
-      ),
-      message: "The issue has too many solutions.",
-    )
-
-    tx.guard_rule(
-      "there are at most 10,000 issues",
-      issues.size() <= max_issues,
-      message: "There are too many issues.",
-    )
-
-    entry_rules(before, after, edit tx)
-    winner_rules(before, after, edit tx)
-  }
+  tx.guard_rule(
+    "there are at most 10,000 issues",
+    after.issues.size() <= max_issues,
+    message: "There are too many issues.",
+  )
 }
 
 inline fn entry_rules(before: State, after: State, edit tx: Tx) {
-  by_its_reader = after.entries.all_changes(before.entries, ((puzzle, reader), _, now) => {
-    saved = now else return true
+  by_its_reader = after.entries.all_changes(before.entries, ((puzzle, reader), _, new) => {
+    saved = new else return true
     reader == tx.user_id
       and saved.owner == reader
       and tx.role == Role.subscriber.rank
@@ -180,13 +222,13 @@ inline fn entry_rules(before: State, after: State, edit tx: Tx) {
 
   removed_own = after.entries.all_changes(
     before.entries,
-    ((_, reader), _, now) => now is not none or reader == tx.user_id,
+    ((_, reader), _, new) => new is not none or reader == tx.user_id,
   )
   kept_removed_own = tx.keeps_rule("only its reader removes an entry", removed_own)
   proved require kept_removed_own
 
-  in_time = after.entries.all_changes(before.entries, ((puzzle, _), _, now) => {
-    if now is none { return true }
+  in_time = after.entries.all_changes(before.entries, ((puzzle, _), _, new) => {
+    if new is none { return true }
     before.contest(puzzle) is some(contest)
       and tx.now < contest.closes_at
       and not after.winners.has(puzzle)
@@ -195,10 +237,6 @@ inline fn entry_rules(before: State, after: State, edit tx: Tx) {
 
   kept_in_time = tx.keeps_rule("an entry is only taken while its contest is open", in_time)
   proved require kept_in_time
-}
-
-fn opened<T>(stored: Private<T>) -> read T {
-  stored.read(private_rows.read_as(stored.owner)) else panic("a row can be read as its owner")
 }
 
 // This marks each entry from the grid, and not by the index that a draw uses.
@@ -225,18 +263,18 @@ inline fn winner_rules(before: State, after: State, edit tx: Tx) {
   kept_drawn_closed = tx.keeps_rule("no contest is drawn before it closes", drawn_closed)
   proved require kept_drawn_closed
 
-  same_readers = after.winners.all_changes(before.winners, (_, was, now) => {
+  same_readers = after.winners.all_changes(before.winners, (_, was, new) => {
     earlier = was else return true
-    now is some(later) and has_same_readers(opened(earlier), opened(later))
+    new is some(later) and has_same_readers(opened(earlier), opened(later))
   })
 
   kept_same_readers = tx.keeps_rule("who won never changes", same_readers)
   proved require kept_same_readers
 
   // This is tested at the draw, since a winner may withdraw their entry afterward.
-  all_right = after.winners.all_changes(before.winners, (puzzle, was, now) => {
+  all_right = after.winners.all_changes(before.winners, (puzzle, was, new) => {
     if was is not none { return true }
-    readers = opened(now else return true).map(winner => winner.reader)
+    readers = opened(new else return true).map(winner => winner.reader)
     Set.of(readers).size == readers.size and after.are_all_right(puzzle, readers)
   })
 
@@ -248,8 +286,8 @@ inline fn winner_rules(before: State, after: State, edit tx: Tx) {
   )
   tx.guard_rule("a released solution's winners never change", printed_fixed)
 
-  drawn_first = after.issues.all_changes(before.issues, (_, _, now) => {
-    issue = now else return true
+  drawn_first = after.issues.all_changes(before.issues, (_, _, new) => {
+    issue = new else return true
     not issue.is_released() or issue.solutions.all(solution => {
       puzzle = solution.puzzle
       if after.winners.has(puzzle) or after.entries.count_under(puzzle) == 0 { return true }
