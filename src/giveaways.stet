@@ -42,16 +42,12 @@ fn Contest.is_solved_by(self, solution: Crossword, its_grid: GridHash) -> Bool {
 
 // Give it all of the puzzles to protect first, and then the texts to search.
 pub type Finder {
-  protects_answers: Bool = true,
   secrets: Map<Text, Secret> = Map(),
   longest_bytes: Int = 0,
   contests: List<Contest> = [],
 }
 
 pub fn Finder.new() -> Finder { Finder {} }
-
-// It finds the same prize phrases, with less work, and no answers.
-pub fn Finder.for_prizes() -> Finder { Finder { protects_answers: false } }
 
 pub fn Finder.protects_nothing(self) -> Bool { @secrets.is_empty() }
 
@@ -60,13 +56,13 @@ fn Finder.secret(edit self, words: Str) -> edit Secret {
   @secrets.get_or_insert(words, Secret {})
 }
 
+// Protects a puzzle's answers, and its prize phrase if it has one.
 pub fn Finder.protect(edit self, puzzle: Str, draft: Draft) {
-  if @protects_answers {
-    for answer in Set.of(draft.answers(min_answer_letters)) {
-      @secret(answer).answer_in.push(puzzle)
-    }
-  }
+  for answer in Set.of(draft.answers(min_answer_letters)) { @secret(answer).answer_in.push(puzzle) }
+  @protect_prize(puzzle, draft)
+}
 
+pub fn Finder.protect_prize(edit self, puzzle: Str, draft: Draft) {
   if not draft.has_prize() { return }
 
   filled = crossword.check(draft)

@@ -7,8 +7,9 @@ import server/verbs { Verbs }
 import ./access { Editor, Viewer }
 import ./contest { Winner }
 import ./draft { Draft }
-import ./giveaways { Giveaway, Place }
+import ./giveaways { Giveaway }
 import ./issue { Issue }
+import ./issue_search { Protected }
 import ./repeats { Repeat }
 import ./state { database, State }
 
@@ -29,10 +30,10 @@ fn show(editor: Editor, request: Request, id: Str) -> Warnings {
   now = Clock.now()
   database.read(request, state => {
     (issue, viewer) = (error.found(state.issues.get(id)), access.viewer_for(editor.caller))
-    searched = search_for_giveaways(giveaways.Finder(), state, viewer, id, issue, now)
+    found = issue_search.all_giveaways(state, viewer, id, issue, now)
     Warnings {
-      prize_giveaways: searched.prize_phrases(),
-      answer_giveaways: searched.answers(),
+      prize_giveaways: found.prize_phrases,
+      answer_giveaways: found.answers,
       repeats: find_repeats(state, viewer, id, issue, now),
     }
   })
@@ -56,75 +57,6 @@ fn find_repeats(state: State, viewer: Viewer, id: Str, issue: Issue, now: Moment
   finder.found()
 }
 
-data Protected { puzzle: Text, is_released: Bool }
-
-// The issue's own puzzles, and any other whose contest is open when this issue comes out.
-fn protected_puzzles(state: State, id: Str, issue: Issue, now: Moment) -> List<Protected> {
-  // Whatever the clock says, an issue that's due has to keep the secret of any contest that a
-  // reader could enter.
-  claim every puzzle: Text {
-    if issue.released_at is none
-        and issue.planned_at <= now
-        and state.contest(puzzle) is some(contest)
-        and state.takes_entries(contest, now) {
-      any one in result { one.puzzle == puzzle }
-    }
-  }
-
-  var found = List<Protected>()
-  for row in state.issues.all() {
-    // No open contest of an earlier row has been missed.
-    invariant every other_id: Text {
-      if state.issues.row(other_id) is some(earlier) and not _rest.rows_left().has(other_id) {
-        every placement in earlier.puzzles {
-          if earlier.is_contest_open_for(placement, issue, now) {
-            found.has(Protected { puzzle: placement.puzzle, is_released: earlier.is_released() })
-          }
-        }
-      }
-    }
-
-    other = row.value()
-    found += other.puzzles
-      .filter(placement => row.key() == id or other.is_contest_open_for(placement, issue, now))
-      .map(placement => Protected { puzzle: placement.puzzle, is_released: other.is_released() })
-  }
-
-  found
-}
-
-fn search_for_giveaways(
-  take finder: giveaways.Finder,
-  state: State,
-  viewer: Viewer,
-  id: Str,
-  issue: Issue,
-  now: Moment,
-) -> giveaways.Finder {
-  for Protected { puzzle, .. } in protected_puzzles(state, id, issue, now) {
-    finder.protect(puzzle, access.puzzle(state, viewer, puzzle).draft)
-  }
-
-  if finder.protects_nothing() { return finder }
-  finder.search_text(issue.title, Place { puzzle: none, at: none })
-  for placement in issue.puzzles {
-    finder.search_puzzle(placement.puzzle, access.puzzle(state, viewer, placement.puzzle).draft)
-  }
-
-  for solution in issue.solutions {
-    source = state.issues.get(solution.issue) else panic("a solution's issue exists")
-    draft = access.puzzle(state, viewer, solution.puzzle).draft
-    finder.search_solution(solution.puzzle, draft, source.title)
-    for winner in access.winners(state, viewer, solution.puzzle) {
-      for text in [winner.name, winner.town] {
-        finder.search_text(text, Place { puzzle: solution.puzzle, at: none })
-      }
-    }
-  }
-
-  finder
-}
-
 // All that a search reads and that can still change. What's released can't, and that includes the
 // puzzle and the issue of any solution that's free to go out now.
 data Basis {
@@ -135,7 +67,7 @@ data Basis {
 }
 
 fn basis_of(state: State, id: Str, issue: Issue, now: Moment) -> Basis {
-  protected = protected_puzzles(state, id, issue, now)
+  protected = issue_search.protected_puzzles(state, id, issue, now)
   unreleased =
     protected.filter(it => not it.is_released).filter_map(it => state.puzzles.get(it.puzzle))
   winners = issue.solutions.map(solution => state.winners.get(solution.puzzle))
@@ -159,6 +91,6 @@ pub fn search_for_prizes(
     return PrizeSearch { words: done.words, basis }
   }
 
-  searched = search_for_giveaways(giveaways.Finder.for_prizes(), state, viewer, id, issue, now)
-  PrizeSearch { words: searched.prize_phrases().map(giveaway => giveaway.words), basis }
+  found = issue_search.prize_giveaways(state, viewer, id, issue, now)
+  PrizeSearch { words: found.map(giveaway => giveaway.words), basis }
 }

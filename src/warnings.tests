@@ -491,8 +491,8 @@ test "the most issues that there can be, all open and all alike, are searched in
   expect find_repeats(state, editor, "10000", issue, now).map(repeat => repeat.other_issues.size)
     == List.filled(6, 9_999)
 
-  searched = search_for_giveaways(giveaways.Finder(), state, editor, "10000", issue, now)
-  for found in [searched.prize_phrases(), searched.answers()] {
+  searched = issue_search.all_giveaways(state, editor, "10000", issue, now)
+  for found in [searched.prize_phrases, searched.answers] {
     expect found.map(giveaway => giveaway.gives_away.size) == [250_000]
   }
 }
