@@ -20,6 +20,7 @@ import ./magazine
 import ./planning
 import ./privacy
 import ./puzzles
+import ./releases
 import ./roles { Role }
 import ./state { database }
 import ./unfinished
@@ -46,6 +47,7 @@ fn add_routes(edit router: http.Router<Text>) {
   puzzles.add_routes(edit router)
   images.add_routes(edit router)
   planning.add_routes(edit router)
+  releases.add_routes(edit router)
   warnings.add_routes(edit router)
   magazine.add_routes(edit router)
   entries.add_routes(edit router)

@@ -1,4 +1,4 @@
-// The routes by which editors plan issues.
+// The routes by which editors plan and postpone issues.
 import error
 import json { Json }
 import time
@@ -12,7 +12,6 @@ import ./paging { Page }
 import ./plan { Plan }
 import ./roles { Role }
 import ./state { database, max_puzzles_per_issue, State }
-import ./warnings
 import ./wording { LegibleTitle }
 
 pub fn add_routes(edit router: http.Router<Text>) {
@@ -26,10 +25,6 @@ pub fn add_routes(edit router: http.Router<Text>) {
   router.write("PUT /issues/:id/solutions/:puzzle", add_solution)
   router.write("DELETE /issues/:id/solutions/:puzzle", take_out_solution)
   router.write("POST /issues/:id/postpone", postpone)
-
-  // This searches the issue as its warnings do, and `allow` may have to list many long phrases.
-  limits = http.Options { time_limit: 120s, cpu: 3s, memory: 1 << 30, max_body: 2 << 20 }
-  router.with(limits, group => group.write("POST /issues/:id/release", release))
 }
 
 type PlannedAt = Moment
@@ -62,7 +57,7 @@ fn show(editor: Editor, request: Request, id: Str) -> Plan {
   database.read(request, state => plan.of(state, access.viewer_for(editor.caller), id, now))
 }
 
-fn issue_to_change(state: State, id: Str) -> Issue {
+pub fn issue_to_change(state: State, id: Str) -> Issue {
   issue = error.found(state.issues.get(id))
   if issue.is_released() {
     fail error.conflict("The issue has been released.", code: "released")
@@ -71,7 +66,7 @@ fn issue_to_change(state: State, id: Str) -> Issue {
   issue
 }
 
-fn save(edit state: State, tx: Tx, id: Str, take issue: Issue) -> Response {
+pub fn save(edit state: State, tx: Tx, id: Str, take issue: Issue) -> Response {
   state.issues.put(id, issue)
   http.json_of(200, plan.of(state, access.writer_for(tx), id, tx.now))
 }
@@ -106,7 +101,7 @@ fn delete(editor: Editor, request: Request, id: Str) -> Response {
 }
 
 // A 409 whose message has text in it. An `error.Error` can't have any, since its message is logged.
-fn conflict_reply(code: Str, message: Str) -> Response {
+pub fn conflict_reply(code: Str, message: Str) -> Response {
   http.json(409, json.object().put("error", code).put("message", message).finish())
 }
 
@@ -169,7 +164,7 @@ fn take_out(editor: Editor, request: Request, id: Str, puzzle: Str) -> Response 
   })
 }
 
-fn check_not_held(state: State, issue: Issue, solution: Solution, now: Moment) {
+pub fn check_not_held(state: State, issue: Issue, solution: Solution, now: Moment) {
   match state.hold(issue, solution, now) else return {
     :not_later => fail error.conflict(
       "A solution has to come in a later issue than its puzzle.",
@@ -248,67 +243,4 @@ fn postpone_issue(edit state: State, tx: Tx, id: Str, planned_at: Moment) -> Pla
 
   state.issues.put(id, Issue { ..issue, planned_at })
   plan.of(state, access.writer_for(tx), id, tx.now)
-}
-
-fn issue_to_release(state: State, id: Str, now: Moment) -> Issue {
-  issue = issue_to_change(state, id)
-  if now < issue.planned_at {
-    fail error.conflict("The issue isn't due until {issue.planned_at}.", code: "not_due")
-  }
-
-  if issue.puzzles.is_empty() and issue.solutions.is_empty() {
-    fail error.conflict("The issue has nothing in it.", code: "empty")
-  }
-
-  for solution in issue.solutions { check_not_held(state, issue, solution, now) }
-  issue
-}
-
-// The puzzles of an issue's solutions whose contests have a right entry, and no draw.
-fn awaiting_draw(state: State, viewer: Viewer, issue: Issue) -> List<Text> {
-  issue.solutions.map(solution => copy solution.puzzle).filter(puzzle => {
-    not state.winners.has(puzzle)
-      and state.entries.count_under(puzzle) > 0
-      and state.count_right(puzzle, access.puzzle(state, viewer, puzzle).draft) > 0
-  })
-}
-
-data Releasing is Json { allow: List<Text> = [] }
-
-fn release(
-  editor: Editor,
-  request: Request,
-  id: Str,
-  body: http.Body,
-  releasing: http.Later<Releasing>,
-) -> Response {
-  // Other writes wait for a change, so the long search comes first. Refusing is left to the write,
-  // which has to answer a repeated request as it did the first.
-  (viewer, now) = (access.viewer_for(editor.caller), Clock.now())
-  earlier: warnings.PrizeSearch? = database.read(request, state => {
-    issue = issue_to_release(state, id, now) catch _ { return none }
-    if not awaiting_draw(state, viewer, issue).is_empty() { return none }
-    warnings.search_for_prizes(state, viewer, id, issue, now)
-  })
-
-  database.write(request, editor.caller, (state, tx) => {
-    issue = issue_to_release(state, id, tx.now)
-    undrawn = awaiting_draw(state, access.writer_for(tx), issue)
-    if not undrawn.is_empty() {
-      return conflict_reply("not_drawn", "Draw these puzzles' winners first: {undrawn.join(", ")}.")
-    }
-
-    sent = if body.bytes.is_empty() { Releasing {} } else { releasing.read() }
-    allowed = Set.of(sent.allow)
-    found = warnings.search_for_prizes(state, access.writer_for(tx), id, issue, tx.now, earlier)
-    refused = found.words.filter(words => not allowed.has(words))
-    if not refused.is_empty() {
-      return conflict_reply(
-        "prize_in_print",
-        "The issue prints prize phrases that weren't allowed: {refused.join(", ")}.",
-      )
-    }
-
-    save(edit state, tx, id, Issue { ..issue, released_at: tx.now })
-  })
 }

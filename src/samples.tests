@@ -90,6 +90,10 @@ pub fn one_word(answer: Answer) -> Draft {
   Draft { title: "Kryss", rows: 1, columns: 3, clues, prize: [[at(1, 2), at(1, 3)]] }
 }
 
+pub fn row_that_says(text: Str) -> Draft {
+  Draft { title: "Rad", rows: 1, columns: 4, clues: [clue(at(1, 1), :right, text, "rar")] }
+}
+
 // One row, whose answer is its prize phrase.
 pub fn contest_for(phrase: Str) -> Draft {
   var draft = Draft {

@@ -2,14 +2,11 @@
 import error
 import json { Json }
 import server/http { Request }
-import server/private_rows { Private }
 import server/verbs { Verbs }
 import ./access { Editor, Viewer }
-import ./contest { Winner }
-import ./draft { Draft }
 import ./giveaways { Giveaway }
 import ./issue { Issue }
-import ./issue_search { Protected }
+import ./issue_search
 import ./repeats { Repeat }
 import ./state { database, State }
 
@@ -55,42 +52,4 @@ fn find_repeats(state: State, viewer: Viewer, id: Str, issue: Issue, now: Moment
   }
 
   finder.found()
-}
-
-// All that a search reads and that can still change. What's released can't, and that includes the
-// puzzle and the issue of any solution that's free to go out now.
-data Basis {
-  issue: Issue,
-  protected: List<Protected>,
-  unreleased: List<Private<Draft>>,
-  winners: List<Private<List<Winner>>?>,
-}
-
-fn basis_of(state: State, id: Str, issue: Issue, now: Moment) -> Basis {
-  protected = issue_search.protected_puzzles(state, id, issue, now)
-  unreleased =
-    protected.filter(it => not it.is_released).filter_map(it => state.puzzles.get(it.puzzle))
-  winners = issue.solutions.map(solution => state.winners.get(solution.puzzle))
-  Basis { issue, protected, unreleased, winners }
-}
-
-// The `words` of the prize giveaways of an issue that's otherwise ready for release.
-pub type PrizeSearch { pub readonly words: List<Text>, basis: Basis }
-
-// Returns `earlier` without searching, if nothing that it read has changed.
-pub fn search_for_prizes(
-  state: State,
-  viewer: Viewer,
-  id: Str,
-  issue: Issue,
-  now: Moment,
-  earlier: PrizeSearch? = none,
-) -> PrizeSearch {
-  basis = basis_of(state, id, issue, now)
-  if earlier is some(done) and done.basis == basis {
-    return PrizeSearch { words: done.words, basis }
-  }
-
-  found = issue_search.prize_giveaways(state, viewer, id, issue, now)
-  PrizeSearch { words: found.map(giveaway => giveaway.words), basis }
 }

@@ -4,12 +4,13 @@ import unicode
 import server/private_rows { Private }
 import server/saved_state
 import server/scenarios { TestClient }
-import ./contest { Winner }
 import ./contests { entry_path, form }
 import ./draft { Draft, Picture }
 import ./issue { Placement, Solution }
 import ./roles { Role }
-import ./samples { at, boat, clue, contest_for, one_word, png, prize_boat, readme_boat, varied }
+import ./samples {
+  at, boat, clue, contest_for, one_word, png, prize_boat, readme_boat, row_that_says, varied,
+}
 import ./scenes {
   add_issue, add_puzzle, add_to_issue, go_to, in_magazine, member, prizes_warned_of, publisher,
   set_clock, try_postpone, try_release, try_release_allowing, try_solution, with_server,
@@ -102,10 +103,6 @@ test "editors are warned of a near copy's solution, while the original's contest
     expect try_postpone(eva, second, "2027-03-16").status() == 200
     expect eva.get("{second}/warnings").int_at("prize_giveaways.size") == 0
   })
-}
-
-fn row_that_says(text: Str) -> Draft {
-  Draft { title: "Rad", rows: 1, columns: 4, clues: [clue(at(1, 1), :right, text, "rar")] }
 }
 
 // Releases the contest for SÖT, and returns an issue that's due and has a clue with this text.
@@ -299,72 +296,6 @@ test "of a release and a title that gives a prize away, sent at once, just one s
       expect released.text_at("error") == "prize_in_print" and renamed.status() == 200
     }
   })
-}
-
-type Day = Int where 0 <= it <= 2
-
-// What can differ between a release's first search and its change. The contest is open on day 1.
-data Circumstances {
-  title_says_it: Bool,
-  clue_says_it: Bool,
-  has_clue: Bool,
-  has_contest: Bool,
-  is_phrase_other: Bool,
-  is_drawn: Bool,
-  town_says_it: Bool,
-  day: Day,
-}
-
-fn Circumstances.search(self, earlier: PrizeSearch?) -> PrizeSearch {
-  var state = State {}
-  state.puzzles.put(
-    "p",
-    Private("sam", if @is_phrase_other { prize_boat() } else { readme_boat() }),
-  )
-  state.puzzles.put("q", Private("sam", row_that_says(if @clue_says_it { "Söt" } else { "Snäll" })))
-
-  var first = Issue { title: "Kryss", planned_at: Moment.epoch() + 24h }
-  var second = Issue {
-    title: if @title_says_it { "Söt" } else { "Kryss" },
-    planned_at: Moment.epoch(),
-  }
-
-  if @has_contest { first.puzzles.push(Placement { puzzle: "p", entry_days: 1 }) }
-  if @has_clue {
-    second.puzzles.push(Placement { puzzle: "q", entry_days: none })
-  }
-
-  state.puzzles.put("solved", Private("sam", one_word("ÅS")))
-  state.issues.put("0", Issue { title: "Kryss", planned_at: Moment.epoch() })
-  second.solutions.push(Solution { issue: "0", puzzle: "solved" })
-  if @is_drawn {
-    winner = Winner { reader: "ann", name: "Ann", town: if @town_says_it { "Söt" } else { "Mora" } }
-    state.winners.put("solved", Private(editors, [winner]))
-  }
-
-  state.issues.put("1", first)
-  state.issues.put("2", second)
-
-  now = Moment.epoch() + 24h * @day
-  editor = access.writer_for(saved_state.fake_tx("eva", now, Role.editor.rank))
-  search_for_prizes(state, editor, "2", second, now, earlier)
-}
-
-test "an earlier search makes no difference to what a release finds" (before: Circumstances) {
-  var after = before
-  match each(0..9) {
-    0 => after.title_says_it = not before.title_says_it
-    1 => after.clue_says_it = not before.clue_says_it
-    2 => after.has_clue = not before.has_clue
-    3 => after.has_contest = not before.has_contest
-    4 => after.is_phrase_other = not before.is_phrase_other
-    5 => after.day = (before.day + 1) % 3
-    6 => after.is_drawn = not before.is_drawn
-    7 => after.town_says_it = not before.town_says_it
-    else => {}
-  }
-
-  expect after.search(before.search(none)).words == after.search(none).words
 }
 
 // Each text that someone writes for an issue, or for a puzzle or contest whose solution it has.

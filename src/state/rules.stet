@@ -290,7 +290,10 @@ inline fn winner_rules(before: State, after: State, edit tx: Tx) {
     issue = new else return true
     not issue.is_released() or issue.solutions.all(solution => {
       puzzle = solution.puzzle
-      if after.winners.has(puzzle) or after.entries.count_under(puzzle) == 0 { return true }
+      if after.winners.has(puzzle) { return true }
+
+      // A puzzle with no prize has no entries, and has to stop here, or `count_right` would panic.
+      if after.entries.count_under(puzzle) == 0 { return true }
       after.puzzles.get(puzzle) is some(stored) and after.count_right(puzzle, opened(stored)) == 0
     })
   })
