@@ -4,7 +4,8 @@ import time
 import server/scenarios { anonymous, Reply, TestClient }
 import ./samples { readme_boat }
 import ./scenes {
-  add_issue, add_puzzle, give_role, member, publisher, set_clock, try_release, try_solution,
+  add_issue, add_puzzle, give_role, member, publisher, set_clock, signed_in, try_release,
+  try_solution,
 }
 
 // README.md's puzzle, which Sam has set, and whose prize phrase is SÖT. It's out in the first issue
@@ -38,6 +39,17 @@ pub fn form(phrase: Str, name: Str = "Ann", town: Str = "Mora", contact: Str = "
 
 pub fn Boat.enter(self, reader: TestClient, phrase: Str) -> Reply {
   reader.put(entry_path(@id), form(phrase, reader.name, contact: "{reader.name}@example.com"))
+}
+
+// Ann and Bo are right. Cia is wrong, and so is Dan in the end.
+pub fn boat_with_entries() -> Boat {
+  boat = Boat()
+  for (name, phrase) in [("ann", "söt"), ("bo", "S-O\u{308} T"), ("cia", "sot"), ("dan", "söt")] {
+    expect boat.enter(member(name, "subscriber"), phrase).status() == 200
+  }
+
+  expect boat.enter(signed_in("dan"), "söl").status() == 200
+  boat
 }
 
 pub fn Boat.withdraw(self, reader: TestClient) -> Reply { reader.delete(entry_path(@id)) }

@@ -1,27 +1,16 @@
 import tasks
 import server/saved_state
 import server/scenarios { Reply, power_loss, start }
-import ./contests { Boat, change_role, entry_path, form }
+import ./contests { Boat, boat_with_entries, change_role, entry_path }
 import ./draft { Draft }
 import ./roles { Role }
-import ./samples { at, clue, one_word, readme_boat, varied }
+import ./samples { at, clue, one_word, readme_boat }
 import ./scenes {
-  add_issue, add_to_issue, go_to, in_magazine, member, publisher, set_clock, signed_in, try_release,
-  try_release_allowing, try_solution, with_server,
+  add_issue, add_to_issue, in_magazine, member, publisher, set_clock, signed_in, try_release,
+  with_server,
 }
 
 with scenarios
-
-// Ann and Bo are right. Cia is wrong, and so is Dan in the end.
-fn boat_with_entries() -> Boat {
-  boat = Boat()
-  for (name, phrase) in [("ann", "söt"), ("bo", "S-O\u{308} T"), ("cia", "sot"), ("dan", "söt")] {
-    expect boat.enter(member(name, "subscriber"), phrase).status() == 200
-  }
-
-  expect boat.enter(signed_in("dan"), "söl").status() == 200
-  boat
-}
 
 test "editors get a contest's counts, which go by each reader's last entry" {
   with_server(() => {
@@ -120,62 +109,6 @@ test "a solution prints its winners in order, with no contact, and its puzzle's 
     }
 
     expect cia.get(in_magazine(boat.first)).body == blank.body
-  })
-}
-
-test "a solution with a right entry waits for its draw, whatever the release allows" {
-  with_server(() => {
-    boat = boat_with_entries()
-    boat.close()
-    _ = add_to_issue(boat.editor, boat.second, Draft { ..one_word("ÅS"), title: "Ås" })
-    for body in ["", `{"allow":["ÅS"]}`, `{"allow":"ÅS"}`] {
-      refused = boat.editor.post("{boat.second}/release", body)
-      expect refused.status() == 409 and refused.text_at("error") == "not_drawn"
-      expect refused.text_at("message").contains(boat.id)
-    }
-
-    expect boat.draw(1).status() == 200
-    expect try_release(boat.editor, boat.second).text_at("error") == "prize_in_print"
-    expect try_release_allowing(boat.editor, boat.second, ["ÅS"]).status() == 200
-  })
-}
-
-test "a release names just the contests that still need a draw" {
-  with_server(() => {
-    (pia, ann) = (publisher(), member("ann", "subscriber"))
-    (a, b) = (add_issue(pia, "2027-03-01"), add_issue(pia, "2027-03-16"))
-    ids = ["ÅS", "ÖL", "EK"].map(phrase => add_to_issue(pia, a, one_word(phrase)))
-    expect try_release(pia, a).status() == 200
-    for i, phrase in ["ås", "öl", "en"] {
-      expect ann.put(entry_path(ids[i]), form(phrase, "Ann", "Mora")).status() == 200
-      expect try_solution(pia, b, ids[i]).status() == 200
-    }
-
-    go_to("2027-03-16")
-    for i, named in ["{ids[0]}, {ids[1]}", ids[1]] {
-      refused = try_release(pia, b)
-      expect refused.text_at("error") == "not_drawn"
-      expect refused.text_at("message") == "Draw these puzzles' winners first: {named}."
-      expect pia.post("/contests/{ids[i]}/draw", `{"winners":1}`).status() == 200
-    }
-
-    expect try_release(pia, b).status() == 200
-  })
-}
-
-test "a solution can be planned with no draw, and any held solution is refused before it" {
-  with_server(() => {
-    boat = boat_with_entries()
-    eva = boat.editor
-    expect eva.delete("{boat.second}/solutions/{boat.id}").status() == 200
-    expect try_solution(eva, boat.second, boat.id).status() == 200
-
-    overdue = add_issue(eva, "2027-03-02")
-    expect try_solution(eva, boat.second, add_to_issue(eva, overdue, varied(samples.boat(), 'L')))
-        .status()
-      == 200
-    boat.close()
-    expect try_release(eva, boat.second).text_at("error") == "not_later"
   })
 }
 

@@ -118,43 +118,6 @@ test "when two editors place a puzzle while its setter spoils it, just one of th
   })
 }
 
-test "an issue is released when it's due and has something in it, and then never changes" {
-  with_server(() => {
-    eva = publisher()
-    (issue, empty) = (add_issue(eva, "2027-03-08"), add_issue(eva, "2027-03-08"))
-    id = add_to_issue(eva, issue, prize_boat())
-    expect try_release(eva, issue).text_at("error") == "not_due"
-
-    go_to("2027-03-08")
-    expect try_release(eva, empty).text_at("error") == "empty"
-    expect try_release(eva, issue).text_at("released_at").starts_with("2027-03-08T09:00")
-    for refused in [
-      try_release(eva, issue),
-      eva.patch(issue, `{"title":"Nytt namn"}`),
-      eva.put("{issue}/puzzles/{id}", `{"entry_days":1}`),
-      eva.delete("{issue}/puzzles/{id}"),
-      eva.delete(issue),
-    ] {
-      expect refused.text_at("error") == "released"
-    }
-  })
-}
-
-test "a late release takes no days from a contest" {
-  with_server(() => {
-    eva = publisher()
-    issue = add_issue(eva, "2027-03-08")
-    _ = add_to_issue(eva, issue, prize_boat())
-    expect eva.get(issue).text_at("puzzles.0.closes_at") == "2027-03-22T09:00:00.000Z"
-
-    go_to("2027-03-11")
-    closes_at = try_release(eva, issue).text_at("puzzles.0.closes_at")
-    expect closes_at.starts_with("2027-03-25T09:00")
-    go_to("2027-03-20")
-    expect eva.get(issue).text_at("puzzles.0.closes_at") == closes_at
-  })
-}
-
 test "a solution goes in one later issue, on or after the close of its contest" {
   with_server(() => {
     eva = publisher()
@@ -179,25 +142,6 @@ test "a solution goes in one later issue, on or after the close of its contest" 
     expect eva.delete("{first}/puzzles/{plain}").text_at("error") == "solution_planned"
     expect eva.delete("{second}/solutions/{plain}").int_at("solutions.size") == 0
     expect eva.delete("{first}/puzzles/{plain}").status() == 200
-  })
-}
-
-test "a solution waits for its puzzle to come out, and for a contest that began late" {
-  with_server(() => {
-    eva = publisher()
-    (first, second) = (add_issue(eva, "2027-03-02"), add_issue(eva, "2027-03-16"))
-    expect try_solution(eva, second, add_to_issue(eva, first, prize_boat())).status() == 200
-
-    go_to("2027-03-16")
-    expect try_release(eva, second).text_at("error") == "not_later"
-    expect try_release(eva, first).status() == 200
-
-    go_to("2027-03-29")
-    expect try_release(eva, second).text_at("error") == "contest_open"
-    expect eva.get(second).text_at("solutions.0.held.until").starts_with("2027-03-30T09:00")
-    go_to("2027-03-30")
-    scenarios.move_clock(1m)
-    expect try_release(eva, second).status() == 200
   })
 }
 

@@ -6,7 +6,7 @@ import server/scenarios { checkpoint, move_clock, Reply, TestClient, anonymous, 
 import ./draft { Draft }
 import ./images { Quota }
 import ./main
-import ./samples { png }
+import ./samples { png, row_that_says }
 
 const settings: [Str] = ["PUBLISHER_NAME=pia", "PUBLISHER_PASSWORD=pia password"]
 
@@ -77,6 +77,15 @@ pub fn add_to_issue(editor: TestClient, issue: Str, draft: Draft) -> Text {
   id = add_puzzle(editor, draft)
   expect editor.put("{issue}/puzzles/{id}", placing(draft)).status() == 200
   id
+}
+
+// Releases these puzzles, and returns another issue, which is due and has these clues.
+pub fn issue_after(editor: TestClient, drafts: [Draft], texts: [Text]) -> Text {
+  (first, second) = (add_issue(editor, "2027-03-01"), add_issue(editor, "2027-03-01"))
+  for draft in drafts { _ = add_to_issue(editor, first, draft) }
+  expect try_release(editor, first).status() == 200
+  for text in texts { _ = add_to_issue(editor, second, row_that_says(text)) }
+  second
 }
 
 pub fn set_clock(moment: Moment) { move_clock(moment - Moment.from_ms(checkpoint().at)) }

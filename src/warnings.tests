@@ -1,21 +1,18 @@
-import tasks
-import time
 import unicode
 import server/private_rows { Private }
 import server/saved_state
 import server/scenarios { TestClient }
 import ./contests { entry_path, form }
 import ./draft { Draft, Picture }
-import ./issue { Placement, Solution }
+import ./issue { Placement }
 import ./roles { Role }
 import ./samples {
   at, boat, clue, contest_for, one_word, png, prize_boat, readme_boat, row_that_says, varied,
 }
 import ./scenes {
-  add_issue, add_puzzle, add_to_issue, go_to, in_magazine, member, prizes_warned_of, publisher,
-  set_clock, try_postpone, try_release, try_release_allowing, try_solution, with_server,
+  add_issue, add_puzzle, add_to_issue, go_to, in_magazine, issue_after, member, prizes_warned_of,
+  publisher, try_postpone, try_release, try_release_allowing, try_solution, with_server,
 }
-import ./state { editors }
 
 with scenarios
 
@@ -105,63 +102,6 @@ test "editors are warned of a near copy's solution, while the original's contest
   })
 }
 
-// Releases the contest for SÖT, and returns an issue that's due and has a clue with this text.
-fn issue_during_contest(editor: TestClient, text: Str) -> Text {
-  issue_after(editor, [readme_boat()], [text])
-}
-
-test "an open contest's prize phrase is released only if the editor allows it, exactly" {
-  with_server(() => {
-    (eva, bo) = (publisher(), member("bo", "subscriber"))
-    issue = issue_during_contest(eva, "Söt")
-    since = scenarios.checkpoint()
-    for refused in [
-      try_release(eva, issue),
-      eva.post("{issue}/release", `{}`),
-      try_release_allowing(eva, issue, []),
-      try_release_allowing(eva, issue, ["SOT"]),
-      try_release_allowing(eva, issue, ["söt", "SO\u{308}T", "SÖT ", "SÖTA", ""]),
-    ] {
-      expect refused.status() == 409 and refused.text_at("error") == "prize_in_print"
-      expect refused.text_at("message").contains("SÖT")
-    }
-
-    expect bo.get(in_magazine(issue)).status() == 404
-    expect try_release_allowing(eva, issue, ["SÖT", "ÖL"]).status() == 200
-    expect bo.get(in_magazine(issue)).status() == 200
-    expect not since.was_logged("SÖT")
-  })
-}
-
-test "a prize phrase needs no allowing once its entries have closed" {
-  with_server(() => {
-    eva = publisher()
-    issue = issue_during_contest(eva, "Söt")
-    scenarios.move_clock(24h * 14 - 1m)
-    expect try_release(eva, issue).text_at("error") == "prize_in_print"
-    scenarios.move_clock(1m)
-    expect try_release(eva, issue).status() == 200
-  })
-}
-
-test "a contest stays open if the clock is set back to before its release" {
-  with_server(() => {
-    eva = publisher()
-    scenarios.move_clock(2h)
-    issue = issue_during_contest(eva, "Söt")
-    released_at =
-      time.parse(eva.get("/magazine").text_at("issues.0.released_at")) else panic("that's a time")
-    for step in [5s, 1h] {
-      set_clock(released_at - step)
-      expect prizes_warned_of(eva, issue) == ["SÖT"]
-      expect try_release(eva, issue).text_at("error") == "prize_in_print"
-    }
-
-    set_clock(released_at + 24h * 14)
-    expect try_release(eva, issue).status() == 200
-  })
-}
-
 test "a released issue isn't warned of a contest that came out after it" {
   with_server(() => {
     eva = publisher()
@@ -173,35 +113,6 @@ test "a released issue isn't warned of a contest that came out after it" {
     expect try_release(eva, b).status() == 200
     expect prizes_warned_of(eva, a) == []
   })
-}
-
-test "every phrase has to be allowed in one request, and a refusal names those that weren't" {
-  with_server(() => {
-    eva = publisher()
-    issue = issue_during_contest(eva, "Gröt är söt")
-    _ = add_to_issue(eva, issue, varied(prize_boat(), 'L'))
-    cases: List<(List<Text>, Text)> = [
-      ([], "SÖT, GRÖTÄR"),
-      (["SÖT", "GRÖT ÄR"], "GRÖTÄR"),
-      (["GRÖTÄR"], "SÖT"),
-    ]
-    for (allow, named) in cases {
-      expect try_release_allowing(eva, issue, allow).text_at("message")
-        == "The issue prints prize phrases that weren't allowed: {named}."
-    }
-
-    warned = json.decode<Warnings>(eva.get("{issue}/warnings").body).prize_giveaways
-    expect try_release_allowing(eva, issue, warned.map(found => found.words)).status() == 200
-  })
-}
-
-// Releases these puzzles, and returns another issue, which is due and has these clues.
-fn issue_after(editor: TestClient, drafts: [Draft], texts: [Text]) -> Text {
-  (first, second) = (add_issue(editor, "2027-03-01"), add_issue(editor, "2027-03-01"))
-  for draft in drafts { _ = add_to_issue(editor, first, draft) }
-  expect try_release(editor, first).status() == 200
-  for text in texts { _ = add_to_issue(editor, second, row_that_says(text)) }
-  second
 }
 
 test "an accent or a ligature hides no prize phrase, and is printed as it was typed" {
@@ -247,54 +158,6 @@ test "a solution gives away a prize phrase of two letters that it has as an answ
     expect prizes_warned_of(eva, b) == ["ÖL"]
     expect try_release(eva, b).text_at("error") == "prize_in_print"
     expect try_release_allowing(eva, b, ["ÖL"]).status() == 200
-  })
-}
-
-test "a release's other refusals come first, whatever its body is" {
-  body = each("", `{"allow":["SÖT"]}`, `{"allow":"SÖT"}`)
-  with_server(() => {
-    eva = publisher()
-    (a, b) = (add_issue(eva, "2027-03-02"), add_issue(eva, "2027-03-16"))
-    expect eva.post("{add_issue(eva, "2027-03-01")}/release", body).text_at("error") == "empty"
-    contest = add_to_issue(eva, a, Draft { ..readme_boat(), title: "Söt" })
-    expect try_solution(eva, b, contest).status() == 200
-    expect try_postpone(eva, a, "2027-03-05").status() == 200
-    expect eva.post("{a}/release", body).text_at("error") == "not_due"
-
-    go_to("2027-03-05")
-    expect eva.post("{a}/release", `{"allow":"SÖT"}`).status() == 400
-    expect try_release_allowing(eva, a, ["SÖT"]).status() == 200
-    expect eva.post("{a}/release", body).text_at("error") == "released"
-    go_to("2027-03-16")
-    expect eva.post("{b}/release", body).text_at("error") == "contest_open"
-  })
-}
-
-test "a release's body has no field but allow, which may list a phrase that isn't printed" {
-  with_server(() => {
-    pia = publisher()
-    issue = add_issue(pia, "2027-03-01")
-    _ = add_to_issue(pia, issue, boat())
-    expect pia.post("{issue}/release", `{"allow":[],"force":true}`).status() == 400
-    expect pia.get(in_magazine(issue)).status() == 404
-    expect try_release_allowing(pia, issue, ["SÖT"]).status() == 200
-  })
-}
-
-test "of a release and a title that gives a prize away, sent at once, just one succeeds" {
-  with_server(() => {
-    eva = publisher()
-    issue = issue_during_contest(eva, "Snäll")
-    (released, renamed) = simulate(
-      only: [],
-      () => tasks.all(() => try_release(eva, issue), () => eva.patch(issue, `{"title":"Söt"}`)),
-    )
-
-    if released.status() == 200 {
-      expect renamed.text_at("error") == "released"
-    } else {
-      expect released.text_at("error") == "prize_in_print" and renamed.status() == 200
-    }
   })
 }
 
