@@ -1,6 +1,9 @@
-// What readers send to a contest, and how its winners are picked.
+// A contest, what readers send to it, and how its winners are picked.
 import json { Json }
 import ./wording { Line }
+
+// A puzzle with a prize, once its issue is released.
+pub data Contest { puzzle: Text, issue: Text, closes_at: Moment }
 
 // `phrase` has only letters, as a grid spells them. An entry isn't marked as it's taken, so nothing
 // that its reader gets can depend on whether it's right.

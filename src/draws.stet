@@ -6,8 +6,8 @@ import server/http { Request, Response }
 import server/private_rows { Private }
 import server/verbs { Verbs }
 import ./access { Editor, Viewer }
-import ./contest { Entry, has_same_readers, pick, Winner, WinnerCount }
-import ./state { Contest, database, editors, State }
+import ./contest { Contest, Entry, has_same_readers, pick, Winner, WinnerCount }
+import ./state { database, editors, State }
 import ./wording { LegibleLine }
 
 pub fn add_routes(edit router: http.Router<Text>) {

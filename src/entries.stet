@@ -6,8 +6,8 @@ import server/private_rows { Private }
 import server/verbs { Verbs }
 import ./access { Subscriber, Viewer }
 import ./alphabet
-import ./contest { Entry }
-import ./state { Contest, database, State }
+import ./contest { Contest, Entry }
+import ./state { database, State }
 import ./wording { LegibleLine }
 
 pub fn add_routes(edit router: http.Router<Text>) {

@@ -14,37 +14,37 @@ const min_answer_letters = 3
 // Where some words are first printed in one puzzle, and how many times in all. Listing every time
 // could take more room than the issue does. A title or a solution has no square, and the issue's
 // own title has no puzzle either.
-pub data Place { puzzle: Text?, at: Square?, times: Int = 1 }
+pub data Mention { puzzle: Text?, at: Square?, times: Int = 1 }
 
 // `words` are spelled as in the grid, and `gives_away` lists the puzzles that they're a part of.
-pub data Giveaway { words: Text, gives_away: List<Text>, printed_in: List<Place> }
+pub data Giveaway { words: Text, gives_away: List<Text>, printed_in: List<Mention> }
 pub Giveaway is Json
 
 // The puzzles that have some words as an answer or as their prize phrase, and where they're
 // printed.
-data Secret { answer_in: List<Text> = [], prize_of: List<Text> = [], places: List<Place> = [] }
+data Secret { answer_in: List<Text> = [], prize_of: List<Text> = [], mentions: List<Mention> = [] }
 
-// Each puzzle's texts are searched together, so if it has a place already, that's the last one.
-fn Secret.note(edit self, place: Place) {
-  if edit @places.last() is some(last) and last.puzzle == place.puzzle {
+// Each puzzle's texts are searched together, so if it has a mention already, that's the last one.
+fn Secret.note(edit self, mention: Mention) {
+  if edit @mentions.last() is some(last) and last.puzzle == mention.puzzle {
     last.times += 1
   } else {
-    @places.push(place)
+    @mentions.push(mention)
   }
 }
 
-// A prize phrase, its grid, and the letter that each of its numbered squares has.
-data Contest { phrase: Text, grid: GridHash, numbered: List<(Square, Letter)> }
+// A prize phrase, its grid's hash, and the letter that each of its numbered squares has.
+data PrizeGrid { phrase: Text, hash: GridHash, numbered: List<(Square, Letter)> }
 
-fn Contest.is_solved_by(self, solution: Crossword, its_grid: GridHash) -> Bool {
-  @grid == its_grid or @numbered.all(((square, letter)) => solution.letter_at(square) == letter)
+fn PrizeGrid.is_solved_by(self, solution: Crossword, its_hash: GridHash) -> Bool {
+  @hash == its_hash or @numbered.all(((square, letter)) => solution.letter_at(square) == letter)
 }
 
 // Give it all of the puzzles to protect first, and then the texts to search.
 pub type Finder {
   secrets: Map<Text, Secret> = Map(),
   longest_bytes: Int = 0,
-  contests: List<Contest> = [],
+  prize_grids: List<PrizeGrid> = [],
 }
 
 pub fn Finder.new() -> Finder { Finder {} }
@@ -72,7 +72,7 @@ pub fn Finder.protect_prize(edit self, puzzle: Str, draft: Draft) {
     (square, filled.letter_at(square) else panic("a phrase's squares have letters"))
   })
 
-  @contests.push(Contest { phrase, grid: copies.hash_of(filled), numbered })
+  @prize_grids.push(PrizeGrid { phrase, hash: copies.hash_of(filled), numbered })
 }
 
 // How a reader would write a composed word in the grid, or none if it has a letter such as Ø.
@@ -114,50 +114,51 @@ fn visit_runs(text: Str, max_bytes: Int, visit: fn(Str)) {
   }
 }
 
-pub fn Finder.search_text(edit self, text: Str, place: Place) {
+pub fn Finder.search_text(edit self, text: Str, mention: Mention) {
   visit_runs(text, @longest_bytes, run => {
-    if edit @secrets.get(run) is some(secret) { secret.note(place) }
+    if edit @secrets.get(run) is some(secret) { secret.note(mention) }
   })
 }
 
 pub fn Finder.search_puzzle(edit self, puzzle: Str, draft: Draft) {
-  @search_text(draft.title, Place { puzzle, at: none })
-  for clue in draft.clues { @search_text(clue.text, Place { puzzle, at: clue.at }) }
+  @search_text(draft.title, Mention { puzzle, at: none })
+  for clue in draft.clues { @search_text(clue.text, Mention { puzzle, at: clue.at }) }
   for picture in draft.pictures {
-    @search_text(picture.caption, Place { puzzle, at: picture.at })
+    @search_text(picture.caption, Mention { puzzle, at: picture.at })
   }
 }
 
 // A solution is printed without its clues, under the title of the issue that had its puzzle.
 pub fn Finder.search_solution(edit self, puzzle: Str, draft: Draft, issue_title: Str) {
-  (filled, place) = (crossword.check(draft), Place { puzzle, at: none })
-  @search_text(issue_title, place)
-  @search_text(draft.title, place)
-  if filled.prize_phrase() is some(phrase) { @search_text(phrase, place) }
+  (filled, mention) = (crossword.check(draft), Mention { puzzle, at: none })
+  @search_text(issue_title, mention)
+  @search_text(draft.title, mention)
+  if filled.prize_phrase() is some(phrase) { @search_text(phrase, mention) }
 
   // Its grid may have a prize phrase of any length as an answer, or be a copy of the contest's own.
   answers = Set.of(draft.answers(min_letters: 1))
   hash = copies.hash_of(filled)
   shown =
-    @contests.filter(contest => answers.has(contest.phrase) or contest.is_solved_by(filled, hash))
-  for phrase in Set.of(shown.map(contest => contest.phrase)) { @secret(phrase).note(place) }
+    @prize_grids.filter(prize => answers.has(prize.phrase) or prize.is_solved_by(filled, hash))
+  for phrase in Set.of(shown.map(prize => prize.phrase)) { @secret(phrase).note(mention) }
 }
 
 // A prize phrase mustn't be printed anywhere, even in its own puzzle.
 pub fn Finder.prize_phrases(self) -> List<Giveaway> {
-  @secrets.filter_map((words, secret) => giveaway(words, secret.prize_of, secret.places))
+  @secrets.filter_map((words, secret) => giveaway(words, secret.prize_of, secret.mentions))
 }
 
 // What a puzzle says about its own answers is its setter's business.
 pub fn Finder.answers(self) -> List<Giveaway> {
   @secrets.filter_map((words, secret) => {
-    puzzles = secret.answer_in.filter(puzzle => secret.places.any(place => place.puzzle != puzzle))
-    places = secret.places.filter(place => puzzles.any(puzzle => place.puzzle != puzzle))
-    giveaway(words, puzzles, places)
+    puzzles =
+      secret.answer_in.filter(puzzle => secret.mentions.any(mention => mention.puzzle != puzzle))
+    mentions = secret.mentions.filter(mention => puzzles.any(puzzle => mention.puzzle != puzzle))
+    giveaway(words, puzzles, mentions)
   })
 }
 
-fn giveaway(words: Str, puzzles: [Text], places: [Place]) -> Giveaway? {
-  if puzzles.is_empty() or places.is_empty() { return none }
-  Giveaway { words, gives_away: puzzles, printed_in: places }
+fn giveaway(words: Str, puzzles: [Text], mentions: [Mention]) -> Giveaway? {
+  if puzzles.is_empty() or mentions.is_empty() { return none }
+  Giveaway { words, gives_away: puzzles, printed_in: mentions }
 }

@@ -5,7 +5,7 @@ import ./sketches { Sketch }
 fn given_away_by(text: Str) -> List<Text> {
   var finder = Finder()
   finder.protect("p", with_clues([("", "får"), ("", "god jul"), ("", "en"), ("", "idé")]))
-  finder.search_text(text, Place { puzzle: "q", at: none })
+  finder.search_text(text, Mention { puzzle: "q", at: none })
   finder.answers().map(found => copy found.words)
 }
 
@@ -27,7 +27,7 @@ test "a clue gives away another puzzle's answer, and not its own" {
     Giveaway {
       words: "GET",
       gives_away: ["p"],
-      printed_in: [Place { puzzle: "q", at: at(1, 1), times: 2 }],
+      printed_in: [Mention { puzzle: "q", at: at(1, 1), times: 2 }],
     },
   ]
 }
@@ -38,7 +38,7 @@ test "a prize phrase is given away even by its own puzzle's title or caption" {
   finder.protect("p", draft)
   finder.search_puzzle("p", draft)
 
-  printed_in: List<Place> = [Place { puzzle: "p", at: none, times: 2 }]
+  printed_in: List<Mention> = [Mention { puzzle: "p", at: none, times: 2 }]
   expect finder.prize_phrases() == [Giveaway { words: "GRÖTÄR", gives_away: ["p"], printed_in }]
 }
 
@@ -89,7 +89,7 @@ test "every letter that has a case gives away just the words that it's read as" 
   for character in characters_with("Cased").filter(it => unicode.is_letter(it)) {
     var finder = copy protecting
     typed = if is_in_parts { unicode.nfd("{character}") } else { "{character}" }
-    finder.search_text("Ab{typed}cd", Place { puzzle: none, at: none })
+    finder.search_text("Ab{typed}cd", Mention { puzzle: none, at: none })
     found = finder.answers().map(giveaway => copy giveaway.gives_away[0]).join(" ")
     expect (character, found) == (character, read_as.get(character) else "")
   }
@@ -130,7 +130,7 @@ test "any answer of a solution gives away the prize that it spells, as a clue wo
     solved.protect("p", padded(contest_for(clue.answer), top: 6))
     var clued = copy solved
     solved.search_solution("q", solution, "1")
-    clued.search_text(clue.answer, Place { puzzle: "q", at: none })
+    clued.search_text(clue.answer, Mention { puzzle: "q", at: none })
 
     expect solved.prize_phrases().map(found => copy found.words) == [clue.answer]
     expect clued.prize_phrases() == solved.prize_phrases()
@@ -152,6 +152,6 @@ test "an answer can be in the puzzles of 200,000 open contests" {
   var finder = Finder()
   draft = with_clues([("", "åra"), ("", "åra")])
   for number in 100_000..300_000 { finder.protect("{number}", draft) }
-  finder.search_text("En åra", Place { puzzle: none, at: none })
+  finder.search_text("En åra", Mention { puzzle: none, at: none })
   expect finder.answers().map(found => found.gives_away.size) == [200_000]
 }

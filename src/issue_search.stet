@@ -1,6 +1,6 @@
 // Searches all that a stored issue prints for giveaways, for both its warnings and its release.
 import ./access { Viewer }
-import ./giveaways { Finder, Giveaway, Place }
+import ./giveaways { Finder, Giveaway, Mention }
 import ./issue { Issue }
 import ./state { State }
 
@@ -72,7 +72,7 @@ pub fn protected_puzzles(state: State, id: Str, issue: Issue, now: Moment) -> Li
 
 fn search_printed(edit finder: Finder, state: State, viewer: Viewer, issue: Issue) {
   if finder.protects_nothing() { return }
-  finder.search_text(issue.title, Place { puzzle: none, at: none })
+  finder.search_text(issue.title, Mention { puzzle: none, at: none })
   for placement in issue.puzzles {
     finder.search_puzzle(placement.puzzle, access.puzzle(state, viewer, placement.puzzle).draft)
   }
@@ -83,7 +83,7 @@ fn search_printed(edit finder: Finder, state: State, viewer: Viewer, issue: Issu
     finder.search_solution(solution.puzzle, draft, source.title)
     for winner in access.winners(state, viewer, solution.puzzle) {
       for text in [winner.name, winner.town] {
-        finder.search_text(text, Place { puzzle: solution.puzzle, at: none })
+        finder.search_text(text, Mention { puzzle: solution.puzzle, at: none })
       }
     }
   }

@@ -5,7 +5,7 @@ import error
 import server/http { SignedIn }
 import server/private_rows { Private }
 import ./access
-import ./contest { Entry, Winner }
+import ./contest { Contest, Entry, Winner }
 import ./draft { Draft }
 import ./entries { Form }
 import ./images
@@ -13,7 +13,7 @@ import ./magazine
 import ./print
 import ./puzzles
 import ./roles { Role }
-import ./state { Contest, State }
+import ./state { State }
 
 // Two drafts that a setter might have saved as one puzzle.
 pub data Versions { puzzle: Text, setter: Text, one: Draft, other: Draft }

@@ -7,7 +7,7 @@ import server/private_rows { Private }
 import server/saved_state { Tx }
 import server/store
 import ./alphabet
-import ./contest { Entry, has_same_readers, Winner }
+import ./contest { Contest, Entry, has_same_readers, Winner }
 import ./copies { GridHash }
 import ./crossword { Crossword }
 import ./draft { Draft }

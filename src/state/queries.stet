@@ -23,8 +23,6 @@ pub fn State.is_solution_released(self, puzzle: Str) -> Bool {
   @issues.find(it => it.solution, puzzle) is some((_, issue)) and issue.is_released()
 }
 
-pub data Contest { puzzle: Text, issue: Text, closes_at: Moment }
-
 // Returns none unless the puzzle has a prize, and its issue is released.
 pub fn State.contest(self, puzzle: Str) -> Contest? {
   claim if result is some(contest) {
