@@ -7,19 +7,19 @@ import ./problem { Problem }
 import ./reading
 
 // A clue's answer, and the squares that its arrow leads through.
-pub data Entry { clue: Clue, path: List<Step>, letters: List<Letter> }
+pub data TracedAnswer { clue: Clue, path: List<Step>, letters: List<Letter> }
 
-fn Entry.fits(self) -> Bool { @path.size == @letters.size }
+fn TracedAnswer.fits(self) -> Bool { @path.size == @letters.size }
 
-spec fn Entry.covers(self, square: Square) -> Bool {
+spec fn TracedAnswer.covers(self, square: Square) -> Bool {
   any step in @path { step.square == square }
 }
 
-fn entry_of(grid: Grid, clue: Clue) -> Entry {
+fn trace_answer(grid: Grid, clue: Clue) -> TracedAnswer {
   claim result.clue == clue and result.letters == clue.letters()
   claim grid.leads_along(clue.at, clue.arrow, result.path)
 
-  Entry { clue, path: grid.trace(clue.at, clue.arrow), letters: clue.letters() }
+  TracedAnswer { clue, path: grid.trace(clue.at, clue.arrow), letters: clue.letters() }
 }
 
 // For each square that an arrow leads through, the different letters that answers put there.
@@ -30,22 +30,22 @@ spec fn has_mark(marks: Marks, square: Square, letter: Letter) -> Bool {
 }
 
 // An answer of the wrong length leaves no letters, or one slip would spoil all of its crossings.
-fn mark(entries: [Entry]) -> Marks {
+fn mark(answers: [TracedAnswer]) -> Marks {
   claim every square, _ in result {
-    any entry in entries { entry.covers(square) }
+    any answer in answers { answer.covers(square) }
   }
 
-  claim every entry in entries {
-    if entry.fits() {
-      every i in 0..entry.path.size { has_mark(result, entry.path[i].square, entry.letters[i]) }
+  claim every answer in answers {
+    if answer.fits() {
+      every i in 0..answer.path.size { has_mark(result, answer.path[i].square, answer.letters[i]) }
     }
   }
 
   var marks = Marks()
-  for entry in entries {
-    for i, step in entry.path {
+  for answer in answers {
+    for i, step in answer.path {
       edit letters = marks.get_or_insert(step.square, [])
-      if entry.fits() { letters.push_unique(entry.letters[i]) }
+      if answer.fits() { letters.push_unique(answer.letters[i]) }
     }
   }
 
@@ -55,7 +55,7 @@ fn mark(entries: [Entry]) -> Marks {
 // A draft with its answers filled in. Only `check` makes one.
 pub type Crossword {
   pub readonly grid: Grid,
-  pub readonly entries: List<Entry>,
+  pub readonly answers: List<TracedAnswer>,
   pub readonly problems: List<Problem>,
   marks: Marks,
   pub readonly prize: Prize,
@@ -127,21 +127,21 @@ pub fn Crossword.prize_phrase(self) -> Text? {
   phrase
 }
 
-// Whether the filled grid reads as the entry's answer, from its first square to its last.
-spec fn Crossword.spells(self, entry: Entry) -> Bool {
-  entry.path.size == entry.letters.size
-    and every i in 0..entry.path.size { @letter_at(entry.path[i].square) == entry.letters[i] }
+// Whether the filled grid reads as the answer, from its first square to its last.
+spec fn Crossword.spells(self, answer: TracedAnswer) -> Bool {
+  answer.path.size == answer.letters.size
+    and every i in 0..answer.path.size { @letter_at(answer.path[i].square) == answer.letters[i] }
 }
 
 pub fn check(draft: Draft) -> Crossword {
   claim identical(result.grid, draft.grid()) and result.prize == draft.prize
 
-  // Each clue has an entry, with its answer, along its arrow.
-  claim result.entries.size == draft.clues.size
-  claim every i in 0..draft.clues.size { result.entries[i].clue == draft.clues[i] }
-  claim every entry in result.entries {
-    entry.letters == entry.clue.letters()
-      and result.grid.leads_along(entry.clue.at, entry.clue.arrow, entry.path)
+  // Each clue's answer is traced along its arrow.
+  claim result.answers.size == draft.clues.size
+  claim every i in 0..draft.clues.size { result.answers[i].clue == draft.clues[i] }
+  claim every answer in result.answers {
+    answer.letters == answer.clue.letters()
+      and result.grid.leads_along(answer.clue.at, answer.clue.arrow, answer.path)
   }
 
   // The letter squares and the paths are those that a reader finds in the draft.
@@ -149,7 +149,7 @@ pub fn check(draft: Draft) -> Crossword {
     result.grid.is_letter(square) == reading.holds_letter(draft, square.row, square.column)
   }
 
-  claim every entry in result.entries { reading.is_path(draft, entry.clue, entry.path) }
+  claim every answer in result.answers { reading.is_path(draft, answer.clue, answer.path) }
 
   // No square of a sound draft has turns that point different ways.
   claim if result.is_sound() {
@@ -161,7 +161,7 @@ pub fn check(draft: Draft) -> Crossword {
   // Every letter square belongs to a clued answer.
   claim every square: Square {
     if result.is_sound() and result.grid.is_letter(square) {
-      any entry in result.entries { entry.covers(square) }
+      any answer in result.answers { answer.covers(square) }
     }
   }
 
@@ -169,7 +169,7 @@ pub fn check(draft: Draft) -> Crossword {
 
   // Every answer can be read in the one grid, so crossings agree.
   claim if result.is_sound() {
-    every entry in result.entries { result.spells(entry) }
+    every answer in result.answers { result.spells(answer) }
   }
 
   // A sound draft has a letter in every letter square, and so in each of its prize phrase's.
@@ -186,17 +186,17 @@ pub fn check(draft: Draft) -> Crossword {
   }
 
   grid = draft.grid()
-  entries = draft.clues.map(clue => entry_of(grid, clue))
-  prove every entry in entries { reading.is_path(draft, entry.clue, entry.path) } by {
-    reading.traced_is_path(draft, grid, entry.clue, entry.path)
+  answers = draft.clues.map(clue => trace_answer(grid, clue))
+  prove every answer in answers { reading.is_path(draft, answer.clue, answer.path) } by {
+    reading.traced_is_path(draft, grid, answer.clue, answer.path)
   }
 
-  marks = mark(entries)
+  marks = mark(answers)
   problems = layout.problems(draft, grid)
-    + wrong_lengths(entries)
+    + wrong_lengths(answers)
     + unclued_squares(grid, marks)
     + bad_crossings(marks)
-  crossword = Crossword { grid, entries, problems, marks, prize: draft.prize }
+  crossword = Crossword { grid, answers, problems, marks, prize: draft.prize }
   prove every square: Square {
     if crossword.is_sound() and crossword.grid.is_letter(square) {
       crossword.letter_at(square) is not none
@@ -206,12 +206,12 @@ pub fn check(draft: Draft) -> Crossword {
   crossword
 }
 
-fn wrong_lengths(entries: [Entry]) -> List<Problem> {
-  claim result.is_empty() == every entry in entries { entry.fits() }
+fn wrong_lengths(answers: [TracedAnswer]) -> List<Problem> {
+  claim result.is_empty() == every answer in answers { answer.fits() }
 
-  entries.filter(entry => not entry.fits()).map(entry => Problem {
-    at: entry.clue.at,
-    fault: :wrong_length(entry.clue.arrow, entry.path.size, entry.letters.size),
+  answers.filter(answer => not answer.fits()).map(answer => Problem {
+    at: answer.clue.at,
+    fault: :wrong_length(answer.clue.arrow, answer.path.size, answer.letters.size),
   })
 }
 

@@ -104,7 +104,7 @@ fn draft_of(filled: Filled) -> Draft {
 // The claims on `check` would all hold if it refused every draft.
 test "any grid whose words are all clued is sound, and is filled as it was" (filled: Filled) {
   crossword = check(draft_of(filled))
-  expect crossword.is_sound() or crossword.entries.is_empty()
+  expect crossword.is_sound() or crossword.answers.is_empty()
   for square in crossword.grid.squares() {
     expect crossword.letter_at(square) == letter_in(filled, square.row, square.column)
   }
@@ -135,7 +135,7 @@ test "bent arrows, turns and pictures are traced as a reader would, and no unclu
   draft = sketch.draft()
   if draft.clues.is_empty() { return }
   crossword = check(draft)
-  expect crossword.entries.map(entry => entry.path.map(step => step.square))
+  expect crossword.answers.map(answer => answer.path.map(step => step.square))
     == draft.clues.map(clue => sketch.path(clue.at, clue.arrow))
   expect crossword.problems == sketch.unclued().map(at => Problem { at, fault: :unclued })
 }

@@ -129,7 +129,7 @@ pub fn solved(draft: Draft) -> Solved {
 pub proof fn answers_read_back(draft: Draft) {
   require crossword.check(draft).is_sound()
   claim every i, clue in draft.clues {
-    reads_answer(draft, solved(draft).grid, clue, crossword.check(draft).entries[i].path)
+    reads_answer(draft, solved(draft).grid, clue, crossword.check(draft).answers[i].path)
   }
 }
 

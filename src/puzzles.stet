@@ -26,7 +26,7 @@ pub fn add_routes(edit router: http.Router<Text>) {
 }
 
 pub data ProblemView { at: Square, code: Text, message: Text }
-pub data Traced { at: Square, arrow: Arrow, answer: Text, squares: List<Square> }
+pub data AnswerView { at: Square, arrow: Arrow, answer: Text, squares: List<Square> }
 
 // A draft, and what the checker makes of it.
 pub data Report is Json {
@@ -38,7 +38,7 @@ pub data Report is Json {
   missing_images: List<Text>,
   grid: List<Text>,
   prize_phrase: Text?,
-  answers: List<Traced>,
+  answers: List<AnswerView>,
   draft: Draft,
 }
 
@@ -49,11 +49,11 @@ fn report(state: State, id: Str, puzzle: Puzzle) -> Report {
     ProblemView { at: problem.at, code, message }
   })
 
-  answers = checked.entries.map(entry => Traced {
-    at: entry.clue.at,
-    arrow: entry.clue.arrow,
-    answer: alphabet.text_of(entry.letters),
-    squares: entry.path.map(step => step.square),
+  answers = checked.answers.map(answer => AnswerView {
+    at: answer.clue.at,
+    arrow: answer.clue.arrow,
+    answer: alphabet.text_of(answer.letters),
+    squares: answer.path.map(step => step.square),
   })
 
   Report {
