@@ -127,6 +127,9 @@ pub fn Crossword.prize_phrase(self) -> Text? {
   phrase
 }
 
+// The prize phrase without its spaces, which is how an entry or a giveaway spells it.
+pub fn Crossword.prize_letters(self) -> Text? { (try @prize_phrase()).replace(" ", "") }
+
 // Whether the filled grid reads as the answer, from its first square to its last.
 spec fn Crossword.spells(self, answer: TracedAnswer) -> Bool {
   answer.path.size == answer.letters.size

@@ -33,8 +33,8 @@ fn Secret.note(edit self, mention: Mention) {
   }
 }
 
-// A prize phrase, its grid's hash, and the letter that each of its numbered squares has.
-data PrizeGrid { phrase: Text, hash: GridHash, numbered: List<(Square, Letter)> }
+// A prize phrase's letters, its grid's hash, and the letter that each of its numbered squares has.
+data PrizeGrid { letters: Text, hash: GridHash, numbered: List<(Square, Letter)> }
 
 fn PrizeGrid.is_solved_by(self, solution: Crossword, its_hash: GridHash) -> Bool {
   @hash == its_hash or @numbered.all(((square, letter)) => solution.letter_at(square) == letter)
@@ -66,13 +66,13 @@ pub fn Finder.protect_prize(edit self, puzzle: Str, draft: Draft) {
   if not draft.has_prize() { return }
 
   filled = crossword.check(draft)
-  phrase = (filled.prize_phrase() else return).replace(" ", "")
-  @secret(phrase).prize_of.push(puzzle)
+  letters = filled.prize_letters() else return
+  @secret(letters).prize_of.push(puzzle)
   numbered = draft.numbered_squares().map(square => {
     (square, filled.letter_at(square) else panic("a phrase's squares have letters"))
   })
 
-  @prize_grids.push(PrizeGrid { phrase, hash: copies.hash_of(filled), numbered })
+  @prize_grids.push(PrizeGrid { letters, hash: copies.hash_of(filled), numbered })
 }
 
 // How a reader would write a composed word in the grid, or none if it has a letter such as Ø.
@@ -139,8 +139,8 @@ pub fn Finder.search_solution(edit self, puzzle: Str, draft: Draft, issue_title:
   answers = Set.of(draft.answers(min_letters: 1))
   hash = copies.hash_of(filled)
   shown =
-    @prize_grids.filter(prize => answers.has(prize.phrase) or prize.is_solved_by(filled, hash))
-  for phrase in Set.of(shown.map(prize => prize.phrase)) { @secret(phrase).note(mention) }
+    @prize_grids.filter(prize => answers.has(prize.letters) or prize.is_solved_by(filled, hash))
+  for letters in Set.of(shown.map(prize => prize.letters)) { @secret(letters).note(mention) }
 }
 
 // A prize phrase mustn't be printed anywhere, even in its own puzzle.

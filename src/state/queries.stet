@@ -51,8 +51,9 @@ pub fn State.takes_entries(self, contest: Contest, now: Moment) -> Bool {
 // Where the index has a contest's right entries. This panics if the puzzle has no prize, and so do
 // the two functions below.
 fn right_key(puzzle: Str, draft: Draft) -> PhraseKey {
-  phrase = crossword.check(draft).prize_phrase() else panic("a contest's puzzle has a prize phrase")
-  (puzzle, sha256.sha256(phrase.replace(" ", "")))
+  letters =
+    crossword.check(draft).prize_letters() else panic("a contest's puzzle has a prize phrase")
+  (puzzle, sha256.sha256(letters))
 }
 
 pub fn State.count_right(self, puzzle: Str, draft: Draft) -> Int {
