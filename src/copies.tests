@@ -15,11 +15,11 @@ fn plain_boat() -> Draft { Draft { ..boat(), title: "Ekan" } }
 
 test "a copy with no prize can't be placed while the contest is open" {
   with_server(() => {
-    eva = publisher()
-    (first, second) = (add_issue(eva, "2027-03-01"), add_issue(eva, "2027-03-01"))
-    _ = add_to_issue(eva, first, readme_boat())
-    expect try_release(eva, first).status() == 200
-    refused = eva.put("{second}/puzzles/{add_puzzle(eva, plain_boat())}", `{}`)
+    pia = publisher()
+    (first, second) = (add_issue(pia, "2027-03-01"), add_issue(pia, "2027-03-01"))
+    _ = add_to_issue(pia, first, readme_boat())
+    expect try_release(pia, first).status() == 200
+    refused = pia.put("{second}/puzzles/{add_puzzle(pia, plain_boat())}", `{}`)
     expect refused.status() == 409 and refused.text_at("error") == "same_grid"
   })
 }
@@ -31,39 +31,39 @@ fn try_adding(editor: TestClient, issue: Str, draft: Draft) -> Reply {
 
 test "a planned contest keeps its copies out of every issue, and a planned copy keeps it out" {
   with_server(() => {
-    eva = publisher()
-    (a, b) = (add_issue(eva, "2027-03-08"), add_issue(eva, "2028-03-08"))
+    pia = publisher()
+    (a, b) = (add_issue(pia, "2027-03-08"), add_issue(pia, "2028-03-08"))
     contest = add_puzzle(member("sam", "setter"), readme_boat())
     placed = "{a}/puzzles/{contest}"
-    expect eva.put(placed, `{"entry_days":14}`).status() == 200
+    expect pia.put(placed, `{"entry_days":14}`).status() == 200
     for issue in [a, b] {
       for draft in [plain_boat(), readme_boat(), reworded(boat()), reworded(prize_boat())] {
-        refused = try_adding(eva, issue, draft)
+        refused = try_adding(pia, issue, draft)
         expect refused.text_at("error") == "same_grid"
         expect refused.text_at("message")
           == "Puzzle {contest} has the same grid, and is in issue {a.trim_prefix("/issues/")}."
       }
     }
 
-    expect eva.put(placed, `{"entry_days":7}`).status() == 200
-    expect eva.delete(placed).status() == 200
-    for issue in [b, a] { expect try_adding(eva, issue, plain_boat()).status() == 200 }
-    expect eva.put(placed, `{"entry_days":14}`).text_at("error") == "same_grid"
+    expect pia.put(placed, `{"entry_days":7}`).status() == 200
+    expect pia.delete(placed).status() == 200
+    for issue in [b, a] { expect try_adding(pia, issue, plain_boat()).status() == 200 }
+    expect pia.put(placed, `{"entry_days":14}`).text_at("error") == "same_grid"
   })
 }
 
 test "once entries close a grid can be printed again, but never with a prize" {
   with_server(() => {
-    eva = publisher()
-    (a, b) = (add_issue(eva, "2027-03-01"), add_issue(eva, "2027-04-01"))
-    _ = add_to_issue(eva, a, readme_boat())
-    expect try_release(eva, a).status() == 200
+    pia = publisher()
+    (a, b) = (add_issue(pia, "2027-03-01"), add_issue(pia, "2027-04-01"))
+    _ = add_to_issue(pia, a, readme_boat())
+    expect try_release(pia, a).status() == 200
 
     move_clock(24h * 14 - 1m)
-    expect try_adding(eva, b, plain_boat()).text_at("error") == "same_grid"
+    expect try_adding(pia, b, plain_boat()).text_at("error") == "same_grid"
     move_clock(1m)
-    expect try_adding(eva, b, plain_boat()).status() == 200
-    expect eva.delete(b).status() == 204
+    expect try_adding(pia, b, plain_boat()).status() == 200
+    expect pia.delete(b).status() == 204
 
     go_to("2028-03-15")
     later = publisher()
@@ -83,10 +83,10 @@ test "a grid that differs in one letter is no copy, even if that's only by a rin
   }
 
   with_server(() => {
-    eva = publisher()
-    issue = add_issue(eva, "2027-03-08")
-    _ = add_to_issue(eva, issue, readme_boat())
-    expect try_adding(eva, issue, near).status() == 200
+    pia = publisher()
+    issue = add_issue(pia, "2027-03-08")
+    _ = add_to_issue(pia, issue, readme_boat())
+    expect try_adding(pia, issue, near).status() == 200
   })
 }
 
@@ -97,21 +97,21 @@ test "a grid that has only been moved, or has other squares around its letters, 
   near.clues[3].answer = "get"
 
   with_server(() => {
-    eva = publisher()
-    (a, b) = (add_issue(eva, "2027-03-01"), add_issue(eva, "2027-03-01"))
-    contest = add_to_issue(eva, a, readme_boat())
-    expect try_release(eva, a).status() == 200
+    pia = publisher()
+    (a, b) = (add_issue(pia, "2027-03-01"), add_issue(pia, "2027-03-01"))
+    contest = add_to_issue(pia, a, readme_boat())
+    expect try_release(pia, a).status() == 200
     for draft in [lowered, padded(boat(), left: 1), padded(boat(), bottom: 1), pictured] {
-      refused = try_adding(eva, b, draft)
+      refused = try_adding(pia, b, draft)
       expect refused.status() == 409 and refused.text_at("error") == "same_grid"
       expect refused.contains(contest) and refused.contains(a.trim_prefix("/issues/"))
     }
 
-    expect try_adding(eva, b, near).status() == 200
+    expect try_adding(pia, b, near).status() == 200
 
     move_clock(24h * 14)
-    expect try_adding(eva, b, padded(readme_boat(), top: 1)).text_at("error") == "same_grid"
-    expect try_adding(eva, b, lowered).status() == 200
+    expect try_adding(pia, b, padded(readme_boat(), top: 1)).text_at("error") == "same_grid"
+    expect try_adding(pia, b, lowered).status() == 200
   })
 }
 
@@ -137,37 +137,37 @@ test "a turned or mirrored grid is no copy, but its solution can have the prize 
 
 test "a revised puzzle is a copy by the grid that it has now" {
   with_server(() => {
-    eva = publisher()
-    (issue, id) = (add_issue(eva, "2027-03-08"), add_puzzle(eva, varied(boat(), 'L')))
-    expect eva.put("/puzzles/{id}", json.encode(readme_boat())).status() == 200
-    expect eva.put("{issue}/puzzles/{id}", `{"entry_days":14}`).status() == 200
-    expect try_adding(eva, issue, plain_boat()).text_at("error") == "same_grid"
-    expect try_adding(eva, issue, varied(readme_boat(), 'L')).status() == 200
+    pia = publisher()
+    (issue, id) = (add_issue(pia, "2027-03-08"), add_puzzle(pia, varied(boat(), 'L')))
+    expect pia.put("/puzzles/{id}", json.encode(readme_boat())).status() == 200
+    expect pia.put("{issue}/puzzles/{id}", `{"entry_days":14}`).status() == 200
+    expect try_adding(pia, issue, plain_boat()).text_at("error") == "same_grid"
+    expect try_adding(pia, issue, varied(readme_boat(), 'L')).status() == 200
   })
 }
 
 test "a copy's other refusals come first" {
   with_server(() => {
-    eva = publisher()
-    issue = add_issue(eva, "2027-03-08")
-    _ = add_to_issue(eva, issue, plain_boat())
-    placed = "{issue}/puzzles/{add_puzzle(eva, readme_boat())}"
-    expect eva.put(placed, `{}`).text_at("error") == "entry_days"
-    expect eva.put(placed, `{"entry_days":14,"position":3}`).text_at("error") == "position"
+    pia = publisher()
+    issue = add_issue(pia, "2027-03-08")
+    _ = add_to_issue(pia, issue, plain_boat())
+    placed = "{issue}/puzzles/{add_puzzle(pia, readme_boat())}"
+    expect pia.put(placed, `{}`).text_at("error") == "entry_days"
+    expect pia.put(placed, `{"entry_days":14,"position":3}`).text_at("error") == "position"
 
-    for _ in 1..50 { _ = add_to_issue(eva, issue, plain_boat()) }
-    expect eva.put(placed, `{"entry_days":14}`).body
+    for _ in 1..50 { _ = add_to_issue(pia, issue, plain_boat()) }
+    expect pia.put(placed, `{"entry_days":14}`).body
       == `{"error":"conflict","message":"The issue has too many puzzles."}`
   })
 }
 
 test "when editors place a contest and its copies at once, just one of them succeeds" {
   with_server(() => {
-    eva = publisher()
+    pia = publisher()
     drafts = [readme_boat(), prize_boat(), plain_boat()]
-    paths = drafts.map(draft => "{add_issue(eva, "2027-03-08")}/puzzles/{add_puzzle(eva, draft)}")
+    paths = drafts.map(draft => "{add_issue(pia, "2027-03-08")}/puzzles/{add_puzzle(pia, draft)}")
     statuses = simulate(only: [], () => {
-      tasks.map_index(3, i => eva.put(paths[i], placing(drafts[i])).status())
+      tasks.map_index(3, i => pia.put(paths[i], placing(drafts[i])).status())
     })
 
     expect statuses.sorted() == [200, 409, 409]
@@ -210,7 +210,7 @@ test "however often a grid is saved, its solution comes after every deadline tha
 ) {
   set_time_limit(5m)
   with_server(() => {
-    var eva = publisher()
+    var pia = publisher()
     drafts = [
       readme_boat(),
       plain_boat(),
@@ -219,21 +219,21 @@ test "however often a grid is saved, its solution comes after every deadline tha
       padded(readme_boat(), left: 2),
       padded(boat(), top: 1, right: 1),
     ]
-    ids = drafts.map(draft => add_puzzle(eva, draft))
-    var issues = List.filled_by(3, _ => add_issue(eva, "2027-03-01"))
+    ids = drafts.map(draft => add_puzzle(pia, draft))
+    var issues = List.filled_by(3, _ => add_issue(pia, "2027-03-01"))
     for move in moves {
       match move {
         :place(which, issue) | :place_and_release(which, issue) => {
-          _ = eva.put("{issues[issue]}/puzzles/{ids[which]}", placing(drafts[which]))
-          if move is :place_and_release(_, _) { _ = try_release(eva, issues[issue]) }
+          _ = pia.put("{issues[issue]}/puzzles/{ids[which]}", placing(drafts[which]))
+          if move is :place_and_release(_, _) { _ = try_release(pia, issues[issue]) }
         }
-        :take_out(which) => for issue in issues { _ = eva.delete("{issue}/puzzles/{ids[which]}") }
-        :print_solution(which) => if rush_solution(eva, ids[which]) is some(new) {
+        :take_out(which) => for issue in issues { _ = pia.delete("{issue}/puzzles/{ids[which]}") }
+        :print_solution(which) => if rush_solution(pia, ids[which]) is some(new) {
           issues.push(new)
         }
         :wait(weeks) => {
           move_clock(24h * 7 * weeks)
-          eva = publisher()
+          pia = publisher()
         }
         :restart => {
           kill()
@@ -242,10 +242,10 @@ test "however often a grid is saved, its solution comes after every deadline tha
       }
     }
 
-    for issue in issues { _ = try_release(eva, issue) }
-    issues += ids.filter_map(id => rush_solution(eva, id))
+    for issue in issues { _ = try_release(pia, issue) }
+    issues += ids.filter_map(id => rush_solution(pia, id))
 
-    sent = issues.map(issue => eva.get(in_magazine(issue))).filter(reply => reply.status() == 200)
+    sent = issues.map(issue => pia.get(in_magazine(issue))).filter(reply => reply.status() == 200)
     editions = sent.map(reply => json.decode<Edition>(reply.body))
     deadlines = editions.flat_map(edition => edition.puzzles.filter_map(puzzle => puzzle.closes_at))
     for edition in editions.filter(it => not it.solutions.is_empty()) {

@@ -32,18 +32,18 @@ test "editors get a contest's counts, which go by each reader's last entry" {
 
 test "only a released prize puzzle has a contest" {
   with_server(() => {
-    eva = publisher()
-    (released, planned) = (add_issue(eva, "2027-03-01"), add_issue(eva, "2027-03-01"))
+    pia = publisher()
+    (released, planned) = (add_issue(pia, "2027-03-01"), add_issue(pia, "2027-03-01"))
     ids = [
-      add_to_issue(eva, released, samples.boat()),
-      add_to_issue(eva, planned, one_word("ÅS")),
+      add_to_issue(pia, released, samples.boat()),
+      add_to_issue(pia, planned, one_word("ÅS")),
       "unknown",
     ]
-    expect try_release(eva, released).status() == 200
+    expect try_release(pia, released).status() == 200
     for id in ids {
-      expect eva.get("/contests/{id}").status() == 404
-      expect eva.post("/contests/{id}/draw", `{"winners":0}`).status() == 404
-      expect eva.patch("/contests/{id}/winners/1", `{}`).status() == 404
+      expect pia.get("/contests/{id}").status() == 404
+      expect pia.post("/contests/{id}/draw", `{"winners":0}`).status() == 404
+      expect pia.patch("/contests/{id}/winners/1", `{}`).status() == 404
     }
   })
 }

@@ -61,10 +61,10 @@ test "a prize phrase can be entered though it's longer than any answer" {
   }
 
   with_server(() => {
-    (eva, ann) = (publisher(), member("ann", "subscriber"))
-    issue = add_issue(eva, "2027-03-01")
-    id = add_to_issue(eva, issue, draft)
-    expect try_release(eva, issue).status() == 200
+    (pia, ann) = (publisher(), member("ann", "subscriber"))
+    issue = add_issue(pia, "2027-03-01")
+    id = add_to_issue(pia, issue, draft)
+    expect try_release(pia, issue).status() == 200
     expect ann.put(entry_path(id), form("ö".repeat(196))).text_at("phrase") == "Ö".repeat(196)
   })
 }
@@ -89,16 +89,16 @@ test "staff can't enter, and nor can the puzzle's setter in any role" {
 
 test "whatever isn't a released prize puzzle gets the same 404, but a visitor gets 403" {
   with_server(() => {
-    (eva, ann, vera) = (publisher(), member("ann", "subscriber"), member("vera", "visitor"))
-    (released, planned) = (add_issue(eva, "2027-03-01"), add_issue(eva, "2027-03-01"))
+    (pia, ann, vera) = (publisher(), member("ann", "subscriber"), member("vera", "visitor"))
+    (released, planned) = (add_issue(pia, "2027-03-01"), add_issue(pia, "2027-03-01"))
     ids = [
-      add_to_issue(eva, released, samples.boat()),
-      add_to_issue(eva, planned, one_word("ÅS")),
-      add_puzzle(eva, one_word("ÖL")),
+      add_to_issue(pia, released, samples.boat()),
+      add_to_issue(pia, planned, one_word("ÅS")),
+      add_puzzle(pia, one_word("ÖL")),
       "unknown",
     ]
 
-    expect try_release(eva, released).status() == 200
+    expect try_release(pia, released).status() == 200
     unknown = ann.get(entry_path("unknown")).body
     for path in ids.map(id => entry_path(id)) {
       for reply in [ann.put(path, form("ås")), ann.put(path, "bad"), ann.get(path)] {

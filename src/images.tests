@@ -16,24 +16,24 @@ with scenarios
 
 test "a puzzle needs its images to be placed, and subscribers get just those that it uses" {
   with_server(() => {
-    (eva, sam, bo) = (publisher(), member("sam", "setter"), member("bo", "subscriber"))
-    (issue, id) = (add_issue(eva, "2027-03-01"), add_puzzle(sam, illustrated_boat()))
+    (pia, sam, bo) = (publisher(), member("sam", "setter"), member("bo", "subscriber"))
+    (issue, id) = (add_issue(pia, "2027-03-01"), add_puzzle(sam, illustrated_boat()))
     expect sam.get("/puzzles/{id}").json_at("missing_images") == `["field"]`
-    expect eva.put("{issue}/puzzles/{id}", `{}`).text_at("error") == "missing_image"
+    expect pia.put("{issue}/puzzles/{id}", `{}`).text_at("error") == "missing_image"
 
     for name in ["field", "sketch"] {
       expect sam.call_with_bytes("PUT", "/puzzles/{id}/images/{name}", png()).status() == 204
     }
 
     expect sam.get("/puzzles/{id}").json_at("images") == `["field","sketch"]`
-    expect eva.put("{issue}/puzzles/{id}", `{}`).status() == 200
+    expect pia.put("{issue}/puzzles/{id}", `{}`).status() == 200
     expect sam.call_with_bytes("PUT", "/puzzles/{id}/images/field", png()).text_at("error")
       == "placed"
     expect sam.delete("/puzzles/{id}/images/field").text_at("error") == "placed"
 
     printed = "/magazine/puzzles/{id}/images"
     expect bo.get("{printed}/1").status() == 404
-    expect try_release(eva, issue).status() == 200
+    expect try_release(pia, issue).status() == 200
     expect bo.get("{printed}/1").bytes() == png()
     expect bo.get("{printed}/1").header("content-type") == "image/png"
     expect bo.get("{printed}/sketch").status() == 404
@@ -86,33 +86,33 @@ test "two puzzles' images of one name each keep their own bytes and type, and a 
 
 test "an image that's still arriving when its puzzle is placed is refused" {
   with_server(() => {
-    eva = publisher()
-    (issue, id) = (add_issue(eva, "2027-03-01"), add_puzzle(eva, illustrated_boat()))
+    pia = publisher()
+    (issue, id) = (add_issue(pia, "2027-03-01"), add_puzzle(pia, illustrated_boat()))
     image = "/puzzles/{id}/images/field"
-    expect eva.call_with_bytes("PUT", image, png()).status() == 204
+    expect pia.call_with_bytes("PUT", image, png()).status() == 204
 
     (upload, placing) = tasks.all(
-      () => eva.with_slow_body(10s).call_with_bytes("PUT", image, png() + png()),
+      () => pia.with_slow_body(10s).call_with_bytes("PUT", image, png() + png()),
       () => {
         wait(5s)
-        eva.put("{issue}/puzzles/{id}", `{}`)
+        pia.put("{issue}/puzzles/{id}", `{}`)
       },
     )
 
     expect placing.status() == 200 and upload.text_at("error") == "placed"
-    expect eva.get(image).bytes() == png()
+    expect pia.get(image).bytes() == png()
   })
 }
 
 test "a puzzle has at most 100 images" {
   with_server(() => {
-    eva = publisher()
-    images = "/puzzles/{add_puzzle(eva, illustrated_boat())}/images"
+    pia = publisher()
+    images = "/puzzles/{add_puzzle(pia, illustrated_boat())}/images"
     for n in 1..=100 {
-      expect eva.call_with_bytes("PUT", "{images}/{n}", png()).status() == 204
+      expect pia.call_with_bytes("PUT", "{images}/{n}", png()).status() == 204
     }
 
-    expect eva.call_with_bytes("PUT", "{images}/101", png()).status() == 409
+    expect pia.call_with_bytes("PUT", "{images}/101", png()).status() == 409
   })
 }
 
@@ -159,8 +159,8 @@ test "subscribers get an image by its picture's position, and never by its name"
   var draft = elephant([none, "elefant", "2"])
   if each(true, false) { draft.prize = [] }
   with_server(() => {
-    (eva, sam, bo) = (publisher(), member("sam", "setter"), member("bo", "subscriber"))
-    (issue, id) = release_with_images(eva, sam, draft, ["elefant", "2"])
+    (pia, sam, bo) = (publisher(), member("sam", "setter"), member("bo", "subscriber"))
+    (issue, id) = release_with_images(pia, sam, draft, ["elefant", "2"])
     printed = bo.get(in_magazine(issue))
     expect not printed.contains("elefant")
     expect printed.json_at("puzzles.0.pictures.0")
@@ -181,7 +181,7 @@ test "subscribers get an image by its picture's position, and never by its name"
     }
 
     expect sam.get("/puzzles/{id}/images/elefant").bytes() == numbered_png(0)
-    expect eva.get("/puzzles/{id}").text_at("draft.pictures.1.image") == "elefant"
+    expect pia.get("/puzzles/{id}").text_at("draft.pictures.1.image") == "elefant"
   })
 }
 
@@ -205,11 +205,11 @@ test "subscribers get the same whatever a puzzle's images are named" (
 ) {
   set_time_limit(5m)
   with_server(() => {
-    (eva, bo) = (publisher(), member("bo", "subscriber"))
+    (pia, bo) = (publisher(), member("bo", "subscriber"))
     seen = [0, shift].map(by => {
       names = List.filled_by(5, i => copy some_names[(i + by) % 5])
       draft = Draft { ..elephant(used.map(which => which.map(i => copy names[i]))), prize: [] }
-      (issue, id) = release_with_images(eva, eva, draft, names)
+      (issue, id) = release_with_images(pia, pia, draft, names)
       seen_by(bo, issue, id)
     })
 
@@ -220,7 +220,7 @@ test "subscribers get the same whatever a puzzle's images are named" (
 test "a setter can fill their quota exactly, and a release makes room" {
   mib = small_quota / 1_024  // at the scale of a quota of 1 GiB
   with_small_quota(() => {
-    (eva, sam) = (publisher(), member("sam", "setter"))
+    (pia, sam) = (publisher(), member("sam", "setter"))
     ids = List.filled_by(53, _ => add_puzzle(sam, boat()))
     for id in ids[..51] {
       expect upload_bytes(sam, id, "photo", 20 * mib).status() == 204
@@ -237,20 +237,20 @@ test "a setter can fill their quota exactly, and a release makes room" {
     expect upload_bytes(sam, ids[51], "photo", 4 * mib + 1).status() == 403
     expect sam.get("/puzzles/{ids[51]}/images/photo").bytes().size == 4 * mib
 
-    issue = add_issue(eva, "2027-03-01")
-    expect eva.put("{issue}/puzzles/{ids[0]}", `{}`).status() == 200
+    issue = add_issue(pia, "2027-03-01")
+    expect pia.put("{issue}/puzzles/{ids[0]}", `{}`).status() == 200
     expect upload_bytes(sam, ids[52], "photo", 20 * mib).status() == 403
-    expect try_release(eva, issue).status() == 200
+    expect try_release(pia, issue).status() == 200
     expect upload_bytes(sam, ids[52], "photo", 20 * mib).status() == 204
   })
 }
 
 test "uploads that arrive at once can't share the same room" {
   with_small_quota(() => {
-    eva = publisher()
-    ids = List.filled_by(3, _ => add_puzzle(eva, boat()))
+    pia = publisher()
+    ids = List.filled_by(3, _ => add_puzzle(pia, boat()))
     statuses = simulate(only: [], () => {
-      tasks.map_index(3, i => upload_bytes(eva, ids[i], "photo", small_quota / 2).status())
+      tasks.map_index(3, i => upload_bytes(pia, ids[i], "photo", small_quota / 2).status())
     })
 
     expect statuses.sorted() == [204, 204, 403]
@@ -280,7 +280,7 @@ test "a setter's room is always the quota, less the images of their unreleased p
   set_time_limit(5m)
   unit = small_quota / 5
   with_small_quota(() => {
-    (eva, setters) = (publisher(), [member("sam", "setter"), member("siv", "setter")])
+    (pia, setters) = (publisher(), [member("sam", "setter"), member("siv", "setter")])
 
     // The first four are being drafted. When one leaves, it moves to the end of the list.
     var model = List<ModelPuzzle>()
@@ -298,7 +298,7 @@ test "a setter's room is always the quota, less the images of their unreleased p
           wanted[which].sizes[name] = units * unit
           fits = bytes_in_use(wanted, setter) <= small_quota
           reply = upload_bytes(
-            if by_editor { eva } else { setters[setter] },
+            if by_editor { pia } else { setters[setter] },
             model[which].id,
             name,
             units * unit,
@@ -307,16 +307,16 @@ test "a setter's room is always the quota, less the images of their unreleased p
           if fits { model = wanted }
         }
         :delete_image(which) => if model[which].sizes.swap_remove("photo") is not none {
-          expect eva.delete("/puzzles/{model[which].id}/images/photo").status() == 204
+          expect pia.delete("/puzzles/{model[which].id}/images/photo").status() == 204
         }
         :delete_puzzle(which) | :place(which) | :release(which) => {
           left = copy model[which]
           if step is :delete_puzzle(_) {
-            expect eva.delete("/puzzles/{left.id}").status() == 204
+            expect pia.delete("/puzzles/{left.id}").status() == 204
           } else {
-            issue = add_issue(eva, "2027-03-01")
-            expect eva.put("{issue}/puzzles/{left.id}", `{}`).status() == 200
-            if step is :release(_) { expect try_release(eva, issue).status() == 200 }
+            issue = add_issue(pia, "2027-03-01")
+            expect pia.put("{issue}/puzzles/{left.id}", `{}`).status() == 200
+            if step is :release(_) { expect try_release(pia, issue).status() == 200 }
           }
 
           model[which] = ModelPuzzle {

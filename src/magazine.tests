@@ -10,15 +10,15 @@ with scenarios
 
 test "a subscriber gets a blank grid, and its solution in a later issue" {
   with_server(() => {
-    (eva, bo) = (publisher(), member("bo", "subscriber"))
-    (first, second) = (add_issue(eva, "2027-03-02"), add_issue(eva, "2027-03-17"))
-    id = add_to_issue(eva, first, prize_boat())
-    expect try_solution(eva, second, id).status() == 200
+    (pia, bo) = (publisher(), member("bo", "subscriber"))
+    (first, second) = (add_issue(pia, "2027-03-02"), add_issue(pia, "2027-03-17"))
+    id = add_to_issue(pia, first, prize_boat())
+    expect try_solution(pia, second, id).status() == 200
     expect bo.get(in_magazine(first)).status() == 404
     expect bo.get("/magazine").int_at("issues.size") == 0
 
     go_to("2027-03-02")
-    expect try_release(eva, first).status() == 200
+    expect try_release(pia, first).status() == 200
     blank = bo.get(in_magazine(first))
     expect blank.json_at("puzzles.0.grid") == `["**#.#","**...","#....","#..-."]`
     expect blank.json_at("puzzles.0.clues.2")
@@ -31,7 +31,7 @@ test "a subscriber gets a blank grid, and its solution in a later issue" {
     // The contest's closing doesn't release anything by itself.
     go_to("2027-03-17")
     expect bo.get(in_magazine(second)).status() == 404
-    expect try_release(eva, second).status() == 200
+    expect try_release(pia, second).status() == 200
     solved = bo.get(in_magazine(second))
     expect solved.json_at("solutions.0.grid") == `["**#B#","**RÅG","#SÄTE","#ÖV-R"]`
     expect solved.text_at("solutions.0.prize_phrase") == "GRÖT ÄR"
@@ -43,15 +43,15 @@ test "a subscriber gets a blank grid, and its solution in a later issue" {
 
 test "the magazine is for those who subscribe now" {
   with_server(() => {
-    eva = publisher()
-    issue = add_issue(eva, "2027-03-01")
-    _ = add_to_issue(eva, issue, prize_boat())
-    expect try_release(eva, issue).status() == 200
+    pia = publisher()
+    issue = add_issue(pia, "2027-03-01")
+    _ = add_to_issue(pia, issue, prize_boat())
+    expect try_release(pia, issue).status() == 200
     expect anonymous().get(in_magazine(issue)).status() == 401
 
     (id, bo) = (sign_up("bo"), signed_in("bo"))
     for (role, status) in [("subscriber", 200), ("visitor", 403)] {
-      expect give_role(eva, id, role).status() == 200
+      expect give_role(pia, id, role).status() == 200
       expect bo.get("/magazine").status() == status
         and bo.get(in_magazine(issue)).status() == status
     }
@@ -98,20 +98,20 @@ test "issues are listed a page at a time, by their release once they have one" {
 // The claims stop before the reply is written as JSON.
 test "solutions from several issues each have their own puzzle's grid, phrase and issue" {
   with_server(() => {
-    (eva, bo) = (publisher(), member("bo", "subscriber"))
-    last = add_issue(eva, "2027-03-20")
+    (pia, bo) = (publisher(), member("bo", "subscriber"))
+    last = add_issue(pia, "2027-03-20")
     cases = [("2027-03-01", "ÅS"), ("2027-03-02", "ÖS"), ("2027-03-03", "AS")]
     placed = cases.map(((date, answer)) => {
-      issue = add_issue(eva, date)
-      id = add_to_issue(eva, issue, Draft { ..one_word(answer), title: "Den {date}" })
-      expect try_solution(eva, last, id).status() == 200
+      issue = add_issue(pia, date)
+      id = add_to_issue(pia, issue, Draft { ..one_word(answer), title: "Den {date}" })
+      expect try_solution(pia, last, id).status() == 200
       go_to(date)
-      expect try_release(eva, issue).status() == 200
+      expect try_release(pia, issue).status() == 200
       (issue, id)
     })
 
     go_to("2027-03-20")
-    expect try_release(eva, last).status() == 200
+    expect try_release(pia, last).status() == 200
     printed = bo.get(in_magazine(last))
     expect printed.int_at("solutions.size") == cases.size
     for i, (date, answer) in cases {

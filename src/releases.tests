@@ -16,20 +16,20 @@ with scenarios
 
 test "an issue is released when it's due and has something in it, and then never changes" {
   with_server(() => {
-    eva = publisher()
-    (issue, empty) = (add_issue(eva, "2027-03-08"), add_issue(eva, "2027-03-08"))
-    id = add_to_issue(eva, issue, prize_boat())
-    expect try_release(eva, issue).text_at("error") == "not_due"
+    pia = publisher()
+    (issue, empty) = (add_issue(pia, "2027-03-08"), add_issue(pia, "2027-03-08"))
+    id = add_to_issue(pia, issue, prize_boat())
+    expect try_release(pia, issue).text_at("error") == "not_due"
 
     go_to("2027-03-08")
-    expect try_release(eva, empty).text_at("error") == "empty"
-    expect try_release(eva, issue).text_at("released_at").starts_with("2027-03-08T09:00")
+    expect try_release(pia, empty).text_at("error") == "empty"
+    expect try_release(pia, issue).text_at("released_at").starts_with("2027-03-08T09:00")
     for refused in [
-      try_release(eva, issue),
-      eva.patch(issue, `{"title":"Nytt namn"}`),
-      eva.put("{issue}/puzzles/{id}", `{"entry_days":1}`),
-      eva.delete("{issue}/puzzles/{id}"),
-      eva.delete(issue),
+      try_release(pia, issue),
+      pia.patch(issue, `{"title":"Nytt namn"}`),
+      pia.put("{issue}/puzzles/{id}", `{"entry_days":1}`),
+      pia.delete("{issue}/puzzles/{id}"),
+      pia.delete(issue),
     ] {
       expect refused.text_at("error") == "released"
     }
@@ -38,35 +38,35 @@ test "an issue is released when it's due and has something in it, and then never
 
 test "a late release takes no days from a contest" {
   with_server(() => {
-    eva = publisher()
-    issue = add_issue(eva, "2027-03-08")
-    _ = add_to_issue(eva, issue, prize_boat())
-    expect eva.get(issue).text_at("puzzles.0.closes_at") == "2027-03-22T09:00:00.000Z"
+    pia = publisher()
+    issue = add_issue(pia, "2027-03-08")
+    _ = add_to_issue(pia, issue, prize_boat())
+    expect pia.get(issue).text_at("puzzles.0.closes_at") == "2027-03-22T09:00:00.000Z"
 
     go_to("2027-03-11")
-    closes_at = try_release(eva, issue).text_at("puzzles.0.closes_at")
+    closes_at = try_release(pia, issue).text_at("puzzles.0.closes_at")
     expect closes_at.starts_with("2027-03-25T09:00")
     go_to("2027-03-20")
-    expect eva.get(issue).text_at("puzzles.0.closes_at") == closes_at
+    expect pia.get(issue).text_at("puzzles.0.closes_at") == closes_at
   })
 }
 
 test "a solution waits for its puzzle to come out, and for a contest that began late" {
   with_server(() => {
-    eva = publisher()
-    (first, second) = (add_issue(eva, "2027-03-02"), add_issue(eva, "2027-03-16"))
-    expect try_solution(eva, second, add_to_issue(eva, first, prize_boat())).status() == 200
+    pia = publisher()
+    (first, second) = (add_issue(pia, "2027-03-02"), add_issue(pia, "2027-03-16"))
+    expect try_solution(pia, second, add_to_issue(pia, first, prize_boat())).status() == 200
 
     go_to("2027-03-16")
-    expect try_release(eva, second).text_at("error") == "not_later"
-    expect try_release(eva, first).status() == 200
+    expect try_release(pia, second).text_at("error") == "not_later"
+    expect try_release(pia, first).status() == 200
 
     go_to("2027-03-29")
-    expect try_release(eva, second).text_at("error") == "contest_open"
-    expect eva.get(second).text_at("solutions.0.held.until").starts_with("2027-03-30T09:00")
+    expect try_release(pia, second).text_at("error") == "contest_open"
+    expect pia.get(second).text_at("solutions.0.held.until").starts_with("2027-03-30T09:00")
     go_to("2027-03-30")
     scenarios.move_clock(1m)
-    expect try_release(eva, second).status() == 200
+    expect try_release(pia, second).status() == 200
   })
 }
 
@@ -113,36 +113,36 @@ test "a release names just the contests that still need a draw" {
 test "a solution can be planned with no draw, and any held solution is refused before it" {
   with_server(() => {
     contest = boat_with_entries()
-    eva = contest.editor
-    expect eva.delete("{contest.second}/solutions/{contest.id}").status() == 200
-    expect try_solution(eva, contest.second, contest.id).status() == 200
+    pia = contest.editor
+    expect pia.delete("{contest.second}/solutions/{contest.id}").status() == 200
+    expect try_solution(pia, contest.second, contest.id).status() == 200
 
-    overdue = add_issue(eva, "2027-03-02")
-    expect try_solution(eva, contest.second, add_to_issue(eva, overdue, varied(boat(), 'L')))
+    overdue = add_issue(pia, "2027-03-02")
+    expect try_solution(pia, contest.second, add_to_issue(pia, overdue, varied(boat(), 'L')))
         .status()
       == 200
     contest.close()
-    expect try_release(eva, contest.second).text_at("error") == "not_later"
+    expect try_release(pia, contest.second).text_at("error") == "not_later"
   })
 }
 
 test "a release's other refusals come first, whatever its body is" {
   body = each("", `{"allow":["SÖT"]}`, `{"allow":"SÖT"}`)
   with_server(() => {
-    eva = publisher()
-    (a, b) = (add_issue(eva, "2027-03-02"), add_issue(eva, "2027-03-16"))
-    expect eva.post("{add_issue(eva, "2027-03-01")}/release", body).text_at("error") == "empty"
-    contest = add_to_issue(eva, a, Draft { ..readme_boat(), title: "Söt" })
-    expect try_solution(eva, b, contest).status() == 200
-    expect try_postpone(eva, a, "2027-03-05").status() == 200
-    expect eva.post("{a}/release", body).text_at("error") == "not_due"
+    pia = publisher()
+    (a, b) = (add_issue(pia, "2027-03-02"), add_issue(pia, "2027-03-16"))
+    expect pia.post("{add_issue(pia, "2027-03-01")}/release", body).text_at("error") == "empty"
+    contest = add_to_issue(pia, a, Draft { ..readme_boat(), title: "Söt" })
+    expect try_solution(pia, b, contest).status() == 200
+    expect try_postpone(pia, a, "2027-03-05").status() == 200
+    expect pia.post("{a}/release", body).text_at("error") == "not_due"
 
     go_to("2027-03-05")
-    expect eva.post("{a}/release", `{"allow":"SÖT"}`).status() == 400
-    expect try_release_allowing(eva, a, ["SÖT"]).status() == 200
-    expect eva.post("{a}/release", body).text_at("error") == "released"
+    expect pia.post("{a}/release", `{"allow":"SÖT"}`).status() == 400
+    expect try_release_allowing(pia, a, ["SÖT"]).status() == 200
+    expect pia.post("{a}/release", body).text_at("error") == "released"
     go_to("2027-03-16")
-    expect eva.post("{b}/release", body).text_at("error") == "contest_open"
+    expect pia.post("{b}/release", body).text_at("error") == "contest_open"
   })
 }
 
@@ -164,22 +164,22 @@ fn issue_during_contest(editor: TestClient, text: Str) -> Text {
 
 test "an open contest's prize phrase is released only if the editor allows it, exactly" {
   with_server(() => {
-    (eva, bo) = (publisher(), member("bo", "subscriber"))
-    issue = issue_during_contest(eva, "Söt")
+    (pia, bo) = (publisher(), member("bo", "subscriber"))
+    issue = issue_during_contest(pia, "Söt")
     since = scenarios.checkpoint()
     for refused in [
-      try_release(eva, issue),
-      eva.post("{issue}/release", `{}`),
-      try_release_allowing(eva, issue, []),
-      try_release_allowing(eva, issue, ["SOT"]),
-      try_release_allowing(eva, issue, ["söt", "SO\u{308}T", "SÖT ", "SÖTA", ""]),
+      try_release(pia, issue),
+      pia.post("{issue}/release", `{}`),
+      try_release_allowing(pia, issue, []),
+      try_release_allowing(pia, issue, ["SOT"]),
+      try_release_allowing(pia, issue, ["söt", "SO\u{308}T", "SÖT ", "SÖTA", ""]),
     ] {
       expect refused.status() == 409 and refused.text_at("error") == "prize_in_print"
       expect refused.text_at("message").contains("SÖT")
     }
 
     expect bo.get(in_magazine(issue)).status() == 404
-    expect try_release_allowing(eva, issue, ["SÖT", "ÖL"]).status() == 200
+    expect try_release_allowing(pia, issue, ["SÖT", "ÖL"]).status() == 200
     expect bo.get(in_magazine(issue)).status() == 200
     expect not since.was_logged("SÖT")
   })
@@ -187,59 +187,59 @@ test "an open contest's prize phrase is released only if the editor allows it, e
 
 test "a prize phrase needs no allowing once its entries have closed" {
   with_server(() => {
-    eva = publisher()
-    issue = issue_during_contest(eva, "Söt")
+    pia = publisher()
+    issue = issue_during_contest(pia, "Söt")
     scenarios.move_clock(24h * 14 - 1m)
-    expect try_release(eva, issue).text_at("error") == "prize_in_print"
+    expect try_release(pia, issue).text_at("error") == "prize_in_print"
     scenarios.move_clock(1m)
-    expect try_release(eva, issue).status() == 200
+    expect try_release(pia, issue).status() == 200
   })
 }
 
 test "a contest stays open if the clock is set back to before its release" {
   with_server(() => {
-    eva = publisher()
+    pia = publisher()
     scenarios.move_clock(2h)
-    issue = issue_during_contest(eva, "Söt")
+    issue = issue_during_contest(pia, "Söt")
     released_at =
-      time.parse(eva.get("/magazine").text_at("issues.0.released_at")) else panic("that's a time")
+      time.parse(pia.get("/magazine").text_at("issues.0.released_at")) else panic("that's a time")
     for step in [5s, 1h] {
       set_clock(released_at - step)
-      expect prizes_warned_of(eva, issue) == ["SÖT"]
-      expect try_release(eva, issue).text_at("error") == "prize_in_print"
+      expect prizes_warned_of(pia, issue) == ["SÖT"]
+      expect try_release(pia, issue).text_at("error") == "prize_in_print"
     }
 
     set_clock(released_at + 24h * 14)
-    expect try_release(eva, issue).status() == 200
+    expect try_release(pia, issue).status() == 200
   })
 }
 
 test "every phrase has to be allowed in one request, and a refusal names those that weren't" {
   with_server(() => {
-    eva = publisher()
-    issue = issue_during_contest(eva, "Gröt är söt")
-    _ = add_to_issue(eva, issue, varied(prize_boat(), 'L'))
+    pia = publisher()
+    issue = issue_during_contest(pia, "Gröt är söt")
+    _ = add_to_issue(pia, issue, varied(prize_boat(), 'L'))
     cases: List<(List<Text>, Text)> = [
       ([], "SÖT, GRÖTÄR"),
       (["SÖT", "GRÖT ÄR"], "GRÖTÄR"),
       (["GRÖTÄR"], "SÖT"),
     ]
     for (allow, named) in cases {
-      expect try_release_allowing(eva, issue, allow).text_at("message")
+      expect try_release_allowing(pia, issue, allow).text_at("message")
         == "The issue prints prize phrases that weren't allowed: {named}."
     }
 
-    expect try_release_allowing(eva, issue, prizes_warned_of(eva, issue)).status() == 200
+    expect try_release_allowing(pia, issue, prizes_warned_of(pia, issue)).status() == 200
   })
 }
 
 test "of a release and a title that gives a prize away, sent at once, just one succeeds" {
   with_server(() => {
-    eva = publisher()
-    issue = issue_during_contest(eva, "Snäll")
+    pia = publisher()
+    issue = issue_during_contest(pia, "Snäll")
     (released, renamed) = simulate(
       only: [],
-      () => tasks.all(() => try_release(eva, issue), () => eva.patch(issue, `{"title":"Söt"}`)),
+      () => tasks.all(() => try_release(pia, issue), () => pia.patch(issue, `{"title":"Söt"}`)),
     )
 
     if released.status() == 200 {

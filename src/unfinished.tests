@@ -29,7 +29,7 @@ test "a setter's unfinished uploads stop at their limit, until they're abandoned
   size = 20 * small_unfinished_limit / 1_024  // 20 MiB, at the scale of a limit of 1 GiB
   hangs_up = each(true, false)
   with_small_quota(() => {
-    (eva, sam, siv) = (publisher(), member("sam", "setter"), member("siv", "setter"))
+    (pia, sam, siv) = (publisher(), member("sam", "setter"), member("siv", "setter"))
     (sams, sivs) = (List.filled_by(2, _ => add_puzzle(sam, boat())), add_puzzle(siv, boat()))
     for n in 0..70 {
       expect is_left_open("{n}", sam, sams[n % 2], size) == (n < 51)
@@ -38,7 +38,7 @@ test "a setter's unfinished uploads stop at their limit, until they're abandoned
     expect upload_bytes(siv, sivs, "photo", size).status() == 204
     expect upload_bytes(siv, sams[0], "photo", size).status() == 404
     expect upload_bytes(sam, sivs, "photo", size).status() == 404
-    expect upload_bytes(eva, sams[0], "photo", size).status() == 503
+    expect upload_bytes(pia, sams[0], "photo", size).status() == 503
 
     room = small_unfinished_limit - 51 * size
     expect upload_bytes(sam, sams[0], "photo", room + 1).status() == 503
@@ -69,9 +69,9 @@ test "an upload gives its room back, whether it's saved or refused" {
 }
 
 fn expect_chunked_upload(status: Int) {
-  (eva, image) = (publisher(), png())
+  (pia, image) = (publisher(), png())
   chunks = concat(["{image.size.hex(2)}\r\n", image, "\r\n0\r\n\r\n"])
-  reply = begin("photo", eva, add_puzzle(eva, boat()), "transfer-encoding: chunked", chunks)
+  reply = begin("photo", pia, add_puzzle(pia, boat()), "transfer-encoding: chunked", chunks)
   expect reply.body.starts_with("HTTP/1.1 {status}")
 }
 

@@ -18,21 +18,21 @@ with scenarios
 
 test "editors are warned of answers that a recent issue has, until the two are far enough apart" {
   with_server(() => {
-    eva = publisher()
-    (first, second) = (add_issue(eva, "2027-03-01"), add_issue(eva, "2027-05-29"))
-    _ = add_to_issue(eva, first, boat())
-    expect eva.get("{first}/warnings").int_at("repeats.size") == 0
+    pia = publisher()
+    (first, second) = (add_issue(pia, "2027-03-01"), add_issue(pia, "2027-05-29"))
+    _ = add_to_issue(pia, first, boat())
+    expect pia.get("{first}/warnings").int_at("repeats.size") == 0
 
-    id = add_to_issue(eva, second, boat())
-    expect try_release(eva, first).status() == 200
-    warnings = eva.get("{second}/warnings")
+    id = add_to_issue(pia, second, boat())
+    expect try_release(pia, first).status() == 200
+    warnings = pia.get("{second}/warnings")
     expect warnings.int_at("repeats.size") == 6 and warnings.text_at("repeats.0.answer") == "SÄTE"
     expect warnings.text_at("repeats.0.puzzles.0") == id
     expect "/issues/{warnings.text_at("repeats.0.other_issues.0")}" == first
     expect member("sam", "setter").get("{second}/warnings").status() == 403
 
-    expect try_postpone(eva, second, "2027-05-31").status() == 200
-    expect eva.get("{second}/warnings").int_at("repeats.size") == 0
+    expect try_postpone(pia, second, "2027-05-31").status() == 200
+    expect pia.get("{second}/warnings").int_at("repeats.size") == 0
   })
 }
 
@@ -44,74 +44,74 @@ fn boat_that_says(text: Str) -> Draft {
 
 test "editors are warned of a clue that gives away another puzzle of its issue, and may release it" {
   with_server(() => {
-    eva = publisher()
-    issue = add_issue(eva, "2027-03-01")
+    pia = publisher()
+    issue = add_issue(pia, "2027-03-01")
     (spoiled, spoiler) =
-      (add_to_issue(eva, issue, boat()), add_to_issue(eva, issue, boat_that_says("Lurar i en båt")))
-    warnings = eva.get("{issue}/warnings")
+      (add_to_issue(pia, issue, boat()), add_to_issue(pia, issue, boat_that_says("Lurar i en båt")))
+    warnings = pia.get("{issue}/warnings")
     expect warnings.int_at("answer_giveaways.size") == 1
     expect warnings.text_at("answer_giveaways.0.words") == "BÅT"
     expect warnings.json_at("answer_giveaways.0.gives_away") == json.encode([spoiled])
     expect warnings.text_at("answer_giveaways.0.printed_in.0.puzzle") == spoiler
-    expect try_release(eva, issue).status() == 200
+    expect try_release(pia, issue).status() == 200
   })
 }
 
 test "a clue gives away another issue's prize phrase just while its contest is open" {
   with_server(() => {
-    eva = publisher()
-    (first, second) = (add_issue(eva, "2027-03-02"), add_issue(eva, "2027-03-16"))
-    prize = add_to_issue(eva, first, prize_boat())
-    _ = add_to_issue(eva, second, varied(boat_that_says("Gröt är inte hans mat"), 'L'))
-    expect eva.get("{second}/warnings").int_at("prize_giveaways.size") == 0
+    pia = publisher()
+    (first, second) = (add_issue(pia, "2027-03-02"), add_issue(pia, "2027-03-16"))
+    prize = add_to_issue(pia, first, prize_boat())
+    _ = add_to_issue(pia, second, varied(boat_that_says("Gröt är inte hans mat"), 'L'))
+    expect pia.get("{second}/warnings").int_at("prize_giveaways.size") == 0
 
-    expect try_postpone(eva, first, "2027-03-03").status() == 200
-    expect eva.get("{second}/warnings").text_at("prize_giveaways.0.gives_away.0") == prize
+    expect try_postpone(pia, first, "2027-03-03").status() == 200
+    expect pia.get("{second}/warnings").text_at("prize_giveaways.0.gives_away.0") == prize
 
-    expect try_postpone(eva, first, "2027-03-17").status() == 200
-    expect eva.get("{second}/warnings").int_at("prize_giveaways.size") == 0
+    expect try_postpone(pia, first, "2027-03-17").status() == 200
+    expect pia.get("{second}/warnings").int_at("prize_giveaways.size") == 0
   })
 }
 
 test "an issue's own title can give away the prize phrase of one that comes out with it" {
   with_server(() => {
-    eva = publisher()
-    (first, second) = (add_issue(eva, "2027-03-02"), add_issue(eva, "2027-03-02"))
-    prize = add_to_issue(eva, first, prize_boat())
-    expect eva.patch(second, `{"title":"Gröt är gott"}`).status() == 200
-    expect eva.get("{second}/warnings").text_at("prize_giveaways.0.gives_away.0") == prize
+    pia = publisher()
+    (first, second) = (add_issue(pia, "2027-03-02"), add_issue(pia, "2027-03-02"))
+    prize = add_to_issue(pia, first, prize_boat())
+    expect pia.patch(second, `{"title":"Gröt är gott"}`).status() == 200
+    expect pia.get("{second}/warnings").text_at("prize_giveaways.0.gives_away.0") == prize
   })
 }
 
 test "editors are warned of a near copy's solution, while the original's contest is open" {
   with_server(() => {
-    eva = publisher()
-    (first, second) = (add_issue(eva, "2027-03-02"), add_issue(eva, "2027-03-09"))
-    original = add_to_issue(eva, first, prize_boat())
-    twin = add_puzzle(eva, varied(prize_boat(), 'L'))
-    expect eva.put("{first}/puzzles/{twin}", `{"entry_days":7}`).status() == 200
-    expect try_solution(eva, second, twin).status() == 200
+    pia = publisher()
+    (first, second) = (add_issue(pia, "2027-03-02"), add_issue(pia, "2027-03-09"))
+    original = add_to_issue(pia, first, prize_boat())
+    twin = add_puzzle(pia, varied(prize_boat(), 'L'))
+    expect pia.put("{first}/puzzles/{twin}", `{"entry_days":7}`).status() == 200
+    expect try_solution(pia, second, twin).status() == 200
 
-    warnings = eva.get("{second}/warnings")
+    warnings = pia.get("{second}/warnings")
     expect warnings.int_at("prize_giveaways.size") == 1
     expect warnings.json_at("prize_giveaways.0.gives_away") == json.encode([original])
     expect warnings.text_at("prize_giveaways.0.printed_in.0.puzzle") == twin
 
-    expect try_postpone(eva, second, "2027-03-16").status() == 200
-    expect eva.get("{second}/warnings").int_at("prize_giveaways.size") == 0
+    expect try_postpone(pia, second, "2027-03-16").status() == 200
+    expect pia.get("{second}/warnings").int_at("prize_giveaways.size") == 0
   })
 }
 
 test "a released issue isn't warned of a contest that came out after it" {
   with_server(() => {
-    eva = publisher()
-    (a, b) = (add_issue(eva, "2027-03-01"), add_issue(eva, "2027-03-02"))
-    _ = add_to_issue(eva, a, row_that_says("Söt"))
-    _ = add_to_issue(eva, b, readme_boat())
-    expect try_release(eva, a).status() == 200
+    pia = publisher()
+    (a, b) = (add_issue(pia, "2027-03-01"), add_issue(pia, "2027-03-02"))
+    _ = add_to_issue(pia, a, row_that_says("Söt"))
+    _ = add_to_issue(pia, b, readme_boat())
+    expect try_release(pia, a).status() == 200
     go_to("2027-03-02")
-    expect try_release(eva, b).status() == 200
-    expect prizes_warned_of(eva, a) == []
+    expect try_release(pia, b).status() == 200
+    expect prizes_warned_of(pia, a) == []
   })
 }
 
@@ -120,12 +120,12 @@ test "an accent or a ligature hides no prize phrase, and is printed as it was ty
   if each(false, true) { texts = texts.map(text => unicode.nfd(text)) }
   contests = ["a la carte", "creme", "musli", "fisk"].map(phrase => contest_for(phrase))
   with_server(() => {
-    eva = publisher()
-    issue = issue_after(eva, contests, texts)
-    warned = prizes_warned_of(eva, issue)
+    pia = publisher()
+    issue = issue_after(pia, contests, texts)
+    warned = prizes_warned_of(pia, issue)
     expect warned == ["ALACARTE", "CREME", "MUSLI", "FISK"]
-    expect try_release(eva, issue).text_at("error") == "prize_in_print"
-    expect try_release_allowing(eva, issue, warned).status() == 200
+    expect try_release(pia, issue).text_at("error") == "prize_in_print"
+    expect try_release_allowing(pia, issue, warned).status() == 200
 
     sent = member("bo", "subscriber").get(in_magazine(issue))
     for i, text in texts { expect sent.text_at("puzzles.{i}.clues.0.text") == text }
@@ -134,30 +134,30 @@ test "an accent or a ligature hides no prize phrase, and is printed as it was ty
 
 test "no accent makes or unmakes an Å or an Ö, and an answer still can't have one" {
   with_server(() => {
-    eva = publisher()
-    issue = issue_after(eva, [readme_boat(), contest_for("rag")], ["Sot", "Sôt", "Søt", "Råg"])
-    expect prizes_warned_of(eva, issue) == []
-    expect try_release(eva, issue).status() == 200
+    pia = publisher()
+    issue = issue_after(pia, [readme_boat(), contest_for("rag")], ["Sot", "Sôt", "Søt", "Råg"])
+    expect prizes_warned_of(pia, issue) == []
+    expect try_release(pia, issue).status() == 200
 
     accented = json.encode(contest_for("creme")).replace("creme", "crème")
-    expect eva.post("/puzzles", accented).status() == 400
+    expect pia.post("/puzzles", accented).status() == 400
   })
 }
 
 test "a solution gives away a prize phrase of two letters that it has as an answer" {
   onion = Draft { ..contest_for("lök"), prize: [[at(1, 3), at(1, 2)]] }
   with_server(() => {
-    eva = publisher()
-    (a, b) = (add_issue(eva, "2027-03-01"), add_issue(eva, "2027-03-02"))
-    _ = add_to_issue(eva, a, onion)
-    beer = add_to_issue(eva, a, Draft { ..one_word("öl"), prize: [] })
-    expect try_solution(eva, b, beer).status() == 200
-    expect try_release(eva, a).status() == 200
+    pia = publisher()
+    (a, b) = (add_issue(pia, "2027-03-01"), add_issue(pia, "2027-03-02"))
+    _ = add_to_issue(pia, a, onion)
+    beer = add_to_issue(pia, a, Draft { ..one_word("öl"), prize: [] })
+    expect try_solution(pia, b, beer).status() == 200
+    expect try_release(pia, a).status() == 200
 
     go_to("2027-03-02")
-    expect prizes_warned_of(eva, b) == ["ÖL"]
-    expect try_release(eva, b).text_at("error") == "prize_in_print"
-    expect try_release_allowing(eva, b, ["ÖL"]).status() == 200
+    expect prizes_warned_of(pia, b) == ["ÖL"]
+    expect try_release(pia, b).text_at("error") == "prize_in_print"
+    expect try_release_allowing(pia, b, ["ÖL"]).status() == 200
   })
 }
 
@@ -219,9 +219,9 @@ fn add_short_contest(editor: TestClient, issue: Str, draft: Draft) -> Text {
 test "editors are warned and stopped just if subscribers would get an open contest's prize phrase" {
   spot = each(every_spot())
   with_server(() => {
-    eva = publisher()
-    (first, second) = (add_issue(eva, "2027-03-01"), add_issue(eva, "2027-03-05"))
-    contest = add_to_issue(eva, first, Draft {
+    pia = publisher()
+    (first, second) = (add_issue(pia, "2027-03-01"), add_issue(pia, "2027-03-05"))
+    contest = add_to_issue(pia, first, Draft {
       title: "Tävling",
       rows: 5,
       columns: 1,
@@ -230,22 +230,22 @@ test "editors are warned and stopped just if subscribers would get an open conte
     })
 
     solved = puzzle_with(if spot is :in_solution(part) { part } else { none }, "mjuk")
-    solved_id = add_short_contest(eva, first, solved)
-    expect try_solution(eva, second, solved_id).status() == 200
+    solved_id = add_short_contest(pia, first, solved)
+    expect try_solution(pia, second, solved_id).status() == 200
     _ = add_short_contest(
-      eva,
+      pia,
       second,
       puzzle_with(if spot is :in_blank(part) { part } else { none }, "hård"),
     )
     if spot is :issue_title | :earlier_issue_title {
       renamed = if spot is :issue_title { second } else { first }
-      expect eva.patch(renamed, `{"title":"Smör och bröd"}`).status() == 200
+      expect pia.patch(renamed, `{"title":"Smör och bröd"}`).status() == 200
     }
 
-    expect try_release_allowing(eva, first, ["SMÖR"]).status() == 200
+    expect try_release_allowing(pia, first, ["SMÖR"]).status() == 200
     field: Field? = if spot is :in_winning_entry(chosen) { chosen } else { none }
     entry = form(
-      eva.get("/puzzles/{solved_id}").text_at("prize_phrase"),
+      pia.get("/puzzles/{solved_id}").text_at("prize_phrase"),
       words_for(field == :reader_name),
       words_for(field == :town),
       words_for(field == :contact),
@@ -253,16 +253,16 @@ test "editors are warned and stopped just if subscribers would get an open conte
 
     expect member("ann", "subscriber").put(entry_path(solved_id), entry).status() == 200
     go_to("2027-03-05")
-    expect eva.post("/contests/{solved_id}/draw", `{"winners":1}`).status() == 200
-    warned = eva.get("{second}/warnings").json_at("prize_giveaways").contains(contest)
-    unasked = try_release(eva, second)
+    expect pia.post("/contests/{solved_id}/draw", `{"winners":1}`).status() == 200
+    warned = pia.get("{second}/warnings").json_at("prize_giveaways").contains(contest)
+    unasked = try_release(pia, second)
     is_stopped = unasked.status() != 200
     if is_stopped {
       expect unasked.text_at("error") == "prize_in_print"
-      expect try_release_allowing(eva, second, ["SMÖR"]).status() == 200
+      expect try_release_allowing(pia, second, ["SMÖR"]).status() == 200
     }
 
-    sent = unicode.lower(eva.get(in_magazine(second)).body)
+    sent = unicode.lower(pia.get(in_magazine(second)).body)
     expect warned == (sent.contains("smör") or sent.contains("smor"))
     expect is_stopped == warned
   })

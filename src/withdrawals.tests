@@ -106,15 +106,15 @@ test "a caller with no entry gets the same 404, whatever the puzzle is" {
   with_server(() => {
     (boat, vera) = (Boat(), member("vera", "visitor"))
     _ = entrant(boat, "ann", "söt")
-    eva = boat.editor
-    (released, planned) = (add_issue(eva, "2027-03-01"), add_issue(eva, "2027-03-01"))
+    pia = boat.editor
+    (released, planned) = (add_issue(pia, "2027-03-01"), add_issue(pia, "2027-03-01"))
     ids = [
       boat.id,
-      add_to_issue(eva, released, samples.varied(samples.boat(), 'L')),
-      add_to_issue(eva, planned, one_word("ÅS")),
+      add_to_issue(pia, released, samples.varied(samples.boat(), 'L')),
+      add_to_issue(pia, planned, one_word("ÅS")),
       "a".repeat(4_000),  // A whole path may have 4,096 bytes.
     ]
-    expect try_release(eva, released).status() == 200
+    expect try_release(pia, released).status() == 200
 
     unknown = vera.delete(entry_path("unknown"))
     expect unknown.status() == 404
