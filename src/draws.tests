@@ -1,7 +1,7 @@
 import tasks
 import server/saved_state
 import server/scenarios { Reply, power_loss, start }
-import ./contests { Boat, boat_with_entries, change_role, entry_path }
+import ./contest_scenes { RunningContest, contest_with_entries, change_role, entry_path }
 import ./draft { Draft }
 import ./roles { Role }
 import ./samples { at, clue, one_word, readme_boat }
@@ -14,18 +14,18 @@ with scenarios
 
 test "editors get a contest's counts, which go by each reader's last entry" {
   with_server(() => {
-    boat = boat_with_entries()
+    contest = contest_with_entries()
     for _ in 0..2 {
-      expect boat.report().body
-        == json.encode(Report { closes_at: boat.closes_at, entries: 4, right: 2, winners: [] })
+      expect contest.report().body
+        == json.encode(Report { closes_at: contest.closes_at, entries: 4, right: 2, winners: [] })
       power_loss()
       start([])
     }
 
     for name in ["ann", "sam"] {
-      expect signed_in(name).get("/contests/{boat.id}").status() == 403
-      expect signed_in(name).post("/contests/{boat.id}/draw", `{"winners":1}`).status() == 403
-      expect signed_in(name).patch("/contests/{boat.id}/winners/first", `{}`).status() == 403
+      expect signed_in(name).get("/contests/{contest.id}").status() == 403
+      expect signed_in(name).post("/contests/{contest.id}/draw", `{"winners":1}`).status() == 403
+      expect signed_in(name).patch("/contests/{contest.id}/winners/first", `{}`).status() == 403
     }
   })
 }
@@ -50,14 +50,14 @@ test "only a released prize puzzle has a contest" {
 
 test "a closed contest is drawn once, among its right entries, whatever their readers' roles are now" {
   with_server(() => {
-    boat = boat_with_entries()
+    contest = contest_with_entries()
     change_role("bo", "visitor")
-    set_clock(boat.closes_at - 1m)
-    expect boat.draw(3).text_at("error") == "contest_open"
-    boat.close()
-    for count in [0, 101] { expect boat.draw(count).status() == 400 }
+    set_clock(contest.closes_at - 1m)
+    expect contest.draw(3).text_at("error") == "contest_open"
+    contest.close()
+    for count in [0, 101] { expect contest.draw(count).status() == 400 }
 
-    drawn = boat.draw(3)
+    drawn = contest.draw(3)
     winners = json.decode_strict<Report>(drawn.body).winners
     expect drawn.status() == 200 and winners.map(winner => winner.place) == [1, 2]
     expect winners.map(winner => "{winner.name} {winner.town} {winner.contact else ""}").sorted()
@@ -65,24 +65,24 @@ test "a closed contest is drawn once, among its right entries, whatever their re
 
     power_loss()
     start([])
-    expect boat.draw(1).text_at("error") == "already_drawn"
-    set_clock(boat.closes_at - 24h)
-    expect boat.enter(signed_in("ann"), "söl").text_at("error") == "contest_closed"
-    expect boat.report().body == drawn.body
+    expect contest.draw(1).text_at("error") == "already_drawn"
+    set_clock(contest.closes_at - 24h)
+    expect contest.enter(signed_in("ann"), "söl").text_at("error") == "contest_closed"
+    expect contest.report().body == drawn.body
   })
 }
 
 test "a contest that nobody got right has no draw, and its solution needs none" {
   with_server(() => {
-    boat = Boat()
-    expect boat.enter(member("cia", "subscriber"), "sot").status() == 200
-    expect boat.draw(1).text_at("error") == "contest_open"
-    boat.close()
-    refused = boat.draw(1)
+    contest = RunningContest()
+    expect contest.enter(member("cia", "subscriber"), "sot").status() == 200
+    expect contest.draw(1).text_at("error") == "contest_open"
+    contest.close()
+    refused = contest.draw(1)
     expect refused.status() == 409 and refused.text_at("error") == "no_right_entries"
-    expect try_release(boat.editor, boat.second).status() == 200
+    expect try_release(contest.editor, contest.second).status() == 200
     expect not signed_in("cia")
-      .get(in_magazine(boat.second))
+      .get(in_magazine(contest.second))
       .json_at("solutions.0")
       .contains("winners")
   })
@@ -90,17 +90,17 @@ test "a contest that nobody got right has no draw, and its solution needs none" 
 
 test "a solution prints its winners in order, with no contact, and its puzzle's issue stays as it was" {
   with_server(() => {
-    (boat, cia) = (Boat(), member("cia", "subscriber"))
-    blank = cia.get(in_magazine(boat.first))
+    (contest, cia) = (RunningContest(), member("cia", "subscriber"))
+    blank = cia.get(in_magazine(contest.first))
     for name in ["ann", "bo"] {
-      expect boat.enter(member(name, "subscriber"), "söt").status() == 200
+      expect contest.enter(member(name, "subscriber"), "söt").status() == 200
     }
 
-    boat.close()
-    drawn = boat.draw(3)
-    expect try_release(boat.editor, boat.second).status() == 200
+    contest.close()
+    drawn = contest.draw(3)
+    expect try_release(contest.editor, contest.second).status() == 200
 
-    printed = cia.get(in_magazine(boat.second))
+    printed = cia.get(in_magazine(contest.second))
     expect printed.int_at("solutions.0.winners.size") == 2
     for i in 0..2 {
       name = drawn.text_at("winners.{i}.name")
@@ -108,20 +108,20 @@ test "a solution prints its winners in order, with no contact, and its puzzle's 
         == json.object().put("place", i + 1).put("name", name).put("town", "Mora").finish()
     }
 
-    expect cia.get(in_magazine(boat.first)).body == blank.body
+    expect cia.get(in_magazine(contest.first)).body == blank.body
   })
 }
 
 // Ann, of Mora, has won. Another contest is still open, and its phrase is MORA.
-fn boat_won_by_ann() -> Boat {
-  boat = Boat()
-  expect boat.enter(member("ann", "subscriber"), "söt").status() == 200
-  boat.close()
-  expect boat.correct("1", `{"town":"Orsa"}`).status() == 404
-  expect boat.draw(1).status() == 200
+fn contest_won_by_ann() -> RunningContest {
+  contest = RunningContest()
+  expect contest.enter(member("ann", "subscriber"), "söt").status() == 200
+  contest.close()
+  expect contest.correct("1", `{"town":"Orsa"}`).status() == 404
+  expect contest.draw(1).status() == 200
 
-  issue = add_issue(boat.editor, "2027-03-01")
-  _ = add_to_issue(boat.editor, issue, Draft {
+  issue = add_issue(contest.editor, "2027-03-01")
+  _ = add_to_issue(contest.editor, issue, Draft {
     title: "Orter",
     rows: 1,
     columns: 5,
@@ -129,34 +129,34 @@ fn boat_won_by_ann() -> Boat {
     prize: [List.filled_by(4, i => at(1, i + 2))],
   })
 
-  expect try_release(boat.editor, issue).status() == 200
-  boat
+  expect try_release(contest.editor, issue).status() == 200
+  contest
 }
 
 test "a winner's town that gives a prize away can be changed, until the solution is released" {
   with_server(() => {
-    (boat, ann) = (boat_won_by_ann(), signed_in("ann"))
-    warnings = boat.editor.get("{boat.second}/warnings")
+    (contest, ann) = (contest_won_by_ann(), signed_in("ann"))
+    warnings = contest.editor.get("{contest.second}/warnings")
     expect warnings.text_at("prize_giveaways.0.words") == "MORA"
-    expect warnings.text_at("prize_giveaways.0.printed_in.0.puzzle") == boat.id
-    expect try_release(boat.editor, boat.second).text_at("error") == "prize_in_print"
+    expect warnings.text_at("prize_giveaways.0.printed_in.0.puzzle") == contest.id
+    expect try_release(contest.editor, contest.second).text_at("error") == "prize_in_print"
 
-    changed = boat.correct("1", `{"town":"Dalarna"}`)
-    expect changed.status() == 200 and changed.body == boat.report().body
-    expect try_release(boat.editor, boat.second).status() == 200
-    refused = boat.correct("1", `{"name":"Anna"}`)
+    changed = contest.correct("1", `{"town":"Dalarna"}`)
+    expect changed.status() == 200 and changed.body == contest.report().body
+    expect try_release(contest.editor, contest.second).status() == 200
+    refused = contest.correct("1", `{"name":"Anna"}`)
     expect refused.status() == 409 and refused.text_at("error") == "released"
-    expect ann.get(in_magazine(boat.second)).json_at("solutions.0.winners")
+    expect ann.get(in_magazine(contest.second)).json_at("solutions.0.winners")
       == `[{"place":1,"name":"ann","town":"Dalarna"}]`
-    expect ann.get(entry_path(boat.id)).text_at("town") == "Mora"
+    expect ann.get(entry_path(contest.id)).text_at("town") == "Mora"
   })
 }
 
 test "a change needs a winner's place, and a name or a town that can be printed" {
   with_server(() => {
-    boat = boat_won_by_ann()
+    contest = contest_won_by_ann()
     for place in ["2", "0", "-1", "first", "-9223372036854775808"] {
-      expect boat.correct(place, `{"town":"Orsa"}`).status() == 404
+      expect contest.correct(place, `{"town":"Orsa"}`).status() == 404
     }
 
     for body in [
@@ -167,30 +167,30 @@ test "a change needs a winner's place, and a name or a town that can be printed"
       `{"name":"Anna","contact":"Box 2"}`,
       json.object().put("town", "a".repeat(201)).finish(),
     ] {
-      expect boat.correct("1", body).status() == 400
+      expect contest.correct("1", body).status() == 400
     }
   })
 }
 
 test "a change leaves the other winners alone" {
   with_server(() => {
-    boat = boat_with_entries()
-    boat.close()
-    var expected = json.decode<Report>(boat.draw(2).body)
+    contest = contest_with_entries()
+    contest.close()
+    var expected = json.decode<Report>(contest.draw(2).body)
     expected.winners[1] = PlacedWinner { ..expected.winners[1], name: "Anna", town: "Orsa" }
-    expect boat.correct("2", `{"name":"Anna","town":"Orsa"}`).body == json.encode(expected)
+    expect contest.correct("2", `{"name":"Anna","town":"Orsa"}`).body == json.encode(expected)
   })
 }
 
 test "of a release and a change of name that gives a prize away, sent at once, just one succeeds" {
   with_server(() => {
-    boat = boat_won_by_ann()
-    expect boat.correct("1", `{"town":"Dalarna"}`).status() == 200
+    contest = contest_won_by_ann()
+    expect contest.correct("1", `{"town":"Dalarna"}`).status() == 200
     (released, changed) = simulate(
       only: [],
       () => tasks.all(
-        () => try_release(boat.editor, boat.second),
-        () => boat.correct("1", `{"name":"Mora-Nisse"}`),
+        () => try_release(contest.editor, contest.second),
+        () => contest.correct("1", `{"name":"Mora-Nisse"}`),
       ),
     )
 
@@ -204,26 +204,26 @@ test "of a release and a change of name that gives a prize away, sent at once, j
 
 test "of two editors who draw at once, just one succeeds" {
   with_server(() => {
-    boat = boat_with_entries()
-    evas = Boat { ..boat, editor: member("eva", "editor") }
-    boat.close()
-    (one, other) = simulate(only: [], () => tasks.all(() => boat.draw(1), () => evas.draw(2)))
+    contest = contest_with_entries()
+    evas = RunningContest { ..contest, editor: member("eva", "editor") }
+    contest.close()
+    (one, other) = simulate(only: [], () => tasks.all(() => contest.draw(1), () => evas.draw(2)))
     (drawn, refused) = if one.status() == 200 { (one, other) } else { (other, one) }
-    expect drawn.body == boat.report().body and refused.text_at("error") == "already_drawn"
+    expect drawn.body == contest.report().body and refused.text_at("error") == "already_drawn"
   })
 }
 
 test "an entry that races the deadline and the draw either counts or is refused" {
   with_server(() => {
-    (boat, ann) = (boat_with_entries(), signed_in("ann"))
-    set_clock(boat.closes_at - 1s)
+    (contest, ann) = (contest_with_entries(), signed_in("ann"))
+    set_clock(contest.closes_at - 1s)
     (spoiled, drawn) = simulate(
       only: [],
       () => tasks.all(
-        () => boat.enter(ann.with_slow_body(each(900ms, 1s, 2s)), "söl"),
+        () => contest.enter(ann.with_slow_body(each(900ms, 1s, 2s)), "söl"),
         () => {
           scenarios.wait(1s)
-          boat.draw(3)
+          contest.draw(3)
         },
       ),
     )
@@ -236,12 +236,12 @@ test "an entry that races the deadline and the draw either counts or is refused"
 test "whatever fails, winners that an editor was told of are kept" {
   set_time_limit(5m)
   with_server(() => {
-    boat = boat_with_entries()
-    boat.close()
-    drawn = simulate(() => boat.draw(1))
+    contest = contest_with_entries()
+    contest.close()
+    drawn = simulate(() => contest.draw(1))
     power_loss()
     start([])
-    if drawn.end is :status(200) { expect boat.report().body == drawn.body }
+    if drawn.end is :status(200) { expect contest.report().body == drawn.body }
   })
 }
 
@@ -298,11 +298,11 @@ fn is_accepted(reply: Reply, refusals: [(Bool, Str)]) -> Bool {
   true
 }
 
-fn Model.take_step(edit self, boat: Boat, step: Step) {
+fn Model.take_step(edit self, contest: RunningContest, step: Step) {
   is_drawn = not @winners.is_empty()
   match step {
     :enter(which, is_right) => {
-      reply = boat.enter(signed_in(readers[which]), if is_right { "söt" } else { "sot" })
+      reply = contest.enter(signed_in(readers[which]), if is_right { "söt" } else { "sot" })
       if is_accepted(reply, [(@is_late or is_drawn or @is_released, "contest_closed")]) {
         @sent[readers[which]] = is_right
       }
@@ -310,15 +310,15 @@ fn Model.take_step(edit self, boat: Boat, step: Step) {
     :withdraw(which) => {
       name = readers[which]
       had_entry = @sent.swap_remove(name) is not none
-      expect boat.withdraw(signed_in(name)).status() == if had_entry { 204 } else { 404 }
+      expect contest.withdraw(signed_in(name)).status() == if had_entry { 204 } else { 404 }
       if edit @winners.first_where(it => it.name == name) is some(winner) { winner.contact = none }
     }
     :move_clock(is_late) => {
-      set_clock(if is_late { boat.closes_at } else { boat.closes_at - 1h })
+      set_clock(if is_late { contest.closes_at } else { contest.closes_at - 1h })
       @is_late = is_late
     }
     :draw(count) => {
-      reply = boat.draw(count)
+      reply = contest.draw(count)
       if is_accepted(reply, [
         (not @is_late, "contest_open"),
         (is_drawn, "already_drawn"),
@@ -331,13 +331,13 @@ fn Model.take_step(edit self, boat: Boat, step: Step) {
       }
     }
     :correct(place) => {
-      reply = boat.correct("{place}", `{"town":"Orsa"}`)
+      reply = contest.correct("{place}", `{"town":"Orsa"}`)
       if is_accepted(reply, [(place > @winners.size, "not_found"), (@is_released, "released")]) {
         @winners[place - 1].town = "Orsa"
       }
     }
     :release => {
-      reply = try_release(boat.editor, boat.second)
+      reply = try_release(contest.editor, contest.second)
       if is_accepted(reply, [
         (@is_released, "released"),
         (not @is_late, "not_due"),
@@ -359,18 +359,18 @@ test "a contest follows a plain model, even if the clock goes back" (
 ) {
   set_time_limit(5m)
   with_server(() => {
-    boat = Boat()
+    contest = RunningContest()
     var model = Model {}
     for which in 0..3 {
       _ = member(readers[which], "subscriber")
-      if early[which] is some(is_right) { model.take_step(boat, :enter(which, is_right)) }
+      if early[which] is some(is_right) { model.take_step(contest, :enter(which, is_right)) }
     }
 
-    model.take_step(boat, :move_clock(true))
+    model.take_step(contest, :move_clock(true))
     for step in steps {
-      model.take_step(boat, step)
-      expect json.decode<Report>(boat.report().body) == Report {
-        closes_at: boat.closes_at,
+      model.take_step(contest, step)
+      expect json.decode<Report>(contest.report().body) == Report {
+        closes_at: contest.closes_at,
         entries: model.sent.size,
         right: model.right(),
         winners: model.winners,

@@ -1,5 +1,5 @@
 import server/scenarios { anonymous, power_loss, start }
-import ./contests { Boat, change_role, entry_path, form }
+import ./contest_scenes { RunningContest, change_role, entry_path, form }
 import ./draft { Draft }
 import ./samples { at, clue, one_word }
 import ./scenes {
@@ -11,8 +11,8 @@ with scenarios
 
 test "a phrase is spelled as an answer is, and a later entry replaces an earlier one" {
   with_server(() => {
-    (boat, ann, bo) = (Boat(), member("ann", "subscriber"), member("bo", "subscriber"))
-    expect ann.get(entry_path(boat.id)).status() == 404
+    (contest, ann, bo) = (RunningContest(), member("ann", "subscriber"), member("bo", "subscriber"))
+    expect ann.get(entry_path(contest.id)).status() == 404
     for (typed, phrase) in [
       ("söt", "SÖT"),
       ("S-O\u{308} T", "SÖT"),
@@ -20,35 +20,35 @@ test "a phrase is spelled as an answer is, and a later entry replaces an earlier
       ("idé", "IDE"),
       ("söl", "SÖL"),
     ] {
-      reply = ann.put(entry_path(boat.id), form(typed))
+      reply = ann.put(entry_path(contest.id), form(typed))
       expect reply.status() == 200 and reply.is_time_near("entered_at", 0s)
       expect reply.body
         == form(phrase).replace("}", ",\"entered_at\":{reply.json_at("entered_at")}}")
-      expect ann.get(entry_path(boat.id)).body == reply.body
+      expect ann.get(entry_path(contest.id)).body == reply.body
     }
 
     power_loss()
     start([])
-    expect ann.get(entry_path(boat.id)).text_at("phrase") == "SÖL"
-    for other in [bo, boat.editor] { expect other.get(entry_path(boat.id)).status() == 404 }
+    expect ann.get(entry_path(contest.id)).text_at("phrase") == "SÖL"
+    for other in [bo, contest.editor] { expect other.get(entry_path(contest.id)).status() == 404 }
   })
 }
 
 test "a bad entry gets 400, isn't logged, and leaves the earlier one standing" {
   with_server(() => {
-    (boat, ann, longest) = (Boat(), member("ann", "subscriber"), "ö".repeat(100))
+    (contest, ann, longest) = (RunningContest(), member("ann", "subscriber"), "ö".repeat(100))
     since = scenarios.checkpoint()
-    first = ann.put(entry_path(boat.id), form("söt", longest, longest, longest))
+    first = ann.put(entry_path(contest.id), form("söt", longest, longest, longest))
     var bodies = ["söta", "sö", "söt!", "sø t", "", " - "].map(phrase => form(phrase))
     for bad in ["", " ", "\u{200B}\u{A0}", "{longest}a"] {
       bodies.extend([form("söl", name: bad), form("söl", town: bad), form("söl", contact: bad)])
     }
 
     for body in bodies + ["", `{"phrase":"söl"}`] {
-      expect ann.put(entry_path(boat.id), body).status() == 400
+      expect ann.put(entry_path(contest.id), body).status() == 400
     }
 
-    expect first.status() == 200 and ann.get(entry_path(boat.id)).body == first.body
+    expect first.status() == 200 and ann.get(entry_path(contest.id)).body == first.body
     for text in ["söt", "SÖT", "Mora", longest] { expect not since.was_logged(text) }
   })
 }
@@ -71,18 +71,18 @@ test "a prize phrase can be entered though it's longer than any answer" {
 
 test "staff can't enter, and nor can the puzzle's setter in any role" {
   with_server(() => {
-    boat = Boat()
+    contest = RunningContest()
     change_role("sam", "subscriber")
-    if each(false, true) { boat.close() }
+    if each(false, true) { contest.close() }
     for client in [
-      boat.editor,
+      contest.editor,
       member("eva", "editor"),
       member("siv", "setter"),
       signed_in("sam"),
     ] {
-      refused = boat.enter(client, "söt")
+      refused = contest.enter(client, "söt")
       expect refused.status() == 403 and refused.text_at("error") == "not_eligible"
-      expect boat.enter(client, "söta").status() == 400
+      expect contest.enter(client, "söta").status() == 400
     }
   })
 }
@@ -112,17 +112,17 @@ test "whatever isn't a released prize puzzle gets the same 404, but a visitor ge
 
 test "entries close at closes_at, and a released solution keeps them closed if the clock goes back" {
   with_server(() => {
-    (boat, ann) = (Boat(), member("ann", "subscriber"))
-    set_clock(boat.closes_at - 1m)
-    expect boat.enter(ann, "sot").status() == 200
-    boat.close()
-    refused = boat.enter(ann, "söt")
+    (contest, ann) = (RunningContest(), member("ann", "subscriber"))
+    set_clock(contest.closes_at - 1m)
+    expect contest.enter(ann, "sot").status() == 200
+    contest.close()
+    refused = contest.enter(ann, "söt")
     expect refused.status() == 409 and refused.text_at("error") == "contest_closed"
-    expect boat.enter(ann, "söta").status() == 400
+    expect contest.enter(ann, "söta").status() == 400
 
-    expect try_release(boat.editor, boat.second).status() == 200
-    set_clock(boat.closes_at - 24h)
-    expect boat.enter(ann, "söt").text_at("error") == "contest_closed"
-    expect ann.get(entry_path(boat.id)).text_at("phrase") == "SOT"
+    expect try_release(contest.editor, contest.second).status() == 200
+    set_clock(contest.closes_at - 24h)
+    expect contest.enter(ann, "söt").text_at("error") == "contest_closed"
+    expect ann.get(entry_path(contest.id)).text_at("phrase") == "SOT"
   })
 }

@@ -7,7 +7,7 @@ import server/request_search
 import server/scenarios { Reply, TestClient, anonymous, move_clock, power_loss, start }
 import server/two_worlds
 import ./alphabet
-import ./contests { entry_path, form }
+import ./contest_scenes { entry_path, form }
 import ./draft { Draft }
 import ./samples { boat, illustrated_boat, one_word, png, prize_boat, varied }
 import ./scenes {

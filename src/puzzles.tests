@@ -1,5 +1,5 @@
 import server/scenarios
-import ./contests { change_role }
+import ./contest_scenes { change_role }
 import ./samples { boat, prize_boat }
 import ./scenes { add_puzzle, member, publisher, with_server }
 

@@ -2,7 +2,7 @@ import tasks
 import time
 import server/saved_state
 import server/scenarios { TestClient }
-import ./contests { boat_with_entries, entry_path, form }
+import ./contest_scenes { contest_with_entries, entry_path, form }
 import ./issue { Placement, Solution }
 import ./roles { Role }
 import ./samples { boat, one_word, prize_boat, readme_boat, row_that_says, varied }
@@ -72,7 +72,7 @@ test "a solution waits for its puzzle to come out, and for a contest that began 
 
 test "a solution with a right entry waits for its draw, whatever the release allows" {
   with_server(() => {
-    contest = boat_with_entries()
+    contest = contest_with_entries()
     contest.close()
     _ = add_to_issue(contest.editor, contest.second, Draft { ..one_word("ÅS"), title: "Ås" })
     for body in ["", `{"allow":["ÅS"]}`, `{"allow":"ÅS"}`] {
@@ -112,7 +112,7 @@ test "a release names just the contests that still need a draw" {
 
 test "a solution can be planned with no draw, and any held solution is refused before it" {
   with_server(() => {
-    contest = boat_with_entries()
+    contest = contest_with_entries()
     pia = contest.editor
     expect pia.delete("{contest.second}/solutions/{contest.id}").status() == 200
     expect try_solution(pia, contest.second, contest.id).status() == 200

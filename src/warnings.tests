@@ -2,7 +2,7 @@ import unicode
 import server/private_rows { Private }
 import server/saved_state
 import server/scenarios { TestClient }
-import ./contests { entry_path, form }
+import ./contest_scenes { entry_path, form }
 import ./draft { Draft, Picture }
 import ./issue { Placement }
 import ./roles { Role }

@@ -10,9 +10,15 @@ import ./scenes {
 
 // README.md's puzzle, which Sam has set, and whose prize phrase is SÖT. It's out in the first issue
 // with 14 days, and its solution is planned in the second, which is due when entries close.
-pub data Boat { editor: TestClient, id: Text, first: Text, second: Text, closes_at: Moment }
+pub data RunningContest {
+  editor: TestClient,
+  id: Text,
+  first: Text,
+  second: Text,
+  closes_at: Moment,
+}
 
-pub fn Boat.new() -> Boat {
+pub fn RunningContest.new() -> RunningContest {
   editor = publisher()
   (first, id) =
     (add_issue(editor, "2027-03-01"), add_puzzle(member("sam", "setter"), readme_boat()))
@@ -21,10 +27,16 @@ pub fn Boat.new() -> Boat {
   planned = json.object().put("title", "Kryss").put("planned_at", deadline).finish()
   second = "/issues/{editor.post("/issues", planned).text_at("id")}"
   expect try_solution(editor, second, id).status() == 200
-  Boat { editor, id, first, second, closes_at: time.parse(deadline) else panic("that's a time") }
+  RunningContest {
+    editor,
+    id,
+    first,
+    second,
+    closes_at: time.parse(deadline) else panic("that's a time"),
+  }
 }
 
-pub fn Boat.close(self) { set_clock(@closes_at) }
+pub fn RunningContest.close(self) { set_clock(@closes_at) }
 
 pub fn entry_path(puzzle: Str) -> Text { "/magazine/puzzles/{puzzle}/entry" }
 
@@ -37,30 +49,30 @@ pub fn form(phrase: Str, name: Str = "Ann", town: Str = "Mora", contact: Str = "
     .finish()
 }
 
-pub fn Boat.enter(self, reader: TestClient, phrase: Str) -> Reply {
+pub fn RunningContest.enter(self, reader: TestClient, phrase: Str) -> Reply {
   reader.put(entry_path(@id), form(phrase, reader.name, contact: "{reader.name}@example.com"))
 }
 
 // Ann and Bo are right. Cia is wrong, and so is Dan in the end.
-pub fn boat_with_entries() -> Boat {
-  boat = Boat()
+pub fn contest_with_entries() -> RunningContest {
+  contest = RunningContest()
   for (name, phrase) in [("ann", "söt"), ("bo", "S-O\u{308} T"), ("cia", "sot"), ("dan", "söt")] {
-    expect boat.enter(member(name, "subscriber"), phrase).status() == 200
+    expect contest.enter(member(name, "subscriber"), phrase).status() == 200
   }
 
-  expect boat.enter(signed_in("dan"), "söl").status() == 200
-  boat
+  expect contest.enter(signed_in("dan"), "söl").status() == 200
+  contest
 }
 
-pub fn Boat.withdraw(self, reader: TestClient) -> Reply { reader.delete(entry_path(@id)) }
+pub fn RunningContest.withdraw(self, reader: TestClient) -> Reply { reader.delete(entry_path(@id)) }
 
-pub fn Boat.report(self) -> Reply { @editor.get("/contests/{@id}") }
+pub fn RunningContest.report(self) -> Reply { @editor.get("/contests/{@id}") }
 
-pub fn Boat.draw(self, winners: Int) -> Reply {
+pub fn RunningContest.draw(self, winners: Int) -> Reply {
   @editor.post("/contests/{@id}/draw", json.object().put("winners", winners).finish())
 }
 
-pub fn Boat.correct(self, place: Str, body: Str) -> Reply {
+pub fn RunningContest.correct(self, place: Str, body: Str) -> Reply {
   @editor.patch("/contests/{@id}/winners/{place}", body)
 }
 
