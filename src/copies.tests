@@ -3,7 +3,7 @@ import tasks
 import server/scenarios { kill, move_clock, Reply, start, TestClient }
 import ./draft { Draft, Picture }
 import ./magazine { Edition }
-import ./samples { at, boat, clue, contest_for, padded, prize_boat, readme_boat, varied }
+import ./samples { at, boat, clue, padded, plain_row, prize_boat, prize_row, readme_boat, varied }
 import ./scenes {
   add_issue, add_puzzle, add_to_issue, go_to, in_magazine, member, placing, prizes_warned_of,
   publisher, try_release, try_release_allowing, try_solution, with_server,
@@ -116,9 +116,9 @@ test "a grid that has only been moved, or has other squares around its letters, 
 }
 
 test "a turned or mirrored grid is no copy, but its solution can have the prize as an answer" {
-  across = contest_for("råg")
+  across = prize_row("råg")
   down = Draft { title: "Kryss", rows: 4, columns: 1, clues: [clue(at(1, 1), :down, "Säd", "råg")] }
-  backward = Draft { ..contest_for("går"), prize: [] }
+  backward = plain_row("går")
   with_server(() => {
     pia = publisher()
     (a, b) = (add_issue(pia, "2027-03-01"), add_issue(pia, "2027-03-02"))

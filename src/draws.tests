@@ -2,9 +2,8 @@ import tasks
 import server/saved_state
 import server/scenarios { Reply, power_loss, start }
 import ./contest_scenes { RunningContest, contest_with_entries, change_role, entry_path }
-import ./draft { Draft }
 import ./roles { Role }
-import ./samples { at, clue, one_word, readme_boat }
+import ./samples { prize_row, readme_boat }
 import ./scenes {
   add_issue, add_to_issue, in_magazine, member, publisher, set_clock, signed_in, try_release,
   with_server,
@@ -36,7 +35,7 @@ test "only a released prize puzzle has a contest" {
     (released, planned) = (add_issue(pia, "2027-03-01"), add_issue(pia, "2027-03-01"))
     ids = [
       add_to_issue(pia, released, samples.boat()),
-      add_to_issue(pia, planned, one_word("ÅS")),
+      add_to_issue(pia, planned, prize_row("ÅS")),
       "unknown",
     ]
     expect try_release(pia, released).status() == 200
@@ -121,14 +120,7 @@ fn contest_won_by_ann() -> RunningContest {
   expect contest.draw(1).status() == 200
 
   issue = add_issue(contest.editor, "2027-03-01")
-  _ = add_to_issue(contest.editor, issue, Draft {
-    title: "Orter",
-    rows: 1,
-    columns: 5,
-    clues: [clue(at(1, 1), :right, "Vasaloppets mål", "mora")],
-    prize: [List.filled_by(4, i => at(1, i + 2))],
-  })
-
+  _ = add_to_issue(contest.editor, issue, prize_row("mora"))
   expect try_release(contest.editor, issue).status() == 200
   contest
 }

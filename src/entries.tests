@@ -1,7 +1,7 @@
-import server/scenarios { anonymous, power_loss, start }
+import server/scenarios { power_loss, start }
 import ./contest_scenes { RunningContest, change_role, entry_path, form }
 import ./draft { Draft }
-import ./samples { at, clue, one_word }
+import ./samples { at, clue, prize_row }
 import ./scenes {
   add_issue, add_puzzle, add_to_issue, member, publisher, set_clock, signed_in, try_release,
   with_server,
@@ -93,8 +93,8 @@ test "whatever isn't a released prize puzzle gets the same 404, but a visitor ge
     (released, planned) = (add_issue(pia, "2027-03-01"), add_issue(pia, "2027-03-01"))
     ids = [
       add_to_issue(pia, released, samples.boat()),
-      add_to_issue(pia, planned, one_word("ÅS")),
-      add_puzzle(pia, one_word("ÖL")),
+      add_to_issue(pia, planned, prize_row("ÅS")),
+      add_puzzle(pia, prize_row("ÖL")),
       "unknown",
     ]
 

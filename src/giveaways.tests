@@ -1,4 +1,4 @@
-import ./samples { at, boat, characters_with, contest_for, padded, prize_boat, with_clues }
+import ./samples { at, boat, characters_with, padded, prize_boat, prize_row, with_clues }
 import ./sketches { Sketch }
 
 // The words of a text that give away an answer of another puzzle.
@@ -127,7 +127,7 @@ test "any answer of a solution gives away the prize that it spells, as a clue wo
   for clue in solution.clues {
     // Its numbered squares are below any sketch's.
     var solved = Finder()
-    solved.protect("p", padded(contest_for(clue.answer), top: 6))
+    solved.protect("p", padded(prize_row(clue.answer), top: 6))
     var clued = copy solved
     solved.search_solution("q", solution, "1")
     clued.search_text(clue.answer, Mention { puzzle: "q", at: none })

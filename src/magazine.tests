@@ -1,6 +1,6 @@
 import server/scenarios { anonymous, Reply, TestClient }
 import ./draft { Draft }
-import ./samples { boat, one_word, prize_boat }
+import ./samples { boat, prize_boat, prize_row }
 import ./scenes {
   add_issue, add_to_issue, give_role, go_to, in_magazine, member, publisher, sign_up, signed_in,
   try_release, try_solution, with_server,
@@ -103,7 +103,7 @@ test "solutions from several issues each have their own puzzle's grid, phrase an
     cases = [("2027-03-01", "ÅS"), ("2027-03-02", "ÖS"), ("2027-03-03", "AS")]
     placed = cases.map(((date, answer)) => {
       issue = add_issue(pia, date)
-      id = add_to_issue(pia, issue, Draft { ..one_word(answer), title: "Den {date}" })
+      id = add_to_issue(pia, issue, Draft { ..prize_row(answer), title: "Den {date}" })
       expect try_solution(pia, last, id).status() == 200
       go_to(date)
       expect try_release(pia, issue).status() == 200

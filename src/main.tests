@@ -9,7 +9,7 @@ import server/two_worlds
 import ./alphabet
 import ./contest_scenes { entry_path, form }
 import ./draft { Draft }
-import ./samples { boat, illustrated_boat, one_word, png, prize_boat, varied }
+import ./samples { boat, illustrated_boat, png, prize_boat, prize_row, varied }
 import ./scenes {
   add_issue, add_puzzle, add_to_issue, go_to, in_magazine, keyed, member, publisher, signed_in,
   try_postpone, try_release, try_solution, with_server,
@@ -28,7 +28,7 @@ fn set_up_setter(name: Str) -> Customer {
   _ = pia.call_with_bytes("PUT", "/puzzles/{printed}/images/field", png())
   _ = pia.put("{first}/puzzles/{printed}", `{}`)
   initial = alphabet.letter_of(name.char_list()[0]) else panic("a name begins with a letter")
-  contest = add_to_issue(pia, first, one_word("{initial}Å"))
+  contest = add_to_issue(pia, first, prize_row("{initial}Å"))
   _ = try_solution(pia, second, contest)
   _ = add_to_issue(pia, second, boat())
   _ = try_postpone(pia, second, "2027-03-21")
@@ -61,12 +61,12 @@ test "while a contest is open, nothing that others can ask for depends on its an
   two_worlds.run(with_server, worlds => {
     (pia, sam) = (publisher(), member("sam", "setter"))
     outsiders = [member("bo", "subscriber"), member("siv", "setter"), anonymous()]
-    id = add_puzzle(sam, one_word("ÅS"))
+    id = add_puzzle(sam, prize_row("ÅS"))
     _ = worlds.secretly_either(
       sam,
       outsiders,
-      () => sam.put("/puzzles/{id}", json.encode(one_word("ÅS"))),
-      () => sam.put("/puzzles/{id}", json.encode(one_word("ÖL"))),
+      () => sam.put("/puzzles/{id}", json.encode(prize_row("ÅS"))),
+      () => sam.put("/puzzles/{id}", json.encode(prize_row("ÖL"))),
     )
 
     (first, second) = (add_issue(pia, "2027-03-01"), add_issue(pia, "2027-03-20"))
@@ -97,7 +97,7 @@ test "nothing that others can ask for depends on an entry, even one that has won
     (pia, sam, ann) = (publisher(), member("sam", "setter"), member("ann", "subscriber"))
     outsiders = [member("bo", "subscriber"), sam]
     (first, second) = (add_issue(pia, "2027-03-01"), add_issue(pia, "2027-03-20"))
-    id = add_puzzle(sam, one_word("ÅS"))
+    id = add_puzzle(sam, prize_row("ÅS"))
     expect pia.put("{first}/puzzles/{id}", `{"entry_days":14}`).status() == 200
     expect try_solution(pia, second, id).status() == 200
     expect try_release(pia, first).status() == 200
@@ -109,7 +109,7 @@ test "nothing that others can ask for depends on an entry, even one that has won
     )
 
     for outsider in outsiders {
-      _ = outsider.put("/puzzles/{id}", json.encode(one_word("ÅS")))
+      _ = outsider.put("/puzzles/{id}", json.encode(prize_row("ÅS")))
       _ = outsider.call_with_bytes("PUT", "/puzzles/{id}/images/field", png())
       _ = outsider.delete("/puzzles/{id}/images/field")
     }

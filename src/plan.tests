@@ -2,8 +2,7 @@
 // The model mustn't call issue.stet or plan.stet, which it's there to check.
 import time
 import server/scenarios { kill, move_clock, Reply, start, TestClient }
-import ./draft { Draft }
-import ./samples { one_word }
+import ./samples { plain_row, prize_row }
 import ./scenes { add_puzzle, in_magazine, publisher, try_release, try_solution, with_server }
 
 with scenarios
@@ -72,11 +71,11 @@ fn Model.add_issue(edit self, editor: TestClient, planned: Int) {
 }
 
 fn Model.add_puzzle(edit self, editor: TestClient, issue: Which, entry_days: Days) {
-  contest = one_word(["ÅS", "ÖS", "AS", "OS"][@puzzles.size])
+  answer = ["ÅS", "ÖS", "AS", "OS"][@puzzles.size]
   (draft, body) = if entry_days == 0 {
-    (Draft { ..contest, prize: [] }, json.object().finish())
+    (plain_row(answer), json.object().finish())
   } else {
-    (contest, json.object().put("entry_days", entry_days).finish())
+    (prize_row(answer), json.object().put("entry_days", entry_days).finish())
   }
 
   id = add_puzzle(editor, draft)

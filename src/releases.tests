@@ -5,7 +5,7 @@ import server/scenarios { TestClient }
 import ./contest_scenes { contest_with_entries, entry_path, form }
 import ./issue { Placement, Solution }
 import ./roles { Role }
-import ./samples { boat, one_word, prize_boat, readme_boat, row_that_says, varied }
+import ./samples { boat, plain_row, prize_boat, prize_row, readme_boat, varied }
 import ./scenes {
   add_issue, add_to_issue, go_to, in_magazine, issue_after, member, prizes_warned_of, publisher,
   set_clock, try_postpone, try_release, try_release_allowing, try_solution, with_server,
@@ -74,7 +74,7 @@ test "a solution with a right entry waits for its draw, whatever the release all
   with_server(() => {
     contest = contest_with_entries()
     contest.close()
-    _ = add_to_issue(contest.editor, contest.second, Draft { ..one_word("ÅS"), title: "Ås" })
+    _ = add_to_issue(contest.editor, contest.second, Draft { ..prize_row("ÅS"), title: "Ås" })
     for body in ["", `{"allow":["ÅS"]}`, `{"allow":"ÅS"}`] {
       refused = contest.editor.post("{contest.second}/release", body)
       expect refused.status() == 409 and refused.text_at("error") == "not_drawn"
@@ -91,7 +91,7 @@ test "a release names just the contests that still need a draw" {
   with_server(() => {
     (pia, ann) = (publisher(), member("ann", "subscriber"))
     (a, b) = (add_issue(pia, "2027-03-01"), add_issue(pia, "2027-03-16"))
-    ids = ["ÅS", "ÖL", "EK"].map(phrase => add_to_issue(pia, a, one_word(phrase)))
+    ids = ["ÅS", "ÖL", "EK"].map(phrase => add_to_issue(pia, a, prize_row(phrase)))
     expect try_release(pia, a).status() == 200
     for i, phrase in ["ås", "öl", "en"] {
       expect ann.put(entry_path(ids[i]), form(phrase, "Ann", "Mora")).status() == 200
@@ -270,7 +270,10 @@ fn Circumstances.search(self, earlier: PrizeSearch?) -> PrizeSearch {
     "p",
     Private("sam", if @is_phrase_other { prize_boat() } else { readme_boat() }),
   )
-  state.puzzles.put("q", Private("sam", row_that_says(if @clue_says_it { "Söt" } else { "Snäll" })))
+  state.puzzles.put(
+    "q",
+    Private("sam", plain_row("rar", text: if @clue_says_it { "Söt" } else { "Snäll" })),
+  )
 
   var first = Issue { title: "Kryss", planned_at: Moment.epoch() + 24h }
   var second = Issue {
@@ -283,7 +286,7 @@ fn Circumstances.search(self, earlier: PrizeSearch?) -> PrizeSearch {
     second.puzzles.push(Placement { puzzle: "q", entry_days: none })
   }
 
-  state.puzzles.put("solved", Private("sam", one_word("ÅS")))
+  state.puzzles.put("solved", Private("sam", prize_row("ÅS")))
   state.issues.put("0", Issue { title: "Kryss", planned_at: Moment.epoch() })
   second.solutions.push(Solution { issue: "0", puzzle: "solved" })
   if @is_drawn {

@@ -84,28 +84,24 @@ fn slid(square: Square, down: Size, right: Size) -> Square {
   at(square.row + down, square.column + right)
 }
 
-// This is as small as can be, since `two_worlds` tries each word of its scene in every request.
-pub fn one_word(answer: Answer) -> Draft {
-  clues = [clue(at(1, 1), :right, "Kryss", answer)]
-  Draft { title: "Kryss", rows: 1, columns: 3, clues, prize: [[at(1, 2), at(1, 3)]] }
-}
-
-pub fn row_that_says(text: Str) -> Draft {
-  Draft { title: "Rad", rows: 1, columns: 4, clues: [clue(at(1, 1), :right, text, "rar")] }
-}
-
-// One row, whose answer is its prize phrase.
-pub fn contest_for(phrase: Str) -> Draft {
-  var draft = Draft {
-    title: "Tävling",
+// A clue and its answer, with no prize. It has as few words as can be, since `two_worlds` tries
+// each word of its scene in every request.
+pub fn plain_row(answer: Answer, text: Line = "Kryss") -> Draft {
+  letters = answer.replace(" ", "").char_count()
+  Draft {
+    title: "Kryss",
     rows: 1,
-    columns: 1,
-    clues: [clue(at(1, 1), :right, "Gissa", phrase)],
+    columns: 1 + letters,
+    clues: [clue(at(1, 1), :right, text, answer)],
   }
+}
 
-  for word in phrase.words() {
-    draft.prize.push(List.filled_by(word.char_count(), i => at(1, draft.columns + i + 1)))
-    draft.columns += word.char_count()
+// The same, with the answer as its prize phrase.
+pub fn prize_row(answer: Answer) -> Draft {
+  var draft = plain_row(answer), column = 2
+  for word in answer.words() {
+    draft.prize.push(List.filled_by(word.char_count(), i => at(1, column + i)))
+    column += word.char_count()
   }
 
   draft

@@ -6,7 +6,7 @@ import server/scenarios { checkpoint, move_clock, Reply, TestClient, anonymous, 
 import ./draft { Draft }
 import ./images { Quota }
 import ./main
-import ./samples { png, row_that_says }
+import ./samples { plain_row, png }
 
 const settings: [Str] = ["PUBLISHER_NAME=pia", "PUBLISHER_PASSWORD=pia password"]
 
@@ -84,7 +84,10 @@ pub fn issue_after(editor: TestClient, drafts: [Draft], texts: [Text]) -> Text {
   (first, second) = (add_issue(editor, "2027-03-01"), add_issue(editor, "2027-03-01"))
   for draft in drafts { _ = add_to_issue(editor, first, draft) }
   expect try_release(editor, first).status() == 200
-  for text in texts { _ = add_to_issue(editor, second, row_that_says(text)) }
+  for text in texts {
+    _ = add_to_issue(editor, second, plain_row("rar", text: text))
+  }
+
   second
 }
 

@@ -6,9 +6,7 @@ import ./contest_scenes { entry_path, form }
 import ./draft { Draft, Picture }
 import ./issue { Placement }
 import ./roles { Role }
-import ./samples {
-  at, boat, clue, contest_for, one_word, png, prize_boat, readme_boat, row_that_says, varied,
-}
+import ./samples { at, boat, clue, plain_row, png, prize_boat, prize_row, readme_boat, varied }
 import ./scenes {
   add_issue, add_puzzle, add_to_issue, go_to, in_magazine, issue_after, member, prizes_warned_of,
   publisher, try_postpone, try_release, try_release_allowing, try_solution, with_server,
@@ -106,7 +104,7 @@ test "a released issue isn't warned of a contest that came out after it" {
   with_server(() => {
     pia = publisher()
     (a, b) = (add_issue(pia, "2027-03-01"), add_issue(pia, "2027-03-02"))
-    _ = add_to_issue(pia, a, row_that_says("Söt"))
+    _ = add_to_issue(pia, a, plain_row("rar", text: "Söt"))
     _ = add_to_issue(pia, b, readme_boat())
     expect try_release(pia, a).status() == 200
     go_to("2027-03-02")
@@ -118,7 +116,7 @@ test "a released issue isn't warned of a contest that came out after it" {
 test "an accent or a ligature hides no prize phrase, and is printed as it was typed" {
   var texts: List<Text> = ["À la carte", "Crème", "Müsli", "\u{FB01}sk"]
   if each(false, true) { texts = texts.map(text => unicode.nfd(text)) }
-  contests = ["a la carte", "creme", "musli", "fisk"].map(phrase => contest_for(phrase))
+  contests = ["a la carte", "creme", "musli", "fisk"].map(phrase => prize_row(phrase))
   with_server(() => {
     pia = publisher()
     issue = issue_after(pia, contests, texts)
@@ -135,22 +133,22 @@ test "an accent or a ligature hides no prize phrase, and is printed as it was ty
 test "no accent makes or unmakes an Å or an Ö, and an answer still can't have one" {
   with_server(() => {
     pia = publisher()
-    issue = issue_after(pia, [readme_boat(), contest_for("rag")], ["Sot", "Sôt", "Søt", "Råg"])
+    issue = issue_after(pia, [readme_boat(), prize_row("rag")], ["Sot", "Sôt", "Søt", "Råg"])
     expect prizes_warned_of(pia, issue) == []
     expect try_release(pia, issue).status() == 200
 
-    accented = json.encode(contest_for("creme")).replace("creme", "crème")
+    accented = json.encode(prize_row("creme")).replace("creme", "crème")
     expect pia.post("/puzzles", accented).status() == 400
   })
 }
 
 test "a solution gives away a prize phrase of two letters that it has as an answer" {
-  onion = Draft { ..contest_for("lök"), prize: [[at(1, 3), at(1, 2)]] }
+  onion = Draft { ..prize_row("lök"), prize: [[at(1, 3), at(1, 2)]] }
   with_server(() => {
     pia = publisher()
     (a, b) = (add_issue(pia, "2027-03-01"), add_issue(pia, "2027-03-02"))
     _ = add_to_issue(pia, a, onion)
-    beer = add_to_issue(pia, a, Draft { ..one_word("öl"), prize: [] })
+    beer = add_to_issue(pia, a, plain_row("öl"))
     expect try_solution(pia, b, beer).status() == 200
     expect try_release(pia, a).status() == 200
 

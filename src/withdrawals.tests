@@ -2,7 +2,7 @@
 import tasks
 import server/scenarios { anonymous, power_loss, start, TestClient }
 import ./contest_scenes { RunningContest, change_role, entry_path, form }
-import ./samples { one_word }
+import ./samples { prize_row }
 import ./scenes {
   add_issue, add_to_issue, in_magazine, keyed, member, set_clock, try_release, with_server,
 }
@@ -97,7 +97,7 @@ test "a withdrawal leaves the reader's entry in another contest alone" {
   with_server(() => {
     contest = RunningContest()
     (ann, issue) = (entrant(contest, "ann", "söt"), add_issue(contest.editor, "2027-03-01"))
-    other = entry_path(add_to_issue(contest.editor, issue, one_word("ÅS")))
+    other = entry_path(add_to_issue(contest.editor, issue, prize_row("ÅS")))
     expect try_release(contest.editor, issue).status() == 200
     entered = ann.put(other, form("ås"))
 
@@ -115,7 +115,7 @@ test "a caller with no entry gets the same 404, whatever the puzzle is" {
     ids = [
       contest.id,
       add_to_issue(pia, released, samples.varied(samples.boat(), 'L')),
-      add_to_issue(pia, planned, one_word("ÅS")),
+      add_to_issue(pia, planned, prize_row("ÅS")),
       "a".repeat(4_000),  // A whole path may have 4,096 bytes.
     ]
     expect try_release(pia, released).status() == 200
