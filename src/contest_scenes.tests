@@ -1,10 +1,10 @@
 // What the scenes about contests share.
 import json
 import time
-import server/scenarios { anonymous, Reply, TestClient }
-import ./samples { readme_boat }
+import server/scenarios { Reply, TestClient }
+import ./samples { boat, prize_row, readme_boat, varied }
 import ./scenes {
-  add_issue, add_puzzle, give_role, member, publisher, set_clock, signed_in, try_release,
+  add_issue, add_puzzle, add_to_issue, member, publisher, set_clock, signed_in, try_release,
   try_solution,
 }
 
@@ -53,15 +53,11 @@ pub fn RunningContest.enter(self, reader: TestClient, phrase: Str) -> Reply {
   reader.put(entry_path(@id), form(phrase, reader.name, contact: "{reader.name}@example.com"))
 }
 
-// Ann and Bo are right. Cia is wrong, and so is Dan in the end.
-pub fn contest_with_entries() -> RunningContest {
-  contest = RunningContest()
-  for (name, phrase) in [("ann", "söt"), ("bo", "S-O\u{308} T"), ("cia", "sot"), ("dan", "söt")] {
-    expect contest.enter(member(name, "subscriber"), phrase).status() == 200
-  }
-
-  expect contest.enter(signed_in("dan"), "söl").status() == 200
-  contest
+// Returns a new subscriber who has entered.
+pub fn RunningContest.entrant(self, name: Str, phrase: Str) -> TestClient {
+  reader = member(name, "subscriber")
+  expect @enter(reader, phrase).status() == 200
+  reader
 }
 
 pub fn RunningContest.withdraw(self, reader: TestClient) -> Reply { reader.delete(entry_path(@id)) }
@@ -76,7 +72,27 @@ pub fn RunningContest.correct(self, place: Str, body: Str) -> Reply {
   @editor.patch("/contests/{@id}/winners/{place}", body)
 }
 
-pub fn change_role(name: Str, role: Str) {
-  login = anonymous().post("/login", "name={name}&password={name}+password", :form)
-  expect give_role(publisher(), login.text_at("id"), role).status() == 200
+// Ann and Bo are right. Cia is wrong, and so is Dan in the end.
+pub fn contest_with_entries() -> RunningContest {
+  contest = RunningContest()
+  for (name, phrase) in [("ann", "söt"), ("bo", "S-O\u{308} T"), ("cia", "sot"), ("dan", "söt")] {
+    _ = contest.entrant(name, phrase)
+  }
+
+  expect contest.enter(signed_in("dan"), "söl").status() == 200
+  contest
+}
+
+// The ids of a released puzzle with no prize, of prize puzzles in an unreleased issue and in none,
+// and of no puzzle at all.
+pub fn puzzles_with_no_contest(editor: TestClient) -> List<Text> {
+  (released, planned) = (add_issue(editor, "2027-03-01"), add_issue(editor, "2027-03-01"))
+  plain = add_to_issue(editor, released, varied(boat(), 'L'))
+  expect try_release(editor, released).status() == 200
+  [
+    plain,
+    add_to_issue(editor, planned, prize_row("ÅS")),
+    add_puzzle(editor, prize_row("ÖL")),
+    "unknown",
+  ]
 }

@@ -1,12 +1,14 @@
 import tasks
 import server/saved_state
 import server/scenarios { Reply, power_loss, start }
-import ./contest_scenes { RunningContest, contest_with_entries, change_role, entry_path }
+import ./contest_scenes {
+  contest_with_entries, entry_path, puzzles_with_no_contest, RunningContest,
+}
 import ./roles { Role }
 import ./samples { prize_row, readme_boat }
 import ./scenes {
-  add_issue, add_to_issue, in_magazine, member, publisher, set_clock, signed_in, try_release,
-  with_server,
+  add_issue, add_to_issue, change_role, in_magazine, member, publisher, set_clock, signed_in,
+  try_release, with_server,
 }
 
 with scenarios
@@ -32,14 +34,7 @@ test "editors get a contest's counts, which go by each reader's last entry" {
 test "only a released prize puzzle has a contest" {
   with_server(() => {
     pia = publisher()
-    (released, planned) = (add_issue(pia, "2027-03-01"), add_issue(pia, "2027-03-01"))
-    ids = [
-      add_to_issue(pia, released, samples.boat()),
-      add_to_issue(pia, planned, prize_row("ÅS")),
-      "unknown",
-    ]
-    expect try_release(pia, released).status() == 200
-    for id in ids {
+    for id in puzzles_with_no_contest(pia) {
       expect pia.get("/contests/{id}").status() == 404
       expect pia.post("/contests/{id}/draw", `{"winners":0}`).status() == 404
       expect pia.patch("/contests/{id}/winners/1", `{}`).status() == 404
@@ -74,7 +69,7 @@ test "a closed contest is drawn once, among its right entries, whatever their re
 test "a contest that nobody got right has no draw, and its solution needs none" {
   with_server(() => {
     contest = RunningContest()
-    expect contest.enter(member("cia", "subscriber"), "sot").status() == 200
+    _ = contest.entrant("cia", "sot")
     expect contest.draw(1).text_at("error") == "contest_open"
     contest.close()
     refused = contest.draw(1)
@@ -91,9 +86,7 @@ test "a solution prints its winners in order, with no contact, and its puzzle's 
   with_server(() => {
     (contest, cia) = (RunningContest(), member("cia", "subscriber"))
     blank = cia.get(in_magazine(contest.first))
-    for name in ["ann", "bo"] {
-      expect contest.enter(member(name, "subscriber"), "söt").status() == 200
-    }
+    for name in ["ann", "bo"] { _ = contest.entrant(name, "söt") }
 
     contest.close()
     drawn = contest.draw(3)
@@ -114,7 +107,7 @@ test "a solution prints its winners in order, with no contact, and its puzzle's 
 // Ann, of Mora, has won. Another contest is still open, and its phrase is MORA.
 fn contest_won_by_ann() -> RunningContest {
   contest = RunningContest()
-  expect contest.enter(member("ann", "subscriber"), "söt").status() == 200
+  _ = contest.entrant("ann", "söt")
   contest.close()
   expect contest.correct("1", `{"town":"Orsa"}`).status() == 404
   expect contest.draw(1).status() == 200

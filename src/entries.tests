@@ -1,9 +1,9 @@
 import server/scenarios { power_loss, start }
-import ./contest_scenes { RunningContest, change_role, entry_path, form }
+import ./contest_scenes { entry_path, form, puzzles_with_no_contest, RunningContest }
 import ./draft { Draft }
-import ./samples { at, clue, prize_row }
+import ./samples { at, clue }
 import ./scenes {
-  add_issue, add_puzzle, add_to_issue, member, publisher, set_clock, signed_in, try_release,
+  add_issue, add_to_issue, change_role, member, publisher, set_clock, signed_in, try_release,
   with_server,
 }
 
@@ -90,15 +90,7 @@ test "staff can't enter, and nor can the puzzle's setter in any role" {
 test "whatever isn't a released prize puzzle gets the same 404, but a visitor gets 403" {
   with_server(() => {
     (pia, ann, vera) = (publisher(), member("ann", "subscriber"), member("vera", "visitor"))
-    (released, planned) = (add_issue(pia, "2027-03-01"), add_issue(pia, "2027-03-01"))
-    ids = [
-      add_to_issue(pia, released, samples.boat()),
-      add_to_issue(pia, planned, prize_row("ÅS")),
-      add_puzzle(pia, prize_row("ÖL")),
-      "unknown",
-    ]
-
-    expect try_release(pia, released).status() == 200
+    ids = puzzles_with_no_contest(pia)
     unknown = ann.get(entry_path("unknown")).body
     for path in ids.map(id => entry_path(id)) {
       for reply in [ann.put(path, form("ås")), ann.put(path, "bad"), ann.get(path)] {

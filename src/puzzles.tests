@@ -1,7 +1,6 @@
 import server/scenarios
-import ./contest_scenes { change_role }
 import ./samples { boat, prize_boat }
-import ./scenes { add_puzzle, member, publisher, with_server }
+import ./scenes { add_puzzle, change_role, member, publisher, with_server }
 
 with scenarios
 

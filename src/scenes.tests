@@ -25,10 +25,11 @@ fn serve_small_quota() -> u8 {
 
 pub fn with_small_quota(scene: fn()) { scenarios.run(serve_small_quota, settings: settings, scene) }
 
-pub fn signed_in(name: Str) -> TestClient {
-  as_user(name)
-    .with_login(anonymous().post("/login", "name={name}&password={name}+password", :form))
+fn log_in(name: Str) -> Reply {
+  anonymous().post("/login", "name={name}&password={name}+password", :form)
 }
+
+pub fn signed_in(name: Str) -> TestClient { as_user(name).with_login(log_in(name)) }
 
 pub fn publisher() -> TestClient { signed_in("pia") }
 
@@ -48,6 +49,11 @@ pub fn give_role(staff: TestClient, id: Str, role: Str) -> Reply {
 pub fn member(name: Str, role: Str) -> TestClient {
   expect give_role(publisher(), sign_up(name), role).status() == 200
   signed_in(name)
+}
+
+pub fn change_role(name: Str, role: Str) {
+  id = log_in(name).text_at("id")
+  expect give_role(publisher(), id, role).status() == 200
 }
 
 // Returns the puzzle's id.

@@ -1,20 +1,14 @@
 // Scenes in which readers withdraw their entries.
 import tasks
-import server/scenarios { anonymous, power_loss, start, TestClient }
-import ./contest_scenes { RunningContest, change_role, entry_path, form }
+import server/scenarios { anonymous, power_loss, start }
+import ./contest_scenes { entry_path, form, puzzles_with_no_contest, RunningContest }
 import ./samples { prize_row }
 import ./scenes {
-  add_issue, add_to_issue, in_magazine, keyed, member, set_clock, try_release, with_server,
+  add_issue, add_to_issue, change_role, in_magazine, keyed, member, set_clock, try_release,
+  with_server,
 }
 
 with scenarios
-
-// Returns a new subscriber who has entered.
-fn entrant(contest: RunningContest, name: Str, phrase: Str) -> TestClient {
-  reader = member(name, "subscriber")
-  expect contest.enter(reader, phrase).status() == 200
-  reader
-}
 
 // The contest's `entries` and `right`.
 fn counts(contest: RunningContest) -> (Int, Int) {
@@ -25,8 +19,8 @@ fn counts(contest: RunningContest) -> (Int, Int) {
 test "a withdrawn entry is gone for good and isn't drawn, and the others stand" {
   with_server(() => {
     contest = RunningContest()
-    (ann, path) = (entrant(contest, "ann", "söt"), entry_path(contest.id))
-    others = [entrant(contest, "bo", "söt"), entrant(contest, "cia", "sot")]
+    (ann, path) = (contest.entrant("ann", "söt"), entry_path(contest.id))
+    others = [contest.entrant("bo", "söt"), contest.entrant("cia", "sot")]
     theirs = others.map(other => other.get(path).body)
 
     withdrawn = contest.withdraw(ann)
@@ -47,7 +41,7 @@ test "a withdrawn entry is gone for good and isn't drawn, and the others stand" 
 test "a reader who has withdrawn can enter again while the contest is open" {
   with_server(() => {
     contest = RunningContest()
-    ann = entrant(contest, "ann", "sot")
+    ann = contest.entrant("ann", "sot")
     expect contest.withdraw(ann).status() == 204
     expect ann.put(entry_path(contest.id), form("söt", contact: "Box 2")).status() == 200
     expect counts(contest) == (1, 1)
@@ -61,7 +55,7 @@ test "a reader who has withdrawn can enter again while the contest is open" {
 test "a contest whose only right entry is withdrawn is like one that nobody got right" {
   with_server(() => {
     contest = RunningContest()
-    ann = entrant(contest, "ann", "söt")
+    ann = contest.entrant("ann", "söt")
     contest.close()
     expect try_release(contest.editor, contest.second).text_at("error") == "not_drawn"
 
@@ -76,11 +70,8 @@ test "a contest whose only right entry is withdrawn is like one that nobody got 
 test "anyone who's signed in can withdraw their own entry, whatever their role is now" {
   with_server(() => {
     contest = RunningContest()
-    (ann, bo, cia) = (
-      entrant(contest, "ann", "söt"),
-      entrant(contest, "bo", "söt"),
-      entrant(contest, "cia", "söt"),
-    )
+    (ann, bo, cia) =
+      (contest.entrant("ann", "söt"), contest.entrant("bo", "söt"), contest.entrant("cia", "söt"))
     change_role("bo", "visitor")
     change_role("cia", "setter")
     expect bo.get(entry_path(contest.id)).status() == 403
@@ -96,7 +87,7 @@ test "anyone who's signed in can withdraw their own entry, whatever their role i
 test "a withdrawal leaves the reader's entry in another contest alone" {
   with_server(() => {
     contest = RunningContest()
-    (ann, issue) = (entrant(contest, "ann", "söt"), add_issue(contest.editor, "2027-03-01"))
+    (ann, issue) = (contest.entrant("ann", "söt"), add_issue(contest.editor, "2027-03-01"))
     other = entry_path(add_to_issue(contest.editor, issue, prize_row("ÅS")))
     expect try_release(contest.editor, issue).status() == 200
     entered = ann.put(other, form("ås"))
@@ -109,16 +100,9 @@ test "a withdrawal leaves the reader's entry in another contest alone" {
 test "a caller with no entry gets the same 404, whatever the puzzle is" {
   with_server(() => {
     (contest, vera) = (RunningContest(), member("vera", "visitor"))
-    _ = entrant(contest, "ann", "söt")
-    pia = contest.editor
-    (released, planned) = (add_issue(pia, "2027-03-01"), add_issue(pia, "2027-03-01"))
-    ids = [
-      contest.id,
-      add_to_issue(pia, released, samples.varied(samples.boat(), 'L')),
-      add_to_issue(pia, planned, prize_row("ÅS")),
-      "a".repeat(4_000),  // A whole path may have 4,096 bytes.
-    ]
-    expect try_release(pia, released).status() == 200
+    _ = contest.entrant("ann", "söt")
+    longest = "a".repeat(4_000)  // A whole path may have 4,096 bytes.
+    ids = puzzles_with_no_contest(contest.editor) + [contest.id, longest]
 
     unknown = vera.delete(entry_path("unknown"))
     expect unknown.status() == 404
@@ -132,7 +116,7 @@ test "a caller with no entry gets the same 404, whatever the puzzle is" {
 test "an entry can be withdrawn after its solution is released" {
   with_server(() => {
     contest = RunningContest()
-    (_, cia) = (entrant(contest, "ann", "söt"), entrant(contest, "cia", "sot"))
+    (_, cia) = (contest.entrant("ann", "söt"), contest.entrant("cia", "sot"))
     contest.close()
     expect contest.draw(1).status() == 200
       and try_release(contest.editor, contest.second).status() == 200
@@ -145,7 +129,7 @@ test "an entry can be withdrawn after its solution is released" {
 test "a winner who withdraws keeps their place with no contact, and can still be corrected" {
   with_server(() => {
     contest = RunningContest()
-    ann = entrant(contest, "ann", "söt")
+    ann = contest.entrant("ann", "söt")
     contest.close()
     expect contest.draw(1).status() == 200
 
@@ -164,7 +148,7 @@ test "a winner who withdraws keeps their place with no contact, and can still be
 test "a printed winner who withdraws changes nothing that was released" {
   with_server(() => {
     contest = RunningContest()
-    ann = entrant(contest, "ann", "söt")
+    ann = contest.entrant("ann", "söt")
     contest.close()
     expect contest.draw(1).status() == 200
       and try_release(contest.editor, contest.second).status() == 200
@@ -199,7 +183,7 @@ test "repeating a withdrawn entry's request neither shows it nor brings it back"
 test "a withdrawal and the entry after it can each be repeated, and that entry stands" {
   with_server(() => {
     contest = RunningContest()
-    ann = entrant(contest, "ann", "sot")
+    ann = contest.entrant("ann", "sot")
     for _ in 0..2 {
       expect contest.withdraw(keyed(ann, "withdraw")).status() == 204
       expect contest.enter(keyed(ann, "enter"), "söt").status() == 200 and counts(contest) == (1, 1)
@@ -210,7 +194,7 @@ test "a withdrawal and the entry after it can each be repeated, and that entry s
 test "a repeated draw or correction gets its first reply, without a contact that's been withdrawn" {
   with_server(() => {
     contest = RunningContest()
-    (ann, _) = (entrant(contest, "ann", "söt"), entrant(contest, "bo", "söt"))
+    (ann, _) = (contest.entrant("ann", "söt"), contest.entrant("bo", "söt"))
     pias = RunningContest { ..contest, editor: keyed(contest.editor, "draw") }
     evas = RunningContest { ..contest, editor: keyed(member("eva", "editor"), "correct") }
     contest.close()
@@ -233,7 +217,7 @@ test "a repeated draw or correction gets its first reply, without a contact that
 test "a withdrawal that races the draw either comes first, or leaves a winner with no contact" {
   with_server(() => {
     contest = RunningContest()
-    ann = entrant(contest, "ann", "söt")
+    ann = contest.entrant("ann", "söt")
     contest.close()
     (withdrawn, drawn) =
       simulate(only: [], () => tasks.all(() => contest.withdraw(ann), () => contest.draw(1)))
@@ -252,7 +236,7 @@ test "whatever fails, an entry whose withdrawal was acknowledged stays gone, and
   set_time_limit(5m)
   with_server(() => {
     contest = RunningContest()
-    (ann, bo) = (entrant(contest, "ann", "söt"), entrant(contest, "bo", "söt"))
+    (ann, bo) = (contest.entrant("ann", "söt"), contest.entrant("bo", "söt"))
     withdrawn = simulate(() => contest.withdraw(ann))
     power_loss()
     start([])
