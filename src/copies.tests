@@ -1,28 +1,21 @@
 import json
 import tasks
+import server/private_rows { Private }
 import server/scenarios { kill, move_clock, Reply, start, TestClient }
 import ./draft { Draft, Picture }
+import ./issue { Issue, Placement }
 import ./magazine { Edition }
 import ./samples { at, boat, clue, padded, plain_row, prize_boat, prize_row, readme_boat, varied }
 import ./scenes {
   add_issue, add_puzzle, add_to_issue, go_to, in_magazine, member, placing, prizes_warned_of,
   publisher, try_release, try_release_allowing, try_solution, with_server,
 }
+import ./sketches { Retouch, Sketch }
+import ./state { State }
 
 with scenarios
 
 fn plain_boat() -> Draft { Draft { ..boat(), title: "Ekan" } }
-
-test "a copy with no prize can't be placed while the contest is open" {
-  with_server(() => {
-    pia = publisher()
-    (first, second) = (add_issue(pia, "2027-03-01"), add_issue(pia, "2027-03-01"))
-    _ = add_to_issue(pia, first, readme_boat())
-    expect try_release(pia, first).status() == 200
-    refused = pia.put("{second}/puzzles/{add_puzzle(pia, plain_boat())}", `{}`)
-    expect refused.status() == 409 and refused.text_at("error") == "same_grid"
-  })
-}
 
 // Saves a draft, and tries to put it in an issue.
 fn try_adding(editor: TestClient, issue: Str, draft: Draft) -> Reply {
@@ -133,6 +126,42 @@ test "a turned or mirrored grid is no copy, but its solution can have the prize 
     expect prizes_warned_of(pia, b) == ["RÅG"]
     expect try_release(pia, b).text_at("error") == "prize_in_print"
   })
+}
+
+// Each letter, with how far it is below and to the right of the first one.
+fn letters_from_first(sketch: Sketch) -> List<(Int, Int, Text)> {
+  squares = sketch.squares().filter(square => sketch.letter(square.row, square.column) is not none)
+  squares.map(square => {
+    (square.row - squares[0].row, square.column - squares[0].column, sketch.word([square]))
+  })
+}
+
+// Two of these around the largest sketch make the largest grid.
+type Margin = Int where 0 <= it <= 22
+
+test "a contest keeps out just the puzzles that have its letters, wherever they are" (
+  drawn: Sketch,
+  retouch: Retouch?,
+  margins: [[Margin; 4]; 2],
+) {
+  first = drawn.finished()
+  second = if retouch is some(change) { first.retouched(change).finished() } else { first }
+  [a, b] = margins
+  contest = padded(first.draft(), a[0], a[1], a[2], a[3])
+  if not contest.has_prize() { return }
+
+  (now, placement) = (Moment.epoch(), Placement { puzzle: "p", entry_days: 14 })
+  var state = State {}
+  state.puzzles.put("p", Private("sam", contest))
+  state.issues.put("1", Issue {
+    title: "Kryss",
+    planned_at: now,
+    released_at: now,
+    puzzles: [placement],
+  })
+
+  found = state.clashing_copy("q", padded(second.draft(), b[0], b[1], b[2], b[3]), now)
+  expect (found is not none) == (letters_from_first(first) == letters_from_first(second))
 }
 
 test "a revised puzzle is a copy by the grid that it has now" {

@@ -2,7 +2,6 @@
 // would notice if a rule were weakened.
 import ./issue { EntryDays }
 import ./samples { boat, illustrated_boat, padded, prize_boat }
-import ./sketches { Retouch, Sketch }
 
 const today = Moment.epoch() + 24h * 100
 
@@ -98,34 +97,6 @@ test "no puzzle is placed if it or a copy would give a contest away" {
   expect broken_rule(before, "eva", :editor, state => place(edit state, "2", "prize", 1)) == rule
   expect broken_rule(before, "eva", :editor, state => place(edit state, "2", "plain"))
     == if released_at == today - 24h * 14 { none } else { rule }
-}
-
-// Each letter, with how far it is below and to the right of the first one.
-fn letters_from_first(sketch: Sketch) -> List<(Int, Int, Text)> {
-  squares = sketch.squares().filter(square => sketch.letter(square.row, square.column) is not none)
-  squares.map(square => {
-    (square.row - squares[0].row, square.column - squares[0].column, sketch.word([square]))
-  })
-}
-
-// Two of these around the largest sketch make the largest grid.
-type Margin = Int where 0 <= it <= 22
-
-test "a contest keeps out just the puzzles that have its letters, wherever they are" (
-  drawn: Sketch,
-  retouch: Retouch?,
-  margins: [[Margin; 4]; 2],
-) {
-  first = drawn.finished()
-  second = if retouch is some(change) { first.retouched(change).finished() } else { first }
-  [a, b] = margins
-  contest = padded(first.draft(), a[0], a[1], a[2], a[3])
-  if not contest.has_prize() { return }
-
-  var state = with_contest(today)
-  state.puzzles.put("p", Private("sam", contest))
-  found = state.clashing_copy("q", padded(second.draft(), b[0], b[1], b[2], b[3]), today)
-  expect (found is not none) == (letters_from_first(first) == letters_from_first(second))
 }
 
 test "copies that are already in an issue can be moved, given other days and released" {
