@@ -1,4 +1,5 @@
-// What someone is to the magazine. Each role may do all that those with a lower rank may.
+// What someone is to the magazine. A role may call the routes of those with a lower rank, but only
+// a subscriber can enter a contest.
 import json { Json }
 
 // The rank is what server/members stores, so a role has to keep its number.
