@@ -1,16 +1,21 @@
 # Picture Crossword Issues
 
-An HTTP service for a Swedish crossword magazine. Setters draft grids, and it traces their arrows,
-checks their crossings and reads out their prize phrases. Editors arrange puzzles into issues, with
-warnings about repeats and giveaways. Subscribers get blank grids and enter their contests. They get
-the solutions and the winners in later issues, but never before a contest has closed.
+This is an HTTP service for a Swedish magazine of picture crosswords, whose clues sit inside the grid
+with arrows that lead to their answers. Setters draft grids, and it traces their arrows, checks their
+crossings and reads out their prize phrases. Editors arrange puzzles into issues, with warnings about
+repeats and giveaways. Subscribers get blank grids and enter their contests. They get the solutions
+and the winners in later issues, but never before a contest has closed.
 
 ## Running it
+Build the server and start it. The two variables make the first account, which is a publisher's.
+
     stet build
     PUBLISHER_NAME=pia PUBLISHER_PASSWORD='a long password' tmp/main
 
-It listens on `HOST` and `PORT` (127.0.0.1:8080), and keeps its data in `DATA` (data/). The two
-variables above make the first account. This takes a puzzle from a draft to print:
+It listens on `HOST` and `PORT` (127.0.0.1:8080), and keeps its data in `DATA` (data/).
+
+The example below takes a puzzle from a draft to print. Run it in bash in another terminal, against a
+server with no puzzles yet. It needs Python 3, and curl 7.82 or later.
 
 ```sh
 URL=http://127.0.0.1:8080
@@ -44,22 +49,18 @@ api GET /magazine/$FIRST                        # the blank grid
 api PUT /issues/$NEXT/solutions/$PUZZLE         # refused with contest_open
 ```
 
-## Replacing a publisher
-No route demotes a publisher, and no password can be changed, not even by a new
-`PUBLISHER_PASSWORD`. If a publisher leaves, or their password gets out, restart the server with a
-name that no account has yet:
+## Roles
+Someone who joins is a `visitor`, until an editor or a publisher gives them another role.
+- A `subscriber` reads the released issues and enters their contests.
+- A `setter` drafts puzzles, and sees no drafts but their own.
+- An `editor` sees every draft, plans and releases issues, and draws winners. They can give anyone of
+  a lower role a new one, up to their own.
+- A `publisher` does the same, and can also demote an editor.
 
-    PUBLISHER_NAME=nina PUBLISHER_PASSWORD='another long password' ONLY_PUBLISHER=nina tmp/main
+A role may call the routes of those before it in this list, but only a subscriber can enter a contest.
 
-Before any request is served, every other publisher becomes a visitor, and a repeat of their old
-writes shows them nothing. Their puzzles stay. So do the roles that they gave others, so look through
-`GET /members` for editors that you don't know.
-
-`ONLY_PUBLISHER` can also name someone who's already a publisher, in capitals or not. If the name
-isn't a publisher's, the start fails, and nobody is demoted. Unset or empty, it does nothing. It applies
-at every start that has it, so take it out before you appoint a second publisher.
-
-## Drafts
+## Drafting a puzzle
+A setter saves a puzzle as a draft, which has a `title`, its `rows` and `columns`, and the fields below.
 Rows and columns count from 1, up to 50. Every square holds a letter, unless a clue, a picture or a
 filler is on it. In a reply's `grid` those are `#`, `*` and `-`, and `.` is an empty letter square.
 
@@ -77,80 +78,10 @@ Drafts are kept in memory, and the largest take about 1 MB each. They're limited
 10,000 for each setter. So about 800 of the largest fill a server of 1 GiB, and other setters' saves
 then fail too.
 
-## Copies
-Two puzzles are copies if the letters of one can be slid, without turning or mirroring, exactly onto
-the same letters of the other, with none left over in either. Their sizes, other squares, titles, clues,
-images and numbers don't matter. Putting a puzzle in an issue gets 409 `same_grid`, which names a copy
-and its issue, if:
-- it has a prize, and a copy is in any issue, released or not; or
-- it has none, and a copy with a prize is in an issue, unless that's released and its contest has
-  closed.
-
-A puzzle that's already in the issue can still be moved or given other days. Near copies, which may
-differ in only one square, get nothing but the usual warnings. Copies that were placed before this rule
-stay in their issues, but such a copy's solution is a prize giveaway while the contest is open.
-
-## Giveaways
-An issue's warnings list the prize phrases and the other puzzles' answers that it would print. In both
-searches, Å, Ä and Ö stay themselves. Any other letter that Unicode composes of one of A to Z and
-accents counts as that plain letter, so "Crème" gives away CREME. The ligatures U+FB00 to U+FB06, such
-as ﬁ, count as their letters. Others, such as Ø, Æ and ß, match nothing.
-
-## Contests
-A puzzle has a contest if it has a prize and its issue is released. For any other, the routes for
-entries and contests give 404.
-
-An entry has a `phrase`, a `name`, a `town` and a `contact`. The phrase is spelled as an answer is,
-and needs one letter for each numbered square. The others can't be blank or over 200 bytes. After a
-400 for those, an entry gets 403 `not_eligible` if it's from a setter or above, or from the puzzle's
-own setter in any role, and then 409 `contest_closed` from the moment of `closes_at`. An account has
-one entry in each contest, which a later one replaces, and which stands if its role changes.
-
-A draw picks different right entries, or all of them if there are too few, and each has the same
-chance of each place. Its 409s are `contest_open`, `already_drawn` and `no_right_entries`, in that
-order. A drawn contest's solution is printed with `winners`, each with a `place`, a `name` and a
-`town`. Those names and towns are searched for giveaways.
-
-A reader can withdraw their entry at any time, in any role. It's then neither counted nor drawn, and
-its contact is in no reply. They can enter again while the contest is open. A winner who withdraws
-keeps their place, and their name and town are still printed, but editors no longer get a `contact`
-to send the prize to.
-
-**A withdrawn entry isn't wiped from the data files at once.** Its details can linger there until the
-store next rewrites those files, for which no time is promised. Any reply that was stored for an
-`idempotency-key` is first kept for a day, though its contact isn't sent again. Backups keep what they
-copied, so restoring an earlier one brings the entry back. A winner's account, name and town are kept
-for good.
-
-Entries are kept on disk, and only winners in memory. With 1.3 million entries, the server starts in
-about 70 MB, and draws a contest of 300,000 in 0.1 seconds. The store holds up to 350 MB of disk in
-reserve. Data from before there were entries opens as it is, but an older build then can't open it
-again, so take a backup first.
-
-## Routes
-Each role may do all that the ones above it in this table may. Lists take `limit`, and `from`, which
-is the `next` of the page before. An error is `{"error": code, "message": …}`.
-
-| Role | Route | What it does |
-|-|-|-|
-| anyone | `POST /join`, `/login`, `/logout` | The first two take a `name` and a `password`. Someone who joins is a `visitor` |
-| visitor | `DELETE /magazine/puzzles/:puzzle/entry` | Withdraws the caller's own entry, and replies 204. With no entry, it gets the same 404 whatever the puzzle is |
-| subscriber | `GET /magazine`, `/magazine/:id` | Released issues, with blank grids, deadlines, solutions and winners |
-| | `GET /magazine/puzzles/:puzzle/images/:name` | A picture's image. In the magazine, its `image` and `:name` are its position in `pictures`, counted from 1, and never the setter's name for it |
-| | `PUT`, `GET /magazine/puzzles/:puzzle/entry` | The caller's own entry, with its `phrase` as bare capitals, and `entered_at`. Neither says whether it's right |
-| setter | `POST`, `GET /puzzles`; `GET`, `PUT`, `DELETE /puzzles/:id` | Their own drafts. Editors have everyone's |
-| | `PUT`, `GET`, `DELETE /puzzles/:id/images/:name` | A PNG, JPEG or WebP of up to 20 MiB, sent as the body. It goes out as it was uploaded, with its metadata, such as a title, keywords or a place. Only its first bytes are checked, so a damaged one isn't noticed |
-| editor | `POST`, `GET /issues`; `GET`, `PATCH`, `DELETE /issues/:id` | An issue has a `title` and `planned_at`. `PATCH` renames it |
-| | `PUT`, `DELETE /issues/:id/puzzles/:puzzle` | Takes `entry_days` (1 to 365) if there's a prize, and optionally a `position` |
-| | `PUT`, `DELETE /issues/:id/solutions/:puzzle` | Plans a solution, if its contest will have closed |
-| | `GET /issues/:id/warnings` | `prize_giveaways`, `answer_giveaways` and `repeats` |
-| | `POST /issues/:id/postpone` | Takes a later `planned_at`. The reply's `solutions_elsewhere` rechecks each solution that refers to the issue, and those that are now too early have `held` |
-| | `POST /issues/:id/release` | Releases an issue that's due, unless one of its solutions is held. Next, it gets 409 `not_drawn` if a solution's contest has a right entry but no draw. If it has any `prize_giveaways`, it gets 409 `prize_in_print`, unless a body such as `{"allow": ["SÖT"]}` lists the `words` of every one, exactly as the warnings give them |
-| | `GET /contests/:puzzle` | `closes_at`, the counts `entries` and `right`, and `winners`, each with a `place`, `name`, `town` and, unless they've withdrawn, `contact` |
-| | `POST /contests/:puzzle/draw` | Takes a number of `winners` (1 to 100), and replies with the contest |
-| | `PATCH /contests/:puzzle/winners/:place` | Changes a winner's `name`, `town` or both, but not their entry, and replies with the contest. Once the solution is released, it gets 409 `released` |
-| | `GET /members`, `PUT /members/:id/role` | Gives someone of a lower role a `role`, up to one's own |
-| publisher | | The same, and can also demote an editor |
+### Images
+A picture's image is uploaded under the name that the draft gives it. It's a PNG, JPEG or WebP of up to
+20 MiB. It goes out as it was uploaded, with its metadata, such as a title, keywords or a place. Only
+its first bytes are checked, so a damaged one isn't noticed.
 
 The images of a setter's unreleased puzzles may take up to 1 GiB, whoever uploads them. Past that,
 an upload gets 403 `over_quota`. An image stops counting when it's replaced or deleted, or its
@@ -160,8 +91,155 @@ Apart from that, the unfinished uploads to a setter's puzzles may take 1 GiB tog
 would go past it gets 503, and can be sent again when others have ended. One that doesn't give its
 size counts as 20 MiB.
 
+## Planning an issue
+An editor plans an issue with a `title`, and a `planned_at` in the years 2000 to 2999.
+
+A puzzle can go in one issue, once it has no problems and its images are uploaded. It can't change
+while it's there. A puzzle with a prize needs `entry_days`, from 1 to 365, which is how long readers
+have to enter its contest. Those days run from the issue's release, and end at its `closes_at`.
+
+A puzzle's solution can go in one later issue, which mustn't come out before the contest closes.
+Otherwise planning it gets 409 `not_later` or `contest_open`. A puzzle can't leave its issue while its
+solution is planned.
+
+### Copies
+Two puzzles are copies if the letters of one can be slid, without turning or mirroring, exactly onto
+the same letters of the other, with none left over in either. Their sizes, other squares, titles, clues,
+images and numbers don't matter. Putting a puzzle in an issue gets 409 `same_grid`, which names a copy
+and its issue, if:
+- it has a prize, and a copy is in any issue, released or not; or
+- it has none, and a copy with a prize is in an issue, unless that's released and its contest has
+  closed.
+
+A puzzle that's already in the issue can still be moved or given other days. Near copies, which may
+differ in only one square, get nothing but the usual warnings.
+
+## Reading the warnings
+An issue's warnings list its `repeats`, `answer_giveaways` and `prize_giveaways`. Only a prize giveaway
+stops a release.
+
+A **repeat** is an answer of two letters or more that's twice in the issue, or is also in an issue
+within 90 days before or after it.
+
+A **giveaway** is something that the issue prints and that readers are still trying to work out. The
+puzzles that count are those in the same issue, and those whose contests are open when it comes out.
+- A text gives away a prize phrase, or another puzzle's answer of three letters or more, if a run of
+  its whole words spells it. The texts are the clues, the captions, the titles, the solutions' prize
+  phrases, and the winners' names and towns. Inflections and what images show aren't searched.
+- A solution's grid gives away a prize phrase that it has as an answer, however short, or in the
+  squares that are numbered for it, as a near copy's may. A copy's gives it away wherever its letters
+  are.
+
+In a text, Å, Ä and Ö stay themselves. Any other letter that Unicode composes of one of A to Z and
+accents counts as that plain letter, so "Crème" gives away CREME, and Ǻ, Ǟ and Ȫ count as A, A and O.
+The ligatures U+FB00 to U+FB06, such as ﬁ, count as their letters. Others, such as Ø, Æ and ß, match
+nothing. A soft hyphen doesn't end a word, but an accent that Unicode can't join to its letter does.
+
+## Postponing an issue
+An unreleased issue can be postponed to a later `planned_at`, and one that's overdue counts as
+postponed to the present. To bring an issue forward, delete it and plan it again.
+
+An issue's deadlines move with it, so a solution in another issue may now be too early. The reply's
+`solutions_elsewhere` rechecks each solution that refers to the issue, and marks those that are too
+early as `held`. A held solution stays where it was planned. Its issue can't be released until it's
+late enough, or an editor takes the solution out.
+
+## Releasing an issue
+An issue is released by an editor, and never by itself. After that it can't change. A release gets a
+409 for the first of these that applies:
+1. The issue is already released (`released`).
+2. Its `planned_at` hasn't come (`not_due`).
+3. It has no puzzle and no solution (`empty`).
+4. One of its solutions is held (`not_later` or `contest_open`).
+5. A solution's contest has a right entry but no draw (`not_drawn`). The message names every such
+   puzzle.
+6. It has a prize giveaway that the editor hasn't allowed (`prize_in_print`).
+
+To allow the prize giveaways, send a body such as `{"allow": ["SÖT"]}` that lists the `words` of every
+one, exactly as the warnings give them. A body has to be empty, or JSON with no field but `allow`. Any
+other gets 400, if the first five checks pass.
+
 A release takes about 10 seconds to search the largest issue, with 100,000 clues of 100 words each.
 Other writes only wait for that if the issue, its winners or the open contests change meanwhile.
+
+## Entering a contest
+A puzzle has a contest if it has a prize and its issue is released. For any other, the routes for
+entries and contests give 404.
+
+An entry has a `phrase`, a `name`, a `town` and a `contact`. The phrase is spelled as an answer is,
+and needs one letter for each numbered square. The others can't be blank or over 200 bytes. After a
+400 for those, an entry gets 403 `not_eligible` if it's from a setter or above, or from the puzzle's
+own setter in any role, and then 409 `contest_closed` from the moment of `closes_at`. An account has
+one entry in each contest, which a later one replaces, and which stands if its role changes.
+
+A reader can withdraw their entry at any time, in any role. It's then neither counted nor drawn, and
+its contact is in no reply. They can enter again while the contest is open.
+
+**A withdrawn entry isn't wiped from the data files at once.** Its details can linger there until the
+store next rewrites those files, for which no time is promised. Any reply that was stored for an
+`idempotency-key` is first kept for a day, though its contact isn't sent again. Backups keep what they
+copied, so restoring an earlier one brings the entry back. A winner's account, name and town are kept
+for good.
+
+## Drawing the winners
+Once a contest has closed, an editor draws 1 to 100 winners. A draw picks different right entries, or
+all of them if there are too few, and each has the same chance of each place. Its 409s are
+`contest_open`, `already_drawn` and `no_right_entries`, in that order.
+
+A drawn contest's solution is printed with `winners`, each with a `place`, a `name` and a `town`. An
+editor can change a name or a town until the solution is released, and then gets 409 `released`.
+
+A winner who withdraws keeps their place, and nobody is drawn in their stead. Their name and town are
+still printed, but editors no longer get a `contact` to send the prize to.
+
+Entries are kept on disk, and only winners in memory. With 1.3 million entries, the server starts in
+about 70 MB, and draws a contest of 300,000 in 0.1 seconds. The store holds up to 350 MB of disk in
+reserve.
+
+## Routes
+Each route is listed under the lowest role that may call it. Lists take a `limit` of 1 to 200, and
+`from`, which is the `next` of the page before. An error is `{"error": code, "message": …}`.
+
+| Role | Route | What it does |
+|-|-|-|
+| anyone | `POST /join`, `/login`, `/logout` | The first two take a `name` and a `password` |
+| visitor | `DELETE /magazine/puzzles/:puzzle/entry` | Withdraws the caller's own entry, and replies 204. With no entry, it gets the same 404 whatever the puzzle is |
+| subscriber | `GET /magazine`, `/magazine/:id` | Gives the released issues, with blank grids, deadlines, solutions and winners |
+| | `GET /magazine/puzzles/:puzzle/images/:name` | Gives a picture's image. In the magazine, its `image` and `:name` are its position in `pictures`, counted from 1, and never the setter's name for it |
+| | `PUT`, `GET /magazine/puzzles/:puzzle/entry` | Saves or gives the caller's own entry, with its `phrase` as bare capitals, and `entered_at`. Neither says whether it's right |
+| setter | `POST`, `GET /puzzles`; `GET`, `PUT`, `DELETE /puzzles/:id` | Saves, gives or deletes drafts |
+| | `PUT`, `GET`, `DELETE /puzzles/:id/images/:name` | Saves, gives or deletes an image, which is sent as the body |
+| editor | `POST`, `GET /issues`; `GET`, `PATCH`, `DELETE /issues/:id` | Plans, gives, renames or deletes issues |
+| | `PUT`, `DELETE /issues/:id/puzzles/:puzzle` | Puts a puzzle in or takes it out. `PUT` takes `entry_days` if there's a prize, and optionally a `position` |
+| | `PUT`, `DELETE /issues/:id/solutions/:puzzle` | Puts a solution in or takes it out |
+| | `GET /issues/:id/warnings` | Gives the repeats and giveaways |
+| | `POST /issues/:id/postpone` | Takes a later `planned_at` |
+| | `POST /issues/:id/release` | Releases the issue |
+| | `GET /contests/:puzzle` | Gives `closes_at`, the counts `entries` and `right`, and `winners`, each with a `place`, `name`, `town` and, unless they've withdrawn, `contact` |
+| | `POST /contests/:puzzle/draw` | Takes a number of `winners`, and replies with the contest |
+| | `PATCH /contests/:puzzle/winners/:place` | Changes a winner's `name`, `town` or both, but not their entry, and replies with the contest |
+| | `GET /members`, `PUT /members/:id/role` | Lists the members, or gives one a `role` |
+
+## Replacing a publisher
+No route demotes a publisher, and no password can be changed, not even by a new
+`PUBLISHER_PASSWORD`. If a publisher leaves, or their password gets out, restart the server with a
+name that no account has yet:
+
+    PUBLISHER_NAME=nina PUBLISHER_PASSWORD='another long password' ONLY_PUBLISHER=nina tmp/main
+
+Before any request is served, every other publisher becomes a visitor, and a repeat of their old
+writes shows them nothing. Their puzzles stay. So do the roles that they gave others, so look through
+`GET /members` for editors that you don't know.
+
+`ONLY_PUBLISHER` can also name someone who's already a publisher, in capitals or not. If the name
+isn't a publisher's, the start fails, and nobody is demoted. Unset or empty, it does nothing. It applies
+at every start that has it, so take it out before you appoint a second publisher.
+
+## Older data
+- Data from before there were entries opens as it is, but an older build then can't open it again, so
+  take a backup first.
+- Copies that were placed before the rule about them stay in their issues. Such a copy's solution isn't
+  held. It's a prize giveaway while the contest is open, which an editor can allow.
 
 ## Known limits
 - A contest isn't checked against what's already in print, so it can open with its phrase published.
@@ -173,7 +251,9 @@ Other writes only wait for that if the issue, its winners or the open contests c
 - A repeated write is recognized for a day. After that it's new, so an old entry can undo a withdrawal.
 - Control characters in a winner's name or a clue are printed as typed, and U+FFFC isn't taken for blank.
 
-## What's proved
+## What's proved, and what's only tested
+`stet prove --thorough` checks the proofs, and `stet test --thorough --scripts` runs the tests.
+
 The proofs trust the store's library and the server's clock, and say nothing of a call that panics.
 A rule that says "no route can" is proved of the whole server. Most others are proved of the function
 that does a route's work. It's only tested that the route lets the right roles in, gives that function
@@ -261,16 +341,24 @@ tested.
   two runs with different answers, and two with different entries. Nothing checks how long a reply
   takes.
 
-**Checked on every change,** which is refused otherwise: a puzzle and its solution are each in one
-issue at most, and a solution names the issue that has its puzzle. Only editors change issues, and
-only they or its setter change a draft. The numbers of issues, puzzles, solutions and images stay
-within their limits. No puzzle is put in an issue if the search finds a copy that should keep it out.
-At the draw, every winner is a different account whose entry is right and hasn't been withdrawn. Only
-editors draw or change winners, and not once the solution is released. No solution is released undrawn
-if a right entry is counted for it.
+**Checked on every change**
 
-**Only tested,** besides what's named above: the other checks on layout, which problems a faulty
-draft is told of, the counts in the list of issues, changes of role, `ONLY_PUBLISHER`, who may fetch a
-draft's image, requests that race, and that what was acknowledged survives a crash. So are the refusal
-of a release whose prize giveaways weren't allowed, a setter's 1 GiB of images and 1 GiB of unfinished
-uploads, and that images' names change nothing else that a subscriber gets, besides the blank.
+These aren't proved, but the store refuses any change that would break one.
+- A puzzle and its solution are each in one issue at most, and a solution names the issue that has
+  its puzzle.
+- Only editors change issues, and only they or its setter change a draft.
+- The numbers of issues, puzzles, solutions and images stay within their limits.
+- No puzzle is put in an issue if the search finds a copy that should keep it out.
+- At the draw, every winner is a different account whose entry is right and hasn't been withdrawn.
+- Only editors draw or change winners, and not once the solution is released.
+- No solution is released undrawn if a right entry is counted for it.
+
+**Only tested**
+
+Besides what's named above, these are only tested:
+- the other checks on layout, and which problems a faulty draft is told of;
+- who may fetch a draft's image, and a setter's 1 GiB of images and 1 GiB of unfinished uploads;
+- that images' names change nothing else that a subscriber gets, besides the blank;
+- the counts in the list of issues, and the refusal of a release whose prize giveaways weren't allowed;
+- changes of role, and `ONLY_PUBLISHER`;
+- requests that race, and that what was acknowledged survives a crash.
