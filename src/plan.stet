@@ -32,7 +32,7 @@ fn hold_view(hold: Hold) -> HoldView {
 }
 
 // An overdue issue counts as postponed to the present. This and `is_verdict` are written from
-// NOTES.md, and mustn't call issue.stet's code, which they're there to check.
+// README.md, and mustn't call issue.stet's code, which they're there to check.
 spec fn comes_out(issue: Issue, now: Moment) -> Moment {
   if issue.released_at is some(released) { return released }
   if issue.planned_at < now { now } else { issue.planned_at }

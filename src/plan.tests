@@ -1,4 +1,4 @@
-// Compares the server with a plain model of NOTES.md's rules about dates, on generated schedules.
+// Compares the server with a plain model of README.md's rules about dates, on generated schedules.
 // The model mustn't call issue.stet or plan.stet, which it's there to check.
 import time
 import server/scenarios { kill, move_clock, Reply, start, TestClient }
